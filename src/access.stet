@@ -1,0 +1,76 @@
+// Who is calling, and which rows they may reach. A statement takes each table from one of these
+// functions, so a handler can't forget to narrow it.
+
+import error
+import json { Json }
+import keys
+import sql { Everyone, Row, Writable }
+import server/auth
+import server/db { Tx }
+import server/http { SignedIn }
+import server/row
+import server/row_ids { Id }
+import server/tables
+import server/verbs
+
+// ## Callers
+
+pub type Role = tutor | teacher | office
+pub Role is Json
+pub Role is Row
+
+// The first migration adds this account, which belongs to the office.
+pub const admin_id = 1
+
+data Account is Row { id: Int, role: Role }
+
+// The admin's token is a setting. Every other is stored, as its hash.
+pub fn sign_in(request: http.SignInRequest, admin_token: keys.Key) -> auth.SignIn<Text> {
+  proof = auth.verify_key("ADMIN_TOKEN", request.bearer(), admin_token) catch e {
+    return auth.key_unavailable(e)
+  }
+
+  if proof is not none {
+    return auth.by_proof_lookup(proof, _ => :found("{admin_id}", Int(Role.office)))
+  }
+
+  auth.by_hash(request.bearer(), hash => {
+    owner = Accounts.whole().find_by_token<Account>("token_hash", hash) else return :unknown
+    :found("{owner.id}", Int(owner.role))
+  })
+}
+
+// Anyone who is signed in.
+pub check User { pub readonly id: Int, role: Role }
+
+fn admit_user(edit tx: Tx, by: SignedIn<Text>, allowed: [Role]) -> User {
+  id = by.id.to_int() else panic("sign_in returns an account's id")
+  account = row.required(tx.find<Account>(Accounts.rows(), id))
+  if not allowed.has(account.role) { fail error.forbidden() }
+  User { id, role: account.role }
+}
+
+pub check Office { pub user: User }
+
+pub Office is verbs.Caller<Text> {
+  checks = ["not a tutor", "not a teacher"]
+  fn admit(take by: SignedIn<Text>, _given: (), edit tx: Tx) -> Office {
+    Office { user: admit_user(edit tx, by, [:office]) }
+  }
+}
+
+// ## Tables
+
+pub type Accounts {}
+
+Accounts is tables.Shared {
+  name = "account"
+  fixed = ["role"]
+}
+
+pub Accounts is row_ids.Table {
+  Key = Int
+  fn column() -> row_ids.Column { Accounts.whole().ids_in("id") }
+}
+
+pub fn accounts(_: Office) -> Writable<Accounts, Everyone> { Accounts.rows() }
