@@ -4,7 +4,7 @@
 import error
 import json { Json }
 import keys
-import sql { Everyone, Row, Writable }
+import sql { Everyone, Row, Rows, Writable }
 import server/auth
 import server/db { Tx }
 import server/http { SignedIn }
@@ -22,7 +22,7 @@ pub Role is Row
 // The first migration adds this account, which belongs to the office.
 pub const admin_id = 1
 
-data Account is Row { id: Int, role: Role }
+data Account is Row { id: Int, role: Role, family_id: Int? }
 
 // The admin's token is a setting. Every other is stored, as its hash.
 pub fn sign_in(request: http.SignInRequest, admin_token: keys.Key) -> auth.SignIn<Text> {
@@ -41,13 +41,20 @@ pub fn sign_in(request: http.SignInRequest, admin_token: keys.Key) -> auth.SignI
 }
 
 // Anyone who is signed in.
-pub check User { pub readonly id: Int, role: Role }
+pub check User { pub readonly id: Int, role: Role, family_id: Int? }
 
 fn admit_user(edit tx: Tx, by: SignedIn<Text>, allowed: [Role]) -> User {
   id = by.id.to_int() else panic("sign_in returns an account's id")
   account = row.required(tx.find<Account>(Accounts.rows(), id))
   if not allowed.has(account.role) { fail error.forbidden() }
-  User { id, role: account.role }
+  User { id, role: account.role, family_id: account.family_id }
+}
+
+pub User is verbs.Caller<Text> {
+  checks = []
+  fn admit(take by: SignedIn<Text>, _given: (), edit tx: Tx) -> User {
+    admit_user(edit tx, by, Role.all)
+  }
 }
 
 pub check Office { pub user: User }
@@ -65,7 +72,7 @@ pub type Accounts {}
 
 Accounts is tables.Shared {
   name = "account"
-  fixed = ["role"]
+  fixed = ["role", "family_id"]
 }
 
 pub Accounts is row_ids.Table {
@@ -74,3 +81,49 @@ pub Accounts is row_ids.Table {
 }
 
 pub fn accounts(_: Office) -> Writable<Accounts, Everyone> { Accounts.rows() }
+
+pub type Families {}
+Families is tables.Shared { name = "family" }
+
+pub Families is row_ids.Table {
+  Key = Int
+  fn column() -> row_ids.Column { Families.whole().ids_in("id") }
+}
+
+// A tutor sees their own family, a teacher their pupils' families, and the office all of them.
+pub fn families(user: User) -> Rows<Families> {
+  Families.rows()
+    .where(match user.role {
+      :tutor => "id = {user.family_id}"
+      :teacher => "id in (select child.family_id from {children(user)})"
+      :office => "true"
+    })
+    .read_only()
+}
+
+pub fn editable_families(_: Office) -> Writable<Families, Everyone> { Families.rows() }
+
+pub type Children {}
+
+Children is tables.Shared {
+  name = "child"
+  fixed = ["family_id"]
+}
+
+pub Children is row_ids.Table {
+  Key = Int
+  fn column() -> row_ids.Column { Children.whole().ids_in("id") }
+}
+
+// A tutor sees their family's children, a teacher their own pupils, and the office all of them.
+pub fn children(user: User) -> Rows<Children> {
+  Children.rows()
+    .where(match user.role {
+      :tutor => "family_id = {user.family_id}"
+      :teacher => "teacher_id = {user.id}"
+      :office => "true"
+    })
+    .read_only()
+}
+
+pub fn editable_children(_: Office) -> Writable<Children, Everyone> { Children.rows() }

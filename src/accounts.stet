@@ -9,6 +9,7 @@ import server/row
 import server/row_ids { Id }
 import server/verbs { Verbs }
 import ./access { Accounts, Office, Role }
+import ./families
 import ./fields { Name, Paging }
 
 pub fn add_routes(edit router: http.Router<Text>) {
@@ -20,18 +21,24 @@ pub fn add_routes(edit router: http.Router<Text>) {
   router.change("DELETE /accounts/:id/token", revoke_token)
 }
 
-data Account is Json, Row { id: Id<Accounts>, name: Text, role: Role }
+data Account is Json, Row { id: Id<Accounts>, name: Text, role: Role, family_id: Int? }
 
 fn list_accounts(office: Office, edit tx: Tx, paging: Paging) -> Page<Account> {
   tx.page<Account>(access.accounts(office), "id", paging.page())
 }
 
-data NewAccount is Json { name: Name, role: Role }
+data NewAccount is Json { name: Name, role: Role, family_id: Int? = none }
 
 fn add_account(office: Office, edit tx: Tx, new: NewAccount) -> Created<Account> {
+  error.check(
+    (new.role is :tutor) == (new.family_id is not none),
+    "a tutor needs a family_id, and nobody else has one",
+  )
+  if new.family_id is some(id) { _ = families.find(office.user, edit tx, id) }
+
   Created(row.required(tx.execute_one<Account>("""
-    insert into {access.accounts(office)} (name, role) values ({new.name}, {new.role})
-    returning *
+    insert into {access.accounts(office)} (name, role, family_id)
+    values ({new.name}, {new.role}, {new.family_id}) returning *
     """)))
 }
 

@@ -21,5 +21,22 @@ pub Migrations is db.Schema {
         insert into account (name, role) values ('admin', 'office')
         """,
     ),
+    db.step(
+      "create_family",
+      """
+        create table family (id bigserial primary key, name text not null, station text not null);
+        alter table account
+          add column family_id bigint references family,
+          add constraint tutor_has_family check ((role = 'tutor') = (family_id is not null));
+        create table child (
+          id bigserial primary key,
+          family_id bigint not null references family,
+          teacher_id bigint not null references account,
+          name text not null,
+          is_enrolled boolean not null);
+        create index child_by_family on child (family_id, id);
+        create index child_by_teacher on child (teacher_id, id)
+        """,
+    ),
   ]
 }

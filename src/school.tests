@@ -32,3 +32,28 @@ fn add_account(name: Str, body: Str) -> Person {
 pub fn add_teacher(name: Str) -> Person {
   add_account(name, json.object().put("name", name).put("role", "teacher").finish())
 }
+
+pub fn add_family(name: Str) -> Int {
+  body = json.object().put("name", name).put("station", "{name} Downs").finish()
+  office().post("/families", body).int_at("id")
+}
+
+pub fn add_tutor(name: Str, family: Int) -> Person {
+  body = json.object().put("name", name).put("role", "tutor").put("family_id", family).finish()
+  add_account(name, body)
+}
+
+pub fn enrol(name: Str, family: Int, teacher: Int) -> Int {
+  body = json.object().put("name", name).put("teacher_id", teacher).finish()
+  office().post("/families/{family}/children", body).int_at("id")
+}
+
+// A family with one child, and the people who look after the child's work.
+pub data Home { family: Int, child: Int, teacher_id: Int, teacher: TestClient, tutor: TestClient }
+
+pub fn add_home(name: Str) -> Home {
+  (family, teacher) = (add_family(name), add_teacher("{name}-teacher"))
+  child = enrol("{name}-child", family, teacher.id)
+  tutor = add_tutor("{name}-tutor", family)
+  Home { family, child, teacher_id: teacher.id, teacher: teacher.client, tutor: tutor.client }
+}
