@@ -127,3 +127,16 @@ pub fn children(user: User) -> Rows<Children> {
 }
 
 pub fn editable_children(_: Office) -> Writable<Children, Everyone> { Children.rows() }
+
+pub type MailRuns {}
+
+MailRuns is tables.Shared {
+  name = "mail_run"
+  fixed = ["family_id"]
+}
+
+pub fn mail_runs(user: User) -> Rows<MailRuns> {
+  MailRuns.rows().where("family_id in (select family.id from {families(user)})").read_only()
+}
+
+pub fn editable_mail_runs(_: Office) -> Writable<MailRuns, Everyone> { MailRuns.rows() }

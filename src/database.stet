@@ -38,5 +38,17 @@ pub Migrations is db.Schema {
         create index child_by_teacher on child (teacher_id, id)
         """,
     ),
+    db.step(
+      "create_mail_run",
+      """
+        create table mail_run (
+          family_id bigint not null references family,
+          closes_on date not null,
+          lands_on date not null,
+          returns_on date not null,
+          primary key (family_id, lands_on),
+          check (closes_on <= lands_on and lands_on <= returns_on))
+        """,
+    ),
   ]
 }

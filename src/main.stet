@@ -12,10 +12,12 @@ import ./access
 import ./accounts
 import ./database
 import ./families
+import ./mail_days
 
 fn add_routes(edit router: http.Router<Text>) {
   accounts.add_routes(edit router)
   families.add_routes(edit router)
+  mail_days.add_routes(edit router)
   router.health("/healthz", () => true)
 }
 

@@ -48,12 +48,24 @@ pub fn enrol(name: Str, family: Int, teacher: Int) -> Int {
   office().post("/families/{family}/children", body).int_at("id")
 }
 
-// A family with one child, and the people who look after the child's work.
+// A family with one child and a weekly plane, and the people who look after the child's work.
 pub data Home { family: Int, child: Int, teacher_id: Int, teacher: TestClient, tutor: TestClient }
 
 pub fn add_home(name: Str) -> Home {
   (family, teacher) = (add_family(name), add_teacher("{name}-teacher"))
   child = enrol("{name}-child", family, teacher.id)
   tutor = add_tutor("{name}-tutor", family)
+  fly_on_thursdays(family)
   Home { family, child, teacher_id: teacher.id, teacher: teacher.client, tutor: tutor.client }
+}
+
+// A plane lands on each Thursday from March 4 to June 24. Its bag closes at the school on the
+// Tuesday before, and the station's bag reaches the school on the Monday after.
+fn fly_on_thursdays(family: Int) {
+  timetable = `{"first":"2027-03-04","last":"2027-06-24","every_days":7,"days_out":2,"days_back":4}`
+  expect office().post("/families/{family}/mail-days", timetable).status() == 204
+}
+
+pub fn cancel_planes(family: Int, first: Str, last: Str) {
+  expect office().delete("/families/{family}/mail-days?first={first}&last={last}").status() == 204
 }

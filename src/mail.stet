@@ -1,0 +1,18 @@
+// A family's mail runs. Each is a row of its own and not a weekly pattern, so a new timetable can't
+// invent a plane in the past, and a canceled one is simply absent. A list of runs may be in any
+// order.
+import json { Json }
+import sql { Row }
+import time { Date }
+
+// The bag for the station closes at the school, the plane lands and swaps it for the station's bag,
+// and that one reaches the school.
+pub data Run { closes_on: Date, lands_on: Date, returns_on: Date }
+pub Run is Json
+pub Run is Row
+
+pub fn days_after(day: Date, days: Int) -> Date {
+  claim time.days_between(day, result) == days
+
+  day.plus_days(days) else panic("days come in with years to spare on both sides")
+}
