@@ -57,6 +57,15 @@ pub User is verbs.Caller<Text> {
   }
 }
 
+pub check Teacher { pub user: User }
+
+pub Teacher is verbs.Caller<Text> {
+  checks = ["not a tutor", "not the office"]
+  fn admit(take by: SignedIn<Text>, _given: (), edit tx: Tx) -> Teacher {
+    Teacher { user: admit_user(edit tx, by, [:teacher]) }
+  }
+}
+
 pub check Office { pub user: User }
 
 pub Office is verbs.Caller<Text> {
@@ -140,3 +149,34 @@ pub fn mail_runs(user: User) -> Rows<MailRuns> {
 }
 
 pub fn editable_mail_runs(_: Office) -> Writable<MailRuns, Everyone> { MailRuns.rows() }
+
+// The whole school shares its units, and any teacher may add one.
+pub type Units {}
+Units is tables.Shared { name = "unit" }
+
+pub Units is row_ids.Table {
+  Key = Int
+  fn column() -> row_ids.Column { Units.whole().ids_in("id") }
+}
+
+pub type Prerequisites {}
+Prerequisites is tables.Shared { name = "prerequisite" }
+
+pub type Pieces {}
+Pieces is tables.Shared { name = "piece" }
+
+pub Pieces is row_ids.Table {
+  Key = Int
+  fn column() -> row_ids.Column { Pieces.whole().ids_in("id") }
+}
+
+pub fn units() -> Rows<Units> { Units.rows().read_only() }
+pub fn prerequisites() -> Rows<Prerequisites> { Prerequisites.rows().read_only() }
+pub fn pieces() -> Rows<Pieces> { Pieces.rows().read_only() }
+pub fn editable_units(_: Teacher) -> Writable<Units, Everyone> { Units.rows() }
+
+pub fn editable_prerequisites(_: Teacher) -> Writable<Prerequisites, Everyone> {
+  Prerequisites.rows()
+}
+
+pub fn editable_pieces(_: Teacher) -> Writable<Pieces, Everyone> { Pieces.rows() }

@@ -50,5 +50,27 @@ pub Migrations is db.Schema {
           check (closes_on <= lands_on and lands_on <= returns_on))
         """,
     ),
+    // A unit can only need older ones, so prerequisites never form a circle.
+    db.step(
+      "create_unit",
+      """
+        create table unit (id bigserial primary key, title text not null);
+        create table prerequisite (
+          unit_id bigint not null references unit,
+          needs_id bigint not null references unit,
+          primary key (unit_id, needs_id),
+          check (needs_id < unit_id));
+        create index prerequisite_by_need on prerequisite (needs_id);
+        create table piece (
+          id bigserial primary key,
+          unit_id bigint not null references unit,
+          code text not null unique,
+          title text not null,
+          kind text not null check (kind in ('work', 'equipment')),
+          days int not null check (days between 0 and 366),
+          check ((kind = 'work') = (days > 0)));
+        create index piece_by_unit on piece (unit_id, id)
+        """,
+    ),
   ]
 }

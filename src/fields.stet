@@ -4,6 +4,13 @@ import server/owned
 
 pub type Name = Text where not it.is_blank() and it.char_count() <= 100
 
+// What's printed on a piece, such as MATH1-A. It's kept and compared in capitals.
+pub type Code = Text
+  where 1 <= it.size <= 40 and it.bytes.all(is_code_byte),
+    "has to be 1 to 40 letters, digits, dots or hyphens"
+
+fn is_code_byte(byte: u8) -> Bool { byte.is_letter() or byte.is_digit() or byte is '-' | '.' }
+
 // The range catches a mistyped year, and leaves room to count on from any day.
 pub type Day = Date where 2000 <= it.year <= 2199
 

@@ -13,11 +13,13 @@ import ./accounts
 import ./database
 import ./families
 import ./mail_days
+import ./units
 
 fn add_routes(edit router: http.Router<Text>) {
   accounts.add_routes(edit router)
   families.add_routes(edit router)
   mail_days.add_routes(edit router)
+  units.add_routes(edit router)
   router.health("/healthz", () => true)
 }
 

@@ -69,3 +69,28 @@ fn fly_on_thursdays(family: Int) {
 pub fn cancel_planes(family: Int, first: Str, last: Str) {
   expect office().delete("/families/{family}/mail-days?first={first}&last={last}").status() == 204
 }
+
+// The unit has a piece of work for each of `days`, whose codes are NAME-1, NAME-2 and so on. If it
+// has a kit, that's NAME-KIT.
+pub fn set_unit(
+  teacher: TestClient,
+  name: Str,
+  days: [Int],
+  needs: [Int] = [],
+  has_kit: Bool = false,
+) -> Int {
+  var pieces = List<Text>()
+  for at, count in days {
+    piece = json.object().put("code", "{name}-{at + 1}").put("title", "{name} sheet")
+    pieces.push(piece.put("kind", "work").put("days", count).finish())
+  }
+
+  if has_kit {
+    kit = json.object().put("code", "{name}-KIT").put("title", "{name} kit")
+    pieces.push(kit.put("kind", "equipment").finish())
+  }
+
+  body =
+    "\{\"title\":\"{name}\",\"prerequisites\":{json.encode(needs)},\"pieces\":[{pieces.join(",")}]}"
+  teacher.post("/units", body).int_at("id")
+}
