@@ -16,3 +16,27 @@ pub fn days_after(day: Date, days: Int) -> Date {
 
   day.plus_days(days) else panic("days come in with years to spare on both sides")
 }
+
+// The run that takes what the school puts in the family's bag on `day`.
+pub fn run_out(runs: [Run], day: Date) -> Run? {
+  claim (result is none) == runs.all(run => run.closes_on < day)
+  claim if result is some(first) {
+    runs.has(first) and first.closes_on >= day and every run in runs {
+      if run.closes_on >= day { first.lands_on <= run.lands_on }
+    }
+  }
+
+  runs.filter(run => run.closes_on >= day).min_by(run => run.lands_on.day_number())
+}
+
+// The run that picks up what the station has ready on `day`.
+pub fn run_back(runs: [Run], day: Date) -> Run? {
+  claim (result is none) == runs.all(run => run.lands_on < day)
+  claim if result is some(first) {
+    runs.has(first) and first.lands_on >= day and every run in runs {
+      if run.lands_on >= day { first.lands_on <= run.lands_on }
+    }
+  }
+
+  runs.filter(run => run.lands_on >= day).min_by(run => run.lands_on.day_number())
+}
