@@ -2,7 +2,7 @@
 import error
 import json { Json }
 import sql { Row }
-import time
+import time { Date }
 import server/db { Page, Tx }
 import server/http
 import server/verbs { Verbs }
@@ -61,6 +61,21 @@ fn add_runs(office: Office, edit tx: Tx, id: Int, timetable: Timetable) {
       do update set closes_on = excluded.closes_on, returns_on = excluded.returns_on
       """,
   )
+  check_order(office.user, edit tx, id)
+}
+
+// A pack is taken to go on the first plane to land whose bag was still open. That would be wrong if
+// a bag could overtake one that had already left.
+fn check_order(user: User, edit tx: Tx, family_id: Int) {
+  closings = tx.all<Date>("""
+    select closes_on from {access.mail_runs(user)} where family_id = {family_id} order by lands_on
+    """)
+  if not closings.is_sorted() {
+    fail error.conflict(
+      "a later plane's bag can't close before an earlier one's",
+      code: "overtakes",
+    )
+  }
 }
 
 data Span is http.Query { first: Day, last: Day }

@@ -48,3 +48,13 @@ test "a timetable that makes no sense is refused" {
     expect office().delete(path).status() == 400
   })
 }
+
+test "a bag can't overtake one that has already left" {
+  with_server(() => {
+    path = "/families/{add_home("Kelly").family}/mail-days"
+    charter = `{"first":"2027-03-10","last":"2027-03-10","days_out":0,"days_back":1}`
+    expect office().post(path, charter).text_at("code") == "overtakes"
+    expect office().get(path).int_at("items.size") == 17
+    expect office().post(path, charter.replace(`"days_out":0`, `"days_out":1`)).status() == 204
+  })
+}
