@@ -1,0 +1,47 @@
+// Forecasts how long a child's work will last, at a day's work each day. Days are counted from
+// today, which is 0.
+
+// What's left of one pack. Work isn't counted past `due_in`, since the child may well have done it
+// without anyone saying so.
+pub data Supply { lands_in: Int, days: Size, due_in: Int }
+
+// The day after the supply's last, if the child is free to start on it from day `free`.
+fn Supply.end(self, free: Int) -> Int {
+  start = max(free, @lands_in)
+  end = min(start + @days, @due_in)
+  if end > start { end } else { free }
+}
+
+// The first day on which the child has nothing to do. The supplies are in the order that they land.
+pub fn first_idle_day(supplies: [Supply]) -> Int {
+  claim result >= 0
+
+  // The forecast is never hopeful: a child is counted as busy on a day only if enough work has
+  // landed by then to fill every day so far, and some of that work isn't due yet.
+  claim every day in 0..result { days_landed(supplies, day) > day }
+  claim every day in 0..result {
+    any supply in supplies { supply.lands_in <= day < supply.due_in }
+  }
+
+  var free = 0
+  for at, supply in supplies {
+    invariant free >= 0 and days_landed(supplies[..at], free) >= free
+    invariant every day in 0..free { days_landed(supplies[..at], day) > day }
+
+    if supply.lands_in <= free { free = supply.end(free) }
+  }
+
+  free
+}
+
+spec fn days_landed(supplies: [Supply], day: Int) -> Int {
+  supplies.sum(supply => if supply.lands_in <= day { supply.days } else { 0 })
+}
+
+// The day from which the child is through all of the supplies, whatever gaps there are between
+// them.
+pub fn first_free_day(supplies: [Supply]) -> Int {
+  var free = 0
+  for supply in supplies { free = supply.end(free) }
+  free
+}
