@@ -1,0 +1,104 @@
+// Decides what goes into a child's next mailbag, and whether the child will run out of work.
+import json { Json }
+import time { Date }
+import ./choosing { Candidate }
+import ./deadlines { Pack }
+import ./forecast { Supply }
+import ./mail { Run, days_after, run_out }
+
+// `open_days` is the part of the pack's work that's open, and hasn't been reported mailed.
+pub data SentPack { pack: Pack, open_days: Size }
+
+// All that's known about one child.
+pub data Situation {
+  today: Date,
+  runs: List<Run>,
+  sent: List<SentPack>,  // oldest first
+  resend_days: Size,     // the work that has to go out again
+  plan: List<Candidate>,
+  cleared: Set<Int>,  // the units that have been sent or excused
+  spare_days: Size,   // the work to have in hand when a plane is due, in case it doesn't come
+}
+
+// The pack that would be made today. It has everything that has to go out again, and then `units`.
+pub data Proposal { run: Run, units: List<Candidate>, pack: Pack, days_short: Int }
+
+// How long a pack has to last if no later plane is known.
+const usual_days_between_planes = 7
+
+fn Situation.days_until(self, day: Date) -> Int { time.days_between(@today, day) }
+
+// The first run whose bag will still be open once `run`'s has closed.
+fn Situation.run_after(self, run: Run) -> Run? { run_out(@runs, days_after(run.closes_on, 1)) }
+
+// A pack with no plane to take it supplies nothing.
+fn Situation.supplies(self) -> List<Supply> {
+  packs = @sent.map(sent => sent.pack)
+  @sent.filter(sent => sent.open_days > 0).filter_map(sent => {
+    out = try run_out(@runs, sent.pack.packed_on)
+    Supply {
+      lands_in: @days_until(out.lands_on),
+      days: sent.open_days,
+      due_in: @days_until(deadlines.finish_day(sent.pack, out, packs, @runs)),
+    }
+  })
+}
+
+// Fills the next bag with enough work to last until the bag after it lands, and for the spare days
+// beyond that. Returns none if no bag is open.
+pub fn Situation.proposal(self) -> Proposal? {
+  run = try run_out(@runs, @today)
+  lands_in = @days_until(run.lands_on)
+  starts_in = max(lands_in, forecast.first_free_day(@supplies()))
+  refilled_in = @run_after(run).map(next => @days_until(next.lands_on))
+    else (lands_in + usual_days_between_planes)
+  needed_days = refilled_in + @spare_days - starts_in
+
+  units = choosing.choose(@plan, @cleared, needed_days - @resend_days)
+  study_days = @resend_days + units.sum(unit => unit.days)
+  Proposal {
+    run,
+    units,
+    pack: Pack {
+      packed_on: @today,
+      study_days,
+      finish_by: days_after(@today, starts_in + study_days),
+    },
+    days_short: max(needed_days - study_days, 0),
+  }
+}
+
+pub type Cause =
+  | waiting_for_mail  // More work is coming, but not in time.
+  | nothing_to_send   // The plan is used up, or the rest of it is waiting for prerequisites.
+  | no_mail_day       // No plane is known that could bring more.
+
+// `runs_out_on` is the first day with no work, which is today for a child who has none now.
+pub data Shortage { runs_out_on: Date, next_delivery_on: Date?, cause: Cause }
+pub Shortage is Json { writes_null = true }
+
+// Returns none if the child has work for every day until the bag after the next one lands. That
+// counts on the office packing the next bag as it's proposed.
+pub fn Situation.shortage(self) -> Shortage? {
+  proposed = @proposal()
+  var supplies = @supplies()
+  if proposed is some(next) and next.pack.study_days > 0 {
+    supplies.push(Supply {
+      lands_in: @days_until(next.run.lands_on),
+      days: next.pack.study_days,
+      due_in: @days_until(next.pack.finish_by),
+    })
+  }
+
+  idle_in = forecast.first_idle_day(supplies)
+  runs_out_on = days_after(@today, idle_in)
+  if supplies.first_where(supply => supply.lands_in > idle_in) is some(late) {
+    next_delivery_on = days_after(@today, late.lands_in)
+    return Shortage { runs_out_on, next_delivery_on, cause: :waiting_for_mail }
+  }
+
+  refill = if proposed is some(next) { @run_after(next.run) } else { none }
+  if refill is some(run) and run.lands_on <= runs_out_on { return none }
+  cause: Cause = if refill is none { :no_mail_day } else { :nothing_to_send }
+  Shortage { runs_out_on, next_delivery_on: none, cause }
+}
