@@ -180,3 +180,36 @@ pub fn editable_prerequisites(_: Teacher) -> Writable<Prerequisites, Everyone> {
 }
 
 pub fn editable_pieces(_: Teacher) -> Writable<Pieces, Everyone> { Pieces.rows() }
+
+// Each of the tables below goes with its child. Whoever sees the child can read them.
+
+pub type Plans {}
+
+Plans is tables.Shared {
+  name = "plan"
+  fixed = ["child_id"]
+}
+
+fn plans_of(user: User) -> Writable<Plans, Everyone> {
+  Plans.rows().restrict_to("child_id in (select child.id from {children(user)})")
+}
+
+pub fn plans(user: User) -> Rows<Plans> { plans_of(user).read_only() }
+pub fn editable_plans(teacher: Teacher) -> Writable<Plans, Everyone> { plans_of(teacher.user) }
+
+pub type Excusals {}
+
+Excusals is tables.Shared {
+  name = "excusal"
+  fixed = ["child_id"]
+}
+
+fn excusals_of(user: User) -> Writable<Excusals, Everyone> {
+  Excusals.rows().restrict_to("child_id in (select child.id from {children(user)})")
+}
+
+pub fn excusals(user: User) -> Rows<Excusals> { excusals_of(user).read_only() }
+
+pub fn editable_excusals(teacher: Teacher) -> Writable<Excusals, Everyone> {
+  excusals_of(teacher.user)
+}

@@ -72,5 +72,19 @@ pub Migrations is db.Schema {
         create index piece_by_unit on piece (unit_id, id)
         """,
     ),
+    db.step(
+      "create_plan",
+      """
+        create table plan (
+          child_id bigint primary key references child,
+          units bigint[] not null,
+          spare_days int not null check (spare_days between 0 and 366));
+        create table excusal (
+          child_id bigint not null references child,
+          unit_id bigint not null references unit,
+          reason text not null,
+          primary key (child_id, unit_id))
+        """,
+    ),
   ]
 }

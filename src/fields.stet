@@ -4,6 +4,8 @@ import server/owned
 
 pub type Name = Text where not it.is_blank() and it.char_count() <= 100
 
+pub type Note = Text where not it.is_blank() and it.char_count() <= 1000
+
 // What's printed on a piece, such as MATH1-A. It's kept and compared in capitals.
 pub type Code = Text
   where 1 <= it.size <= 40 and it.bytes.all(is_code_byte),

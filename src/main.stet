@@ -13,6 +13,7 @@ import ./accounts
 import ./database
 import ./families
 import ./mail_days
+import ./plans
 import ./units
 
 fn add_routes(edit router: http.Router<Text>) {
@@ -20,6 +21,7 @@ fn add_routes(edit router: http.Router<Text>) {
   families.add_routes(edit router)
   mail_days.add_routes(edit router)
   units.add_routes(edit router)
+  plans.add_routes(edit router)
   router.health("/healthz", () => true)
 }
 

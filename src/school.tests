@@ -94,3 +94,8 @@ pub fn set_unit(
     "\{\"title\":\"{name}\",\"prerequisites\":{json.encode(needs)},\"pieces\":[{pieces.join(",")}]}"
   teacher.post("/units", body).int_at("id")
 }
+
+pub fn set_plan(home: Home, units: [Int], spare_days: Int = 7) {
+  body = json.object().put("units", units).put("spare_days", spare_days).finish()
+  expect home.teacher.put("/children/{home.child}/plan", body).status() == 204
+}
