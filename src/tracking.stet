@@ -1,0 +1,137 @@
+// What has become of an item that was sent, and what may happen to it next.
+import json { Json }
+import sql { Row }
+import time { Date }
+import ./units { Kind }
+
+pub type State = open | returned | excused | lost
+pub State is Json
+
+// The state is worked out from what has been reported, so an item always has exactly one, and
+// undoing a wrong arrival leaves the item as it was.
+pub data History {
+  kind: Kind,
+  mailed_on: Date? = none,
+  returned_on: Date? = none,
+  excused_on: Date? = none,
+  lost_on: Date? = none,
+  is_resubmission_asked: Bool = false,
+  is_replaced: Bool = false,  // A later pack has had another copy.
+}
+
+pub History is Row
+
+pub fn History.state(self) -> State {
+  if @returned_on is not none { return :returned }
+  if @excused_on is not none { return :excused }
+  if @lost_on is not none { :lost } else { :open }
+}
+
+// Lost work goes out again by itself. Lost equipment may have done its job, so it waits to be asked
+// for.
+pub fn History.needs_resending(self) -> Bool {
+  claim if @is_replaced or @state() is :open | :excused { not result }
+  claim if not @is_replaced and @state() is :lost and @kind is :work { result }
+
+  not @is_replaced and match @state() {
+    :returned => @is_resubmission_asked
+    :lost => @is_resubmission_asked or @kind is :work
+    :open | :excused => false
+  }
+}
+
+pub type Event =
+  | mail(Date)
+  | undo_mail
+  | lose(Date)
+  | excuse(Date)
+  | arrive(Date)
+  | undo_arrival
+  | ask_resubmission
+  | withdraw_resubmission
+
+// Returns none if the event can't happen to the item as it stands.
+pub fn History.after(self, event: Event) -> History? {
+  // An item is closed only by the report that says so, and an open one can always be closed.
+  claim if result is some(next) and next.state() != @state() and event is not :undo_arrival {
+    match next.state() {
+      :returned => event is :arrive(_)
+      :excused => event is :excuse(_)
+      :lost => event is :lose(_)
+      :open => event is :mail(_) and @state() is :lost
+    }
+  }
+
+  claim if @state() is :open and event is :arrive(_) | :excuse(_) | :lose(_) {
+    result is some(next) and next.state() is not :open
+  }
+
+  // Whatever turns up is credited, once, and only undoing the arrival takes that away.
+  claim if event is :arrive(day) {
+    if @state() is :returned {
+      result is none
+    } else {
+      result is some(next) and next.returned_on == day and not next.needs_resending()
+    }
+  }
+
+  claim if @state() is :returned and event is not :undo_arrival and result is some(next) {
+    next.returned_on == @returned_on
+  }
+
+  // A resubmission that's accepted is due to go out.
+  claim if event is :ask_resubmission and result is some(next) { next.needs_resending() }
+
+  state = @state()
+  is_outstanding = state is :open or (state is :lost and not @is_replaced)
+  match event {
+    // A lost item that's mailed has been found.
+    :mail(day) if is_outstanding => History {
+      ..self,
+      mailed_on: day,
+      lost_on: none,
+      is_resubmission_asked: false,
+    }
+    :undo_mail if state is :open => History { ..self, mailed_on: none }
+    :lose(day) if state is :open => History { ..self, lost_on: day }
+    :excuse(day) if is_outstanding => History {
+      ..self,
+      excused_on: day,
+      is_resubmission_asked: false,
+    }
+    :arrive(day) if state is not :returned => History {
+      ..self,
+      returned_on: day,
+      is_resubmission_asked: false,
+    }
+    :undo_arrival if state is :returned and not @is_resubmission_asked => History {
+      ..self,
+      returned_on: none,
+    }
+    :ask_resubmission if state is :returned | :lost and not @is_replaced => History {
+      ..self,
+      is_resubmission_asked: true,
+    }
+    :withdraw_resubmission if @is_resubmission_asked and not @is_replaced => History {
+      ..self,
+      is_resubmission_asked: false,
+    }
+    else => none
+  }
+}
+
+pub data Tally { sent: Int, open: Int, returned: Int, excused: Int, lost: Int }
+pub Tally is Json
+
+pub fn tally(states: [State]) -> Tally {
+  claim result.sent == states.size
+  claim result.sent == result.open + result.returned + result.excused + result.lost
+
+  Tally {
+    sent: states.size,
+    open: states.count(state => state is :open),
+    returned: states.count(state => state is :returned),
+    excused: states.count(state => state is :excused),
+    lost: states.count(state => state is :lost),
+  }
+}
