@@ -66,6 +66,16 @@ pub Teacher is verbs.Caller<Text> {
   }
 }
 
+// A teacher or the office.
+pub check Staff { pub user: User }
+
+pub Staff is verbs.Caller<Text> {
+  checks = ["not a tutor"]
+  fn admit(take by: SignedIn<Text>, _given: (), edit tx: Tx) -> Staff {
+    Staff { user: admit_user(edit tx, by, [:teacher, :office]) }
+  }
+}
+
 pub check Office { pub user: User }
 
 pub Office is verbs.Caller<Text> {
@@ -212,4 +222,57 @@ pub fn excusals(user: User) -> Rows<Excusals> { excusals_of(user).read_only() }
 
 pub fn editable_excusals(teacher: Teacher) -> Writable<Excusals, Everyone> {
   excusals_of(teacher.user)
+}
+
+pub type Packs {}
+
+Packs is tables.Shared {
+  name = "pack"
+  fixed = ["child_id"]
+}
+
+pub Packs is row_ids.Table {
+  Key = Int
+  fn column() -> row_ids.Column { Packs.whole().ids_in("id") }
+}
+
+fn packs_of(user: User) -> Writable<Packs, Everyone> {
+  Packs.rows().restrict_to("child_id in (select child.id from {children(user)})")
+}
+
+pub fn packs(user: User) -> Rows<Packs> { packs_of(user).read_only() }
+pub fn editable_packs(staff: Staff) -> Writable<Packs, Everyone> { packs_of(staff.user) }
+
+pub type SentUnits {}
+
+SentUnits is tables.Shared {
+  name = "sent_unit"
+  fixed = ["child_id"]
+}
+
+fn sent_units_of(user: User) -> Writable<SentUnits, Everyone> {
+  SentUnits.rows().restrict_to("child_id in (select child.id from {children(user)})")
+}
+
+pub fn sent_units(user: User) -> Rows<SentUnits> { sent_units_of(user).read_only() }
+
+pub fn editable_sent_units(staff: Staff) -> Writable<SentUnits, Everyone> {
+  sent_units_of(staff.user)
+}
+
+pub type Items {}
+
+Items is tables.Shared {
+  name = "item"
+  fixed = ["child_id", "pack_id", "piece_id", "replaces_id"]
+}
+
+pub Items is row_ids.Table {
+  Key = Int
+  fn column() -> row_ids.Column { Items.whole().ids_in("id") }
+}
+
+// Every role reports something of an item, so each route's caller decides what.
+pub fn items(user: User) -> Writable<Items, Everyone> {
+  Items.rows().restrict_to("child_id in (select child.id from {children(user)})")
 }

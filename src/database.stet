@@ -1,5 +1,6 @@
 // The tables, and the rules that the database keeps whichever route writes.
 import server/db
+import server/db_rules
 import server/idempotency_sql
 
 pub type Migrations {}
@@ -84,6 +85,55 @@ pub Migrations is db.Schema {
           unit_id bigint not null references unit,
           reason text not null,
           primary key (child_id, unit_id))
+        """,
+    ),
+    db.step(
+      "create_pack",
+      """
+        create table pack (
+          id bigserial primary key,
+          child_id bigint not null references child,
+          packed_on date not null,
+          study_days bigint not null check (study_days >= 0),
+          finish_by date not null,
+          unique (child_id, id));
+        create table sent_unit (
+          child_id bigint not null references child,
+          unit_id bigint not null references unit,
+          constraint unit_sent_once primary key (child_id, unit_id));
+        create table item (
+          id bigserial primary key,
+          child_id bigint not null,
+          pack_id bigint not null,
+          piece_id bigint not null references piece,
+          replaces_id bigint constraint resent_once unique,
+          mailed_on date,
+          returned_on date,
+          excused_on date,
+          lost_on date,
+          is_resubmission_asked boolean not null default false,
+          note text,
+          unique (child_id, piece_id, id),
+          foreign key (child_id, pack_id) references pack (child_id, id),
+          foreign key (child_id, piece_id, replaces_id) references item (child_id, piece_id, id));
+        create index item_by_pack on item (pack_id, id)
+        """,
+    ),
+    db_rules.on_delete("items_stay_on_record", "item", "false"),
+    db_rules.on_delete("sent_units_stay_on_record", "sent_unit", "false"),
+    db_rules.on_insert(
+      "prerequisites_go_first",
+      "sent_unit",
+      """
+        not exists (
+          select 1 from prerequisite need
+          where need.unit_id = new.unit_id
+            and not exists (
+              select 1 from sent_unit sent
+              where sent.child_id = new.child_id and sent.unit_id = need.needs_id)
+            and not exists (
+              select 1 from excusal
+              where excusal.child_id = new.child_id and excusal.unit_id = need.needs_id))
         """,
     ),
   ]

@@ -1,12 +1,14 @@
 // Tells late work from work that's still traveling. Nothing here is stored, so the answers follow
 // the mail days as they change.
 import json { Json }
+import sql { Row }
 import time { Date }
 import ./mail { Run, days_after, run_back, run_out }
 
 // `study_days` is how long the pack's work takes. `finish_by` is when the child was expected to be
 // through it, as worked out on the day that it was packed.
 pub data Pack { packed_on: Date, study_days: Size, finish_by: Date }
+pub Pack is Row
 
 // The study days of all the packs that land with `out`. When a plane is canceled, its pack lands
 // along with the next, and the child needs time for both.

@@ -2,7 +2,7 @@
 import error
 import json { Json }
 import sql { Row }
-import time { Date }
+import time
 import server/db { Page, Tx }
 import server/http
 import server/verbs { Verbs }
@@ -15,6 +15,12 @@ pub fn add_routes(edit router: http.Router<Text>) {
   router.query("GET /families/:id/mail-days", list_runs)
   router.change("POST /families/:id/mail-days", add_runs)
   router.change("DELETE /families/:id/mail-days", cancel_runs)
+}
+
+pub fn runs_of(user: User, edit tx: Tx, family_id: Int) -> List<Run> {
+  tx.all<Run>(
+    "select * from {access.mail_runs(user)} where family_id = {family_id} order by lands_on"
+  )
 }
 
 fn list_runs(user: User, edit tx: Tx, id: Int, paging: Paging) -> Page<Run> {
@@ -67,9 +73,7 @@ fn add_runs(office: Office, edit tx: Tx, id: Int, timetable: Timetable) {
 // A pack is taken to go on the first plane to land whose bag was still open. That would be wrong if
 // a bag could overtake one that had already left.
 fn check_order(user: User, edit tx: Tx, family_id: Int) {
-  closings = tx.all<Date>("""
-    select closes_on from {access.mail_runs(user)} where family_id = {family_id} order by lands_on
-    """)
+  closings = runs_of(user, edit tx, family_id).map(run => run.closes_on)
   if not closings.is_sorted() {
     fail error.conflict(
       "a later plane's bag can't close before an earlier one's",

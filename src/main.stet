@@ -10,9 +10,11 @@ import server/db { Db }
 import server/http
 import ./access
 import ./accounts
+import ./calendar
 import ./database
 import ./families
 import ./mail_days
+import ./packs
 import ./plans
 import ./units
 
@@ -22,6 +24,7 @@ fn add_routes(edit router: http.Router<Text>) {
   mail_days.add_routes(edit router)
   units.add_routes(edit router)
   plans.add_routes(edit router)
+  packs.add_routes(edit router)
   router.health("/healthz", () => true)
 }
 
@@ -35,6 +38,7 @@ fn main() {
     fail config.invalid("ADMIN_TOKEN", "it's under 16 bytes, so it could be guessed")
   }
 
+  school_zone = calendar.zone_from_settings()
   http_config = http.Config { max_body: 65_536 }
 
   // Check the settings first, since a migration can't be undone.
@@ -48,7 +52,7 @@ fn main() {
   // Up to four cores serve requests. They share what's created above, and the database's
   // connections.
   cores.each(config.core_count(port), _ => {
-    with Db = opened {
+    with Db = opened, settings.Given = settings.give(school_zone) {
       http.serve(
         host,
         port,

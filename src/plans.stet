@@ -36,7 +36,13 @@ pub fn excusals_of(user: User, edit tx: Tx, child: Child) -> List<Excusal> {
   )
 }
 
-data PlanView is Json { units: List<Int>, spare_days: Int, excused: List<Excusal> }
+pub fn sent_units_of(user: User, edit tx: Tx, child: Child) -> List<Int> {
+  tx.all<Int>(
+    "select unit_id from {access.sent_units(user)} where child_id = {child.id} order by 1"
+  )
+}
+
+data PlanView is Json { units: List<Int>, spare_days: Int, sent: List<Int>, excused: List<Excusal> }
 
 fn show_plan(user: User, edit tx: Tx, id: Int) -> PlanView {
   child = families.find_child(user, edit tx, id)
@@ -44,6 +50,7 @@ fn show_plan(user: User, edit tx: Tx, id: Int) -> PlanView {
   PlanView {
     units: plan.units,
     spare_days: plan.spare_days,
+    sent: sent_units_of(user, edit tx, child),
     excused: excusals_of(user, edit tx, child),
   }
 }

@@ -8,7 +8,7 @@ test "only the child's teacher sets the plan" {
     (kelly, tran) = (add_home("Kelly"), add_home("Tran"))
     (sums, bugs) = (set_unit(kelly.teacher, "SUMS", [3]), set_unit(tran.teacher, "BUGS", [4]))
     path = "/children/{kelly.child}/plan"
-    expect kelly.tutor.get(path).body == `{"units":[],"spare_days":7,"excused":[]}`
+    expect kelly.tutor.get(path).body == `{"units":[],"spare_days":7,"sent":[],"excused":[]}`
 
     school.set_plan(kelly, [sums])
     school.set_plan(kelly, [bugs, sums], spare_days: 14)
@@ -17,7 +17,7 @@ test "only the child's teacher sets the plan" {
     expect tran.teacher.put(path, `{"units":[]}`).status() == 404
     expect kelly.teacher.put(path, `{"units":[1,1]}`).status() == 400
     expect kelly.teacher.put(path, `{"units":[9]}`).text_at("code") == "unknown_unit"
-    expect kelly.tutor.get(path).body == `{"units":[2,1],"spare_days":14,"excused":[]}`
+    expect kelly.tutor.get(path).body == `{"units":[2,1],"spare_days":14,"sent":[],"excused":[]}`
   })
 }
 

@@ -2,9 +2,10 @@
 // Monday 2027-03-01.
 import json
 import server/db { Schema }
-import server/scenarios { Reply, TestClient, as_user }
+import server/scenarios { Reply, TestClient, as_user, checkpoint, move_clock }
 import server/test_db
 import ./database
+import ./days { march }
 import ./main
 
 const admin_token: Str = "the admin's token for tests"
@@ -98,4 +99,16 @@ pub fn set_unit(
 pub fn set_plan(home: Home, units: [Int], spare_days: Int = 7) {
   body = json.object().put("units", units).put("spare_days", spare_days).finish()
   expect home.teacher.put("/children/{home.child}/plan", body).status() == 204
+}
+
+pub fn send_pack(home: Home) -> Reply { office().post("/children/{home.child}/packs", "") }
+
+// Lists one field of each entry of a list in the reply.
+pub fn column(reply: Reply, list: Str, field: Str) -> List<Text> {
+  List.filled_by(reply.int_at("{list}.size"), at => reply.text_at("{list}.{at}.{field}"))
+}
+
+// Moves on to midday at the school.
+pub fn go_to_march(day: Int) {
+  move_clock(march(day).start_of_day() + 150m - Moment.from_ms(checkpoint().at))
 }

@@ -1,0 +1,101 @@
+// Staff look at a child's next pack, and pack it.
+import error
+import json { Json }
+import sql { Row }
+import time { Date }
+import server/db { Tx }
+import server/http { Created }
+import server/row
+import server/row_ids { Id }
+import server/verbs { Verbs }
+import ./access { Items, Packs, Staff, User }
+import ./families { Child }
+import ./mailbag { Proposal }
+import ./records { Item, Outlook }
+import ./units { Kind }
+
+pub fn add_routes(edit router: http.Router<Text>) {
+  router.change("POST /children/:id/packs", send_pack)
+  router.query("GET /packs/:id", show_pack)
+}
+
+// One thing to put in the bag. `note` is the teacher's, on a resubmission.
+data Line { piece_id: Int, code: Text, title: Text, replaces_id: Int? = none, note: Text? = none }
+
+fn lines(outlook: Outlook, proposal: Proposal) -> List<Line> {
+  resends = outlook.resends.map(item => Line {
+    piece_id: item.piece_id,
+    code: item.code,
+    title: item.title,
+    replaces_id: item.id.value,
+    note: item.note,
+  })
+
+  pieces = proposal.units.flat_map(unit => outlook.unsent[unit.id].pieces)
+  resends
+    + pieces.map(piece => Line { piece_id: piece.id.value, code: piece.code, title: piece.title })
+}
+
+fn propose(staff: Staff, edit tx: Tx, child: Child) -> (Outlook, Proposal) {
+  if not child.is_enrolled {
+    fail error.conflict("that child isn't enrolled", code: "not_enrolled")
+  }
+
+  outlook = records.outlook(staff.user, edit tx, child)
+  proposal = outlook.situation.proposal()
+    else fail error.conflict("the family has no mail day whose bag is open", code: "no_mail_day")
+  (outlook, proposal)
+}
+
+data NewItem is Row { child_id: Int, pack_id: Int, piece_id: Int, replaces_id: Int?, note: Text? }
+data SentUnit is Row { child_id: Int, unit_id: Int }
+
+fn send_pack(staff: Staff, edit tx: Tx, id: Int) -> Created<Slip> {
+  (outlook, proposal) = propose(staff, edit tx, families.find_child(staff.user, edit tx, id))
+  contents = lines(outlook, proposal)
+  if contents.is_empty() {
+    fail error.conflict("there's nothing to pack", code: "nothing_to_pack")
+  }
+
+  pack = proposal.pack
+  pack_id = row.required(tx.execute_one<Int>("""
+    insert into {access.editable_packs(staff)} (child_id, packed_on, study_days, finish_by)
+    values ({id}, {pack.packed_on}, {pack.study_days}, {pack.finish_by}) returning id
+    """))
+  _ = tx.insert_all(
+    access.editable_sent_units(staff),
+    proposal.units.map(unit => SentUnit { child_id: id, unit_id: unit.id }),
+  )
+  _ = tx.insert_all(
+    access.items(staff.user),
+    contents.map(line => NewItem {
+      child_id: id,
+      pack_id,
+      piece_id: line.piece_id,
+      replaces_id: line.replaces_id,
+      note: line.note,
+    }),
+  )
+
+  Created(show_pack(staff.user, edit tx, pack_id))
+}
+
+// A packing slip, which has the number for each item's label.
+data Slip is Json { id: Id<Packs>, child_id: Int, packed_on: Date, items: List<Label> }
+
+data Label is Row {
+  id: Id<Items>,
+  code: Text,
+  title: Text,
+  kind: Kind,
+  replaces_id: Int?,
+  note: Text?,
+}
+
+data Heading is Row { id: Id<Packs>, child_id: Int, packed_on: Date }
+
+fn show_pack(user: User, edit tx: Tx, id: Int) -> Slip {
+  pack = error.found(tx.find<Heading>(access.packs(user), id))
+  items = tx.all<Label>("select * from {records.items(user)} where pack_id = {id} order by id")
+  Slip { id: pack.id, child_id: pack.child_id, packed_on: pack.packed_on, items }
+}

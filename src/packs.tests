@@ -1,0 +1,78 @@
+import tasks
+import server/scenarios
+import ./school {
+  add_home, cancel_planes, column, go_to_march, office, set_plan, set_unit, with_server,
+}
+
+with scenarios
+
+test "each pack has the units that will keep the child busy, prerequisites first" {
+  with_server(() => {
+    home = add_home("Kelly")
+    sums = set_unit(home.teacher, "SUMS", [3, 4])
+    bugs = set_unit(home.teacher, "BUGS", [7], needs: [sums], has_kit: true)
+    maps = set_unit(home.teacher, "MAPS", [7])
+    set_plan(home, [bugs, sums, maps, set_unit(home.teacher, "STARS", [7])])
+
+    first = school.send_pack(home)
+    expect column(first, "items", "code") == ["SUMS-1", "SUMS-2", "BUGS-1", "BUGS-KIT"]
+    expect home.tutor.get("/packs/{first.int_at("id")}").body == first.body
+    expect school.send_pack(home).text_at("code") == "nothing_to_pack"
+
+    go_to_march(9)
+    expect column(school.send_pack(home), "items", "code") == ["MAPS-1"]
+    expect home.tutor.get("/children/{home.child}/plan").json_at("sent") == "[1,2,3]"
+  })
+}
+
+test "a unit waits until its prerequisite is excused" {
+  with_server(() => {
+    home = add_home("Kelly")
+    sums = set_unit(home.teacher, "SUMS", [3])
+    set_plan(home, [set_unit(home.teacher, "BUGS", [7], needs: [sums])])
+    expect school.send_pack(home).text_at("code") == "nothing_to_pack"
+
+    _ = home.teacher.put("/children/{home.child}/excused-units/{sums}", `{"reason":"Knows it"}`)
+    expect column(school.send_pack(home), "items", "code") == ["BUGS-1"]
+  })
+}
+
+test "nothing is packed by a tutor, without a plane, or for a child who has left" {
+  with_server(() => {
+    home = add_home("Kelly")
+    set_plan(home, [set_unit(home.teacher, "SUMS", [3])])
+    expect home.tutor.post("/children/{home.child}/packs", "").status() == 403
+
+    cancel_planes(home.family, "2027-01-01", "2027-12-31")
+    expect school.send_pack(home).text_at("code") == "no_mail_day"
+
+    left =
+      json.object().put("name", "Mia").put("teacher_id", home.teacher_id).put("is_enrolled", false)
+    _ = office().put("/children/{home.child}", left.finish())
+    expect school.send_pack(home).text_at("code") == "not_enrolled"
+  })
+}
+
+test "when a teacher and the office pack at once, one pack goes" {
+  with_server(() => {
+    home = add_home("Kelly")
+    set_plan(home, ["A", "B", "C"].map(name => set_unit(home.teacher, name, [14])))
+    staff = [home.teacher, office(), office()]
+    statuses = simulate(only: [], () => {
+      tasks.map_index(3, i => staff[i].post("/children/{home.child}/packs", "").status())
+    })
+
+    expect statuses.sorted() == [201, 409, 409]
+    expect home.tutor.get("/children/{home.child}/plan").json_at("sent") == "[1]"
+  })
+}
+
+test "a retry gets the pack whose reply was lost" {
+  with_server(() => {
+    home = add_home("Kelly")
+    set_plan(home, [set_unit(home.teacher, "SUMS", [3])])
+    (clerk, path) = (office().with_header("idempotency-key", "k"), "/children/{home.child}/packs")
+    _ = simulate(only: [:lost_reply], () => clerk.post(path, ""))
+    expect column(clerk.post(path, ""), "items", "code") == ["SUMS-1"]
+  })
+}

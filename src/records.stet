@@ -1,0 +1,90 @@
+// Reads a child's rows into the plain values that the rules decide on.
+import sql { Row }
+import server/db { Tx }
+import server/row_ids { Id }
+import ./access { Items, User }
+import ./calendar
+import ./choosing { Candidate }
+import ./deadlines { Pack }
+import ./families { Child }
+import ./fields { Days }
+import ./mail_days
+import ./mailbag { SentPack, Situation }
+import ./plans
+import ./tracking { History }
+import ./units { Unit }
+
+// One copy of a piece, which was sent to one child. Its id is the number on its label.
+pub data Item is Row {
+  id: Id<Items>,
+  child_id: Int,
+  pack_id: Int,
+  piece_id: Int,
+  code: Text,
+  title: Text,
+  days: Days,
+  replaces_id: Int?,
+  note: Text?,
+  history: History,
+}
+
+pub fn items(user: User) -> sql.Rows<Item> {
+  """
+    select item.*, piece.code, piece.title, piece.kind, piece.days,
+      exists (select 1 from {access.items(user)} later where later.replaces_id = item.id)
+        as is_replaced
+    from {access.items(user)} join {access.pieces()} on piece.id = item.piece_id
+    """
+}
+
+// Leaves out most of the items that are done with, which are nearly all of them.
+pub fn unsettled_items(user: User, edit tx: Tx, child: Child) -> List<Item> {
+  tx.all<Item>("""
+    select * from {items(user)}
+    where child_id = {child.id} and (returned_on is null or is_resubmission_asked) order by id
+    """)
+}
+
+data PackRow is Row { id: Int, pack: Pack }
+
+fn packs_of(user: User, edit tx: Tx, child: Child) -> List<PackRow> {
+  tx.all<PackRow>("select * from {access.packs(user)} where child_id = {child.id} order by id")
+}
+
+// A child's situation, with the rows that it stands for. `unsent` has the units of its plan.
+pub data Outlook { situation: Situation, resends: List<Item>, unsent: Map<Int, Unit> }
+
+pub fn outlook(user: User, edit tx: Tx, child: Child) -> Outlook {
+  plan = plans.plan_of(user, edit tx, child)
+  var cleared = Set.of(plans.sent_units_of(user, edit tx, child))
+  cleared.extend(plans.excusals_of(user, edit tx, child).map(excusal => excusal.unit_id))
+  unsent_ids = plan.units.filter(id => not cleared.has(id))
+  unsent = Map.of(units.load(edit tx, unsent_ids), unit => (unit.id.value, unit))
+
+  unsettled = unsettled_items(user, edit tx, child)
+  resends = unsettled.filter(item => item.history.needs_resending())
+  to_do = unsettled.filter(item => item.history.state() is :open and item.history.mailed_on is none)
+
+  situation = Situation {
+    today: calendar.today(),
+    runs: mail_days.runs_of(user, edit tx, child.family_id),
+    sent: packs_of(user, edit tx, child).map(row => SentPack {
+      pack: row.pack,
+      open_days: to_do.sum(item => if item.pack_id == row.id { Int(item.days) } else { 0 }),
+    }),
+    resend_days: resends.sum(item => item.days),
+    plan: unsent_ids.map(id => candidate(unsent[id])),
+    cleared,
+    spare_days: plan.spare_days,
+  }
+
+  Outlook { situation, resends, unsent }
+}
+
+fn candidate(unit: Unit) -> Candidate {
+  Candidate {
+    id: unit.id.value,
+    prerequisites: unit.prerequisites,
+    days: unit.pieces.sum(piece => piece.days),
+  }
+}
