@@ -136,5 +136,16 @@ pub Migrations is db.Schema {
               where excusal.child_id = new.child_id and excusal.unit_id = need.needs_id))
         """,
     ),
+    db_rules.on_delete(
+      "needed_excusals_stay",
+      "excusal",
+      """
+        exists (select 1 from excusal where child_id = old.child_id and unit_id = old.unit_id)
+          or not exists (
+            select 1 from prerequisite need join sent_unit sent on sent.unit_id = need.unit_id
+            where need.needs_id = old.unit_id and sent.child_id = old.child_id)
+        """,
+      message: "a unit that needs this one has already been sent",
+    ),
   ]
 }

@@ -73,6 +73,9 @@ data Excuse is Json { reason: Note }
 fn excuse_unit(teacher: Teacher, edit tx: Tx, id: Int, unit_id: Int, excuse: Excuse) {
   child = families.find_child(teacher.user, edit tx, id)
   _ = error.found(tx.one<Int>("select id from {access.units()} where id = {unit_id}"))
+  if sent_units_of(teacher.user, edit tx, child).has(unit_id) {
+    fail error.conflict("that unit has been sent, so excuse its items", code: "already_sent")
+  }
 
   excusals = access.editable_excusals(teacher)
   tx.execute("delete from {excusals} where child_id = {child.id} and unit_id = {unit_id}")
@@ -81,6 +84,7 @@ fn excuse_unit(teacher: Teacher, edit tx: Tx, id: Int, unit_id: Int, excuse: Exc
     """)
 }
 
+// The database refuses this if a unit has been sent on the strength of the excusal.
 fn withdraw_excusal(teacher: Teacher, edit tx: Tx, id: Int, unit_id: Int) {
   tx.must_change(
     "delete from {access.editable_excusals(teacher)} where child_id = {id} and unit_id = {unit_id}"

@@ -1,3 +1,4 @@
+import tasks
 import server/scenarios
 import ./school { add_home, office, set_unit, with_server }
 
@@ -34,5 +35,37 @@ test "a teacher excuses a unit, and can take that back" {
     expect tran.teacher.delete(path).status() == 404
     expect kelly.teacher.delete(path).status() == 204
     expect kelly.teacher.delete(path).status() == 404
+  })
+}
+
+test "an excusal that a pack relied on stays, and a unit that was sent can't be excused" {
+  with_server(() => {
+    home = add_home("Kelly")
+    sums = set_unit(home.teacher, "SUMS", [3])
+    bugs = set_unit(home.teacher, "BUGS", [3], needs: [sums])
+    school.set_plan(home, [sums, bugs])
+    path = "/children/{home.child}/excused-units"
+    _ = home.teacher.put("{path}/{sums}", `{"reason":"Done"}`)
+    expect school.send_pack(home).int_at("items.size") == 1
+
+    expect home.teacher.delete("{path}/{sums}").status() == 409
+    expect home.teacher.put("{path}/{sums}", `{"reason":"Done last year"}`).status() == 204
+    expect home.teacher.put("{path}/{bugs}", `{"reason":"Done"}`).text_at("code") == "already_sent"
+  })
+}
+
+test "a pack and a withdrawn excusal can't cross" {
+  with_server(() => {
+    home = add_home("Kelly")
+    sums = set_unit(home.teacher, "SUMS", [3])
+    school.set_plan(home, [set_unit(home.teacher, "BUGS", [3], needs: [sums])])
+    path = "/children/{home.child}/excused-units/{sums}"
+    _ = home.teacher.put(path, `{"reason":"Done"}`)
+
+    statuses = simulate(only: [], () => {
+      tasks.all(() => school.send_pack(home).status(), () => home.teacher.delete(path).status())
+    })
+
+    expect statuses == (201, 409) or statuses == (409, 204)
   })
 }
