@@ -10,11 +10,13 @@ import server/row_ids { Id }
 import server/verbs { Verbs }
 import ./access { Items, Packs, Staff, User }
 import ./families { Child }
+import ./mail { Run }
 import ./mailbag { Proposal }
 import ./records { Item, Outlook }
 import ./units { Kind }
 
 pub fn add_routes(edit router: http.Router<Text>) {
+  router.query("GET /children/:id/next-pack", show_next_pack)
   router.change("POST /children/:id/packs", send_pack)
   router.query("GET /packs/:id", show_pack)
 }
@@ -45,6 +47,40 @@ fn propose(staff: Staff, edit tx: Tx, child: Child) -> (Outlook, Proposal) {
   proposal = outlook.situation.proposal()
     else fail error.conflict("the family has no mail day whose bag is open", code: "no_mail_day")
   (outlook, proposal)
+}
+
+data HeldBack { unit_id: Int, title: Text, needs: List<Int> }
+
+data NextPack is Json {
+  run: Run,
+  study_days: Int,
+  finish_by: Date,
+  items: List<Line>,
+  days_short: Int,
+  held_back: List<HeldBack>,
+}
+
+fn show_next_pack(staff: Staff, edit tx: Tx, id: Int) -> NextPack {
+  (outlook, proposal) = propose(staff, edit tx, families.find_child(staff.user, edit tx, id))
+  NextPack {
+    run: proposal.run,
+    study_days: proposal.pack.study_days,
+    finish_by: proposal.pack.finish_by,
+    items: lines(outlook, proposal),
+    days_short: proposal.days_short,
+    held_back: if proposal.days_short > 0 { held_back(outlook, proposal) } else { [] },
+  }
+}
+
+// The planned units that a short pack leaves behind, with the prerequisites that each still needs.
+fn held_back(outlook: Outlook, proposal: Proposal) -> List<HeldBack> {
+  var cleared = copy outlook.situation.cleared
+  cleared.extend(proposal.units.map(unit => unit.id))
+  outlook.situation.plan.filter(unit => not cleared.has(unit.id)).map(unit => HeldBack {
+    unit_id: unit.id,
+    title: outlook.unsent[unit.id].title,
+    needs: unit.prerequisites.filter(need => not cleared.has(need)),
+  })
 }
 
 data NewItem is Row { child_id: Int, pack_id: Int, piece_id: Int, replaces_id: Int?, note: Text? }

@@ -76,3 +76,33 @@ test "a retry gets the pack whose reply was lost" {
     expect column(clerk.post(path, ""), "items", "code") == ["SUMS-1"]
   })
 }
+
+test "the preview shows what would be packed, and what's holding a short pack back" {
+  with_server(() => {
+    home = add_home("Kelly")
+    (sums, maps) = (set_unit(home.teacher, "SUMS", [3]), set_unit(home.teacher, "MAPS", [4]))
+    set_plan(home, [set_unit(home.teacher, "BUGS", [7], needs: [sums, maps]), maps])
+    path = "/children/{home.child}/next-pack"
+    expect home.tutor.get(path).status() == 403
+
+    next = home.teacher.get(path)
+    expect next.text_at("run.closes_on") == "2027-03-02"
+      and next.text_at("finish_by") == "2027-03-08"
+    expect next.int_at("days_short") == 10
+    expect next.json_at("held_back") == `[{"unit_id":3,"title":"BUGS","needs":[1]}]`
+    expect column(next, "items", "code") == column(school.send_pack(home), "items", "code")
+  })
+}
+
+// In Darwin, 14:30 UTC is midnight.
+test "a bag closes at the end of the school's day" {
+  with_server(() => {
+    home = add_home("Kelly")
+    path = "/children/{home.child}/next-pack"
+    go_to_march(2)
+    scenarios.move_clock(11h + 59m)
+    expect office().get(path).text_at("run.lands_on") == "2027-03-04"
+    scenarios.move_clock(2m)
+    expect office().get(path).text_at("run.lands_on") == "2027-03-11"
+  })
+}
