@@ -13,6 +13,7 @@ import ./accounts
 import ./calendar
 import ./database
 import ./families
+import ./items
 import ./mail_days
 import ./packs
 import ./plans
@@ -25,6 +26,7 @@ fn add_routes(edit router: http.Router<Text>) {
   units.add_routes(edit router)
   plans.add_routes(edit router)
   packs.add_routes(edit router)
+  items.add_routes(edit router)
   router.health("/healthz", () => true)
 }
 

@@ -1,13 +1,15 @@
 // Reads a child's rows into the plain values that the rules decide on.
 import sql { Row }
+import time { Date }
 import server/db { Tx }
 import server/row_ids { Id }
 import ./access { Items, User }
 import ./calendar
 import ./choosing { Candidate }
-import ./deadlines { Pack }
+import ./deadlines { Pack, Standing }
 import ./families { Child }
 import ./fields { Days }
+import ./mail { Run }
 import ./mail_days
 import ./mailbag { SentPack, Situation }
 import ./plans
@@ -19,6 +21,7 @@ pub data Item is Row {
   id: Id<Items>,
   child_id: Int,
   pack_id: Int,
+  packed_on: Date,
   piece_id: Int,
   code: Text,
   title: Text,
@@ -30,10 +33,12 @@ pub data Item is Row {
 
 pub fn items(user: User) -> sql.Rows<Item> {
   """
-    select item.*, piece.code, piece.title, piece.kind, piece.days,
+    select item.*, pack.packed_on, piece.code, piece.title, piece.kind, piece.days,
       exists (select 1 from {access.items(user)} later where later.replaces_id = item.id)
         as is_replaced
-    from {access.items(user)} join {access.pieces()} on piece.id = item.piece_id
+    from {access.items(user)}
+      join {access.pieces()} on piece.id = item.piece_id
+      join {access.packs(user)} on pack.id = item.pack_id
     """
 }
 
@@ -49,6 +54,21 @@ data PackRow is Row { id: Int, pack: Pack }
 
 fn packs_of(user: User, edit tx: Tx, child: Child) -> List<PackRow> {
   tx.all<PackRow>("select * from {access.packs(user)} where child_id = {child.id} order by id")
+}
+
+// All that the deadlines of a child's items depend on.
+pub type Timeline { today: Date, runs: List<Run>, packs: List<Pack>, by_id: Map<Int, Pack> }
+
+pub fn timeline(user: User, edit tx: Tx, child: Child) -> Timeline {
+  by_id = Map.of(packs_of(user, edit tx, child), row => (row.id, row.pack))
+  runs = mail_days.runs_of(user, edit tx, child.family_id)
+  Timeline { today: calendar.today(), runs, packs: by_id.values(), by_id }
+}
+
+// Returns none unless the item is open.
+pub fn Timeline.standing(self, item: Item) -> Standing? {
+  if item.history.state() is not :open { return none }
+  deadlines.standing(@by_id[item.pack_id], item.history.mailed_on, @packs, @runs, @today)
 }
 
 // A child's situation, with the rows that it stands for. `unsent` has the units of its plan.

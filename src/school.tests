@@ -112,3 +112,23 @@ pub fn column(reply: Reply, list: Str, field: Str) -> List<Text> {
 pub fn go_to_march(day: Int) {
   move_clock(march(day).start_of_day() + 150m - Moment.from_ms(checkpoint().at))
 }
+
+// The child's first pack has gone, with a week each of NAME-1 and NAME-2, and NAME-KIT. It lands on
+// March 4, should be mailed on the 18th, and is due back on the 22nd. Returns its items' ids too.
+pub fn add_busy_home(name: Str) -> (Home, List<Int>) {
+  home = add_home(name)
+  set_plan(home, [set_unit(home.teacher, name, [7, 7], has_kit: true)])
+  slip = send_pack(home)
+  (home, List.filled_by(3, at => slip.int_at("items.{at}.id")))
+}
+
+// Each item's progress if it's open, and otherwise its state.
+pub fn statuses(home: Home) -> List<Text> {
+  listed = home.tutor.get("/children/{home.child}/items")
+  var found = column(listed, "items", "state")
+  for at in 0..found.size {
+    if found[at] == "open" { found[at] = listed.text_at("items.{at}.mail.progress") }
+  }
+
+  found
+}

@@ -1,0 +1,46 @@
+import server/scenarios
+import ./school {
+  add_busy_home, add_home, cancel_planes, go_to_march, office, statuses, with_server,
+}
+
+with scenarios
+
+test "a pack's items are open, and overdue only once their bag has come without them" {
+  with_server(() => {
+    (home, _) = add_busy_home("Kelly")
+    path = "/children/{home.child}/items"
+    listed = home.tutor.get(path)
+    expect listed.json_at("tally") == `{"sent":3,"open":3,"returned":0,"excused":0,"lost":0}`
+    expect listed.json_at("items.0.mail")
+      == `{"progress":"outbound","lands_on":"2027-03-04","mail_by":"2027-03-18","due_back_on":"2027-03-22"}`
+    expect home.tutor.get("{path}?state=open").int_at("items.size") == 3
+    expect home.tutor.get("{path}?state=lost").int_at("items.size") == 0
+    expect add_home("Tran").tutor.get(path).status() == 404
+
+    for (day, status) in [
+      (4, "with_child"),
+      (18, "traveling"),
+      (22, "traveling"),
+      (23, "overdue"),
+    ] {
+      go_to_march(day)
+      expect statuses(home) == [status, status, status]
+    }
+  })
+}
+
+test "work stops being overdue when the office learns that a plane never came" {
+  with_server(() => {
+    (home, _) = add_busy_home("Kelly")
+    go_to_march(23)
+    cancel_planes(home.family, "2027-03-18", "2027-03-18")
+    expect statuses(home)[0] == "with_child"
+    go_to_march(30)
+    expect statuses(home)[0] == "overdue"
+
+    // The pack itself was held up for two weeks.
+    cancel_planes(home.family, "2027-03-04", "2027-03-11")
+    expect office().get("/children/{home.child}/items").text_at("items.0.mail.mail_by")
+      == "2027-04-08"
+  })
+}
