@@ -17,6 +17,7 @@ import ./items
 import ./mail_days
 import ./packs
 import ./plans
+import ./reports
 import ./units
 
 fn add_routes(edit router: http.Router<Text>) {
@@ -27,6 +28,7 @@ fn add_routes(edit router: http.Router<Text>) {
   plans.add_routes(edit router)
   packs.add_routes(edit router)
   items.add_routes(edit router)
+  reports.add_routes(edit router)
   router.health("/healthz", () => true)
 }
 

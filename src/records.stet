@@ -1,4 +1,5 @@
-// Reads a child's rows into the plain values that the rules decide on.
+// Reads a child's rows into the plain values that the rules decide on, and saves an item's changes.
+import error
 import sql { Row }
 import time { Date }
 import server/db { Tx }
@@ -13,7 +14,7 @@ import ./mail { Run }
 import ./mail_days
 import ./mailbag { SentPack, Situation }
 import ./plans
-import ./tracking { History }
+import ./tracking { Event, History }
 import ./units { Unit }
 
 // One copy of a piece, which was sent to one child. Its id is the number on its label.
@@ -40,6 +41,33 @@ pub fn items(user: User) -> sql.Rows<Item> {
       join {access.pieces()} on piece.id = item.piece_id
       join {access.packs(user)} on pack.id = item.pack_id
     """
+}
+
+pub fn find_item(user: User, edit tx: Tx, id: Int) -> Item {
+  error.found(tx.find<Item>(items(user), id))
+}
+
+// Every change to an item's history is made here. Fails with 409 if the event can't happen to it.
+pub fn record(user: User, edit tx: Tx, item: Item, event: Event) {
+  next = item.history.after(event) else fail refusal(item)
+  tx.must_change("""
+    update {access.items(user)}
+    set mailed_on = {next.mailed_on}, returned_on = {next.returned_on},
+      excused_on = {next.excused_on}, lost_on = {next.lost_on},
+      is_resubmission_asked = {next.is_resubmission_asked}
+    where id = {item.id}
+    """)
+}
+
+fn refusal(item: Item) -> error.Error {
+  (id, state) = (item.id.value, item.history.state())
+  if item.history.is_replaced {
+    error.conflict("item {id} is {state}, and has been sent again", code: "already_resent")
+  } else if item.history.is_resubmission_asked {
+    error.conflict("item {id} is {state}, and is to be sent again", code: "wrong_state")
+  } else {
+    error.conflict("item {id} is {state}", code: "wrong_state")
+  }
 }
 
 // Leaves out most of the items that are done with, which are nearly all of them.

@@ -132,3 +132,7 @@ pub fn statuses(home: Home) -> List<Text> {
 
   found
 }
+
+pub fn report_mailed(home: Home, items: [Int]) -> Reply {
+  home.tutor.post("/mailings", json.object().put("items", items).finish())
+}

@@ -1,0 +1,56 @@
+// What people report about an item: that it's been mailed, that it's lost, or that it's excused.
+import error
+import json { Json }
+import server/db { Tx }
+import server/http
+import server/verbs { Verbs }
+import ./access { Teacher, User }
+import ./calendar
+import ./fields { Day, Note }
+import ./records
+
+// Staff can report for a tutor, who may have rung or radioed.
+pub fn add_routes(edit router: http.Router<Text>) {
+  router.change("POST /mailings", report_mailed)
+  router.change("DELETE /items/:id/mailing", undo_mailing)
+  router.change("POST /items/:id/loss", report_lost)
+  router.change("POST /items/:id/excusal", excuse)
+}
+
+type Labels = List<Int> where 1 <= it.size <= 200
+
+// `mailed_on` is the day that the items went into the station's bag.
+data Mailing is Json { items: Labels, mailed_on: Day? = none }
+
+fn report_mailed(user: User, edit tx: Tx, mailing: Mailing) {
+  day = calendar.past_day(mailing.mailed_on)
+  for id in mailing.items {
+    item = records.find_item(user, edit tx, id)
+    error.check(
+      item.packed_on <= day,
+      "item {id} hadn't been packed by then",
+      code: "before_packing",
+    )
+    records.record(user, edit tx, item, :mail(day))
+  }
+}
+
+fn undo_mailing(user: User, edit tx: Tx, id: Int) {
+  records.record(user, edit tx, records.find_item(user, edit tx, id), :undo_mail)
+}
+
+fn report_lost(user: User, edit tx: Tx, id: Int) {
+  records.record(user, edit tx, records.find_item(user, edit tx, id), :lose(calendar.today()))
+}
+
+data Excuse is Json { reason: Note }
+
+fn excuse(teacher: Teacher, edit tx: Tx, id: Int, given: Excuse) {
+  item = records.find_item(teacher.user, edit tx, id)
+  records.record(teacher.user, edit tx, item, :excuse(calendar.today()))
+  set_note(teacher, edit tx, id, given.reason)
+}
+
+fn set_note(teacher: Teacher, edit tx: Tx, id: Int, note: Str?) {
+  tx.must_change("update {access.items(teacher.user)} set note = {note} where id = {id}")
+}

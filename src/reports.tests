@@ -1,0 +1,62 @@
+import server/scenarios
+import ./school { add_busy_home, column, go_to_march, office, send_pack, statuses, with_server }
+
+with scenarios
+
+test "mailed work is traveling until its bag is in, and then missing and not overdue" {
+  with_server(() => {
+    (home, items) = add_busy_home("Kelly")
+    go_to_march(10)
+    expect school.report_mailed(home, [items[0]]).status() == 204
+    go_to_march(15)
+    expect statuses(home) == ["traveling", "with_child", "with_child"]
+    go_to_march(23)
+    expect statuses(home) == ["missing", "overdue", "overdue"]
+
+    expect school.report_mailed(home, items[1..]).status() == 204
+    expect home.tutor.delete("/items/{items[2]}/mailing").status() == 204
+    expect statuses(home) == ["missing", "traveling", "overdue"]
+  })
+}
+
+test "a mailing with a wrong item or day is refused whole" {
+  with_server(() => {
+    ((home, items), (_, others)) = (add_busy_home("Kelly"), add_busy_home("Tran"))
+    go_to_march(10)
+    _ = home.tutor.post("/items/{items[1]}/loss", "")
+    _ = home.teacher.post("/items/{items[1]}/excusal", `{"reason":"Done on air"}`)
+
+    expect school.report_mailed(home, [items[0], others[0]]).status() == 404
+    expect school.report_mailed(home, [items[0], items[1]]).text_at("code") == "wrong_state"
+    dated = `{"items":[1],"mailed_on":"DAY"}`
+    expect home.tutor.post("/mailings", dated.replace("DAY", "2027-03-11")).text_at("code")
+      == "future_day"
+    expect home.tutor.post("/mailings", dated.replace("DAY", "2027-02-28")).text_at("code")
+      == "before_packing"
+    expect statuses(home) == ["with_child", "excused", "with_child"]
+
+    expect office().post("/mailings", dated.replace("DAY", "2027-03-04")).status() == 204
+    expect statuses(home)[0] == "missing"
+  })
+}
+
+test "lost work goes in the next pack, once, unless the teacher excuses it" {
+  with_server(() => {
+    (home, items) = add_busy_home("Kelly")
+    go_to_march(8)
+    for id in items {
+      expect home.tutor.post("/items/{id}/loss", "").status() == 204
+    }
+
+    expect home.tutor.post("/items/{items[1]}/excusal", `{"reason":"Please"}`).status() == 403
+    expect home.teacher.post("/items/{items[1]}/excusal", `{"reason":"Done on air"}`).status()
+      == 204
+
+    slip = send_pack(home)
+    expect column(slip, "items", "code") == ["KELLY-1"]
+    expect slip.int_at("items.0.replaces_id") == items[0]
+    expect send_pack(home).text_at("code") == "nothing_to_pack"
+    expect school.report_mailed(home, [items[0]]).text_at("code") == "already_resent"
+    expect statuses(home) == ["lost", "excused", "lost", "outbound"]
+  })
+}
