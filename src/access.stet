@@ -276,3 +276,18 @@ pub Items is row_ids.Table {
 pub fn items(user: User) -> Writable<Items, Everyone> {
   Items.rows().restrict_to("child_id in (select child.id from {children(user)})")
 }
+
+// Only the office sees its log of arrivals.
+pub type Arrivals {}
+
+Arrivals is tables.Shared {
+  name = "arrival"
+  fixed = ["family_id"]
+}
+
+pub Arrivals is row_ids.Table {
+  Key = Int
+  fn column() -> row_ids.Column { Arrivals.whole().ids_in("id") }
+}
+
+pub fn arrivals(_: Office) -> Writable<Arrivals, Everyone> { Arrivals.rows() }

@@ -147,5 +147,29 @@ pub Migrations is db.Schema {
         """,
       message: "a unit that needs this one has already been sent",
     ),
+    db.step(
+      "create_arrival",
+      """
+        create table arrival (
+          id bigserial primary key,
+          family_id bigint not null references family,
+          arrived_on date not null,
+          label bigint,
+          code text,
+          child_id bigint references child,
+          note text,
+          item_id bigint references item constraint credited_once unique,
+          outcome text not null,
+          check ((outcome = 'matched') = (item_id is not null)));
+        create index unmatched_arrival on arrival (id) where item_id is null;
+        create index unsettled_item on item (child_id, id)
+          where returned_on is null or is_resubmission_asked
+        """,
+    ),
+    db_rules.always(
+      "returned_items_arrived",
+      "item",
+      "returned_on is not distinct from (select arrived_on from arrival where item_id = item.id)",
+    ),
   ]
 }

@@ -24,6 +24,7 @@ test "the database keeps the rules about what's sent" {
 
     expect is_refused("delete from item")
     expect is_refused("delete from sent_unit")
+    expect is_refused("update item set returned_on = '2027-03-01'")
     expect is_refused("insert into sent_unit values (1, 1)")
     expect is_refused("insert into sent_unit values (1, 3)")
     expect not is_refused("insert into sent_unit values (1, 3), (1, 2)")

@@ -10,6 +10,7 @@ import server/db { Db }
 import server/http
 import ./access
 import ./accounts
+import ./arrivals
 import ./calendar
 import ./database
 import ./families
@@ -29,6 +30,7 @@ fn add_routes(edit router: http.Router<Text>) {
   packs.add_routes(edit router)
   items.add_routes(edit router)
   reports.add_routes(edit router)
+  arrivals.add_routes(edit router)
   router.health("/healthz", () => true)
 }
 

@@ -136,3 +136,8 @@ pub fn statuses(home: Home) -> List<Text> {
 pub fn report_mailed(home: Home, items: [Int]) -> Reply {
   home.tutor.post("/mailings", json.object().put("items", items).finish())
 }
+
+// `pieces` is a JSON list.
+pub fn log_bag(home: Home, pieces: Str) -> Reply {
+  office().post("/families/{home.family}/arrivals", "\{\"pieces\":{pieces}}")
+}

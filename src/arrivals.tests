@@ -1,0 +1,92 @@
+import tasks
+import server/scenarios
+import ./school { Home, add_busy_home, column, enrol, go_to_march, office, statuses, with_server }
+
+with scenarios
+
+fn outcomes(home: Home, pieces: Str) -> List<Text> {
+  column(school.log_bag(home, pieces), "arrivals", "outcome")
+}
+
+// A second child of the family, who has been sent the same unit.
+fn add_sibling(home: Home) -> Home {
+  sibling = Home { ..home, child: enrol("Sibling", home.family, home.teacher_id) }
+  school.set_plan(sibling, [1])
+  expect school.send_pack(sibling).status() == 201
+  sibling
+}
+
+test "a pack comes back a few pieces at a time" {
+  with_server(() => {
+    (home, _) = add_busy_home("Kelly")
+    go_to_march(15)
+    expect outcomes(home, `[{"code":"kelly-2"}]`) == ["matched"]
+    expect statuses(home) == ["with_child", "returned", "with_child"]
+
+    go_to_march(22)
+    expect outcomes(home, `[{"label":3},{"label":3},{"code":"KELLY-2"},{"note":"A drawing"}]`)
+      == ["matched", "not_awaited", "not_awaited", "unidentified"]
+    expect statuses(home) == ["traveling", "returned", "returned"]
+    expect office().get("/arrivals").int_at("items.size") == 5
+    expect office().get("/arrivals?unmatched=true").int_at("items.size") == 3
+    expect home.teacher.get("/arrivals").status() == 403
+  })
+}
+
+test "a piece isn't credited to another family, or to a guess between siblings" {
+  with_server(() => {
+    ((home, _), (tran, _)) = (add_busy_home("Kelly"), add_busy_home("Tran"))
+    sibling = add_sibling(home)
+    go_to_march(15)
+    expect outcomes(home, `[{"label":4},{"code":"TRAN-1"},{"code":"KELLY-1"}]`)
+      == ["not_awaited", "not_awaited", "ambiguous"]
+    expect school.log_bag(home, `[{"code":"TRAN-1","child_id":2}]`).status() == 400
+    expect school.log_bag(home, `[{"label":1},{"label":2,"code":"KELLY-1"}]`).status() == 400
+    expect outcomes(home, `[{"code":"KELLY-1","child_id":3}]`) == ["matched"]
+    expect [home, tran, sibling].map(child => statuses(child)[0])
+      == ["with_child", "with_child", "returned"]
+  })
+}
+
+test "lost work that turns up isn't sent again, and isn't taken for its replacement" {
+  with_server(() => {
+    (home, items) = add_busy_home("Kelly")
+    go_to_march(15)
+    for id in items[..2] { _ = home.tutor.post("/items/{id}/loss", "") }
+    expect outcomes(home, `[{"code":"KELLY-1"}]`) == ["matched"]
+    expect column(school.send_pack(home), "items", "code") == ["KELLY-2"]
+    expect outcomes(home, `[{"code":"KELLY-2"}]`) == ["matched"]
+    expect statuses(home) == ["returned", "returned", "with_child", "outbound"]
+  })
+}
+
+test "a bag can be logged late, but not for a day before its pieces were packed" {
+  with_server(() => {
+    (home, _) = add_busy_home("Kelly")
+    go_to_march(17)
+    (path, bag) =
+      ("/families/{home.family}/arrivals", `{"arrived_on":"DAY","pieces":[{"label":1}]}`)
+    expect office().post(path, bag.replace("DAY", "2027-03-18")).text_at("code") == "future_day"
+    expect office().post(path, bag.replace("DAY", "2027-02-28")).contains("not_awaited")
+    expect office().post(path, bag.replace("DAY", "2027-03-15")).status() == 201
+    expect home.tutor.get("/children/{home.child}/items").text_at("items.0.returned_on")
+      == "2027-03-15"
+  })
+}
+
+test "when two clerks log a piece as its tutor reports it lost, it's returned once" {
+  with_server(() => {
+    (home, items) = add_busy_home("Kelly")
+    (first, second, _) = simulate(only: [], () => {
+      tasks.all(
+        () => outcomes(home, `[{"label":1}]`),
+        () => outcomes(home, `[{"code":"KELLY-1"}]`),
+        () => home.tutor.post("/items/{items[0]}/loss", "").status(),
+      )
+    })
+
+    expect (first + second).sorted() == ["matched", "not_awaited"]
+    expect statuses(home)[0] == "returned"
+    expect school.send_pack(home).text_at("code") == "nothing_to_pack"
+  })
+}
