@@ -91,8 +91,8 @@ fn log_bag(office: Office, edit tx: Tx, id: Int, bag: Bag) -> Created<Logged> {
   Created(Logged { arrivals })
 }
 
-// The family's items that had been packed by `day`, and aren't back. A lost or excused one may turn
-// up, and so may one that the mail couldn't have brought, if someone drove to town.
+// The family's items that had been packed by `day`, and aren't back. A lost or excused one may
+// still turn up.
 fn awaited_items(office: Office, edit tx: Tx, family_id: Int, day: Date) -> List<Awaited> {
   runs = mail_days.runs_of(office.user, edit tx, family_id)
   items = tx.all<Item>("""

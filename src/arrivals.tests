@@ -77,6 +77,7 @@ test "a bag can be logged late, but not for a day before its pieces were packed"
 test "when two clerks log a piece as its tutor reports it lost, it's returned once" {
   with_server(() => {
     (home, items) = add_busy_home("Kelly")
+    go_to_march(15)
     (first, second, _) = simulate(only: [], () => {
       tasks.all(
         () => outcomes(home, `[{"label":1}]`),

@@ -10,15 +10,17 @@ pub data Awaited { id: Int, child_id: Int, code: Text, has_landed: Bool }
 
 pub type Match = item(Int) | not_awaited | ambiguous
 
+// A label settles it, even against the timetable, since someone may have driven to town. A code
+// alone could be from an older copy, so it doesn't fit one that's still on its way out.
 fn Awaited.fits(self, clue: Clue) -> Bool {
   match clue {
     :label(id) => @id == id
-    :code(code, child_id) => @code == code and (child_id is none or child_id == @child_id)
+    :code(code, child_id) =>
+      @has_landed and @code == code and (child_id is none or child_id == @child_id)
   }
 }
 
-// A child may have been sent a piece more than once. Then it's the newest copy that has landed,
-// since one that's still on its way out can't have come back.
+// A child may have been sent a piece more than once. Then it's the newest copy that fits.
 pub fn find_match(clue: Clue, awaited: [Awaited]) -> Match {
   // The item is what the office described, and a piece that two children could have sent is left
   // for a person to decide.
@@ -28,10 +30,10 @@ pub fn find_match(clue: Clue, awaited: [Awaited]) -> Match {
 
   claim if result is :item(id) and clue is :code(code, named) {
     any found in awaited {
-      found.id == id and found.code == code and match named {
+      found.id == id and found.code == code and found.has_landed and match named {
         some(child_id) => found.child_id == child_id
         none => every other in awaited {
-          if other.code == code { other.child_id == found.child_id }
+          if other.code == code and other.has_landed { other.child_id == found.child_id }
         }
       }
     }
@@ -48,6 +50,6 @@ pub fn find_match(clue: Clue, awaited: [Awaited]) -> Match {
   }
 
   fitting = awaited.filter(item => item.fits(clue))
-  best = fitting.max_by(item => (item.has_landed, item.id)) else return :not_awaited
+  best = fitting.max_by(item => item.id) else return :not_awaited
   if fitting.any(item => item.child_id != best.child_id) { :ambiguous } else { :item(best.id) }
 }

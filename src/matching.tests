@@ -18,4 +18,6 @@ test "a code needs a name only if siblings have the same piece" {
 test "a replacement is credited only once it could have landed" {
   expect find_match(:code("SUMS-1", 7), [sums(5, 7, has_landed: false), sums(1, 7)]) == :item(1)
   expect find_match(:code("SUMS-1", 7), [sums(5, 7), sums(1, 7)]) == :item(5)
+  expect find_match(:code("SUMS-1", 7), [sums(5, 7, has_landed: false)]) == :not_awaited
+  expect find_match(:label(5), [sums(5, 7, has_landed: false)]) == :item(5)
 }
