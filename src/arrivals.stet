@@ -21,6 +21,8 @@ import ./records { Item }
 pub fn add_routes(edit router: http.Router<Text>) {
   router.change("POST /families/:id/arrivals", log_bag)
   router.query("GET /arrivals", list_arrivals)
+  router.change("POST /arrivals/:id/match", match_by_hand)
+  router.change("DELETE /arrivals/:id", strike_out)
 }
 
 type Outcome = matched | not_awaited | ambiguous | unidentified
@@ -123,4 +125,33 @@ fn list_arrivals(office: Office, edit tx: Tx, filter: Filter, paging: Paging) ->
   var rows = access.arrivals(office)
   if filter.unmatched { rows = rows.where("item_id is null") }
   tx.page<Arrival>(rows, "id", paging.page())
+}
+
+data Choice is Json { item_id: Int }
+
+fn match_by_hand(office: Office, edit tx: Tx, id: Int, choice: Choice) -> Arrival {
+  arrival = error.found(tx.find<Arrival>(access.arrivals(office), id))
+  if arrival.item_id is not none {
+    fail error.conflict("that piece is matched", code: "already_matched")
+  }
+
+  awaited = awaited_items(office, edit tx, arrival.family_id, arrival.arrived_on)
+  :item(item_id) = matching.find_match(:label(choice.item_id), awaited)
+    else fail error.conflict("that item wasn't awaited from this family", code: "not_awaited")
+
+  credit(office, edit tx, item_id, arrival.arrived_on)
+  matched = Arrival { ..arrival, item_id, outcome: :matched }
+  tx.save(access.arrivals(office), arrival, matched)
+  matched
+}
+
+// Removes an entry that was a mistake. Its item goes back to how it was.
+fn strike_out(office: Office, edit tx: Tx, id: Int) {
+  arrival = error.found(tx.find<Arrival>(access.arrivals(office), id))
+  if arrival.item_id is some(item_id) {
+    item = records.find_item(office.user, edit tx, item_id)
+    records.record(office.user, edit tx, item, :undo_arrival)
+  }
+
+  tx.delete(access.arrivals(office), arrival)
 }

@@ -91,3 +91,32 @@ test "when two clerks log a piece as its tutor reports it lost, it's returned on
     expect school.send_pack(home).text_at("code") == "nothing_to_pack"
   })
 }
+
+test "the office says whose an unmatched piece is" {
+  with_server(() => {
+    ((home, _), _) = (add_busy_home("Kelly"), add_busy_home("Tran"))
+    sibling = add_sibling(home)
+    go_to_march(15)
+    expect outcomes(home, `[{"code":"KELLY-1"},{"code":"KELLY-1"}]`) == ["ambiguous", "ambiguous"]
+
+    go_to_march(16)
+    expect office().post("/arrivals/1/match", `{"item_id":4}`).text_at("code") == "not_awaited"
+    expect office().post("/arrivals/1/match", `{"item_id":7}`).text_at("outcome") == "matched"
+    expect office().post("/arrivals/1/match", `{"item_id":1}`).text_at("code") == "already_matched"
+    expect office().post("/arrivals/2/match", `{"item_id":7}`).text_at("code") == "not_awaited"
+    expect office().get("/children/{sibling.child}/items").text_at("items.0.returned_on")
+      == "2027-03-15"
+    expect column(office().get("/arrivals?unmatched=true"), "items", "id") == ["2"]
+  })
+}
+
+test "striking out a wrong arrival puts its item back as it was" {
+  with_server(() => {
+    (home, items) = add_busy_home("Kelly")
+    _ = home.tutor.post("/items/{items[1]}/loss", "")
+    expect outcomes(home, `[{"label":1},{"label":2},{}]`) == ["matched", "matched", "unidentified"]
+    for id in 1..=3 { expect office().delete("/arrivals/{id}").status() == 204 }
+    expect office().delete("/arrivals/1").status() == 404
+    expect statuses(home) == ["outbound", "lost", "outbound"]
+  })
+}
