@@ -1,4 +1,4 @@
-// What people report about an item: that it's been mailed, that it's lost, or that it's excused.
+// What people report about an item: that it's mailed, lost, excused, or to be done again.
 import error
 import json { Json }
 import server/db { Tx }
@@ -15,6 +15,8 @@ pub fn add_routes(edit router: http.Router<Text>) {
   router.change("DELETE /items/:id/mailing", undo_mailing)
   router.change("POST /items/:id/loss", report_lost)
   router.change("POST /items/:id/excusal", excuse)
+  router.change("POST /items/:id/resubmission", ask_resubmission)
+  router.change("DELETE /items/:id/resubmission", withdraw_resubmission)
 }
 
 type Labels = List<Int> where 1 <= it.size <= 200
@@ -49,6 +51,21 @@ fn excuse(teacher: Teacher, edit tx: Tx, id: Int, given: Excuse) {
   item = records.find_item(teacher.user, edit tx, id)
   records.record(teacher.user, edit tx, item, :excuse(calendar.today()))
   set_note(teacher, edit tx, id, given.reason)
+}
+
+data Resubmission is Json { note: Note }
+
+// A new copy goes in the next pack with the note. This is also how to lend equipment again.
+fn ask_resubmission(teacher: Teacher, edit tx: Tx, id: Int, asked: Resubmission) {
+  item = records.find_item(teacher.user, edit tx, id)
+  records.record(teacher.user, edit tx, item, :ask_resubmission)
+  set_note(teacher, edit tx, id, asked.note)
+}
+
+fn withdraw_resubmission(teacher: Teacher, edit tx: Tx, id: Int) {
+  item = records.find_item(teacher.user, edit tx, id)
+  records.record(teacher.user, edit tx, item, :withdraw_resubmission)
+  set_note(teacher, edit tx, id, none)
 }
 
 fn set_note(teacher: Teacher, edit tx: Tx, id: Int, note: Str?) {

@@ -60,3 +60,41 @@ test "lost work goes in the next pack, once, unless the teacher excuses it" {
     expect statuses(home) == ["lost", "excused", "lost", "outbound"]
   })
 }
+
+test "a resubmission goes ahead of new units, once, and comes back as an item of its own" {
+  with_server(() => {
+    (home, items) = add_busy_home("Kelly")
+    school.set_plan(home, ["MAPS", "BUGS"].map(name => school.set_unit(home.teacher, name, [7])))
+    (path, note) = ("/items/{items[0]}/resubmission", `{"note":"Show your working"}`)
+    expect home.teacher.post(path, note).text_at("code") == "wrong_state"
+
+    go_to_march(15)
+    _ = school.log_bag(home, `[{"code":"KELLY-1"}]`)
+    expect home.tutor.post(path, note).status() == 403
+    expect home.teacher.post(path, note).status() == 204
+    expect office().delete("/arrivals/1").text_at("code") == "wrong_state"
+
+    slip = send_pack(home)
+    expect column(slip, "items", "code") == ["KELLY-1", "MAPS-1"]
+    expect slip.text_at("items.0.note") == "Show your working"
+    expect home.teacher.post(path, note).text_at("code") == "already_resent"
+    expect home.teacher.delete(path).text_at("code") == "already_resent"
+    expect send_pack(home).text_at("code") == "nothing_to_pack"
+
+    go_to_march(29)
+    back = school.log_bag(home, `[{"code":"KELLY-1"}]`)
+    expect back.int_at("arrivals.0.item_id") == slip.int_at("items.0.id")
+  })
+}
+
+test "a resubmission can be withdrawn until it's packed" {
+  with_server(() => {
+    (home, items) = add_busy_home("Kelly")
+    _ = school.log_bag(home, `[{"label":1}]`)
+    path = "/items/{items[0]}/resubmission"
+    _ = home.teacher.post(path, `{"note":"Again"}`)
+    expect office().get("/children/{home.child}/next-pack").int_at("items.size") == 1
+    expect home.teacher.delete(path).status() == 204
+    expect send_pack(home).text_at("code") == "nothing_to_pack"
+  })
+}
