@@ -15,6 +15,7 @@ import ./calendar
 import ./database
 import ./families
 import ./items
+import ./lists
 import ./mail_days
 import ./packs
 import ./plans
@@ -31,6 +32,7 @@ fn add_routes(edit router: http.Router<Text>) {
   items.add_routes(edit router)
   reports.add_routes(edit router)
   arrivals.add_routes(edit router)
+  lists.add_routes(edit router)
   router.health("/healthz", () => true)
 }
 

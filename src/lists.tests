@@ -1,0 +1,74 @@
+import server/scenarios
+import ./school {
+  add_busy_home, add_home, cancel_planes, column, go_to_march, office, set_plan, set_unit,
+  with_server,
+}
+
+with scenarios
+
+test "a teacher sees which of their pupils will run out of work, and why" {
+  with_server(() => {
+    ((kelly, _), (tran, _)) = (add_busy_home("Kelly"), add_busy_home("Tran"))
+    maps = set_unit(kelly.teacher, "MAPS", [30])
+    set_plan(tran, [maps])
+    go_to_march(8)
+    expect office().get("/shortages").int_at("items.size") == 0
+    expect kelly.tutor.get("/shortages").status() == 403
+
+    go_to_march(10)
+    expect kelly.teacher.get("/shortages").json_at("items.0.shortage")
+      == `{"runs_out_on":"2027-03-18","next_delivery_on":null,"cause":"nothing_to_send"}`
+    expect tran.teacher.get("/shortages").int_at("items.size") == 0
+
+    // Rain closes the airstrip.
+    cancel_planes(tran.family, "2027-03-11", "2027-04-01")
+    expect tran.teacher.get("/shortages").json_at("items.0.shortage")
+      == `{"runs_out_on":"2027-03-18","next_delivery_on":"2027-04-08","cause":"waiting_for_mail"}`
+    expect office().get("/shortages").int_at("items.size") == 2
+  })
+}
+
+test "a child who mails everything early is out of work today, and is listed first" {
+  with_server(() => {
+    (_, (tran, sent)) = (add_busy_home("Kelly"), add_busy_home("Tran"))
+    go_to_march(11)
+    _ = school.report_mailed(tran, sent)
+    listed = office().get("/shortages")
+    expect column(listed, "items", "child.name") == ["Tran-child", "Kelly-child"]
+    expect column(listed, "items", "shortage.runs_out_on") == ["2027-03-11", "2027-03-18"]
+  })
+}
+
+test "the packing list has the bags that need something, by the day that they close" {
+  with_server(() => {
+    (kelly, tran, _) = (add_home("Kelly"), add_home("Tran"), add_home("Unplanned"))
+    sums = set_unit(kelly.teacher, "SUMS", [30])
+    for home in [kelly, tran] { set_plan(home, [sums]) }
+    cancel_planes(kelly.family, "2027-03-04", "2027-03-04")
+    expect column(office().get("/packing-list"), "items", "run.closes_on")
+      == ["2027-03-02", "2027-03-09"]
+
+    _ = school.send_pack(tran)
+    expect column(office().get("/packing-list"), "items", "child.name") == ["Kelly-child"]
+  })
+}
+
+test "late items are listed even for a child who has left, who is on no other list" {
+  with_server(() => {
+    (home, sent) = add_busy_home("Kelly")
+    set_plan(home, [set_unit(home.teacher, "MAPS", [30])])
+    left =
+      json.object().put("name", "Mia").put("teacher_id", home.teacher_id).put("is_enrolled", false)
+    _ = office().put("/children/{home.child}", left.finish())
+    go_to_march(11)
+    _ = school.report_mailed(home, sent[1..2])
+    _ = school.log_bag(home, `[{"label":1}]`)
+    expect home.teacher.get("/late-items").int_at("items.size") == 0
+
+    go_to_march(23)
+    expect column(home.teacher.get("/late-items"), "items", "item.mail.progress")
+      == ["missing", "overdue"]
+    expect office().get("/shortages").int_at("items.size") == 0
+    expect office().get("/packing-list").int_at("items.size") == 0
+  })
+}
