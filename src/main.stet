@@ -47,7 +47,7 @@ fn main() {
   }
 
   school_zone = calendar.zone_from_settings()
-  http_config = http.Config { max_body: 65_536 }
+  http_config = http.Config { max_body: 1 << 20 }
 
   // Check the settings first, since a migration can't be undone.
   http_config.validate(host)
