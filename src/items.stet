@@ -61,7 +61,7 @@ data Ledger is Json { tally: Tally, items: List<ItemView> }
 
 fn list_items(user: User, edit tx: Tx, id: Int, filter: Filter) -> Ledger {
   child = families.find_child(user, edit tx, id)
-  timeline = records.timeline(user, edit tx, child)
+  timeline = records.timelines(user, edit tx, [child])[0]
   sent = tx.all<Item>("select * from {records.items(user)} where child_id = {child.id} order by id")
   Ledger {
     tally: tracking.tally(sent.map(item => item.history.state())),

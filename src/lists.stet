@@ -9,7 +9,7 @@ import ./families { Child }
 import ./items { ItemView }
 import ./mail { Run }
 import ./mailbag { Shortage }
-import ./records
+import ./records { Outlook, Timeline }
 
 pub fn add_routes(edit router: http.Router<Text>) {
   router.query("GET /shortages", list_shortages)
@@ -24,14 +24,26 @@ fn all_children(staff: Staff, edit tx: Tx) -> List<Child> {
   tx.all<Child>("select * from {access.children(staff.user)} order by id")
 }
 
+// How many children's records are read, and held in memory, at a time.
+const batch_size = 100
+
+// Collects the entries that `entry_for` makes of the enrolled children.
+fn from_outlooks<T: Owned>(staff: Staff, edit tx: Tx, entry_for: fn(Outlook) -> T?) -> List<T> {
+  var found = List<T>()
+  enrolled = all_children(staff, edit tx).filter(child => child.is_enrolled)
+  for batch in enrolled.chunks(batch_size) {
+    found.append(records.outlooks(staff.user, edit tx, batch).filter_map(entry_for))
+  }
+
+  found
+}
+
 data ShortChild is Json { child: Child, shortage: Shortage }
 
 fn list_shortages(staff: Staff, edit tx: Tx) -> Listing<ShortChild> {
-  var found = List<ShortChild>()
-  for child in all_children(staff, edit tx).filter(child => child.is_enrolled) {
-    shortage = records.outlook(staff.user, edit tx, child).situation.shortage() else continue
-    found.push(ShortChild { child, shortage })
-  }
+  found = from_outlooks(staff, edit tx, outlook => {
+    ShortChild { child: outlook.child, shortage: try outlook.situation.shortage() }
+  })
 
   Listing { items: found.sorted_by(entry => entry.shortage.runs_out_on) }
 }
@@ -39,15 +51,12 @@ fn list_shortages(staff: Staff, edit tx: Tx) -> Listing<ShortChild> {
 data BagToPack is Json { child: Child, run: Run, new_units: Int, resends: Int }
 
 fn list_bags_to_pack(staff: Staff, edit tx: Tx) -> Listing<BagToPack> {
-  var found = List<BagToPack>()
-  for child in all_children(staff, edit tx).filter(child => child.is_enrolled) {
-    outlook = records.outlook(staff.user, edit tx, child)
-    proposal = outlook.situation.proposal() else continue
+  found = from_outlooks(staff, edit tx, outlook => {
+    proposal = try outlook.situation.proposal()
     (new_units, resends) = (proposal.units.size, outlook.resends.size)
-    if new_units + resends > 0 {
-      found.push(BagToPack { child, run: proposal.run, new_units, resends })
-    }
-  }
+    if new_units + resends == 0 { return none }
+    BagToPack { child: outlook.child, run: proposal.run, new_units, resends }
+  })
 
   Listing { items: found.sorted_by(entry => entry.run.closes_on) }
 }
@@ -57,15 +66,21 @@ data LateItem is Json { child: Child, item: ItemView }
 // A child who has left is listed too, since they may still have equipment.
 fn list_late_items(staff: Staff, edit tx: Tx) -> Listing<LateItem> {
   var found = List<LateItem>()
-  for child in all_children(staff, edit tx) {
-    timeline = records.timeline(staff.user, edit tx, child)
-    for unsettled in records.unsettled_items(staff.user, edit tx, child) {
-      item = items.view(unsettled, timeline)
-      if item.mail?.progress is some(:overdue | :missing) { found.push(LateItem { child, item }) }
+  children = all_children(staff, edit tx)
+  for batch in children.chunks(batch_size) {
+    for timeline in records.timelines(staff.user, edit tx, batch) {
+      found.append(late_items(timeline))
     }
   }
 
   Listing {
     items: found.sorted_by(entry => entry.item.mail?.due_back_on else panic("a late item was due")),
   }
+}
+
+fn late_items(timeline: Timeline) -> List<LateItem> {
+  timeline.unsettled
+    .map(item => items.view(item, timeline))
+    .filter(item => item.mail?.progress is some(:overdue | :missing))
+    .map(item => LateItem { child: timeline.child, item })
 }

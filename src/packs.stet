@@ -43,7 +43,7 @@ fn propose(staff: Staff, edit tx: Tx, child: Child) -> (Outlook, Proposal) {
     fail error.conflict("that child isn't enrolled", code: "not_enrolled")
   }
 
-  outlook = records.outlook(staff.user, edit tx, child)
+  outlook = records.outlooks(staff.user, edit tx, [child])[0]
   proposal = outlook.situation.proposal()
     else fail error.conflict("the family has no mail day whose bag is open", code: "no_mail_day")
   (outlook, proposal)

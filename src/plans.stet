@@ -23,36 +23,27 @@ type PlannedUnits = List<Int> where it.size <= 1000
 // `spare_days` is the work to have in hand when a plane is due, in case it doesn't come.
 pub data Plan is Json, Row { units: PlannedUnits, spare_days: Days = 7 }
 
-pub data Excusal is Json, Row { unit_id: Int, reason: Text }
-
-pub fn plan_of(user: User, edit tx: Tx, child: Child) -> Plan {
-  tx.one<Plan>("select * from {access.plans(user)} where child_id = {child.id}")
-    else Plan { units: [] }
-}
-
-pub fn excusals_of(user: User, edit tx: Tx, child: Child) -> List<Excusal> {
-  tx.all<Excusal>(
-    "select * from {access.excusals(user)} where child_id = {child.id} order by unit_id"
-  )
-}
-
-pub fn sent_units_of(user: User, edit tx: Tx, child: Child) -> List<Int> {
-  tx.all<Int>(
-    "select unit_id from {access.sent_units(user)} where child_id = {child.id} order by 1"
-  )
-}
-
+data Excusal is Json, Row { unit_id: Int, reason: Text }
 data PlanView is Json { units: List<Int>, spare_days: Int, sent: List<Int>, excused: List<Excusal> }
 
 fn show_plan(user: User, edit tx: Tx, id: Int) -> PlanView {
   child = families.find_child(user, edit tx, id)
-  plan = plan_of(user, edit tx, child)
+  plan = tx.one<Plan>("select * from {access.plans(user)} where child_id = {id}")
+    else Plan { units: [] }
+  excused =
+    tx.all<Excusal>("select * from {access.excusals(user)} where child_id = {id} order by unit_id")
   PlanView {
     units: plan.units,
     spare_days: plan.spare_days,
     sent: sent_units_of(user, edit tx, child),
-    excused: excusals_of(user, edit tx, child),
+    excused,
   }
+}
+
+fn sent_units_of(user: User, edit tx: Tx, child: Child) -> List<Int> {
+  tx.all<Int>(
+    "select unit_id from {access.sent_units(user)} where child_id = {child.id} order by 1"
+  )
 }
 
 fn set_plan(teacher: Teacher, edit tx: Tx, id: Int, plan: Plan) {

@@ -11,9 +11,8 @@ import ./deadlines { Pack, Standing }
 import ./families { Child }
 import ./fields { Days }
 import ./mail { Run }
-import ./mail_days
 import ./mailbag { SentPack, Situation }
-import ./plans
+import ./plans { Plan }
 import ./tracking { Event, History }
 import ./units { Unit }
 
@@ -70,63 +69,98 @@ fn refusal(item: Item) -> error.Error {
   }
 }
 
-// Leaves out most of the items that are done with, which are nearly all of them.
-pub fn unsettled_items(user: User, edit tx: Tx, child: Child) -> List<Item> {
-  tx.all<Item>("""
+data RunRow is Row { family_id: Int, run: Run }
+data PackRow is Row { id: Int, child_id: Int, pack: Pack }
+
+// What a child has been sent, and the mail days that its deadlines depend on. `unsettled` leaves
+// out the items that are back and done with, which are nearly all of them.
+pub type Timeline {
+  pub child: Child,
+  pub unsettled: List<Item>,
+  today: Date,
+  runs: List<Run>,
+  packs: Map<Int, Pack>,
+}
+
+// This and `outlooks` take several children, so that a list needn't send statements for each.
+pub fn timelines(user: User, edit tx: Tx, children: [Child]) -> List<Timeline> {
+  (ids, family_ids) =
+    (children.map(child => child.id.value), children.map(child => child.family_id))
+  runs = tx.all<RunRow>(
+    "select * from {access.mail_runs(user)} where family_id = any({family_ids})"
+  ).group_by(row => row.family_id)
+  packs = tx.all<PackRow>(
+    "select * from {access.packs(user)} where child_id = any({ids}) order by id"
+  ).group_by(row => row.child_id)
+  unsettled = tx.all<Item>("""
     select * from {items(user)}
-    where child_id = {child.id} and (returned_on is null or is_resubmission_asked) order by id
+    where child_id = any({ids}) and (returned_on is null or is_resubmission_asked) order by id
     """)
+    .group_by(item => item.child_id)
+
+  today = calendar.today()
+  children.map(child => Timeline {
+    child,
+    unsettled: group(unsettled, child.id.value),
+    today,
+    runs: group(runs, child.family_id).map(row => row.run),
+    packs: Map.of(group(packs, child.id.value), row => (row.id, row.pack)),
+  })
 }
 
-data PackRow is Row { id: Int, pack: Pack }
-
-fn packs_of(user: User, edit tx: Tx, child: Child) -> List<PackRow> {
-  tx.all<PackRow>("select * from {access.packs(user)} where child_id = {child.id} order by id")
-}
-
-// All that the deadlines of a child's items depend on.
-pub type Timeline { today: Date, runs: List<Run>, packs: List<Pack>, by_id: Map<Int, Pack> }
-
-pub fn timeline(user: User, edit tx: Tx, child: Child) -> Timeline {
-  by_id = Map.of(packs_of(user, edit tx, child), row => (row.id, row.pack))
-  runs = mail_days.runs_of(user, edit tx, child.family_id)
-  Timeline { today: calendar.today(), runs, packs: by_id.values(), by_id }
-}
+fn group<T: Copy>(groups: Map<Int, List<T>>, id: Int) -> List<T> { copy groups.get(id) else [] }
 
 // Returns none unless the item is open.
 pub fn Timeline.standing(self, item: Item) -> Standing? {
   if item.history.state() is not :open { return none }
-  deadlines.standing(@by_id[item.pack_id], item.history.mailed_on, @packs, @runs, @today)
+  deadlines.standing(@packs[item.pack_id], item.history.mailed_on, @packs.values(), @runs, @today)
 }
 
 // A child's situation, with the rows that it stands for. `unsent` has the units of its plan.
-pub data Outlook { situation: Situation, resends: List<Item>, unsent: Map<Int, Unit> }
+pub data Outlook { child: Child, situation: Situation, resends: List<Item>, unsent: Map<Int, Unit> }
 
-pub fn outlook(user: User, edit tx: Tx, child: Child) -> Outlook {
-  plan = plans.plan_of(user, edit tx, child)
-  var cleared = Set.of(plans.sent_units_of(user, edit tx, child))
-  cleared.extend(plans.excusals_of(user, edit tx, child).map(excusal => excusal.unit_id))
-  unsent_ids = plan.units.filter(id => not cleared.has(id))
-  unsent = Map.of(units.load(edit tx, unsent_ids), unit => (unit.id.value, unit))
+data PlanRow is Row { child_id: Int, plan: Plan }
+data ClearedRow is Row { child_id: Int, unit_id: Int }
 
-  unsettled = unsettled_items(user, edit tx, child)
-  resends = unsettled.filter(item => item.history.needs_resending())
-  to_do = unsettled.filter(item => item.history.state() is :open and item.history.mailed_on is none)
+pub fn outlooks(user: User, edit tx: Tx, children: [Child]) -> List<Outlook> {
+  ids = children.map(child => child.id.value)
+  plan_rows = tx.all<PlanRow>("select * from {access.plans(user)} where child_id = any({ids})")
+  planned = Set.of(plan_rows.flat_map(row => row.plan.units)).keys()
+  catalog = Map.of(units.load(edit tx, planned), unit => (unit.id.value, unit))
+  cleared = tx.all<ClearedRow>("""
+    select child_id, unit_id from {access.sent_units(user)} where child_id = any({ids})
+    union all
+    select child_id, unit_id from {access.excusals(user)} where child_id = any({ids})
+    """)
+    .group_by(row => row.child_id)
+
+  timelines(user, edit tx, children).map(timeline => {
+    id = timeline.child.id.value
+    plan = plan_rows.first_where(row => row.child_id == id)?.plan else Plan { units: [] }
+    timeline.outlook(plan, Set.of(group(cleared, id).map(row => row.unit_id)), catalog)
+  })
+}
+
+fn Timeline.outlook(self, plan: Plan, cleared: Set<Int>, catalog: Map<Int, Unit>) -> Outlook {
+  unsent = Map.of(plan.units.filter(id => not cleared.has(id)), id => (id, catalog[id]))
+  resends = @unsettled.filter(item => item.history.needs_resending())
+  to_do =
+    @unsettled.filter(item => item.history.state() is :open and item.history.mailed_on is none)
 
   situation = Situation {
-    today: calendar.today(),
-    runs: mail_days.runs_of(user, edit tx, child.family_id),
-    sent: packs_of(user, edit tx, child).map(row => SentPack {
-      pack: row.pack,
-      open_days: to_do.sum(item => if item.pack_id == row.id { Int(item.days) } else { 0 }),
+    today: @today,
+    runs: @runs,
+    sent: @packs.map((id, pack) => SentPack {
+      pack,
+      open_days: to_do.sum(item => if item.pack_id == id { Int(item.days) } else { 0 }),
     }),
     resend_days: resends.sum(item => item.days),
-    plan: unsent_ids.map(id => candidate(unsent[id])),
+    plan: unsent.map((_, unit) => candidate(unit)),
     cleared,
     spare_days: plan.spare_days,
   }
 
-  Outlook { situation, resends, unsent }
+  Outlook { child: @child, situation, resends, unsent }
 }
 
 fn candidate(unit: Unit) -> Candidate {
