@@ -171,5 +171,9 @@ pub Migrations is db.Schema {
       "item",
       "returned_on is not distinct from (select arrived_on from arrival where item_id = item.id)",
     ),
+    db.step(
+      "one_first_copy",
+      "create unique index one_first_copy on item (child_id, piece_id) where replaces_id is null",
+    ),
   ]
 }

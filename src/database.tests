@@ -29,6 +29,7 @@ test "the database keeps the rules about what's sent" {
     expect is_refused("insert into sent_unit values (1, 3)")
     expect not is_refused("insert into sent_unit values (1, 3), (1, 2)")
 
+    expect is_refused("insert into item (child_id, pack_id, piece_id) values (1, 1, 1)")
     resend: Sql = "insert into item (child_id, pack_id, piece_id, replaces_id) values (1, 1, 1, 1)"
     expect not is_refused(resend)
     expect is_refused(resend)

@@ -79,6 +79,10 @@ pub fn History.after(self, event: Event) -> History? {
     next.returned_on == @returned_on
   }
 
+  claim if event is :undo_arrival and result is some(next) {
+    next == History { ..self, returned_on: none }
+  }
+
   // A resubmission that's accepted is due to go out.
   claim if event is :ask_resubmission and result is some(next) { next.needs_resending() }
 
