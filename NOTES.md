@@ -13,3 +13,36 @@
 5. No unit is sent to my child twice, and each resubmission goes out once.
 6. If my child will run out of work before another delivery, the teacher can see it.
 7. No other family can see or change my child's records.
+
+## Other rules
+Mail days
+- The service knows only the mail days that the office has entered. Work waits, and is never late, for as long as no plane is listed.
+- Past days can be added or canceled, and every deadline follows. Posting a day again replaces it, which is how a delayed bag is recorded.
+- A later plane's bag can't close before an earlier one's.
+- A pack goes in the first bag that closes on or after the day that it's packed. If that plane is canceled, it goes on the next.
+
+Deadlines
+- Days are calendar days at the school, and an item is late from the day after its bag is due there.
+- All of a pack, with its equipment, is due together. Its time starts after the work that the child had in hand, and handing work in early never brings a deadline forward.
+- Packs that land on the same plane each get the time for all of them.
+- Work that's reported mailed on a plane's day is taken to be on that plane. Reporting it again changes the day.
+
+Packs
+- A unit can't be changed once it's added, and can only need older units. A piece's code is unique in the school, whatever its case.
+- If no plane is known after the next, a pack is filled as if one came a week later.
+- A pack can't be taken back, and an empty one is refused. A second pack for the same bag has only what has been needed since.
+- A unit that has been sent can't be excused, though its items can. An excusal can't be withdrawn once a unit that needs it has gone.
+- A child who isn't enrolled gets no packs and is on no list but that of late items.
+- The forecast leaves out work that's mailed, closed or past its day to be finished, and counts on the office packing the next bag.
+
+Items
+- Lost work goes in the next pack, unless it's excused, mailed or returned first. Lost equipment goes again only if a teacher asks for a resubmission.
+- A resubmission can be asked of a returned or a lost item, and withdrawn until it's packed. The new copy is an item of its own.
+- A lost or excused item that arrives is returned. If its replacement has gone, that stays open until the teacher excuses it.
+- A label matches even if the timetable says that the item couldn't be back. A code matches the newest copy that could have landed.
+- A piece that matches nothing stays in the log. An arrival can't be struck out while its item has a resubmission.
+- A report of several items is refused whole if one of them is wrong.
+
+Sizes
+- A unit has up to 50 pieces and 50 prerequisites, and a plan 1,000 units. A piece takes up to 366 days.
+- One request has up to 200 mailed items or arriving pieces, or two years of mail days. Dates are in the years 2000 to 2199.
