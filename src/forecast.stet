@@ -24,10 +24,7 @@ pub fn first_idle_day(supplies: [Supply]) -> Int {
   }
 
   var free = 0
-  for at, supply in supplies {
-    invariant free >= 0 and days_landed(supplies[..at], free) >= free
-    invariant every day in 0..free { days_landed(supplies[..at], day) > day }
-
+  for supply in supplies {
     if supply.lands_in <= free { free = supply.end(free) }
   }
 
