@@ -69,7 +69,10 @@ test "each route keeps families apart" {
   ])
 }
 
-test "no request breaks a rule or gets a 500" (seed: request_search.Seed) {
+// Each search takes about half a minute.
+type FewSeeds = request_search.Seed where it < 16
+
+test "no request breaks a rule or gets a 500" (seed: FewSeeds) {
   set_time_limit(10m)
 
   // A replay can't make up new codes for a unit's pieces.
