@@ -22,6 +22,11 @@ pub data History {
 pub History is Row
 
 pub fn History.state(self) -> State {
+  // An item is never shown as closed without a report that says so, nor as open with one.
+  claim (result is :returned) == (@returned_on is not none)
+  claim (result is :excused) == (@excused_on is not none and @returned_on is none)
+  claim (result is :open) == (@returned_on is none and @excused_on is none and @lost_on is none)
+
   if @returned_on is not none { return :returned }
   if @excused_on is not none { return :excused }
   if @lost_on is not none { :lost } else { :open }
@@ -32,6 +37,9 @@ pub fn History.state(self) -> State {
 pub fn History.needs_resending(self) -> Bool {
   claim if @is_replaced or @state() is :open | :excused { not result }
   claim if not @is_replaced and @state() is :lost and @kind is :work { result }
+
+  // Nothing else goes again unless a teacher asks.
+  claim if result and not @is_resubmission_asked { @state() is :lost and @kind is :work }
 
   not @is_replaced and match @state() {
     :returned => @is_resubmission_asked
@@ -83,6 +91,9 @@ pub fn History.after(self, event: Event) -> History? {
     next == History { ..self, returned_on: none }
   }
 
+  // No report makes the service forget that another copy has gone.
+  claim if result is some(next) { next.is_replaced == @is_replaced and next.kind == @kind }
+
   // A resubmission that's accepted is due to go out.
   claim if event is :ask_resubmission and result is some(next) { next.needs_resending() }
 
@@ -130,6 +141,12 @@ pub Tally is Json
 pub fn tally(states: [State]) -> Tally {
   claim result.sent == states.size
   claim result.sent == result.open + result.returned + result.excused + result.lost
+
+  // Each item is counted under its own state.
+  claim result.open == states.count(state => state is :open)
+  claim result.returned == states.count(state => state is :returned)
+  claim result.excused == states.count(state => state is :excused)
+  claim result.lost == states.count(state => state is :lost)
 
   Tally {
     sent: states.size,

@@ -41,3 +41,9 @@ test "once an item has been replaced, it can only turn up" {
 
   expect replaced.after(:arrive(march(9)))?.state() == :returned
 }
+
+test "the tally counts each state apart" {
+  states: List<State> = [:lost, :open, :excused, :lost, :returned, :excused, :lost]
+  expect tally(states + [:returned, :returned, :returned])
+    == Tally { sent: 10, open: 1, returned: 4, excused: 2, lost: 3 }
+}
