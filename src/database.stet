@@ -175,5 +175,46 @@ pub Migrations is db.Schema {
       "one_first_copy",
       "create unique index one_first_copy on item (child_id, piece_id) where replaces_id is null",
     ),
+    db_rules.always(
+      "arrivals_stay_in_their_family",
+      "arrival",
+      """
+        not exists (
+          select 1 from item join child on child.id = item.child_id
+          where item.id = arrival.item_id and child.family_id <> arrival.family_id)
+        """,
+    ),
+    // The rules about units read sent_unit, so these two tie that table to what's in the bag.
+    db_rules.on_insert(
+      "items_are_of_sent_units",
+      "item",
+      """
+        exists (
+          select 1 from piece join sent_unit sent on sent.unit_id = piece.unit_id
+          where piece.id = new.piece_id and sent.child_id = new.child_id)
+        """,
+    ),
+    db_rules.on_insert(
+      "units_go_whole",
+      "sent_unit",
+      """
+        not exists (
+          select 1 from piece
+          where piece.unit_id = new.unit_id
+            and not exists (
+              select 1 from item where item.child_id = new.child_id and item.piece_id = piece.id))
+        """,
+    ),
+    db_rules.on_insert(
+      "copies_are_lost_or_asked_for",
+      "item",
+      """
+        new.replaces_id is null or exists (
+          select 1 from item earlier
+          where earlier.id = new.replaces_id
+            and (earlier.is_resubmission_asked
+              or (earlier.lost_on is not null and earlier.returned_on is null and earlier.excused_on is null)))
+        """,
+    ),
   ]
 }
