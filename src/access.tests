@@ -1,13 +1,27 @@
 // These tests find each route by themselves, including any that's added later.
+import time { Date }
 import server/access_test { Customer }
 import server/request_search
 import server/scenarios
+import server/test_db
 import ./days { march }
 import ./school {
-  add_home, log_bag, office, report_mailed, send_pack, set_plan, set_unit, with_server,
+  Home, add_home, log_bag, office, report_mailed, send_pack, set_plan, set_unit, with_server,
 }
 
 with scenarios
+
+// The units are the whole school's, so they're there before either family is.
+const planned: List<Int> = [1, 2, 3]
+
+fn with_units(scene: fn()) {
+  school.with_distinct_ids(() => {
+    author = school.add_teacher("Author").client
+    expect ["A", "B", "C"].map(name => set_unit(author, name, [3, 3, 3, 3, 3], has_kit: true))
+      == planned
+    scene()
+  })
+}
 
 // Takes one family through every route, and leaves items in each state.
 fn set_up_family(name: Str) -> Customer {
@@ -15,28 +29,49 @@ fn set_up_family(name: Str) -> Customer {
   (teacher, tutor, child) = (home.teacher, home.tutor, "/children/{home.child}")
 
   // With different mail days, one family's can be told from another's.
-  school.cancel_planes(home.family, "2027-03-01", "{march(7 * home.family)}")
+  weeks = if name == access_test.names[0] { 1 } else { 2 }
+  school.cancel_planes(home.family, "2027-03-01", "{march(7 * weeks)}")
 
-  // Everyone sees the units, so those can't have the family's name in them.
-  planned = ["A", "B", "C"].map(
-    part => set_unit(teacher, "{part}{home.child}", [3, 3, 3, 3, 3], has_kit: true)
-  )
   set_plan(home, planned)
+  _ = set_unit(teacher, "D{home.child}", [3], needs: planned[..2], has_kit: true)
   _ = teacher.put("{child}/excused-units/{planned[2]}", `{"reason":"Done"}`)
   slip = send_pack(home)
   sent = List.filled_by(6, at => slip.int_at("items.{at}.id"))
   _ = tutor.get("/packs/{slip.int_at("id")}")
 
-  _ = report_mailed(home, sent[..2])
-  _ = tutor.delete("/items/{sent[1]}/mailing")
+  _ = report_mailed(home, [sent[0], sent[5]])
+  _ = tutor.delete("/items/{sent[5]}/mailing")
   _ = tutor.post("/items/{sent[2]}/loss", "")
-  _ = teacher.post("/items/{sent[3]}/excusal", json.object().put("reason", name).finish())
   unmatched = log_bag(home, `[{},{}]`).int_at("arrivals.0.id")
   _ = office().post("/arrivals/{unmatched}/match", json.object().put("item_id", sent[4]).finish())
   (resubmission, note) = ("/items/{sent[4]}/resubmission", json.object().put("note", name).finish())
   _ = teacher.post(resubmission, note)
   _ = teacher.delete(resubmission)
   _ = teacher.post(resubmission, note)
+  for list in ["/children", "/families", "/units"] { _ = tutor.get("{list}?after=1") }
+  _ = tutor.get("/families/{home.family}/mail-days?after=2027-03-01")
+
+  // A sibling's bag needs packing, and by tomorrow the mailed item is missing.
+  sibling = Home { ..home, child: school.enrol("{name}-sibling", home.family, home.teacher_id) }
+  set_plan(sibling, planned)
+  today = Date.parse(slip.text_at("packed_on")) else panic("that's a date")
+  school.add_plane(home.family, today, days_out: 0, days_back: 0)
+  scenarios.move_clock(24h)
+
+  // The test repeats these, which would otherwise cost one of the family's people their token.
+  _ = office().delete("/accounts/{school.add_teacher("{name}-spare").id}/token")
+
+  // One tutor is signed out, and one teacher hands over their only pupil.
+  (governess, relief) =
+    (school.add_tutor("{name}-governess", home.family), school.add_teacher("{name}-relief"))
+  cousin = "/children/{school.enrol("{name}-cousin", home.family, relief.id)}"
+  handover = json.object()
+    .put("name", "{name}-cousin")
+    .put("teacher_id", home.teacher_id)
+    .put("is_enrolled", true)
+
+  // This works only once, so it comes last.
+  _ = teacher.post("/items/{sent[3]}/excusal", json.object().put("reason", name).finish())
 
   Customer {
     people: [teacher, tutor],
@@ -55,18 +90,30 @@ fn set_up_family(name: Str) -> Customer {
       ),
       (tutor, "POST PUT /units /children/:id/plan"),
     ],
+    never_changes: [
+      ([teacher, tutor], "select account::text from account"),
+      ([teacher, tutor], "select child::text from child"),
+      ([teacher, tutor], "select mail_run::text from mail_run"),
+      ([teacher, tutor], "select arrival::text from arrival"),
+      ([tutor], "select plan::text from plan"),
+      ([tutor], "select excusal::text from excusal"),
+      ([tutor], "select id, excused_on::text, note from item"),
+    ],
+    leavers: [
+      (governess.client, office().new_request("DELETE", "/accounts/{governess.id}/token", "")),
+      (relief.client, office().new_request("PUT", cousin, handover.finish())),
+    ],
   }
 }
 
 test "each route keeps families apart" {
   set_time_limit(10m)
-  access_test.run(with_server, set_up_family, [
-    :shared("/units"),
-    // Any unit may be planned, but :shared_input can't name a list's entries. So plans.tests checks
-    // that another child's teacher is refused.
-    :shared("PUT /children/:id/plan"),
-    :shared_input("/children/:id/excused-units/:unit_id", "unit_id"),
-  ])
+  access_test.run(
+    with_units,
+    set_up_family,
+    [:shared("/units"), :shared_input("/children/:id/excused-units/:unit_id", "unit_id")],
+    read_rows: test_db.rows,
+  )
 }
 
 // Each search takes about half a minute.
@@ -76,10 +123,9 @@ test "no request breaks a rule or gets a 500" (seed: FewSeeds) {
   set_time_limit(10m)
 
   // A replay can't make up new codes for a unit's pieces.
-  request_search.run(with_server, seed, set_up_family, except: ["POST /units"], requests: 150)
+  request_search.run(with_units, seed, set_up_family, except: ["POST /units"], requests: 150)
 }
 
-// The first test can't set these up, as they need days to pass or a request that works only once.
 test "another family's people can't undo a report, or see a child on a list" {
   with_server(() => {
     ((home, sent), other) = (school.add_busy_home("Kelly"), add_home("Tran"))
@@ -93,6 +139,24 @@ test "another family's people can't undo a report, or see a child on a list" {
     for list in ["/late-items", "/packing-list", "/shortages"] {
       expect home.teacher.get(list).contains("Kelly")
         and not other.teacher.get(list).contains("Kelly")
+    }
+  })
+}
+
+// The first test tries these less fully, as they work only once or depend on the day.
+test "only the office logs mail, and only a teacher excuses work" {
+  with_server(() => {
+    (home, sent) = school.add_busy_home("Kelly")
+    _ = log_bag(home, `[{}]`)
+    timetable = `{"first":"2027-07-01","last":"2027-07-01","days_out":2,"days_back":4}`
+    for person in [home.teacher, home.tutor] {
+      expect person.post("/arrivals/1/match", `{"item_id":1}`).status() == 403
+      expect person.delete("/arrivals/1").status() == 403
+      expect person.post("/families/{home.family}/mail-days", timetable).status() == 403
+    }
+
+    for person in [home.tutor, office()] {
+      expect person.post("/items/{sent[0]}/excusal", `{"reason":"Please"}`).status() == 403
     }
   })
 }

@@ -1,6 +1,8 @@
 // Helpers for the tests that run the real server beside an empty database. Each of those starts on
 // Monday 2027-03-01.
 import json
+import sql
+import time { Date }
 import server/db { Schema }
 import server/scenarios { Reply, TestClient, as_user, checkpoint, move_clock }
 import server/test_db
@@ -10,8 +12,22 @@ import ./main
 
 const admin_token: Str = "the admin's token for tests"
 
-pub fn with_server(scene: fn()) {
-  test_db.run(main.main, database.Migrations.steps, settings: ["ADMIN_TOKEN={admin_token}"], scene)
+pub fn with_server(scene: fn()) { with_rows([], scene) }
+
+// Like `with_server`, but a family, a child, a pack and so on never have the same id, so that one
+// can't pass for another. Units still count from 1.
+pub fn with_distinct_ids(scene: fn()) {
+  restart: Sql = """
+    select setval('account_id_seq', 1000), setval('family_id_seq', 2000),
+      setval('child_id_seq', 3000), setval('pack_id_seq', 4000),
+      setval('item_id_seq', 5000), setval('arrival_id_seq', 6000)
+    """
+  with_rows([restart], scene)
+}
+
+fn with_rows(inserts: [Sql], scene: fn()) {
+  settings = ["ADMIN_TOKEN={admin_token}"]
+  test_db.run(main.main, database.Migrations.steps, settings: settings, inserts: inserts, scene)
 }
 
 fn with_token(name: Str, token: Str) -> TestClient {
@@ -65,6 +81,12 @@ pub fn add_home(name: Str) -> Home {
 fn fly_on_thursdays(family: Int) {
   timetable = `{"first":"2027-03-04","last":"2027-06-24","every_days":7,"days_out":2,"days_back":4}`
   expect office().post("/families/{family}/mail-days", timetable).status() == 204
+}
+
+pub fn add_plane(family: Int, day: Date, days_out: Int = 2, days_back: Int = 4) {
+  timetable = json.object().put("first", "{day}").put("last", "{day}")
+  body = timetable.put("days_out", days_out).put("days_back", days_back).finish()
+  expect office().post("/families/{family}/mail-days", body).status() == 204
 }
 
 pub fn cancel_planes(family: Int, first: Str, last: Str) {
