@@ -216,5 +216,6 @@ pub Migrations is db.Schema {
               or (earlier.lost_on is not null and earlier.returned_on is null and earlier.excused_on is null)))
         """,
     ),
+    db.step("add_earlier_transit", "alter table pack add column earlier_transit bigint"),
   ]
 }

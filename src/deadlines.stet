@@ -6,9 +6,57 @@ import time { Date }
 import ./mail { Run, days_after, run_back, run_out }
 
 // `study_days` is how long the pack's work takes. `finish_by` is when the child was expected to be
-// through it, as worked out on the day that it was packed.
-pub data Pack { packed_on: Date, study_days: Size, finish_by: Date }
+// through it, as worked out on the day that it was packed. `earlier_transit` is the `transit_days`
+// of the child's earlier packs as it stood on that day, which the oldest rows don't have.
+pub data Pack { packed_on: Date, study_days: Size, finish_by: Date, earlier_transit: Int? = none }
 pub Pack is Row
+
+// The days from packing to landing, for all of the packs together.
+pub fn transit_days(packs: [Pack], runs: [Run]) -> Int {
+  packs.sum(pack => match run_out(runs, pack.packed_on) {
+    some(out) => time.days_between(pack.packed_on, out.lands_on)
+    none => 0
+  })
+}
+
+// Returns the packs, which are oldest first, with each `finish_by` put off for the planes that have
+// been canceled since it was set. A pack that's held up also delays those that were to follow it,
+// even if they landed on time.
+pub fn put_off(packs: [Pack], runs: [Run]) -> List<Pack> {
+  // No day is brought forward, and nothing else about a pack changes.
+  claim result.size == packs.size
+  claim every at, pack in result {
+    pack.finish_by >= packs[at].finish_by
+      and pack == Pack { ..packs[at], finish_by: pack.finish_by }
+  }
+
+  // Each pack has its own study days after it lands.
+  claim every pack in result {
+    if run_out(runs, pack.packed_on) is some(out) {
+      time.days_between(out.lands_on, pack.finish_by) >= pack.study_days
+    }
+  }
+
+  var found = List<Pack>(), transit = 0
+  for pack in packs {
+    var finish_by = pack.finish_by
+    if found.last() is some(before)
+        and pack.earlier_transit is some(expected)
+        and transit > expected {
+      in_turn = days_after(before.finish_by, pack.study_days)
+      finish_by = max(finish_by, min(in_turn, days_after(finish_by, transit - expected)))
+    }
+
+    if run_out(runs, pack.packed_on) is some(out) {
+      finish_by = max(finish_by, days_after(out.lands_on, pack.study_days))
+      transit += time.days_between(pack.packed_on, out.lands_on)
+    }
+
+    found.push(Pack { ..pack, finish_by })
+  }
+
+  found
+}
 
 // The study days of all the packs that land with `out`. When a plane is canceled, its pack lands
 // along with the next, and the child needs time for both.
@@ -41,7 +89,8 @@ pub type Progress =
 pub data Standing { progress: Progress, lands_on: Date?, mail_by: Date?, due_back_on: Date? }
 pub Standing is Json { writes_null = true }
 
-// `packs` is all of the child's packs, and `mailed_on` is what the home tutor has reported.
+// `packs` is all of the child's packs, from `put_off`, and `mailed_on` is what the home tutor has
+// reported.
 pub fn standing(pack: Pack, mailed_on: Date?, packs: [Pack], runs: [Run], today: Date) -> Standing {
   // Work is overdue only if one plane could have delivered it, a later one could have picked it up
   // once the child had had time for it, and that one's bag was at the school before today.

@@ -43,6 +43,15 @@ test "a pack that's held up until the next one lands gets time for both" {
   expect standing(second, none, packs, planes([11, 18, 25, 32]), march(9)).mail_by == march(32)
 }
 
+test "a delay carries over only to packs whose day was set without it" {
+  // The first pack was to be three days on its way, and was ten.
+  second = Pack { packed_on: march(15), study_days: 3, finish_by: march(21) }
+  for (earlier_transit, finish_by) in [(some(3), 24), (some(10), 21), (none, 21)] {
+    packs = put_off([ten_days(), Pack { ..second, earlier_transit }], planes([11, 18, 25]))
+    expect packs.map(pack => pack.finish_by) == [march(21), march(finish_by)]
+  }
+}
+
 type Near = Int where 0 <= it <= 40
 
 // Follows one pack a day at a time, as a child who is never late would send it back.

@@ -1,4 +1,5 @@
 import server/scenarios
+import ./days { march }
 import ./school {
   add_busy_home, add_home, cancel_planes, go_to_march, office, statuses, with_server,
 }
@@ -42,5 +43,22 @@ test "work stops being overdue when the office learns that a plane never came" {
     cancel_planes(home.family, "2027-03-04", "2027-03-11")
     expect office().get("/children/{home.child}/items").text_at("items.0.mail.mail_by")
       == "2027-04-08"
+  })
+}
+
+test "a pack that was held up also puts off one that was packed before the office knew" {
+  with_server(() => {
+    (home, _) = add_busy_home("Kelly")
+    school.set_plan(home, [school.set_unit(home.teacher, "MAPS", [14])])
+    go_to_march(16)
+    expect school.send_pack(home).status() == 201
+    path = "/children/{home.child}/items"
+    expect office().get(path).text_at("items.3.mail.mail_by") == "2027-04-01"
+
+    // The first two weeks' work landed on the 11th, so the next two can't start before the 25th.
+    cancel_planes(home.family, "2027-03-04", "2027-03-04")
+    expect office().get(path).text_at("items.3.mail.mail_by") == "2027-04-08"
+    school.add_plane(home.family, march(4))
+    expect office().get(path).text_at("items.3.mail.mail_by") == "2027-04-01"
   })
 }

@@ -13,7 +13,7 @@ pub data SentPack { pack: Pack, open_days: Size }
 pub data Situation {
   today: Date,
   runs: List<Run>,
-  sent: List<SentPack>,  // oldest first
+  sent: List<SentPack>,  // oldest first, from `deadlines.put_off`
   resend_days: Size,     // the work that has to go out again
   plan: List<Candidate>,
   cleared: Set<Int>,  // the units that have been sent or excused
@@ -63,6 +63,7 @@ pub fn Situation.proposal(self) -> Proposal? {
       packed_on: @today,
       study_days,
       finish_by: days_after(@today, starts_in + study_days),
+      earlier_transit: deadlines.transit_days(@sent.map(sent => sent.pack), @runs),
     },
     days_short: max(needed_days - study_days, 0),
   }

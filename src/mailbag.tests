@@ -23,7 +23,7 @@ fn Situation.pack_next(edit self) {
 
 test "a pack lasts until the next plane, with some to spare" {
   expect new_child([4, 11]).next().pack
-    == Pack { packed_on: march(1), study_days: 15, finish_by: march(19) }
+    == Pack { packed_on: march(1), study_days: 15, finish_by: march(19), earlier_transit: 0 }
   expect new_child([4, 60]).next().pack.study_days == 63
   expect new_child([4]).next().pack.study_days == 15
   expect new_child([2, 9, 16]).next().run.lands_on == march(9)

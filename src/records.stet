@@ -99,13 +99,22 @@ pub fn timelines(user: User, edit tx: Tx, children: [Child]) -> List<Timeline> {
     .group_by(item => item.child_id)
 
   today = calendar.today()
-  children.map(child => Timeline {
-    child,
-    unsettled: group(unsettled, child.id.value),
-    today,
-    runs: group(runs, child.family_id).map(row => row.run),
-    packs: Map.of(group(packs, child.id.value), row => (row.id, row.pack)),
+  children.map(child => {
+    family_runs = group(runs, child.family_id).map(row => row.run)
+    Timeline {
+      child,
+      unsettled: group(unsettled, child.id.value),
+      today,
+      packs: current_packs(group(packs, child.id.value), family_runs),
+      runs: family_runs,
+    }
   })
+}
+
+fn current_packs(rows: [PackRow], runs: [Run]) -> Map<Int, Pack> {
+  var found = Map<Int, Pack>()
+  for at, pack in deadlines.put_off(rows.map(row => row.pack), runs) { found[rows[at].id] = pack }
+  found
 }
 
 fn group<T: Copy>(groups: Map<Int, List<T>>, id: Int) -> List<T> { copy groups.get(id) else [] }
