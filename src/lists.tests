@@ -39,6 +39,24 @@ test "a child who mails everything early is out of work today, and is listed fir
   })
 }
 
+test "excused work isn't counted as still to do, though the rest isn't reported yet" {
+  with_server(() => {
+    (home, sent) = add_busy_home("Kelly")
+    go_to_march(9)
+    expect home.teacher.get("/shortages").int_at("items.size") == 0
+
+    // The child has had five days of the other sheet's seven.
+    _ = home.teacher.post("/items/{sent[1]}/excusal", `{"reason":"Not needed"}`)
+    expect home.teacher.get("/shortages").text_at("items.0.shortage.runs_out_on") == "2027-03-11"
+
+    // The next pack makes up for it. But its day allows for that sheet not having been started.
+    set_plan(home, ["A", "B", "C"].map(name => set_unit(home.teacher, name, [5])))
+    next = home.teacher.get("/children/{home.child}/next-pack")
+    expect next.int_at("study_days") == 15 and next.text_at("finish_by") == "2027-03-31"
+    expect home.teacher.get("/shortages").int_at("items.size") == 0
+  })
+}
+
 test "the packing list has the bags that need something, by the day that they close" {
   with_server(() => {
     (kelly, tran, _) = (add_home("Kelly"), add_home("Tran"), add_home("Unplanned"))

@@ -5,9 +5,27 @@ import ./choosing { Candidate }
 import ./deadlines { Pack }
 import ./forecast { Supply }
 import ./mail { Run, days_after, run_out }
+import ./tracking { History }
 
-// `open_days` is the part of the pack's work that's open, and hasn't been reported mailed.
-pub data SentPack { pack: Pack, open_days: Size }
+// An item, and how long it takes.
+pub data Work { days: Size, history: History }
+
+pub data SentPack {
+  pack: Pack,
+  open_days: Size,         // the work that's open, and hasn't been reported mailed
+  skipped_days: Size = 0,  // the work that was lost or excused, perhaps before the child got to it
+}
+
+// `work` is the pack's items, and needn't have those that are back.
+pub fn SentPack.of(pack: Pack, work: [Work]) -> SentPack {
+  to_do = work.filter(item => item.history.state() is :open and item.history.mailed_on is none)
+  skipped = work.filter(item => item.history.dropped_on() is some(day) and day < pack.finish_by)
+  SentPack {
+    pack,
+    open_days: to_do.sum(item => item.days),
+    skipped_days: skipped.sum(item => item.days),
+  }
+}
 
 // All that's known about one child.
 pub data Situation {
@@ -31,8 +49,29 @@ fn Situation.days_until(self, day: Date) -> Int { time.days_between(@today, day)
 // The first run whose bag will still be open once `run`'s has closed.
 fn Situation.run_after(self, run: Run) -> Run? { run_out(@runs, days_after(run.closes_on, 1)) }
 
-// A pack with no plane to take it supplies nothing.
+// The work that the child can be counted on to have. Much of what's done isn't reported until a
+// plane takes it, so a pack is counted only up to the day when a child who had worked every day
+// would be through it. A pack with no plane to take it supplies nothing.
 fn Situation.supplies(self) -> List<Supply> {
+  var found = List<Supply>(), done_in: Int? = none
+  for sent in @sent {
+    out = run_out(@runs, sent.pack.packed_on) else continue
+    lands_in = @days_until(out.lands_on)
+    starts_in = max(lands_in, done_in else lands_in)
+    due_in =
+      min(starts_in + sent.pack.study_days, @days_until(sent.pack.finish_by)) - sent.skipped_days
+    if sent.open_days > 0 {
+      found.push(Supply { lands_in, days: sent.open_days, due_in })
+    }
+
+    done_in = due_in
+  }
+
+  found
+}
+
+// The work that the child may still have, since each pack may take until its deadline.
+fn Situation.commitments(self) -> List<Supply> {
   packs = @sent.map(sent => sent.pack)
   @sent.filter(sent => sent.open_days > 0).filter_map(sent => {
     out = try run_out(@runs, sent.pack.packed_on)
@@ -49,10 +88,12 @@ fn Situation.supplies(self) -> List<Supply> {
 pub fn Situation.proposal(self) -> Proposal? {
   run = try run_out(@runs, @today)
   lands_in = @days_until(run.lands_on)
-  starts_in = max(lands_in, forecast.first_free_day(@supplies()))
   refilled_in = @run_after(run).map(next => @days_until(next.lands_on))
     else (lands_in + usual_days_between_planes)
-  needed_days = refilled_in + @spare_days - starts_in
+
+  // Where it's unsure how much the child has left, the pack errs toward more work and more time.
+  needed_days = refilled_in + @spare_days - max(lands_in, forecast.first_free_day(@supplies()))
+  starts_in = max(lands_in, forecast.first_free_day(@commitments()))
 
   units = choosing.choose(@plan, @cleared, needed_days - @resend_days)
   study_days = @resend_days + units.sum(unit => unit.days)

@@ -61,6 +61,29 @@ test "a shortage says when the work ends, and why" {
     == Shortage { runs_out_on: march(19), next_delivery_on: none, cause: :nothing_to_send }
 }
 
+test "a pack that landed sooner than was thought runs out sooner" {
+  var child = new_child([11])
+  child.pack_next()
+  child.today = march(12)
+  expect child.shortage()?.runs_out_on == march(26)
+  expect Situation { ..child, runs: planes([4, 11]) }.shortage()?.runs_out_on == march(19)
+}
+
+test "work counts as skipped unless it was mailed, came back, or should have been done by then" {
+  pack = Pack { packed_on: march(1), study_days: 63, finish_by: march(18) }
+  histories = [
+    History { kind: :work },
+    History { kind: :work, lost_on: march(17), excused_on: march(30) },
+    History { kind: :work, excused_on: march(17) },
+    History { kind: :work, lost_on: march(18) },
+    History { kind: :work, lost_on: march(17), mailed_on: march(11) },
+    History { kind: :work, lost_on: march(9), returned_on: march(15) },
+  ]
+
+  work = List.filled_by(histories.size, at => Work { days: 1 << at, history: histories[at] })
+  expect SentPack.of(pack, work) == SentPack { pack, open_days: 1, skipped_days: 2 + 4 }
+}
+
 type InTerm = Int where 3 <= it <= 60
 type Spare = Int where 0 <= it <= 10
 type Units = Int where 0 <= it <= 25

@@ -11,7 +11,7 @@ import ./deadlines { Pack, Standing }
 import ./families { Child }
 import ./fields { Days }
 import ./mail { Run }
-import ./mailbag { SentPack, Situation }
+import ./mailbag { SentPack, Situation, Work }
 import ./plans { Plan }
 import ./tracking { Event, History }
 import ./units { Unit }
@@ -153,15 +153,14 @@ pub fn outlooks(user: User, edit tx: Tx, children: [Child]) -> List<Outlook> {
 fn Timeline.outlook(self, plan: Plan, cleared: Set<Int>, catalog: Map<Int, Unit>) -> Outlook {
   unsent = Map.of(plan.units.filter(id => not cleared.has(id)), id => (id, catalog[id]))
   resends = @unsettled.filter(item => item.history.needs_resending())
-  to_do =
-    @unsettled.filter(item => item.history.state() is :open and item.history.mailed_on is none)
+  by_pack = @unsettled.group_by(item => item.pack_id)
 
   situation = Situation {
     today: @today,
     runs: @runs,
-    sent: @packs.map((id, pack) => SentPack {
-      pack,
-      open_days: to_do.sum(item => if item.pack_id == id { Int(item.days) } else { 0 }),
+    sent: @packs.map((id, pack) => {
+      SentPack.of(pack, group(by_pack, id)
+        .map(item => Work { days: item.days, history: item.history }))
     }),
     resend_days: resends.sum(item => item.days),
     plan: unsent.map((_, unit) => candidate(unit)),

@@ -48,6 +48,11 @@ pub fn History.needs_resending(self) -> Bool {
   }
 }
 
+// The day that the item was lost or excused, unless it's known to have been done.
+pub fn History.dropped_on(self) -> Date? {
+  if @mailed_on is none and @returned_on is none { @lost_on else @excused_on } else { none }
+}
+
 pub type Event =
   | mail(Date)
   | undo_mail
