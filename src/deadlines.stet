@@ -13,10 +13,12 @@ pub Pack is Row
 
 // The days from packing to landing, for all of the packs together.
 pub fn transit_days(packs: [Pack], runs: [Run]) -> Int {
-  packs.sum(pack => match run_out(runs, pack.packed_on) {
-    some(out) => time.days_between(pack.packed_on, out.lands_on)
-    none => 0
-  })
+  var total = 0
+  for at, landing in mail.landings(runs, packs.map(pack => pack.packed_on)) {
+    if landing is some(lands_on) { total += time.days_between(packs[at].packed_on, lands_on) }
+  }
+
+  total
 }
 
 // Returns the packs, which are oldest first, with each `finish_by` put off for the planes that have
@@ -37,8 +39,9 @@ pub fn put_off(packs: [Pack], runs: [Run]) -> List<Pack> {
     }
   }
 
+  landings = mail.landings(runs, packs.map(pack => pack.packed_on))
   var found = List<Pack>(), transit = 0
-  for pack in packs {
+  for at, pack in packs {
     var finish_by = pack.finish_by
     if found.last() is some(before)
         and pack.earlier_transit is some(expected)
@@ -47,9 +50,9 @@ pub fn put_off(packs: [Pack], runs: [Run]) -> List<Pack> {
       finish_by = max(finish_by, min(in_turn, days_after(finish_by, transit - expected)))
     }
 
-    if run_out(runs, pack.packed_on) is some(out) {
-      finish_by = max(finish_by, days_after(out.lands_on, pack.study_days))
-      transit += time.days_between(pack.packed_on, out.lands_on)
+    if landings[at] is some(lands_on) {
+      finish_by = max(finish_by, days_after(lands_on, pack.study_days))
+      transit += time.days_between(pack.packed_on, lands_on)
     }
 
     found.push(Pack { ..pack, finish_by })

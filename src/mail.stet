@@ -29,6 +29,31 @@ pub fn run_out(runs: [Run], day: Date) -> Run? {
   runs.filter(run => run.closes_on >= day).min_by(run => run.lands_on.day_number())
 }
 
+// When the `run_out` for each of `days` lands. If those are in order, this takes one pass over the
+// runs, which matters for a child with years of packs.
+pub fn landings(runs: [Run], days: [Date]) -> List<Date?> {
+  claim result.size == days.size
+  claim every at, day in days { result[at] == run_out(runs, day)?.lands_on }
+
+  by_landing = runs.sorted_by(run => run.lands_on)
+  var found = List<Date?>(), next: Size = 0
+  for at, day in days {
+    invariant next <= by_landing.size and (at > 0 or next == 0)
+    invariant at == 0 or every run in by_landing[..next] { run.closes_on < days[at - 1] }
+
+    if at > 0 and day < days[at - 1] { next = 0 }
+    while next < by_landing.size and by_landing[next].closes_on < day {
+      invariant every run in by_landing[..next] { run.closes_on < day }
+
+      next += 1
+    }
+
+    found.push(by_landing.get(next)?.lands_on)
+  }
+
+  found
+}
+
 // The run that picks up what the station has ready on `day`.
 pub fn run_back(runs: [Run], day: Date) -> Run? {
   claim (result is none) == runs.all(run => run.lands_on < day)

@@ -53,10 +53,10 @@ fn Situation.run_after(self, run: Run) -> Run? { run_out(@runs, days_after(run.c
 // plane takes it, so a pack is counted only up to the day when a child who had worked every day
 // would be through it. A pack with no plane to take it supplies nothing.
 fn Situation.supplies(self) -> List<Supply> {
+  landings = mail.landings(@runs, @sent.map(sent => sent.pack.packed_on))
   var found = List<Supply>(), done_in: Int? = none
-  for sent in @sent {
-    out = run_out(@runs, sent.pack.packed_on) else continue
-    lands_in = @days_until(out.lands_on)
+  for at, sent in @sent {
+    lands_in = @days_until(landings[at] else continue)
     starts_in = max(lands_in, done_in else lands_in)
     due_in =
       min(starts_in + sent.pack.study_days, @days_until(sent.pack.finish_by)) - sent.skipped_days
