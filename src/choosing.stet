@@ -49,6 +49,6 @@ pub fn choose(plan: [Candidate], cleared: Set<Int>, wanted_days: Int) -> List<Ca
   chosen
 }
 
-spec fn has_unit(units: [Candidate], id: Int) -> Bool {
+pub spec fn has_unit(units: [Candidate], id: Int) -> Bool {
   any unit in units { unit.id == id }
 }

@@ -1,7 +1,7 @@
 // Decides what goes into a child's next mailbag, and whether the child will run out of work.
 import json { Json }
 import time { Date }
-import ./choosing { Candidate }
+import ./choosing { Candidate, has_unit }
 import ./deadlines { Pack }
 import ./forecast { Supply }
 import ./mail { Run, days_after, run_out }
@@ -86,6 +86,44 @@ fn Situation.commitments(self) -> List<Supply> {
 // Fills the next bag with enough work to last until the bag after it lands, and for the spare days
 // beyond that. Returns none if no bag is open.
 pub fn Situation.proposal(self) -> Proposal? {
+  // A pack is proposed whenever a bag is open, and it's for the first of those to land.
+  claim (result is none) == @runs.all(run => run.closes_on < @today)
+  claim if result is some(next) {
+    @runs.has(next.run) and next.run.closes_on >= @today and every run in @runs {
+      if run.closes_on >= @today { next.run.lands_on <= run.lands_on }
+    }
+  }
+
+  // Each prerequisite has been sent or excused, or is ahead of its unit in this pack.
+  claim if result is some(next) {
+    every at, unit in next.units {
+      every need in unit.prerequisites { @cleared.has(need) or has_unit(next.units[..at], need) }
+    }
+  }
+
+  // The pack has only planned units, once each, and none that the child has had or is excused from.
+  claim if result is some(next) {
+    every at, unit in next.units {
+      @plan.has(unit) and not @cleared.has(unit.id) and not has_unit(next.units[..at], unit.id)
+    }
+  }
+
+  // It's short only if each unit that's left is waiting for a prerequisite.
+  claim if result is some(next) and next.days_short > 0 {
+    every unit in @plan {
+      @cleared.has(unit.id) or has_unit(next.units, unit.id) or any need in unit.prerequisites {
+        not @cleared.has(need) and not has_unit(next.units, need)
+      }
+    }
+  }
+
+  // The child is given time for all that's in it, from the day that it lands.
+  claim if result is some(next) {
+    next.pack.packed_on == @today
+      and next.pack.study_days == @resend_days + next.units.sum(unit => unit.days)
+      and time.days_between(next.run.lands_on, next.pack.finish_by) >= next.pack.study_days
+  }
+
   run = try run_out(@runs, @today)
   lands_in = @days_until(run.lands_on)
   refilled_in = @run_after(run).map(next => @days_until(next.lands_on))

@@ -25,6 +25,17 @@ pub fn add_routes(edit router: http.Router<Text>) {
 data Line { piece_id: Int, code: Text, title: Text, replaces_id: Int? = none, note: Text? = none }
 
 fn lines(outlook: Outlook, proposal: Proposal) -> List<Line> {
+  // Whatever has to go again is in the bag, and anything else is a piece of a proposed unit.
+  claim every item in outlook.resends {
+    result.any(line => line.replaces_id == item.id.value and line.piece_id == item.piece_id)
+  }
+
+  claim every line in result {
+    line.replaces_id is not none or any unit in proposal.units {
+      outlook.unsent[unit.id].pieces.any(piece => piece.id.value == line.piece_id)
+    }
+  }
+
   resends = outlook.resends.map(item => Line {
     piece_id: item.piece_id,
     code: item.code,
