@@ -31,7 +31,7 @@ pub fn first_idle_day(supplies: [Supply]) -> Int {
   free
 }
 
-spec fn days_landed(supplies: [Supply], day: Int) -> Int {
+pub spec fn days_landed(supplies: [Supply], day: Int) -> Int {
   supplies.sum(supply => if supply.lands_in <= day { supply.days } else { 0 })
 }
 

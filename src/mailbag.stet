@@ -47,15 +47,38 @@ const usual_days_between_planes = 7
 fn Situation.days_until(self, day: Date) -> Int { time.days_between(@today, day) }
 
 // The first run whose bag will still be open once `run`'s has closed.
-fn Situation.run_after(self, run: Run) -> Run? { run_out(@runs, days_after(run.closes_on, 1)) }
+fn Situation.run_after(self, run: Run) -> Run? {
+  claim (result is none) == @runs.all(other => other.closes_on <= run.closes_on)
+  claim if result is some(first) {
+    @runs.has(first) and first.closes_on > run.closes_on and every other in @runs {
+      if other.closes_on > run.closes_on { first.lands_on <= other.lands_on }
+    }
+  }
+
+  run_out(@runs, days_after(run.closes_on, 1))
+}
 
 // The work that the child can be counted on to have. Much of what's done isn't reported until a
 // plane takes it, so a pack is counted only up to the day when a child who had worked every day
 // would be through it. A pack with no plane to take it supplies nothing.
 fn Situation.supplies(self) -> List<Supply> {
+  claim every day: Int {
+    forecast.days_landed(result, day) == open_days_landed(self, @sent, day)
+  }
+
+  claim every supply in result {
+    every day in supply.lands_in..supply.due_in {
+      any sent in @sent { is_current(self, sent, day) }
+    }
+  }
+
   landings = mail.landings(@runs, @sent.map(sent => sent.pack.packed_on))
   var found = List<Supply>(), done_in: Int? = none
   for at, sent in @sent {
+    invariant every day: Int {
+      forecast.days_landed(found, day) == open_days_landed(self, @sent[..at], day)
+    }
+
     lands_in = @days_until(landings[at] else continue)
     starts_in = max(lands_in, done_in else lands_in)
     due_in =
@@ -160,6 +183,33 @@ pub Shortage is Json { writes_null = true }
 // Returns none if the child has work for every day until the bag after the next one lands. That
 // counts on the office packing the next bag as it's proposed.
 pub fn Situation.shortage(self) -> Shortage? {
+  // A child is left off the list only if there's work for each day until a plane whose bag is still
+  // open after the next one has closed.
+  claim if result is none {
+    @proposal() is some(next) and any refill in @runs {
+      refill.closes_on > next.run.closes_on
+        and every day in 0..@days_until(refill.lands_on) { has_work(self, next, day) }
+    }
+  }
+
+  // A warning is never for a later day than the work can last.
+  claim if result is some(warning) {
+    warning.runs_out_on >= @today
+      and every day in 0..@days_until(warning.runs_out_on) { has_work(self, @proposal(), day) }
+  }
+
+  // A warning is about a day before a delivery, or else no two bags are known to be open.
+  claim if result is some(warning) {
+    match warning.cause {
+      :waiting_for_mail => warning.next_delivery_on is some(day) and day > warning.runs_out_on
+      :nothing_to_send => @proposal() is some(next) and every run in @runs {
+        if run.closes_on > next.run.closes_on { run.lands_on > warning.runs_out_on }
+      }
+      :no_mail_day => @proposal() is not some(next)
+        or every run in @runs { run.closes_on <= next.run.closes_on }
+    }
+  }
+
   proposed = @proposal()
   var supplies = @supplies()
   if proposed is some(next) and next.pack.study_days > 0 {
@@ -171,6 +221,7 @@ pub fn Situation.shortage(self) -> Shortage? {
   }
 
   idle_in = forecast.first_idle_day(supplies)
+  prove every day in 0..idle_in { has_work(self, proposed, day) }
   runs_out_on = days_after(@today, idle_in)
   if supplies.first_where(supply => supply.lands_in > idle_in) is some(late) {
     next_delivery_on = days_after(@today, late.lands_in)
@@ -181,4 +232,38 @@ pub fn Situation.shortage(self) -> Shortage? {
   if refill is some(run) and run.lands_on <= runs_out_on { return none }
   cause: Cause = if refill is none { :no_mail_day } else { :nothing_to_send }
   Shortage { runs_out_on, next_delivery_on: none, cause }
+}
+
+// ## What the claims mean by having work
+// A `day` is counted from today, which is 0.
+
+// Enough work has landed by `day` to fill each day so far, and some of it is still current.
+spec fn has_work(child: Situation, next: Proposal?, day: Int) -> Bool {
+  proposed_days = if next is some(proposal) and day_of(child, proposal.run.lands_on) <= day {
+    proposal.pack.study_days
+  } else {
+    0
+  }
+
+  open_days_landed(child, child.sent, day) + proposed_days > day
+    and (proposed_days > 0 or any sent in child.sent { is_current(child, sent, day) })
+}
+
+spec fn day_of(child: Situation, date: Date) -> Int { time.days_between(child.today, date) }
+
+spec fn has_landed(child: Situation, pack: Pack, day: Int) -> Bool {
+  any run in child.runs {
+    run.closes_on >= pack.packed_on and day_of(child, run.lands_on) <= day
+  }
+}
+
+spec fn open_days_landed(child: Situation, packs: [SentPack], day: Int) -> Int {
+  packs.sum(sent => if has_landed(child, sent.pack, day) { sent.open_days } else { 0 })
+}
+
+// The pack has open work, and its time isn't up, leaving out the days of any work that was skipped.
+spec fn is_current(child: Situation, sent: SentPack, day: Int) -> Bool {
+  sent.open_days > 0
+    and has_landed(child, sent.pack, day)
+    and day < day_of(child, sent.pack.finish_by) - sent.skipped_days
 }
