@@ -60,6 +60,16 @@ test "lost work that turns up isn't sent again, and isn't taken for its replacem
   })
 }
 
+test "a code matches from the day that its pack lands" {
+  with_server(() => {
+    (home, _) = add_busy_home("Kelly")
+    for (day, outcome) in [(3, "not_awaited"), (4, "matched")] {
+      go_to_march(day)
+      expect outcomes(home, `[{"code":"KELLY-1"}]`) == [outcome]
+    }
+  })
+}
+
 test "a bag can be logged late, but not for a day before its pieces were packed" {
   with_server(() => {
     (home, _) = add_busy_home("Kelly")

@@ -1,0 +1,371 @@
+// Follows two siblings through eight weeks of drawn reports, by the routes alone. Each day, the
+// replies are compared with a plain model of NOTES.md, which shares no code with the service.
+import json { Json }
+import time { Date }
+import server/scenarios
+import ./days { march }
+import ./school { Home, column, office }
+
+with scenarios
+
+// ## The model
+
+// `timetable` is the mail days as they stood when it was packed.
+data Pack { child: Int, packed_on: Int, days: Int, promised: Int, timetable: List<Int> }
+
+data Item {
+  id: Int,
+  child: Int,
+  pack: Size,
+  code: Text,
+  mailed_on: Int? = none,
+  arrival: Int? = none,
+  is_excused: Bool = false,
+  is_lost: Bool = false,
+  is_asked: Bool = false,
+  is_replaced: Bool = false,
+}
+
+// Each plane's bag closes two days before it lands, and is back four days after.
+type Model { today: Int = 1, timetable: List<Int>, packs: List<Pack> = [], items: List<Item> = [] }
+
+// Each unit has NAME-1 and NAME-2, of three and four days, and NAME-KIT.
+const unit_count = 9
+
+fn days_for(code: Str) -> Int {
+  if code.ends_with("-1") { 3 } else if code.ends_with("-2") { 4 } else { 0 }
+}
+
+fn Item.state(self) -> Str {
+  if @arrival is not none { return "returned" }
+  if @is_excused { "excused" } else if @is_lost { "lost" } else { "open" }
+}
+
+fn Item.goes_again(self) -> Bool {
+  not @is_replaced and (@is_asked or (@state() == "lost" and days_for(@code) > 0))
+}
+
+fn Item.is_to_do(self) -> Bool { @state() == "open" and @mailed_on is none }
+
+fn first_from(day: Int, timetable: [Int]) -> Int? { timetable.filter(plane => plane >= day).min() }
+
+// The last planes are never canceled, so every pack has one.
+fn Pack.landing(self, timetable: [Int]) -> Int {
+  first_from(@packed_on + 2, timetable) else panic("a plane is left")
+}
+
+fn Model.promised_now(self, at: Size) -> Int {
+  pack = @packs[at]
+  day = max(pack.promised, pack.landing(@timetable) + pack.days)
+  before = @packs[..at].find_last_where(other => other.child == pack.child) else return day
+  delay = @packs[..at]
+    .filter(other => other.child == pack.child)
+    .sum(other => other.landing(@timetable) - other.landing(pack.timetable))
+  max(day, min(@promised_now(before) + pack.days, pack.promised + delay))
+}
+
+fn Model.finish_day(self, at: Size) -> Int {
+  (child, landing) = (@packs[at].child, @packs[at].landing(@timetable))
+  together = @packs.filter(pack => pack.child == child and pack.landing(@timetable) == landing)
+  max(@promised_now(at), landing + max(together.sum(pack => pack.days), 1))
+}
+
+// The day after the child's last, doing the work in hand a day at a time until it's due.
+fn Model.free_day(self, child: Int) -> Int {
+  var free = @today
+  for at, pack in @packs {
+    if pack.child != child { continue }
+    left =
+      @items.filter(item => item.pack == at and item.is_to_do()).sum(item => days_for(item.code))
+    (start, due) = (max(free, pack.landing(@timetable)), @finish_day(at))
+    for day in start..start + left {
+      if day < due { free = day + 1 }
+    }
+  }
+
+  free
+}
+
+// The parts of a reply that the model knows.
+data Mail { progress: Text, lands_on: Date?, mail_by: Date?, due_back_on: Date? }
+
+data Entry {
+  id: Int,
+  code: Text,
+  state: Text,
+  mail: Mail?,
+  mailed_on: Date?,
+  needs_resending: Bool,
+}
+
+data Ledger is Json { items: List<Entry> }
+
+fn Model.mail(self, item: Item) -> Mail? {
+  if item.state() != "open" { return none }
+  landing = @packs[item.pack].landing(@timetable)
+  mail_by = first_from(@finish_day(item.pack), @timetable)
+  carrier = if item.mailed_on is some(day) { first_from(day, @timetable) } else { mail_by }
+  is_late = carrier is some(day) and day + 4 < @today
+  progress = if item.mailed_on is not none {
+    if is_late { "missing" } else { "traveling" }
+  } else if is_late {
+    "overdue"
+  } else if mail_by is some(day) and day <= @today {
+    "traveling"
+  } else if landing <= @today {
+    "with_child"
+  } else {
+    "outbound"
+  }
+
+  Mail {
+    progress,
+    lands_on: march(landing),
+    mail_by: mail_by.map(day => march(day)),
+    due_back_on: carrier.map(day => march(day + 4)),
+  }
+}
+
+fn Model.entry(self, item: Item) -> Entry {
+  Entry {
+    id: item.id,
+    code: item.code,
+    state: item.state(),
+    mail: @mail(item),
+    mailed_on: item.mailed_on.map(day => march(day)),
+    needs_resending: item.goes_again(),
+  }
+}
+
+type Report = mail | unmail | lose | excuse | ask | withdraw | strike_out
+
+// Returns none if the report should be refused.
+fn Item.after(self, report: Report, today: Int) -> Item? {
+  (state, is_awaited) = (@state(), @state() == "open" or (@state() == "lost" and not @is_replaced))
+  match report {
+    :mail if is_awaited => Item { ..self, mailed_on: today, is_lost: false, is_asked: false }
+    :unmail if state == "open" => Item { ..self, mailed_on: none }
+    :lose if state == "open" => Item { ..self, is_lost: true }
+    :excuse if is_awaited => Item { ..self, is_excused: true, is_asked: false }
+    :ask if (state == "returned" or state == "lost") and not @is_replaced => Item {
+      ..self,
+      is_asked: true,
+    }
+    :withdraw if @is_asked and not @is_replaced => Item { ..self, is_asked: false }
+    :strike_out if state == "returned" and not @is_asked => Item { ..self, arrival: none }
+    else => none
+  }
+}
+
+// ## The steps, each taken on the server and in the model
+
+fn Model.pack(edit self, home: Home) {
+  preview = home.teacher.get("/children/{home.child}/next-pack")
+  codes = column(preview, "items", "code")
+  slip = school.send_pack(home)
+  resends = @items.filter(item => item.child == home.child and item.goes_again())
+  if codes.is_empty() and resends.is_empty() {
+    expect slip.text_at("code") == "nothing_to_pack"
+    return
+  }
+
+  // Prerequisites put the units in the order of their names. How many go is left to term.tests.
+  unsent = List
+    .filled_by(unit_count, unit => ["1", "2", "KIT"].map(piece => "U{unit}-{piece}"))
+    .filter(unit => not @items.any(item => item.child == home.child and item.code == unit[0]))
+  new_units = unsent.first_items((codes.size - resends.size) / 3)
+  expect codes == resends.map(item => item.code) + new_units.flat_map(unit => unit)
+  expect column(slip, "items", "code") == codes
+  for at, item in resends { expect slip.int_at("items.{at}.replaces_id") == item.id }
+
+  var pack = Pack {
+    child: home.child,
+    packed_on: @today,
+    days: codes.sum(code => days_for(code)),
+    promised: 0,
+    timetable: @timetable,
+  }
+
+  pack.promised = max(pack.landing(@timetable), @free_day(home.child)) + pack.days
+  expect preview.text_at("finish_by") == "{march(pack.promised)}"
+
+  for edit item in @items {
+    if item.child == home.child and item.goes_again() { item.is_replaced = true }
+  }
+
+  for at, code in codes {
+    @items.push(Item {
+      id: slip.int_at("items.{at}.id"),
+      child: home.child,
+      pack: @packs.size,
+      code,
+    })
+  }
+
+  @packs.push(pack)
+}
+
+fn Model.report(edit self, home: Home, report: Report, at: Size) {
+  (item, path) = (@items[at], "/items/{@items[at].id}")
+  reply = match report {
+    :mail => school.report_mailed(home, [item.id])
+    :unmail => home.tutor.delete("{path}/mailing")
+    :lose => home.tutor.post("{path}/loss", "")
+    :excuse => home.teacher.post("{path}/excusal", `{"reason":"Done on air"}`)
+    :ask => home.teacher.post("{path}/resubmission", `{"note":"Again"}`)
+    :withdraw => home.teacher.delete("{path}/resubmission")
+    :strike_out => office().delete("/arrivals/{item.arrival else return}")
+  }
+
+  next = item.after(report, @today)
+  expect reply.status() == if next is none { 409 } else { 204 }
+  if next is some(changed) { @items[at] = changed }
+}
+
+// What the office reads on a piece, and whose bag it's in.
+type Clue = label | code | code_and_name | label_in_another_bag
+
+fn Model.arrive(edit self, home: Home, neighbor: Home, clue: Clue, at: Size) {
+  piece = @items[at]
+  written = match clue {
+    :label | :label_in_another_bag => json.object().put("label", piece.id)
+    :code => json.object().put("code", piece.code)
+    :code_and_name => json.object().put("code", piece.code).put("child_id", piece.child)
+  }
+
+  fitting = @items.filter(
+    item => item.arrival is none and match clue {
+      :label => item.id == piece.id
+      :label_in_another_bag => false
+      :code | :code_and_name => item.code == piece.code
+        and @packs[item.pack].landing(@timetable) <= @today
+        and (clue is :code or item.child == piece.child)
+    }
+  )
+
+  bag = if clue is :label_in_another_bag { neighbor } else { home }
+  logged = school.log_bag(bag, "[{written.finish()}]")
+  outcome = logged.text_at("arrivals.0.outcome")
+  if fitting.is_empty() {
+    expect outcome == "not_awaited"
+  } else if fitting.any(item => item.child != fitting[0].child) {
+    expect outcome == "ambiguous"
+  } else {
+    newest = fitting[fitting.size - 1].id
+    expect logged.int_at("arrivals.0.item_id") == newest
+    edit item = @items.first_where(item => item.id == newest) else panic("it's from that list")
+    item.arrival = logged.int_at("arrivals.0.id")
+    item.is_asked = false
+  }
+}
+
+fn Model.expect_ledger(self, home: Home) {
+  listed = home.tutor.get("/children/{home.child}/items")
+  sent = @items.filter(item => item.child == home.child)
+  var tally = json.object().put("sent", sent.size)
+  for state in ["open", "returned", "excused", "lost"] {
+    tally = tally.put(state, sent.count(item => item.state() == state))
+  }
+
+  expect listed.json_at("tally") == tally.finish()
+  entries = json.decode<Ledger>(listed.body).items
+  expect entries == sent.map(item => @entry(item))
+}
+
+fn Model.expect_lists(self, children: [Home]) {
+  late = @items.filter(item => @mail(item)?.progress is some("overdue" | "missing"))
+  expect column(children[0].teacher.get("/late-items"), "items", "item.id").sorted()
+    == late.map(item => "{item.id}")
+
+  // A child with nothing to do today is on the list of shortages, for today.
+  short = children[0].teacher.get("/shortages")
+  (ids, days) = (column(short, "items", "child.id"), column(short, "items", "shortage.runs_out_on"))
+  for home in children {
+    has_work = @items.any(item => {
+      item.child == home.child
+        and item.is_to_do()
+        and days_for(item.code) > 0
+        and @packs[item.pack].landing(@timetable) <= @today
+    })
+
+    expect has_work or (ids.find("{home.child}") is some(at) and days[at] == "{march(@today)}")
+  }
+}
+
+// ## The test
+
+type Week = Int where 0 <= it <= 8
+type Pick = Int where 0 <= it <= 59
+
+type Step =
+  | report(Report, Pick)
+  | refused_report(Report, Pick)
+  | arrive(Clue, Pick)
+  | cancel_plane(Week)
+  | add_plane(Week, is_early: Bool)
+  | pack_early
+
+fn Model.take_step(edit self, step: Step, children: [Home], neighbor: Home) {
+  home = children[0]
+  match step {
+    :report(report, pick) | :refused_report(report, pick) => {
+      fitting = List
+        .filled_by(@items.size, at => at)
+        .filter(at => (@items[at].after(report, @today) is none) == (step is :refused_report(_, _)))
+      if not fitting.is_empty() { @report(home, report, fitting[pick % fitting.size]) }
+    }
+    :arrive(clue, pick) => if not @items.is_empty() {
+      @arrive(home, neighbor, clue, pick % @items.size)
+    }
+    :cancel_plane(week) => {
+      day = 4 + 7 * week
+      school.cancel_planes(home.family, "{march(day)}", "{march(day)}")
+      @timetable.retain(plane => plane != day)
+    }
+    :add_plane(week, is_early) => {
+      day = 7 * week + if is_early { 1 } else { 4 }
+      school.add_plane(home.family, march(day))
+      @timetable.push_unique(day)
+    }
+    :pack_early => @pack(home)
+  }
+}
+
+// Each odd unit needs the one before it, and the plan lists it first.
+fn set_course(children: [Home]) {
+  var units = List<Int>()
+  for at in 0..unit_count {
+    needs = if at % 2 == 1 { units.last_items(1) } else { [] }
+    unit = school.set_unit(children[0].teacher, "U{at}", [3, 4], needs: needs, has_kit: true)
+    units.insert(at - at % 2, unit)
+  }
+
+  for home in children { school.set_plan(home, units) }
+}
+
+test "a family's deadlines and states follow a plain model for eight weeks" (steps: [Step; 56]) {
+  set_time_limit(120s)
+  school.with_distinct_ids(() => {
+    (home, neighbor) = (school.add_home("Kelly"), school.add_home("Tran"))
+    children = [home, Home { ..home, child: school.enrol("Sibling", home.family, home.teacher_id) }]
+    set_course(children)
+
+    // The neighbor's planes and packs must make no difference.
+    school.cancel_planes(neighbor.family, "2027-03-11", "2027-03-25")
+    school.set_plan(neighbor, [1, 2])
+    expect school.send_pack(neighbor).status() == 201
+
+    var model = Model { timetable: List.filled_by(17, week => 4 + 7 * week) }
+    for at, step in steps {
+      model.today = at + 1
+      school.go_to_march(model.today)
+      model.take_step(step, children, neighbor)
+      for child in children {
+        if model.timetable.has(model.today + 2) { model.pack(child) }
+        model.expect_ledger(child)
+      }
+
+      model.expect_lists(children)
+    }
+  })
+}
