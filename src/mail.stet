@@ -38,7 +38,7 @@ pub fn landings(runs: [Run], days: [Date]) -> List<Date?> {
   by_landing = runs.sorted_by(run => run.lands_on)
   var found = List<Date?>(), next: Size = 0
   for at, day in days {
-    invariant next <= by_landing.size and (at > 0 or next == 0)
+    // The runs that were passed over for one day have closed for any later day too.
     invariant at == 0 or every run in by_landing[..next] { run.closes_on < days[at - 1] }
 
     if at > 0 and day < days[at - 1] { next = 0 }
