@@ -4,6 +4,8 @@
 - **Does a prerequisite in the same mailbag count as sent?** It does here, if it's packed ahead of the unit that needs it. Otherwise a course in which each unit needs the last would move one unit a plane.
 - **Do weekends and school holidays count as study days?** They do here: a piece's `days` are calendar days, so teachers have to allow for breaks when they set them.
 - **Does a lost prerequisite still count as sent?** It does here. Its replacement is packed ahead of any new unit.
+- **Had the child already done a piece that's lost or excused?** Nobody reports that, so the service takes the safer side each time. The forecast and the size of packs assume not, unless the piece was mailed, came back or was past its day to be finished. Deadlines assume that it may have been. So if it had been done, later warnings come that many days early, and the child has that much more work in hand.
+- **May a family learn how much the school sends to others?** It can here. Labels and other ids come from counters that the school shares, so a gap shows how many rows others were given, though not whose or what.
 
 ## Rules that must always hold
 1. My child's work is never marked overdue before a mail run could have brought it back.
@@ -25,6 +27,7 @@ Deadlines
 - Days are calendar days at the school, and an item is late from the day after its bag is due there.
 - All of a pack, with its equipment, is due together. Its time starts after the work that the child had in hand, and handing work in early never brings a deadline forward.
 - Packs that land on the same plane each get the time for all of them.
+- If the office hears late that a pack was held up, the packs that it has made since are put off as far as they need to follow it, by at most the delay. Packs from before the column `earlier_transit` was added aren't.
 - Work that's reported mailed on a plane's day is taken to be on that plane. Reporting it again changes the day.
 
 Packs
@@ -33,7 +36,7 @@ Packs
 - A pack can't be taken back, and an empty one is refused. A second pack for the same bag has only what has been needed since.
 - A unit that has been sent can't be excused, though its items can. An excusal can't be withdrawn once a unit that needs it has gone.
 - A child who isn't enrolled gets no packs and is on no list but that of late items.
-- The forecast leaves out work that's mailed, closed or past its day to be finished, and counts on the office packing the next bag.
+- The forecast leaves out work that's mailed, closed or past its day to be finished, and work that a child who studied every day would have done by now, even if it isn't reported. It counts on the office packing the next bag. It can't see that a child is ahead of that pace until the work is reported or arrives.
 
 Items
 - Lost work goes in the next pack, unless it's excused, mailed or returned first. Lost equipment goes again only if a teacher asks for a resubmission.

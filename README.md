@@ -83,13 +83,23 @@ Send a token as `Authorization: Bearer`. A tutor reaches their own family's chil
 A list that has a `next` goes on at `?after=NEXT`. A write that's repeated with the same `idempotency-key` header is done once. A refusal has an `error`, and often a `code`.
 
 ## What's proved, and what's tested
-These are proved of the functions that decide, for any input. Reading their inputs from the database and saving their answers is only tested.
-- Work is overdue only if one plane could have delivered it, a later one could have picked it up once the child had had time, and that plane's bag was due at the school before today. Work that's reported mailed is never overdue. That the due day is no later than it should be is only tested.
-- Each unit that's chosen for a pack is in the plan, hasn't been sent or excused, and has every prerequisite sent, excused or ahead of it in the pack. A pack falls short of the days asked for only if no other unit is ready. How many days to ask for is only tested.
-- The four states add up to the number of items sent. An item is closed only by a report that says so, or by undoing an arrival of one that was already lost or excused. One that's back can't be credited again, and one that has been replaced is never due to go again.
-- A piece is matched only to an item with its label, or with its code that could have landed, and never by a guess between siblings. That only the family's own items are looked at is only tested.
-- The forecast counts a child as busy on a day only if enough work has landed by then. Turning that into the list of shortages is only tested, against a child who works a day at a time.
+The numbers are those of the rules in NOTES.md.
 
-The database checks these on every write: a unit goes to a child once and only with its prerequisites cleared, an item is replaced once and never deleted, and a returned item has exactly one arrival.
+### Proved
+These hold of the functions that decide, for any input on which they return. Reading their inputs from the database and saving their answers is only tested.
+- **Late work (1).** Work is overdue only if one plane could have delivered it, a later one could have picked it up once the child had had the pack's study days, and that plane's bag was due at the school before today. Work that's reported mailed is never overdue. No change of mail days brings the day to finish a pack ahead of the one that it was packed with. That a deadline also allows for the child's other packs, and is no later than it should be, is only tested.
+- **The next pack (2, 5).** A pack is proposed whenever a bag is open. Each of its units is in the plan, is there once, hasn't been sent or excused, and has every prerequisite sent, excused or ahead of it in the pack. It's reported short only if no other unit is ready. Its lines have each item that's due to go again, and every line that isn't a new copy is a piece of one of those units. How many days to fill is only tested.
+- **Items (3, 5).** The tally counts each item once, under its own state. An item is closed only by a report that says so, or by undoing an arrival of one that was already lost or excused. One that's back can't be credited again. Only lost work and what a teacher asks for is due to go again, and never once it has been replaced.
+- **Matching (4).** A piece is matched only to an item with its label, or with its code that could have landed, and never by a guess between siblings. Finding the family's items, and which of them have landed, is only tested.
+- **Shortages (6).** A child has no shortage only if, for each day until the bag after the next one lands, enough open work will have landed to fill every day so far. That counts the proposed pack, and until that lands, some of the work has to be within its time. The same holds for each day before a shortage's `runs_out_on`. The proof takes a pack's open work as still to do. So allowing for work that's done but not reported is only tested, as are raising no false alarm and gathering the list.
 
-Who may see and change what, requests at the same time, lost replies and the largest requests are only tested.
+### Checked by the database at each commit
+- A unit goes to a child once, with all of its pieces, and only with its prerequisites cleared. Each item is of a unit that was sent (2, 5).
+- An item is never deleted. It's replaced at most once, and only if it's lost or asked for (3, 5).
+- A returned item has exactly one arrival, and that's from its own family's bag (4).
+
+### Only tested
+- src/term.tests draws terms with canceled planes, lost and excused work, resubmissions and a tutor who reports late or never. Once the office knows which planes came, a child who works every day is never marked late, and never runs out without warning. The warning is for the exact day unless work was lost or excused (1, 6).
+- src/weeks.tests follows two siblings through the routes for eight weeks, and compares each day's states, deadlines, matches and late items with a plain model (1 to 5).
+- src/access.tests tries the routes as another family, in each role, and as someone who has left. src/privacy.tests checks that no reply to a family or its teacher changes with another family's records, apart from gaps in ids. It doesn't compare how long a reply takes (7).
+- Requests at the same time, lost replies and the largest requests.
