@@ -48,8 +48,6 @@ fn set_up_family(name: Str) -> Customer {
   _ = teacher.post(resubmission, note)
   _ = teacher.delete(resubmission)
   _ = teacher.post(resubmission, note)
-  for list in ["/children", "/families", "/units"] { _ = tutor.get("{list}?after=1") }
-  _ = tutor.get("/families/{home.family}/mail-days?after=2027-03-01")
 
   // A sibling's bag needs packing, and by tomorrow the mailed item is missing.
   sibling = Home { ..home, child: school.enrol("{name}-sibling", home.family, home.teacher_id) }
@@ -57,6 +55,11 @@ fn set_up_family(name: Str) -> Customer {
   today = Date.parse(slip.text_at("packed_on")) else panic("that's a date")
   school.add_plane(home.family, today, days_out: 0, days_back: 0)
   scenarios.move_clock(24h)
+
+  for list in ["/children", "/units", "/families/{home.family}/mail-days"] {
+    next = tutor.get("{list}?limit=1").text_at("next")
+    expect tutor.get("{list}?limit=1&after={next}").status() == 200
+  }
 
   // The test repeats these, which would otherwise cost one of the family's people their token.
   _ = office().delete("/accounts/{school.add_teacher("{name}-spare").id}/token")
