@@ -14,11 +14,23 @@ with scenarios
 // The units are the whole school's, so they're there before either family is.
 const planned: List<Int> = [1, 2, 3]
 
+fn add_units() {
+  author = school.add_teacher("Author").client
+  expect ["A", "B", "C"].map(name => set_unit(author, name, [3, 3, 3, 3, 3], has_kit: true))
+    == planned
+}
+
 fn with_units(scene: fn()) {
   school.with_distinct_ids(() => {
-    author = school.add_teacher("Author").client
-    expect ["A", "B", "C"].map(name => set_unit(author, name, [3, 3, 3, 3, 3], has_kit: true))
-      == planned
+    add_units()
+    scene()
+  })
+}
+
+// With small ids, more of the search's made-up requests name a record.
+fn with_units_and_small_ids(scene: fn()) {
+  with_server(() => {
+    add_units()
     scene()
   })
 }
@@ -126,7 +138,13 @@ test "no request breaks a rule or gets a 500" (seed: FewSeeds) {
   set_time_limit(10m)
 
   // A replay can't make up new codes for a unit's pieces.
-  request_search.run(with_units, seed, set_up_family, except: ["POST /units"], requests: 150)
+  request_search.run(
+    with_units_and_small_ids,
+    seed,
+    set_up_family,
+    except: ["POST /units"],
+    requests: 150,
+  )
 }
 
 test "another family's people can't undo a report, or see a child on a list" {
