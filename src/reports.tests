@@ -98,3 +98,39 @@ test "a resubmission can be withdrawn until it's packed" {
     expect send_pack(home).text_at("code") == "nothing_to_pack"
   })
 }
+
+test "lost work that's reported mailed by mistake still goes again" {
+  with_server(() => {
+    (home, items) = add_busy_home("Kelly")
+    _ = home.tutor.post("/items/{items[0]}/loss", "")
+    _ = school.report_mailed(home, items[..1])
+    expect home.tutor.delete("/items/{items[0]}/mailing").status() == 204
+    expect statuses(home)[0] == "lost"
+    expect column(send_pack(home), "items", "code") == ["KELLY-1"]
+  })
+}
+
+test "a kit that a teacher has asked for still goes once a wrong arrival is struck out" {
+  with_server(() => {
+    (home, items) = add_busy_home("Kelly")
+    _ = home.tutor.post("/items/{items[2]}/loss", "")
+    _ = home.teacher.post("/items/{items[2]}/resubmission", `{"note":"Send another"}`)
+    _ = school.log_bag(home, `[{"label":3}]`)
+    expect office().delete("/arrivals/1").status() == 204
+    expect column(office().get("/children/{home.child}/next-pack"), "items", "note")
+      == ["Send another"]
+  })
+}
+
+test "withdrawing a resubmission leaves the note that the item was sent with" {
+  with_server(() => {
+    (home, items) = add_busy_home("Kelly")
+    _ = school.log_bag(home, `[{"label":1}]`)
+    _ = home.teacher.post("/items/{items[0]}/resubmission", `{"note":"Show your working"}`)
+    second = "/items/{send_pack(home).int_at("items.0.id")}"
+    _ = home.tutor.post("{second}/loss", "")
+    _ = home.teacher.post("{second}/resubmission", `{"note":"Meant for another child"}`)
+    expect home.teacher.delete("{second}/resubmission").status() == 204
+    expect column(send_pack(home), "items", "note") == ["Show your working"]
+  })
+}
