@@ -1,5 +1,8 @@
-import server/scenarios
-import ./school { add_busy_home, column, go_to_march, office, send_pack, statuses, with_server }
+import json
+import server/scenarios { Reply }
+import ./school {
+  Home, add_busy_home, column, go_to_march, office, send_pack, statuses, with_server,
+}
 
 with scenarios
 
@@ -132,5 +135,75 @@ test "withdrawing a resubmission leaves the note that the item was sent with" {
     _ = home.teacher.post("{second}/resubmission", `{"note":"Meant for another child"}`)
     expect home.teacher.delete("{second}/resubmission").status() == 204
     expect column(send_pack(home), "items", "note") == ["Show your working"]
+  })
+}
+
+type Report = mail | arrive | ask
+
+// `note` is for a resubmission.
+fn report(home: Home, item: Int, made: Report, note: Str) -> Reply {
+  match made {
+    :mail => school.report_mailed(home, [item])
+    :arrive => school.log_bag(home, "[\{\"label\":{item}}]")
+    :ask =>
+      home.teacher.post("/items/{item}/resubmission", json.object().put("note", note).finish())
+  }
+}
+
+fn undo(home: Home, item: Int, made: Report, reply: Reply) -> Reply {
+  match made {
+    :mail => home.tutor.delete("/items/{item}/mailing")
+    :arrive => office().delete("/arrivals/{reply.int_at("arrivals.0.id")}")
+    :ask => home.teacher.delete("/items/{item}/resubmission")
+  }
+}
+
+fn all_that_is_shown(home: Home) -> List<Text> {
+  ["items", "next-pack"].map(page => home.teacher.get("/children/{home.child}/{page}").body)
+}
+
+type Past = lost | excused | returned | asked | sent_again
+type Mistakes = List<Report> where it.size <= 3
+
+// The mistakes are made one on top of another, and undone from the last to the first.
+test "mistakes that are undone leave no trace, whatever had happened to the item" (
+  is_kit: Bool,
+  past: [Past; 5],
+  mistakes: Mistakes,
+) {
+  set_time_limit(120s)
+  with_server(() => {
+    (home, items) = add_busy_home("Kelly")
+    var item = items[if is_kit { 2 } else { 0 }], is_asked = false
+    for step in past {
+      match step {
+        :lost => _ = home.tutor.post("/items/{item}/loss", "")
+        :excused => _ = home.teacher.post("/items/{item}/excusal", `{"reason":"Ill"}`)
+        :returned => if not is_asked { _ = report(home, item, :arrive, "") }
+        :asked => is_asked = report(home, item, :ask, "Again").status() == 204
+        :sent_again => {
+          slip = send_pack(home)
+          if slip.status() == 201 { item = slip.int_at("items.0.id") }
+          is_asked = false
+        }
+      }
+    }
+
+    // A report that's made twice is undone by one call, so only the first of each is a mistake.
+    var made = List<(Report, Reply, List<Text>)>()
+    for mistake in mistakes {
+      if made.any(((earlier, _, _)) => earlier == mistake) or (is_asked and mistake is :ask) {
+        continue
+      }
+
+      before = all_that_is_shown(home)
+      reply = report(home, item, mistake, "A mistake")
+      if reply.status() < 300 { made.push((mistake, reply, before)) }
+    }
+
+    for (mistake, reply, before) in reverse made {
+      expect undo(home, item, mistake, reply).status() == 204
+      expect all_that_is_shown(home) == before
+    }
   })
 }

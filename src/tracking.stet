@@ -140,6 +140,28 @@ pub fn History.after(self, event: Event) -> History? {
   }
 }
 
+// A report that's made by mistake can be undone, and then it has done no harm.
+pub proof fn undoing_puts_an_item_back(before: History, day: Date) {
+  claim if before.after(:arrive(day)) is some(next) {
+    next.after(:undo_arrival) is some(undone) and stands_as(undone, before)
+  }
+
+  claim if before.mailed_on is none and before.after(:mail(day)) is some(next) {
+    next.after(:undo_mail) is some(undone) and stands_as(undone, before)
+  }
+
+  claim if not before.is_resubmission_asked and before.after(:ask_resubmission) is some(next) {
+    next.after(:withdraw_resubmission) is some(undone) and stands_as(undone, before)
+  }
+}
+
+// All that a family or a teacher is shown of the two is the same.
+spec fn stands_as(one: History, other: History) -> Bool {
+  one.needs_resending() == other.needs_resending()
+    and (one.mailed_on, one.returned_on) == (other.mailed_on, other.returned_on)
+    and (one.excused_on, one.lost_on) == (other.excused_on, other.lost_on)
+}
+
 pub data Tally { sent: Int, open: Int, returned: Int, excused: Int, lost: Int }
 pub Tally is Json
 
