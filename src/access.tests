@@ -112,7 +112,7 @@ fn set_up_family(name: Str) -> Customer {
       ([teacher, tutor], "select arrival::text from arrival"),
       ([tutor], "select plan::text from plan"),
       ([tutor], "select excusal::text from excusal"),
-      ([tutor], "select id, excused_on::text, note from item"),
+      ([tutor], "select id, excused_on::text, note, resubmission_note from item"),
     ],
     leavers: [
       (governess.client, office().new_request("DELETE", "/accounts/{governess.id}/token", "")),

@@ -217,5 +217,14 @@ pub Migrations is db.Schema {
         """,
     ),
     db.step("add_earlier_transit", "alter table pack add column earlier_transit bigint"),
+    db.step(
+      "keep_what_an_undoing_needs",
+      """
+        alter table item
+          add column was_lost_on date,
+          add column was_asked_for boolean not null default false,
+          add column resubmission_note text
+        """,
+    ),
   ]
 }

@@ -50,7 +50,7 @@ pub fn view(item: Item, timeline: Timeline) -> ItemView {
     lost_on: item.history.lost_on,
     needs_resending: item.history.needs_resending(),
     replaces_id: item.replaces_id,
-    note: item.note,
+    note: item.latest_note(),
   }
 }
 

@@ -41,7 +41,7 @@ fn lines(outlook: Outlook, proposal: Proposal) -> List<Line> {
     code: item.code,
     title: item.title,
     replaces_id: item.id.value,
-    note: item.note,
+    note: item.latest_note(),
   })
 
   pieces = proposal.units.flat_map(unit => outlook.unsent[unit.id].pieces)

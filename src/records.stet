@@ -27,8 +27,13 @@ pub data Item is Row {
   title: Text,
   days: Days,
   replaces_id: Int?,
-  note: Text?,
+  note: Text?,  // what it was sent with, or why it was excused
+  resubmission_note: Text?,
   history: History,
+}
+
+pub fn Item.latest_note(self) -> Text? {
+  if @history.is_resubmission_asked { @resubmission_note else @note } else { @note }
 }
 
 pub fn items(user: User) -> sql.Rows<Item> {
@@ -53,7 +58,8 @@ pub fn record(user: User, edit tx: Tx, item: Item, event: Event) {
     update {access.items(user)}
     set mailed_on = {next.mailed_on}, returned_on = {next.returned_on},
       excused_on = {next.excused_on}, lost_on = {next.lost_on},
-      is_resubmission_asked = {next.is_resubmission_asked}
+      is_resubmission_asked = {next.is_resubmission_asked},
+      was_lost_on = {next.was_lost_on}, was_asked_for = {next.was_asked_for}
     where id = {item.id}
     """)
 }

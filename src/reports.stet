@@ -50,7 +50,7 @@ data Excuse is Json { reason: Note }
 fn excuse(teacher: Teacher, edit tx: Tx, id: Int, given: Excuse) {
   item = records.find_item(teacher.user, edit tx, id)
   records.record(teacher.user, edit tx, item, :excuse(calendar.today()))
-  set_note(teacher, edit tx, id, given.reason)
+  tx.must_change("update {access.items(teacher.user)} set note = {given.reason} where id = {id}")
 }
 
 data Resubmission is Json { note: Note }
@@ -59,15 +59,17 @@ data Resubmission is Json { note: Note }
 fn ask_resubmission(teacher: Teacher, edit tx: Tx, id: Int, asked: Resubmission) {
   item = records.find_item(teacher.user, edit tx, id)
   records.record(teacher.user, edit tx, item, :ask_resubmission)
-  set_note(teacher, edit tx, id, asked.note)
+  set_resubmission_note(teacher, edit tx, id, asked.note)
 }
 
 fn withdraw_resubmission(teacher: Teacher, edit tx: Tx, id: Int) {
   item = records.find_item(teacher.user, edit tx, id)
   records.record(teacher.user, edit tx, item, :withdraw_resubmission)
-  set_note(teacher, edit tx, id, none)
+  set_resubmission_note(teacher, edit tx, id, none)
 }
 
-fn set_note(teacher: Teacher, edit tx: Tx, id: Int, note: Str?) {
-  tx.must_change("update {access.items(teacher.user)} set note = {note} where id = {id}")
+fn set_resubmission_note(teacher: Teacher, edit tx: Tx, id: Int, note: Str?) {
+  tx.must_change(
+    "update {access.items(teacher.user)} set resubmission_note = {note} where id = {id}"
+  )
 }

@@ -7,8 +7,7 @@ import ./units { Kind }
 pub type State = open | returned | excused | lost
 pub State is Json
 
-// The state is worked out from what has been reported, so an item always has exactly one, and
-// undoing a wrong arrival leaves the item as it was.
+// The state is worked out from what has been reported, so an item always has exactly one.
 pub data History {
   kind: Kind,
   mailed_on: Date? = none,
@@ -17,6 +16,10 @@ pub data History {
   lost_on: Date? = none,
   is_resubmission_asked: Bool = false,
   is_replaced: Bool = false,  // A later pack has had another copy.
+
+  // When a lost item is reported mailed or back, what that overrules is kept in case it's undone.
+  was_lost_on: Date? = none,
+  was_asked_for: Bool = false,
 }
 
 pub History is Row
@@ -65,12 +68,13 @@ pub type Event =
 
 // Returns none if the event can't happen to the item as it stands.
 pub fn History.after(self, event: Event) -> History? {
-  // An item is closed only by the report that says so, and an open one can always be closed.
+  // An item is closed only by the report that says so, or by undoing the one that reopened it, and
+  // an open one can always be closed.
   claim if result is some(next) and next.state() != @state() and event is not :undo_arrival {
     match next.state() {
       :returned => event is :arrive(_)
       :excused => event is :excuse(_)
-      :lost => event is :lose(_)
+      :lost => event is :lose(_) or (event is :undo_mail and @was_lost_on is not none)
       :open => event is :mail(_) and @state() is :lost
     }
   }
@@ -93,7 +97,8 @@ pub fn History.after(self, event: Event) -> History? {
   }
 
   claim if event is :undo_arrival and result is some(next) {
-    next == History { ..self, returned_on: none }
+    next == History { ..self, returned_on: none, is_resubmission_asked: next.is_resubmission_asked }
+      and (@was_asked_for or not next.is_resubmission_asked)
   }
 
   // No report makes the service forget that another copy has gone.
@@ -105,29 +110,30 @@ pub fn History.after(self, event: Event) -> History? {
   state = @state()
   is_outstanding = state is :open or (state is :lost and not @is_replaced)
   match event {
+    :mail(day) if state is :open and @mailed_on is not none => History { ..self, mailed_on: day }
+
     // A lost item that's mailed has been found.
     :mail(day) if is_outstanding => History {
-      ..self,
+      ..@turned_up(),
       mailed_on: day,
       lost_on: none,
-      is_resubmission_asked: false,
+      was_lost_on: @lost_on,
     }
-    :undo_mail if state is :open => History { ..self, mailed_on: none }
+    :undo_mail if state is :open => History {
+      ..self,
+      mailed_on: none,
+      lost_on: @was_lost_on,
+      was_lost_on: none,
+    }.with_request_restored()
     :lose(day) if state is :open => History { ..self, lost_on: day }
     :excuse(day) if is_outstanding => History {
       ..self,
       excused_on: day,
       is_resubmission_asked: false,
     }
-    :arrive(day) if state is not :returned => History {
-      ..self,
-      returned_on: day,
-      is_resubmission_asked: false,
-    }
-    :undo_arrival if state is :returned and not @is_resubmission_asked => History {
-      ..self,
-      returned_on: none,
-    }
+    :arrive(day) if state is not :returned => History { ..@turned_up(), returned_on: day }
+    :undo_arrival if state is :returned and not @is_resubmission_asked =>
+      History { ..self, returned_on: none }.with_request_restored()
     :ask_resubmission if state is :returned | :lost and not @is_replaced => History {
       ..self,
       is_resubmission_asked: true,
@@ -138,6 +144,17 @@ pub fn History.after(self, event: Event) -> History? {
     }
     else => none
   }
+}
+
+// There's no need for another copy of an item that's mailed or back.
+fn History.turned_up(self) -> History {
+  was_asked_for = if @state() is :lost { @is_resubmission_asked } else { @was_asked_for }
+  History { ..self, is_resubmission_asked: false, was_asked_for }
+}
+
+// If an undoing has left the item lost again, the teacher's request for another stands again too.
+fn History.with_request_restored(self) -> History {
+  History { ..self, is_resubmission_asked: @state() is :lost and @was_asked_for }
 }
 
 // A report that's made by mistake can be undone, and then it has done no harm.

@@ -24,6 +24,8 @@ data Item {
   is_lost: Bool = false,
   is_asked: Bool = false,
   is_replaced: Bool = false,
+  is_found: Bool = false,  // It was mailed after it was lost.
+  is_asked_while_lost: Bool = false,
 }
 
 // Each plane's bag closes two days before it lands, and is back four days after.
@@ -38,11 +40,12 @@ fn days_for(code: Str) -> Int {
 
 fn Item.state(self) -> Str {
   if @arrival is not none { return "returned" }
-  if @is_excused { "excused" } else if @is_lost { "lost" } else { "open" }
+  if @is_excused { "excused" } else if @is_lost and not @is_found { "lost" } else { "open" }
 }
 
 fn Item.goes_again(self) -> Bool {
-  not @is_replaced and (@is_asked or (@state() == "lost" and days_for(@code) > 0))
+  is_wanted = @is_asked_while_lost or days_for(@code) > 0
+  not @is_replaced and (@is_asked or (@state() == "lost" and is_wanted))
 }
 
 fn Item.is_to_do(self) -> Bool { @state() == "open" and @mailed_on is none }
@@ -143,13 +146,20 @@ type Report = mail | unmail | lose | excuse | ask | withdraw | strike_out
 fn Item.after(self, report: Report, today: Int) -> Item? {
   (state, is_awaited) = (@state(), @state() == "open" or (@state() == "lost" and not @is_replaced))
   match report {
-    :mail if is_awaited => Item { ..self, mailed_on: today, is_lost: false, is_asked: false }
-    :unmail if state == "open" => Item { ..self, mailed_on: none }
-    :lose if state == "open" => Item { ..self, is_lost: true }
-    :excuse if is_awaited => Item { ..self, is_excused: true, is_asked: false }
-    :ask if (state == "returned" or state == "lost") and not @is_replaced => Item {
+    :mail if is_awaited => Item { ..self, mailed_on: today, is_found: @is_lost }
+    :unmail if state == "open" => Item { ..self, mailed_on: none, is_found: false }
+    :lose if state == "open" => Item {
       ..self,
-      is_asked: true,
+      is_lost: true,
+      is_found: false,
+      is_asked_while_lost: false,
+    }
+    :excuse if is_awaited => Item { ..self, is_excused: true }
+    :ask if state == "returned" and not @is_replaced => Item { ..self, is_asked: true }
+    :ask if state == "lost" and not @is_replaced => Item { ..self, is_asked_while_lost: true }
+    :withdraw if state == "lost" and @is_asked_while_lost and not @is_replaced => Item {
+      ..self,
+      is_asked_while_lost: false,
     }
     :withdraw if @is_asked and not @is_replaced => Item { ..self, is_asked: false }
     :strike_out if state == "returned" and not @is_asked => Item { ..self, arrival: none }
@@ -255,7 +265,6 @@ fn Model.arrive(edit self, home: Home, neighbor: Home, clue: Clue, at: Size) {
     expect logged.int_at("arrivals.0.item_id") == newest
     edit item = @items.first_where(item => item.id == newest) else panic("it's from that list")
     item.arrival = logged.int_at("arrivals.0.id")
-    item.is_asked = false
   }
 }
 
