@@ -109,6 +109,16 @@ def run():
     assert len(call(teacher, "GET", "/packing-list")["items"]) == (CHILDREN + 1) // 2
     assert call(teacher, "GET", "/late-items")["items"] == []
 
+    # A hundred more, whose plan is the longest, of units with the most pieces.
+    course = []
+    for n in range(1000):
+        pieces = [{"code": f"C{n}-{k}", "title": "Sheet", "kind": "work", "days": 1} for k in range(50)]
+        course.append(call(teacher, "POST", "/units", {"title": "Term", "pieces": pieces})["id"])
+    for n in range(100):
+        add_child(add_family(5, 365, 7), course, 7)
+    assert len(call(teacher, "GET", "/shortages")["items"]) == CHILDREN + 101
+    assert len(call(teacher, "GET", "/packing-list")["items"]) == (CHILDREN + 1) // 2 + 100
+
 
 servers = []
 try:
