@@ -109,15 +109,20 @@ def run():
     assert len(call(teacher, "GET", "/packing-list")["items"]) == (CHILDREN + 1) // 2
     assert call(teacher, "GET", "/late-items")["items"] == []
 
-    # A hundred more, whose plan is the longest, of units with the most pieces.
+    # A list reads a hundred children at a time. These are at every limit at once: the longest
+    # timetable, the most spare days, and the longest plan, backwards, of the shortest units with the
+    # most pieces and prerequisites.
     course = []
     for n in range(1000):
-        pieces = [{"code": f"C{n}-{k}", "title": "Sheet", "kind": "work", "days": 1} for k in range(50)]
-        course.append(call(teacher, "POST", "/units", {"title": "Term", "pieces": pieces})["id"])
-    for n in range(100):
-        add_child(add_family(5, 365, 7), course, 7)
-    assert len(call(teacher, "GET", "/shortages")["items"]) == CHILDREN + 101
-    assert len(call(teacher, "GET", "/packing-list")["items"]) == (CHILDREN + 1) // 2 + 100
+        pieces = [{"code": f"C{n}-{k}".ljust(40, "."), "title": "k" * 100, "kind": "equipment"} for k in range(50)]
+        pieces[0] |= {"kind": "work", "days": 1}
+        unit = {"title": "u" * 100, "prerequisites": course[-50:], "pieces": pieces}
+        course.append(call(teacher, "POST", "/units", unit)["id"])
+    for n in range(200):
+        pupil = add_child(add_family(5, 736, 1), course[::-1], 366)
+    assert len(call(teacher, "GET", f"/children/{pupil}/next-pack")["items"]) == 367 * 50
+    assert len(call(teacher, "GET", "/shortages")["items"]) == CHILDREN + 201
+    assert len(call(teacher, "GET", "/packing-list")["items"]) == (CHILDREN + 1) // 2 + 200
 
 
 servers = []
