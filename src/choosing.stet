@@ -1,7 +1,9 @@
 // Chooses the new units for a pack.
+import sql { Row }
 
 // A unit in a child's plan. `days` is how long all of its work takes.
 pub data Candidate { id: Int, prerequisites: List<Int>, days: Size }
+pub Candidate is Row
 
 // `cleared` has the units that the child has been sent or excused from.
 fn Candidate.is_ready(self, cleared: Set<Int>) -> Bool {

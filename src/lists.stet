@@ -1,6 +1,7 @@
 // The lists that staff work from. A teacher's have their own pupils, and the office's have
 // everyone. Each is whole and not in pages, so that its most urgent entry comes first.
 import json { Json }
+import tasks
 import server/db { Tx }
 import server/http
 import server/verbs { Verbs }
@@ -27,12 +28,19 @@ fn all_children(staff: Staff, edit tx: Tx) -> List<Child> {
 // How many children's records are read, and held in memory, at a time.
 const batch_size = 100
 
+// A request is stopped if it computes for long without letting others run. If it's been canceled,
+// reading the next batch fails.
+fn take_turns() { _ = tasks.yield_now() }
+
 // Collects the entries that `entry_for` makes of the enrolled children.
 fn from_outlooks<T: Owned>(staff: Staff, edit tx: Tx, entry_for: fn(Outlook) -> T?) -> List<T> {
   var found = List<T>()
   enrolled = all_children(staff, edit tx).filter(child => child.is_enrolled)
   for batch in enrolled.chunks(batch_size) {
-    found.append(records.outlooks(staff.user, edit tx, batch).filter_map(entry_for))
+    for outlook in records.outlooks(staff.user, edit tx, batch) {
+      if entry_for(outlook) is some(entry) { found.push(entry) }
+      take_turns()
+    }
   }
 
   found
@@ -70,6 +78,7 @@ fn list_late_items(staff: Staff, edit tx: Tx) -> Listing<LateItem> {
   for batch in children.chunks(batch_size) {
     for timeline in records.timelines(staff.user, edit tx, batch) {
       found.append(late_items(timeline))
+      take_turns()
     }
   }
 

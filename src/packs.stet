@@ -9,11 +9,12 @@ import server/row
 import server/row_ids { Id }
 import server/verbs { Verbs }
 import ./access { Items, Packs, Staff, User }
+import ./choosing { Candidate }
 import ./families { Child }
 import ./mail { Run }
 import ./mailbag { Proposal }
 import ./records { Item, Outlook }
-import ./units { Kind }
+import ./units { Kind, Unit }
 
 pub fn add_routes(edit router: http.Router<Text>) {
   router.query("GET /children/:id/next-pack", show_next_pack)
@@ -24,7 +25,8 @@ pub fn add_routes(edit router: http.Router<Text>) {
 // One thing to put in the bag. `note` is the teacher's, on a resubmission.
 data Line { piece_id: Int, code: Text, title: Text, replaces_id: Int? = none, note: Text? = none }
 
-fn lines(outlook: Outlook, proposal: Proposal) -> List<Line> {
+// `catalog` has the proposed units, by their ids.
+fn lines(outlook: Outlook, proposal: Proposal, catalog: Map<Int, Unit>) -> List<Line> {
   // Whatever has to go again is in the bag, and anything else is a piece of a proposed unit.
   claim every item in outlook.resends {
     result.any(line => line.replaces_id == item.id.value and line.piece_id == item.piece_id)
@@ -32,7 +34,7 @@ fn lines(outlook: Outlook, proposal: Proposal) -> List<Line> {
 
   claim every line in result {
     line.replaces_id is not none or any unit in proposal.units {
-      outlook.unsent[unit.id].pieces.any(piece => piece.id.value == line.piece_id)
+      catalog[unit.id].pieces.any(piece => piece.id.value == line.piece_id)
     }
   }
 
@@ -44,9 +46,13 @@ fn lines(outlook: Outlook, proposal: Proposal) -> List<Line> {
     note: item.latest_note(),
   })
 
-  pieces = proposal.units.flat_map(unit => outlook.unsent[unit.id].pieces)
+  pieces = proposal.units.flat_map(unit => catalog[unit.id].pieces)
   resends
     + pieces.map(piece => Line { piece_id: piece.id.value, code: piece.code, title: piece.title })
+}
+
+fn catalog_of(edit tx: Tx, chosen: [Candidate]) -> Map<Int, Unit> {
+  Map.of(units.load(edit tx, chosen.map(unit => unit.id)), unit => (unit.id.value, unit))
 }
 
 fn propose(staff: Staff, edit tx: Tx, child: Child) -> (Outlook, Proposal) {
@@ -73,23 +79,24 @@ data NextPack is Json {
 
 fn show_next_pack(staff: Staff, edit tx: Tx, id: Int) -> NextPack {
   (outlook, proposal) = propose(staff, edit tx, families.find_child(staff.user, edit tx, id))
+  catalog = catalog_of(edit tx, outlook.situation.plan)
   NextPack {
     run: proposal.run,
     study_days: proposal.pack.study_days,
     finish_by: proposal.pack.finish_by,
-    items: lines(outlook, proposal),
+    items: lines(outlook, proposal, catalog),
     days_short: proposal.days_short,
-    held_back: if proposal.days_short > 0 { held_back(outlook, proposal) } else { [] },
+    held_back: if proposal.days_short > 0 { held_back(outlook, proposal, catalog) } else { [] },
   }
 }
 
 // The planned units that a short pack leaves behind, with the prerequisites that each still needs.
-fn held_back(outlook: Outlook, proposal: Proposal) -> List<HeldBack> {
+fn held_back(outlook: Outlook, proposal: Proposal, catalog: Map<Int, Unit>) -> List<HeldBack> {
   var cleared = copy outlook.situation.cleared
   cleared.extend(proposal.units.map(unit => unit.id))
   outlook.situation.plan.filter(unit => not cleared.has(unit.id)).map(unit => HeldBack {
     unit_id: unit.id,
-    title: outlook.unsent[unit.id].title,
+    title: catalog[unit.id].title,
     needs: unit.prerequisites.filter(need => not cleared.has(need)),
   })
 }
@@ -99,7 +106,7 @@ data SentUnit is Row { child_id: Int, unit_id: Int }
 
 fn send_pack(staff: Staff, edit tx: Tx, id: Int) -> Created<Slip> {
   (outlook, proposal) = propose(staff, edit tx, families.find_child(staff.user, edit tx, id))
-  contents = lines(outlook, proposal)
+  contents = lines(outlook, proposal, catalog_of(edit tx, proposal.units))
   if contents.is_empty() {
     fail error.conflict("there's nothing to pack", code: "nothing_to_pack")
   }

@@ -14,7 +14,7 @@ import ./mail { Run }
 import ./mailbag { SentPack, Situation, Work }
 import ./plans { Plan }
 import ./tracking { Event, History }
-import ./units { Unit }
+import ./units
 
 // One copy of a piece, which was sent to one child. Its id is the number on its label.
 pub data Item is Row {
@@ -131,8 +131,8 @@ pub fn Timeline.standing(self, item: Item) -> Standing? {
   deadlines.standing(@packs[item.pack_id], item.history.mailed_on, @packs.values(), @runs, @today)
 }
 
-// A child's situation, with the rows that it stands for. `unsent` has the units of its plan.
-pub data Outlook { child: Child, situation: Situation, resends: List<Item>, unsent: Map<Int, Unit> }
+// A child's situation, with the rows that it stands for.
+pub data Outlook { child: Child, situation: Situation, resends: List<Item> }
 
 data PlanRow is Row { child_id: Int, plan: Plan }
 data ClearedRow is Row { child_id: Int, unit_id: Int }
@@ -141,7 +141,7 @@ pub fn outlooks(user: User, edit tx: Tx, children: [Child]) -> List<Outlook> {
   ids = children.map(child => child.id.value)
   plan_rows = tx.all<PlanRow>("select * from {access.plans(user)} where child_id = any({ids})")
   planned = Set.of(plan_rows.flat_map(row => row.plan.units)).keys()
-  catalog = Map.of(units.load(edit tx, planned), unit => (unit.id.value, unit))
+  catalog = Map.of(units.candidates(edit tx, planned), unit => (unit.id, unit))
   cleared = tx.all<ClearedRow>("""
     select child_id, unit_id from {access.sent_units(user)} where child_id = any({ids})
     union all
@@ -156,8 +156,7 @@ pub fn outlooks(user: User, edit tx: Tx, children: [Child]) -> List<Outlook> {
   })
 }
 
-fn Timeline.outlook(self, plan: Plan, cleared: Set<Int>, catalog: Map<Int, Unit>) -> Outlook {
-  unsent = Map.of(plan.units.filter(id => not cleared.has(id)), id => (id, catalog[id]))
+fn Timeline.outlook(self, plan: Plan, cleared: Set<Int>, catalog: Map<Int, Candidate>) -> Outlook {
   resends = @unsettled.filter(item => item.history.needs_resending())
   by_pack = @unsettled.group_by(item => item.pack_id)
 
@@ -169,18 +168,10 @@ fn Timeline.outlook(self, plan: Plan, cleared: Set<Int>, catalog: Map<Int, Unit>
         .map(item => Work { days: item.days, history: item.history }))
     }),
     resend_days: resends.sum(item => item.days),
-    plan: unsent.map((_, unit) => candidate(unit)),
+    plan: plan.units.filter(id => not cleared.has(id)).map(id => catalog[id]),
     cleared,
     spare_days: plan.spare_days,
   }
 
-  Outlook { child: @child, situation, resends, unsent }
-}
-
-fn candidate(unit: Unit) -> Candidate {
-  Candidate {
-    id: unit.id.value,
-    prerequisites: unit.prerequisites,
-    days: unit.pieces.sum(piece => piece.days),
-  }
+  Outlook { child: @child, situation, resends }
 }

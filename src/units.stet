@@ -9,6 +9,7 @@ import server/row
 import server/row_ids { Id }
 import server/verbs { Verbs }
 import ./access { Pieces, Teacher, Units, User }
+import ./choosing { Candidate }
 import ./fields { Code, Days, Name, Paging }
 
 pub fn add_routes(edit router: http.Router<Text>) {
@@ -53,6 +54,15 @@ pub fn load(edit tx: Tx, ids: [Int]) -> List<Unit> {
     code: "unknown_unit",
   )
   with_pieces(edit tx, found)
+}
+
+// Only what it takes to choose among the units, since many plans' pieces are too much to read.
+pub fn candidates(edit tx: Tx, ids: [Int]) -> List<Candidate> {
+  tx.all<Candidate>("""
+    select heading.id, heading.prerequisites,
+      (select coalesce(sum(piece.days), 0) from {access.pieces()} where piece.unit_id = heading.id) as days
+    from {headings()} heading where heading.id = any({ids})
+    """)
 }
 
 fn with_pieces(edit tx: Tx, found: [Heading]) -> List<Unit> {
