@@ -60,6 +60,21 @@ test "lost work that turns up isn't sent again, and isn't taken for its replacem
   })
 }
 
+test "a kit that turns up isn't taken for one that no plane has come to pick up" {
+  with_server(() => {
+    (home, items) = add_busy_home("Kelly")
+    go_to_march(8)
+    _ = home.tutor.post("/items/{items[2]}/loss", "")
+    _ = home.teacher.post("/items/{items[2]}/resubmission", `{"note":"Send another"}`)
+    expect column(school.send_pack(home), "items", "code") == ["KELLY-KIT"]
+
+    // This bag left on the 11th, on the plane that brought the second kit.
+    go_to_march(15)
+    expect outcomes(home, `[{"code":"KELLY-KIT"}]`) == ["matched"]
+    expect statuses(home)[2..] == ["returned", "with_child"]
+  })
+}
+
 test "a code matches from the day that its pack lands" {
   with_server(() => {
     (home, _) = add_busy_home("Kelly")
