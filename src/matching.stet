@@ -5,8 +5,8 @@
 pub type Clue = label(Int) | code(Text, Int?)
 
 // An item of the family's that hasn't been returned. `has_landed` is whether the mail could have
-// delivered it by the day of the arrival.
-pub data Awaited { id: Int, child_id: Int, code: Text, has_landed: Bool }
+// delivered it by the day of the arrival, and `could_have_left` is whether a later plane had come.
+pub data Awaited { id: Int, child_id: Int, code: Text, has_landed: Bool, could_have_left: Bool }
 
 pub type Match = item(Int) | not_awaited | ambiguous
 
@@ -37,6 +37,12 @@ pub fn find_match(clue: Clue, awaited: [Awaited]) -> Match {
         }
       }
     }
+  }
+
+  // A copy that's still at the station, as far as the mail goes, is never credited in place of one
+  // that could have come.
+  claim if result is :item(id) and awaited.any(item => item.fits(clue) and item.could_have_left) {
+    awaited.any(item => item.id == id and item.could_have_left)
   }
 
   // A piece is left unmatched only if nothing fits it, or two children's items do.

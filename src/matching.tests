@@ -1,5 +1,5 @@
 fn sums(id: Int, child_id: Int, has_landed: Bool = true) -> Awaited {
-  Awaited { id, child_id, code: "SUMS-1", has_landed }
+  Awaited { id, child_id, code: "SUMS-1", has_landed, could_have_left: has_landed }
 }
 
 test "a label names its item, if the family's bag could hold it" {
