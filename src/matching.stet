@@ -20,7 +20,8 @@ fn Awaited.fits(self, clue: Clue) -> Bool {
   }
 }
 
-// A child may have been sent a piece more than once. Then it's the newest copy that fits.
+// A child may have been sent a piece more than once. Then it's the newest copy that a plane could
+// have picked up, or else the newest that fits.
 pub fn find_match(clue: Clue, awaited: [Awaited]) -> Match {
   // The item is what the office described, and a piece that two children could have sent is left
   // for a person to decide.
@@ -56,6 +57,6 @@ pub fn find_match(clue: Clue, awaited: [Awaited]) -> Match {
   }
 
   fitting = awaited.filter(item => item.fits(clue))
-  best = fitting.max_by(item => item.id) else return :not_awaited
+  best = fitting.max_by(item => (item.could_have_left, item.id)) else return :not_awaited
   if fitting.any(item => item.child_id != best.child_id) { :ambiguous } else { :item(best.id) }
 }

@@ -261,7 +261,11 @@ fn Model.arrive(edit self, home: Home, neighbor: Home, clue: Clue, at: Size) {
   } else if fitting.any(item => item.child != fitting[0].child) {
     expect outcome == "ambiguous"
   } else {
-    newest = fitting[fitting.size - 1].id
+    flown = fitting.filter(item => {
+      @timetable.any(day => @packs[item.pack].landing(@timetable) < day <= @today)
+    })
+
+    newest = (flown.last() else fitting[fitting.size - 1]).id
     expect logged.int_at("arrivals.0.item_id") == newest
     edit item = @items.first_where(item => item.id == newest) else panic("it's from that list")
     item.arrival = logged.int_at("arrivals.0.id")
