@@ -39,6 +39,25 @@ test "a child who mails everything early is out of work today, and is listed fir
   })
 }
 
+test "a child who hands one piece in early is taken to have started on the next" {
+  with_server(() => {
+    home = add_home("Kelly")
+    set_plan(home, [set_unit(home.teacher, "SUMS", [21, 14])])
+    sent = school.send_pack(home).int_at("items.0.id")
+
+    // Three weeks' work took one, so the other two weeks' lasts until the 25th.
+    go_to_march(11)
+    _ = school.report_mailed(home, [sent])
+    go_to_march(15)
+    _ = school.log_bag(home, `[{"code":"SUMS-1"}]`)
+    for (today, runs_out_on) in [(17, "2027-03-25"), (25, "2027-03-25"), (30, "2027-03-30")] {
+      go_to_march(today)
+      expect column(home.teacher.get("/shortages"), "items", "shortage.runs_out_on")
+        == [runs_out_on]
+    }
+  })
+}
+
 test "excused work isn't counted as still to do, though the rest isn't reported yet" {
   with_server(() => {
     (home, sent) = add_busy_home("Kelly")
