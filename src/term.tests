@@ -1,7 +1,7 @@
 // Plays a term at one station, with planes that don't come, work that's lost, excused or asked for
 // again, and a tutor who is slow to report. The child does a day's work on each day that there is
-// some, and sends back whatever is finished on each plane. The test keeps its own count of what's
-// left to do, and never shows that to the service.
+// some, sometimes gets ahead, and sends back whatever is finished on each plane. The test keeps its
+// own count of what's left to do, and never shows that to the service.
 import ./choosing { Candidate }
 import ./days { march, planes }
 import ./deadlines { Pack }
@@ -21,7 +21,7 @@ type Units = Int where 0 <= it <= 30
 type Lag = Int where 0 <= it <= 4
 
 // The office may hear of a canceled plane before its day, or long after.
-type News = canceled(Week) | lost(Pick) | excused(Pick) | resubmission(Pick)
+type News = canceled(Week) | lost(Pick) | excused(Pick) | resubmission(Pick) | gets_ahead
 
 data Sheet { pack: Size, work: Work, left: Int, flown_on: Int? = none }
 
@@ -48,6 +48,12 @@ fn Sheet.is_to_do(self) -> Bool { @left > 0 and @work.history.state() is :open }
 
 fn Sheet.record(edit self, event: Event) {
   if @work.history.after(event) is some(next) { @work.history = next }
+}
+
+fn Sheet.report_mailed(edit self, day: Int) {
+  if @work.history.state() is :open and @work.history.mailed_on is none {
+    @record(:mail(march(day)))
+  }
 }
 
 fn Term.situation(self) -> Situation {
@@ -99,12 +105,21 @@ fn Term.report(edit self, event: Event, pick: Pick) {
   if not fitting.is_empty() { @sheets[fitting[pick % fitting.size]].record(event) }
 }
 
+// The child finishes the sheet in hand at once, and the tutor reports all that's finished.
+fn Term.get_ahead(edit self) {
+  @sheets[@sheet_in_hand() else return].left = 0
+  for edit sheet in @sheets {
+    if sheet.left == 0 { sheet.report_mailed(sheet.flown_on else @today) }
+  }
+}
+
 fn Term.hear(edit self, news: News) {
   match news {
     :canceled(week) => @timetable.retain(day => day != plane_in(week))
     :lost(pick) => @report(:lose(march(@today)), pick)
     :excused(pick) => @report(:excuse(march(@today)), pick)
     :resubmission(pick) => @report(:ask_resubmission, pick)
+    :gets_ahead => @get_ahead()
   }
 
   if news is :lost(_) | :excused(_) { @has_dropped_work = true }
@@ -119,16 +134,19 @@ fn Term.carry_mail(edit self, lag: Lag) {
 
     flown_on = sheet.flown_on else continue
     if @today == flown_on + 4 { sheet.record(:arrive(march(@today))) }
-    if @today == flown_on + lag { sheet.record(:mail(march(flown_on))) }
+    if @today == flown_on + lag { sheet.report_mailed(flown_on) }
   }
+}
+
+fn Term.sheet_in_hand(self) -> Size? {
+  @sheets.find_where(sheet => {
+    sheet.is_to_do() and landing(@packs[sheet.pack], @flights) is some(day) and day <= @today
+  })
 }
 
 // Returns false if the child has nothing to do today.
 fn Term.study(edit self) -> Bool {
-  at = @sheets.find_where(sheet => {
-    sheet.is_to_do() and landing(@packs[sheet.pack], @flights) is some(day) and day <= @today
-  }) else return false
-
+  at = @sheet_in_hand() else return false
   @sheets[at].left -= 1
   true
 }
