@@ -36,7 +36,7 @@ Packs
 - A pack can't be taken back, and an empty one is refused. A second pack for the same bag has only what has been needed since.
 - A unit that has been sent can't be excused, though its items can. An excusal can't be withdrawn once a unit that needs it has gone.
 - A child who isn't enrolled gets no packs and is on no list but that of late items.
-- The forecast leaves out work that's mailed, closed or past its day to be finished, and work that a child who studied every day would have done by now, even if it isn't reported. It counts on the office packing the next bag. It can't see that a child is ahead of that pace until the work is reported or arrives.
+- The forecast leaves out work that's mailed, closed or past its day to be finished, and work that a child who studied every day would have done by now, even if it isn't reported. It counts on the office packing the next bag. It can't see that a child is ahead of that pace until the work is reported or arrives, and from that day it takes the child to be working on the rest.
 
 Items
 - Lost work goes in the next pack, unless it's excused, mailed or returned first. Lost equipment goes again only if a teacher asks for a resubmission.

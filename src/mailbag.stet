@@ -10,21 +10,40 @@ import ./tracking { History }
 // An item, and how long it takes.
 pub data Work { days: Size, history: History }
 
+// Work that's known to have been done by a day.
+pub data Done { on: Date, days: Size }
+
 pub data SentPack {
   pack: Pack,
   open_days: Size,         // the work that's open, and hasn't been reported mailed
   skipped_days: Size = 0,  // the work that was lost or excused, perhaps before the child got to it
+  done: List<Done> = [],   // earliest first
 }
 
-// `work` is the pack's items, and needn't have those that are back.
+// `work` is all of the pack's items.
 pub fn SentPack.of(pack: Pack, work: [Work]) -> SentPack {
   to_do = work.filter(item => item.history.state() is :open and item.history.mailed_on is none)
   skipped = work.filter(item => item.history.dropped_on() is some(day) and day < pack.finish_by)
+  done = work.filter_map(item => Done { on: try item.history.done_on(), days: item.days })
   SentPack {
     pack,
     open_days: to_do.sum(item => item.days),
     skipped_days: skipped.sum(item => item.days),
+    done: done.sorted_by(part => part.on),
   }
+}
+
+// When a child who starts on day `start` and works every day is through the pack. Each report of
+// work that's done shows how much can have been left by then. Days are counted from `today`.
+fn SentPack.end(self, start: Int, today: Date) -> Int {
+  var left = Int(@pack.study_days)
+  var end = start + left
+  for part in @done {
+    left -= part.days
+    end = min(end, max(start, time.days_between(today, part.on)) + left)
+  }
+
+  end
 }
 
 // All that's known about one child.
@@ -81,8 +100,7 @@ fn Situation.supplies(self) -> List<Supply> {
 
     lands_in = @days_until(landings[at] else continue)
     starts_in = max(lands_in, done_in else lands_in)
-    due_in =
-      min(starts_in + sent.pack.study_days, @days_until(sent.pack.finish_by)) - sent.skipped_days
+    due_in = min(sent.end(starts_in, @today), @days_until(sent.pack.finish_by)) - sent.skipped_days
     if sent.open_days > 0 {
       found.push(Supply { lands_in, days: sent.open_days, due_in })
     }

@@ -81,7 +81,8 @@ test "work counts as skipped unless it was mailed, came back, or should have bee
   ]
 
   work = List.filled_by(histories.size, at => Work { days: 1 << at, history: histories[at] })
-  expect SentPack.of(pack, work) == SentPack { pack, open_days: 1, skipped_days: 2 + 4 }
+  done = [Done { on: march(11), days: 16 }, Done { on: march(15), days: 32 }]
+  expect SentPack.of(pack, work) == SentPack { pack, open_days: 1, skipped_days: 2 + 4, done }
 }
 
 type InTerm = Int where 3 <= it <= 60

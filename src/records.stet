@@ -78,14 +78,25 @@ fn refusal(item: Item) -> error.Error {
 data RunRow is Row { family_id: Int, run: Run }
 data PackRow is Row { id: Int, child_id: Int, pack: Pack }
 
+// The work of one pack that came back together, and is done with.
+data SettledRow is Row {
+  child_id: Int,
+  pack_id: Int,
+  days: Size,
+  mailed_on: Date?,
+  returned_on: Date?,
+}
+
 // What a child has been sent, and the mail days that its deadlines depend on. `unsettled` leaves
-// out the items that are back and done with, which are nearly all of them.
+// out the items that are back and done with, which are nearly all of them. `work` has those too, by
+// their pack.
 pub type Timeline {
   pub child: Child,
   pub unsettled: List<Item>,
   today: Date,
   runs: List<Run>,
   packs: Map<Int, Pack>,
+  work: Map<Int, List<Work>>,
 }
 
 // This and `outlooks` take several children, so that a list needn't send statements for each.
@@ -103,18 +114,41 @@ pub fn timelines(user: User, edit tx: Tx, children: [Child]) -> List<Timeline> {
     where child_id = any({ids}) and (returned_on is null or is_resubmission_asked) order by id
     """)
     .group_by(item => item.child_id)
+  settled = tx.all<SettledRow>("""
+    select item.child_id, item.pack_id, item.mailed_on, item.returned_on, coalesce(sum(piece.days), 0) as days
+    from {access.items(user)} join {access.pieces()} on piece.id = item.piece_id
+    where item.child_id = any({ids}) and item.returned_on is not null and not item.is_resubmission_asked
+    group by 1, 2, 3, 4
+    """)
+    .group_by(row => row.child_id)
 
   today = calendar.today()
   children.map(child => {
     family_runs = group(runs, child.family_id).map(row => row.run)
+    items_out = group(unsettled, child.id.value)
     Timeline {
       child,
-      unsettled: group(unsettled, child.id.value),
+      work: work_by_pack(items_out, group(settled, child.id.value)),
+      unsettled: items_out,
       today,
       packs: current_packs(group(packs, child.id.value), family_runs),
       runs: family_runs,
     }
   })
+}
+
+fn work_by_pack(unsettled: [Item], settled: [SettledRow]) -> Map<Int, List<Work>> {
+  var found = Map<Int, List<Work>>()
+  for item in unsettled {
+    found.get_or_insert(item.pack_id, []).push(Work { days: item.days, history: item.history })
+  }
+
+  for row in settled {
+    history = History { kind: :work, mailed_on: row.mailed_on, returned_on: row.returned_on }
+    found.get_or_insert(row.pack_id, []).push(Work { days: row.days, history })
+  }
+
+  found
 }
 
 fn current_packs(rows: [PackRow], runs: [Run]) -> Map<Int, Pack> {
@@ -158,15 +192,11 @@ pub fn outlooks(user: User, edit tx: Tx, children: [Child]) -> List<Outlook> {
 
 fn Timeline.outlook(self, plan: Plan, cleared: Set<Int>, catalog: Map<Int, Candidate>) -> Outlook {
   resends = @unsettled.filter(item => item.history.needs_resending())
-  by_pack = @unsettled.group_by(item => item.pack_id)
 
   situation = Situation {
     today: @today,
     runs: @runs,
-    sent: @packs.map((id, pack) => {
-      SentPack.of(pack, group(by_pack, id)
-        .map(item => Work { days: item.days, history: item.history }))
-    }),
+    sent: @packs.map((id, pack) => SentPack.of(pack, @work[id])),
     resend_days: resends.sum(item => item.days),
     plan: plan.units.filter(id => not cleared.has(id)).map(id => catalog[id]),
     cleared,

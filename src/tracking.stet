@@ -51,9 +51,12 @@ pub fn History.needs_resending(self) -> Bool {
   }
 }
 
+// The day by which the item is known to have been done.
+pub fn History.done_on(self) -> Date? { @mailed_on else @returned_on }
+
 // The day that the item was lost or excused, unless it's known to have been done.
 pub fn History.dropped_on(self) -> Date? {
-  if @mailed_on is none and @returned_on is none { @lost_on else @excused_on } else { none }
+  if @done_on() is none { @lost_on else @excused_on } else { none }
 }
 
 pub type Event =
