@@ -62,3 +62,37 @@ test "a pack that was held up also puts off one that was packed before the offic
     expect office().get(path).text_at("items.3.mail.mail_by") == "2027-04-01"
   })
 }
+
+test "a plane that the office hears of late doesn't make up for another that never came" {
+  with_server(() => {
+    home = add_home("Kelly")
+    cancel_planes(home.family, "2027-03-04", "2027-03-04")
+    for (day, name, days) in [(1, "SUMS", 7), (15, "BUGS", 14), (29, "MAPS", 7)] {
+      go_to_march(day)
+      school.set_plan(home, [school.set_unit(home.teacher, name, [days])])
+      expect school.send_pack(home).status() == 201
+    }
+
+    // The second pack landed on the 25th, so the third can't be started before April 8.
+    cancel_planes(home.family, "2027-03-18", "2027-03-18")
+    school.add_plane(home.family, march(4))
+    expect office().get("/children/{home.child}/items").text_at("items.2.mail.mail_by")
+      == "2027-04-15"
+  })
+}
+
+test "a pack is put off if the work ahead of it was reported mailed by mistake" {
+  with_server(() => {
+    (home, items) = add_busy_home("Kelly")
+    school.set_plan(home, [school.set_unit(home.teacher, "MAPS", [14])])
+    go_to_march(8)
+    _ = school.report_mailed(home, items[..2])
+    expect school.send_pack(home).status() == 201
+    path = "/children/{home.child}/items"
+    expect office().get(path).text_at("items.3.mail.mail_by") == "2027-03-25"
+
+    // The child still has the first pack to do, until the 18th.
+    for id in items[..2] { _ = home.tutor.delete("/items/{id}/mailing") }
+    expect office().get(path).text_at("items.3.mail.mail_by") == "2027-04-01"
+  })
+}
