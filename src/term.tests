@@ -1,7 +1,8 @@
-// Plays a term at one station, with planes that don't come, work that's lost, excused or asked for
-// again, and a tutor who is slow to report. The child does a day's work on each day that there is
-// some, sometimes gets ahead, and sends back whatever is finished on each plane. The test keeps its
-// own count of what's left to do, and never shows that to the service.
+// Plays a term at one station, with planes that don't come or aren't listed, work that's lost,
+// excused or asked for again, and a tutor who is slow to report and makes mistakes. The child does
+// a day's work on each day that there is some, sometimes gets ahead, and sends back whatever is
+// finished on each plane. The test keeps its own count of what's left to do, and never shows that
+// to the service.
 import ./choosing { Candidate }
 import ./days { march, planes }
 import ./deadlines { Pack }
@@ -20,8 +21,16 @@ type Units = Int where 0 <= it <= 30
 // How long after a plane its tutor reports what was on it. From 4, the bag gets there first.
 type Lag = Int where 0 <= it <= 4
 
-// The office may hear of a canceled plane before its day, or long after.
-type News = canceled(Week) | lost(Pick) | excused(Pick) | resubmission(Pick) | gets_ahead
+// The office may hear of a canceled or an unlisted plane before its day, or long after.
+type News =
+  | canceled(Week)
+  | unlisted(Week)
+  | lost(Pick)
+  | excused(Pick)
+  | resubmission(Pick)
+  | gets_ahead
+  | packs_early
+  | mistake(Pick)
 
 data Sheet { pack: Size, work: Work, left: Int, flown_on: Int? = none }
 
@@ -113,13 +122,26 @@ fn Term.get_ahead(edit self) {
   }
 }
 
+// A sheet is reported mailed that wasn't, and the office packs before that's undone.
+fn Term.pack_after_mistake(edit self, pick: Pick) {
+  to_do = List.filled_by(@sheets.size, at => at).filter(at => @sheets[at].is_to_do())
+  if to_do.is_empty() { return }
+  at = to_do[pick % to_do.size]
+  @sheets[at].report_mailed(@today)
+  @pack()
+  @sheets[at].record(:undo_mail)
+}
+
 fn Term.hear(edit self, news: News) {
   match news {
     :canceled(week) => @timetable.retain(day => day != plane_in(week))
+    :unlisted(week) => if @flights.has(plane_in(week)) { @timetable.push_unique(plane_in(week)) }
     :lost(pick) => @report(:lose(march(@today)), pick)
     :excused(pick) => @report(:excuse(march(@today)), pick)
     :resubmission(pick) => @report(:ask_resubmission, pick)
     :gets_ahead => @get_ahead()
+    :packs_early => @pack()
+    :mistake(pick) => @pack_after_mistake(pick)
   }
 
   if news is :lost(_) | :excused(_) { @has_dropped_work = true }
@@ -198,7 +220,9 @@ fn play(
     flights: timetable.filter(day => {
       not news.any(((_, heard)) => heard is :canceled(week) and plane_in(week) == day)
     }),
-    timetable,
+    timetable: timetable.filter(day => {
+      not news.any(((_, heard)) => heard is :unlisted(week) and plane_in(week) == day)
+    }),
     plan: List.filled_by(unit_days.size, id => Candidate {
       id,
       prerequisites: [],
@@ -216,8 +240,8 @@ fn play(
     term.carry_mail(lag)
     if term.timetable.has(today + 2) { term.pack() }
 
-    // The service can be right only once the office has heard of each plane that didn't come.
-    if term.timetable.all(day => day > today or term.flights.has(day)) {
+    // The service can be right only once the office knows which planes came.
+    if timetable.all(day => day > today or term.timetable.has(day) == term.flights.has(day)) {
       term.expect_warning()
       term.expect_nothing_late()
     }
@@ -244,4 +268,14 @@ test "a piece that's lost on its way out is one day less to do" {
 
 test "a first plane is heard to be canceled only after two more packs have gone" {
   play([(17, :canceled(0))], 0, List.filled(30, 7), 7, [])
+}
+
+test "a pack is made while the work ahead of it is wrongly reported mailed" {
+  play([(11, :mistake(0))], 0, [7, 2, 6, 7, 2, 6, 7], 0, [])
+}
+
+test "the office hears on one day that a plane never came, and that an unlisted one did" {
+  news: List<(InTerm, News)> =
+    [(24, :canceled(0)), (24, :unlisted(1)), (1, :lost(0)), (3, :packs_early)]
+  play(news, 0, [1, 7, 5, 1, 7, 5], 0, [])
 }
