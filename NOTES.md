@@ -25,9 +25,9 @@ Mail days
 
 Deadlines
 - Days are calendar days at the school, and an item is late from the day after its bag is due there.
-- All of a pack, with its equipment, is due together. Its time starts after the work that the child had in hand, and handing work in early never brings a deadline forward.
+- All of a pack, with its equipment, is due together. Its time starts after the work that the child had in hand, and handing work in early never brings a deadline ahead of the one that it was packed with.
 - Packs that land on the same plane each get the time for all of them.
-- If the office hears late that a pack was held up, the packs that it has made since are put off as far as they need to follow it, by at most the delay. Packs from before the column `earlier_transit` was added aren't.
+- A pack is put off if the child turns out to have had more in hand than was thought when it was packed, as when an earlier pack was held up or a report is undone. It gets the day that it would have been given then.
 - Work that's reported mailed on a plane's day is taken to be on that plane. Reporting it again changes the day.
 
 Packs

@@ -216,6 +216,8 @@ pub Migrations is db.Schema {
               or (earlier.lost_on is not null and earlier.returned_on is null and earlier.excused_on is null)))
         """,
     ),
+
+    // Nothing reads this column now.
     db.step("add_earlier_transit", "alter table pack add column earlier_transit bigint"),
     db.step(
       "keep_what_an_undoing_needs",

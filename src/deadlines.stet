@@ -3,33 +3,26 @@
 import json { Json }
 import sql { Row }
 import time { Date }
+import ./forecast { Supply }
 import ./mail { Run, days_after, run_back, run_out }
+import ./tracking { Work }
 
 // `study_days` is how long the pack's work takes. `finish_by` is when the child was expected to be
-// through it, as worked out on the day that it was packed. `earlier_transit` is the `transit_days`
-// of the child's earlier packs as it stood on that day, which the oldest rows don't have.
-pub data Pack { packed_on: Date, study_days: Size, finish_by: Date, earlier_transit: Int? = none }
+// through it, as worked out on the day that it was packed.
+pub data Pack { packed_on: Date, study_days: Size, finish_by: Date }
 pub Pack is Row
 
-// The days from packing to landing, for all of the packs together.
-pub fn transit_days(packs: [Pack], runs: [Run]) -> Int {
-  var total = 0
-  for at, landing in mail.landings(runs, packs.map(pack => pack.packed_on)) {
-    if landing is some(lands_on) { total += time.days_between(packs[at].packed_on, lands_on) }
-  }
+// A pack, and all of its items.
+pub data Packed { pack: Pack, work: List<Work> }
 
-  total
-}
-
-// Returns the packs, which are oldest first, with each `finish_by` put off for the planes that have
-// been canceled since it was set. A pack that's held up also delays those that were to follow it,
-// even if they landed on time.
-pub fn put_off(packs: [Pack], runs: [Run]) -> List<Pack> {
+// Works out each `finish_by` again from what's now known of the day of packing, since the office
+// may have heard of a plane, or a report may have been undone. The packs are oldest first.
+pub fn put_off(sent: [Packed], runs: [Run]) -> List<Pack> {
   // No day is brought forward, and nothing else about a pack changes.
-  claim result.size == packs.size
+  claim result.size == sent.size
   claim every at, pack in result {
-    pack.finish_by >= packs[at].finish_by
-      and pack == Pack { ..packs[at], finish_by: pack.finish_by }
+    pack.finish_by >= sent[at].pack.finish_by
+      and pack == Pack { ..sent[at].pack, finish_by: pack.finish_by }
   }
 
   // Each pack has its own study days after it lands.
@@ -39,26 +32,47 @@ pub fn put_off(packs: [Pack], runs: [Run]) -> List<Pack> {
     }
   }
 
-  landings = mail.landings(runs, packs.map(pack => pack.packed_on))
-  var found = List<Pack>(), transit = 0
-  for at, pack in packs {
-    var finish_by = pack.finish_by
-    if found.last() is some(before)
-        and pack.earlier_transit is some(expected)
-        and transit > expected {
-      in_turn = days_after(before.finish_by, pack.study_days)
-      finish_by = max(finish_by, min(in_turn, days_after(finish_by, transit - expected)))
-    }
-
+  landings = mail.landings(runs, sent.map(packed => packed.pack.packed_on))
+  var found = List<Pack>(), backlog = Backlog {}
+  for at, packed in sent {
+    var pack = packed.pack
     if landings[at] is some(lands_on) {
-      finish_by = max(finish_by, days_after(lands_on, pack.study_days))
-      transit += time.days_between(pack.packed_on, lands_on)
+      starts_on = max(lands_on, backlog.free_day(pack.packed_on))
+      pack.finish_by = max(pack.finish_by, days_after(starts_on, pack.study_days))
+      backlog.add(pack, lands_on, packed.work)
     }
 
-    found.push(Pack { ..pack, finish_by })
+    found.push(pack)
   }
 
   found
+}
+
+data Earlier { lands_on: Date, finish_by: Date, work: List<Work> }
+
+// The packs that a child may still be working on, and the study days that each plane brings.
+type Backlog { packs: List<Earlier> = [], days_landing: Map<Date, Int> = Map() }
+
+fn Backlog.add(edit self, pack: Pack, lands_on: Date, work: [Work]) {
+  @packs.push(Earlier { lands_on, finish_by: pack.finish_by, work: copy work })
+  @days_landing[lands_on] = (@days_landing.get(lands_on) else 0) + pack.study_days
+}
+
+// When the child is through the work that's left on `day`, if each pack may take until it's due.
+// The days come in order, so this forgets the packs that are over.
+fn Backlog.free_day(edit self, day: Date) -> Date {
+  var supplies = List<Supply>(), current = List<Earlier>()
+  for pack in @packs {
+    due_on = max(pack.finish_by, days_after(pack.lands_on, @days_landing[pack.lands_on]))
+    days = pack.work.filter(item => item.history.was_to_do_on(day)).sum(item => item.days)
+    if days == 0 or due_on <= day { continue }
+    lands_in = time.days_between(day, pack.lands_on)
+    supplies.push(Supply { lands_in, days, due_in: time.days_between(day, due_on) })
+    current.push(copy pack)
+  }
+
+  @packs = current
+  days_after(day, forecast.first_free_day(supplies))
 }
 
 // The study days of all the packs that land with `out`. When a plane is canceled, its pack lands

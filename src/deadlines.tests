@@ -1,4 +1,5 @@
 import ./days { march, planes }
+import ./tracking { History }
 
 // Ten days' work, packed for the plane on the 4th.
 fn ten_days() -> Pack {
@@ -43,12 +44,23 @@ test "a pack that's held up until the next one lands gets time for both" {
   expect standing(second, none, packs, planes([11, 18, 25, 32]), march(9)).mail_by == march(32)
 }
 
-test "a delay carries over only to packs whose day was set without it" {
-  // The first pack was to be three days on its way, and was ten.
-  second = Pack { packed_on: march(15), study_days: 3, finish_by: march(21) }
-  for (earlier_transit, finish_by) in [(some(3), 24), (some(10), 21), (none, 21)] {
-    packs = put_off([ten_days(), Pack { ..second, earlier_transit }], planes([11, 18, 25]))
-    expect packs.map(pack => pack.finish_by) == [march(21), march(finish_by)]
+test "a delay carries over only as far as the earlier work was still in hand" {
+  // The first pack was to land on the 4th, and landed on the 11th.
+  second = Packed {
+    pack: Pack { packed_on: march(15), study_days: 3, finish_by: march(21) },
+    work: [],
+  }
+
+  for (history, finish_by) in [
+    (History { kind: :work }, 24),
+    (History { kind: :work, mailed_on: march(16) }, 24),
+    (History { kind: :work, mailed_on: march(15) }, 21),
+    (History { kind: :work, excused_on: march(15) }, 21),
+    (History { kind: :work, lost_on: march(12), returned_on: march(29) }, 24),
+  ] {
+    first = Packed { pack: ten_days(), work: [Work { days: 10, history }] }
+    expect put_off([first, second], planes([11, 18, 25])).map(pack => pack.finish_by)
+      == [march(21), march(finish_by)]
   }
 }
 

@@ -5,10 +5,7 @@ import ./choosing { Candidate, has_unit }
 import ./deadlines { Pack }
 import ./forecast { Supply }
 import ./mail { Run, days_after, run_out }
-import ./tracking { History }
-
-// An item, and how long it takes.
-pub data Work { days: Size, history: History }
+import ./tracking { Work }
 
 // Work that's known to have been done by a day.
 pub data Done { on: Date, days: Size }
@@ -183,7 +180,6 @@ pub fn Situation.proposal(self) -> Proposal? {
       packed_on: @today,
       study_days,
       finish_by: days_after(@today, starts_in + study_days),
-      earlier_transit: deadlines.transit_days(@sent.map(sent => sent.pack), @runs),
     },
     days_short: max(needed_days - study_days, 0),
   }

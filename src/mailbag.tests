@@ -1,4 +1,5 @@
 import ./days { march, planes }
+import ./tracking { History }
 
 // It's March 1, and the child has a plan of forty units that each take three days.
 fn new_child(landings: [Int]) -> Situation {
@@ -23,7 +24,7 @@ fn Situation.pack_next(edit self) {
 
 test "a pack lasts until the next plane, with some to spare" {
   expect new_child([4, 11]).next().pack
-    == Pack { packed_on: march(1), study_days: 15, finish_by: march(19), earlier_transit: 0 }
+    == Pack { packed_on: march(1), study_days: 15, finish_by: march(19) }
   expect new_child([4, 60]).next().pack.study_days == 63
   expect new_child([4]).next().pack.study_days == 15
   expect new_child([2, 9, 16]).next().run.lands_on == march(9)

@@ -113,9 +113,8 @@ fn send_pack(staff: Staff, edit tx: Tx, id: Int) -> Created<Slip> {
 
   pack = proposal.pack
   pack_id = row.required(tx.execute_one<Int>("""
-    insert into {access.editable_packs(staff)}
-      (child_id, packed_on, study_days, finish_by, earlier_transit)
-    values ({id}, {pack.packed_on}, {pack.study_days}, {pack.finish_by}, {pack.earlier_transit})
+    insert into {access.editable_packs(staff)} (child_id, packed_on, study_days, finish_by)
+    values ({id}, {pack.packed_on}, {pack.study_days}, {pack.finish_by})
     returning id
     """))
   _ = tx.insert_all(

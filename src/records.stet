@@ -7,13 +7,13 @@ import server/row_ids { Id }
 import ./access { Items, User }
 import ./calendar
 import ./choosing { Candidate }
-import ./deadlines { Pack, Standing }
+import ./deadlines { Pack, Packed, Standing }
 import ./families { Child }
 import ./fields { Days }
 import ./mail { Run }
-import ./mailbag { SentPack, Situation, Work }
+import ./mailbag { SentPack, Situation }
 import ./plans { Plan }
-import ./tracking { Event, History }
+import ./tracking { Event, History, Work }
 import ./units
 
 // One copy of a piece, which was sent to one child. Its id is the number on its label.
@@ -126,12 +126,13 @@ pub fn timelines(user: User, edit tx: Tx, children: [Child]) -> List<Timeline> {
   children.map(child => {
     family_runs = group(runs, child.family_id).map(row => row.run)
     items_out = group(unsettled, child.id.value)
+    work = work_by_pack(items_out, group(settled, child.id.value))
     Timeline {
       child,
-      work: work_by_pack(items_out, group(settled, child.id.value)),
       unsettled: items_out,
       today,
-      packs: current_packs(group(packs, child.id.value), family_runs),
+      packs: current_packs(group(packs, child.id.value), work, family_runs),
+      work,
       runs: family_runs,
     }
   })
@@ -151,9 +152,10 @@ fn work_by_pack(unsettled: [Item], settled: [SettledRow]) -> Map<Int, List<Work>
   found
 }
 
-fn current_packs(rows: [PackRow], runs: [Run]) -> Map<Int, Pack> {
+fn current_packs(rows: [PackRow], work: Map<Int, List<Work>>, runs: [Run]) -> Map<Int, Pack> {
+  sent = rows.map(row => Packed { pack: row.pack, work: copy work[row.id] })
   var found = Map<Int, Pack>()
-  for at, pack in deadlines.put_off(rows.map(row => row.pack), runs) { found[rows[at].id] = pack }
+  for at, pack in deadlines.put_off(sent, runs) { found[rows[at].id] = pack }
   found
 }
 

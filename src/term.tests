@@ -5,9 +5,9 @@
 // to the service.
 import ./choosing { Candidate }
 import ./days { march, planes }
-import ./deadlines { Pack }
-import ./mailbag { SentPack, Situation, Work }
-import ./tracking { Event, History }
+import ./deadlines { Pack, Packed }
+import ./mailbag { SentPack, Situation }
+import ./tracking { Event, History, Work }
 
 const term_days = 56
 
@@ -66,9 +66,14 @@ fn Sheet.report_mailed(edit self, day: Int) {
 }
 
 fn Term.situation(self) -> Situation {
+  packed = List.filled_by(@packs.size, at => Packed {
+    pack: @packs[at],
+    work: @sheets.filter(sheet => sheet.pack == at).map(sheet => sheet.work),
+  })
+
   var sent = List<SentPack>()
-  for at, pack in deadlines.put_off(@packs, planes(@timetable)) {
-    sent.push(SentPack.of(pack, @sheets.filter(sheet => sheet.pack == at).map(sheet => sheet.work)))
+  for at, pack in deadlines.put_off(packed, planes(@timetable)) {
+    sent.push(SentPack.of(pack, packed[at].work))
   }
 
   Situation {
@@ -246,6 +251,11 @@ fn play(
       term.expect_nothing_late()
     }
 
+    // A pack keeps its day unless what was known when it was packed turns out to be wrong.
+    if not news.any(((_, heard)) => heard is :canceled(_) | :unlisted(_) | :mistake(_)) {
+      expect term.situation().sent.map(sent => sent.pack) == term.packs
+    }
+
     _ = term.study()
   }
 }
@@ -275,7 +285,11 @@ test "a pack is made while the work ahead of it is wrongly reported mailed" {
 }
 
 test "the office hears on one day that a plane never came, and that an unlisted one did" {
-  news: List<(InTerm, News)> =
-    [(24, :canceled(0)), (24, :unlisted(1)), (1, :lost(0)), (3, :packs_early)]
+  news: List<(InTerm, News)> = [
+    (24, :canceled(0)),
+    (24, :unlisted(1)),
+    (1, :lost(0)),
+    (3, :packs_early),
+  ]
   play(news, 0, [1, 7, 5, 1, 7, 5], 0, [])
 }

@@ -59,6 +59,14 @@ pub fn History.dropped_on(self) -> Date? {
   if @done_on() is none { @lost_on else @excused_on } else { none }
 }
 
+// Whether the item was still to be done at the end of `day`, by what's known now.
+pub fn History.was_to_do_on(self, day: Date) -> Bool {
+  (@done_on() else @dropped_on()) is not some(closed_on) or closed_on > day
+}
+
+// An item, and how long it takes.
+pub data Work { days: Size, history: History }
+
 pub type Event =
   | mail(Date)
   | undo_mail

@@ -10,8 +10,8 @@ with scenarios
 
 // ## The model
 
-// `timetable` is the mail days as they stood when it was packed.
-data Pack { child: Int, packed_on: Int, days: Int, promised: Int, timetable: List<Int> }
+// `promised` is the day to finish it that it was packed with, and `finish_by` is that day now.
+data Pack { child: Int, packed_on: Int, days: Int, promised: Int = 0, finish_by: Int = 0 }
 
 data Item {
   id: Int,
@@ -20,8 +20,9 @@ data Item {
   code: Text,
   mailed_on: Int? = none,
   arrival: Int? = none,
-  is_excused: Bool = false,
-  is_lost: Bool = false,
+  arrived_on: Int? = none,
+  excused_on: Int? = none,
+  lost_on: Int? = none,
   is_asked: Bool = false,
   is_replaced: Bool = false,
   is_found: Bool = false,  // It was mailed after it was lost.
@@ -40,7 +41,8 @@ fn days_for(code: Str) -> Int {
 
 fn Item.state(self) -> Str {
   if @arrival is not none { return "returned" }
-  if @is_excused { "excused" } else if @is_lost and not @is_found { "lost" } else { "open" }
+  if @excused_on is not none { return "excused" }
+  if @lost_on is not none and not @is_found { "lost" } else { "open" }
 }
 
 fn Item.goes_again(self) -> Bool {
@@ -50,6 +52,10 @@ fn Item.goes_again(self) -> Bool {
 
 fn Item.is_to_do(self) -> Bool { @state() == "open" and @mailed_on is none }
 
+fn Item.was_to_do(self, day: Int) -> Bool {
+  (@mailed_on else @arrived_on else @lost_on else @excused_on) is not some(closed) or closed > day
+}
+
 fn first_from(day: Int, timetable: [Int]) -> Int? { timetable.filter(plane => plane >= day).min() }
 
 // The last planes are never canceled, so every pack has one.
@@ -57,36 +63,35 @@ fn Pack.landing(self, timetable: [Int]) -> Int {
   first_from(@packed_on + 2, timetable) else panic("a plane is left")
 }
 
-fn Model.promised_now(self, at: Size) -> Int {
-  pack = @packs[at]
-  day = max(pack.promised, pack.landing(@timetable) + pack.days)
-  before = @packs[..at].find_last_where(other => other.child == pack.child) else return day
-  delay = @packs[..at]
-    .filter(other => other.child == pack.child)
-    .sum(other => other.landing(@timetable) - other.landing(pack.timetable))
-  max(day, min(@promised_now(before) + pack.days, pack.promised + delay))
+fn Model.finish_day(self, pack: Pack, packs: [Pack]) -> Int {
+  landing = pack.landing(@timetable)
+  together =
+    packs.filter(other => other.child == pack.child and other.landing(@timetable) == landing)
+  max(pack.finish_by, landing + max(together.sum(other => other.days), 1))
 }
 
-fn Model.finish_day(self, at: Size) -> Int {
-  (child, landing) = (@packs[at].child, @packs[at].landing(@timetable))
-  together = @packs.filter(pack => pack.child == child and pack.landing(@timetable) == landing)
-  max(@promised_now(at), landing + max(together.sum(pack => pack.days), 1))
-}
-
-// The day after the child's last, doing the work in hand a day at a time until it's due.
-fn Model.free_day(self, child: Int) -> Int {
-  var free = @today
-  for at, pack in @packs {
-    if pack.child != child { continue }
-    left =
-      @items.filter(item => item.pack == at and item.is_to_do()).sum(item => days_for(item.code))
-    (start, due) = (max(free, pack.landing(@timetable)), @finish_day(at))
+// The day to finish a pack, if the child first does the work that was in hand when it was packed, a
+// day at a time until that's due.
+fn Model.day_for(self, next: Pack, earlier: [Pack]) -> Int {
+  var free = next.packed_on
+  for at, pack in earlier {
+    if pack.child != next.child { continue }
+    left = @items
+      .filter(item => item.pack == at and item.was_to_do(next.packed_on))
+      .sum(item => days_for(item.code))
+    (start, due) = (max(free, pack.landing(@timetable)), @finish_day(pack, earlier))
     for day in start..start + left {
       if day < due { free = day + 1 }
     }
   }
 
-  free
+  max(next.landing(@timetable), free) + next.days
+}
+
+fn Model.review_packs(edit self) {
+  for at in 0..@packs.size {
+    @packs[at].finish_by = max(@packs[at].promised, @day_for(@packs[at], @packs[..at]))
+  }
 }
 
 // The parts of a reply that the model knows.
@@ -106,7 +111,7 @@ data Ledger is Json { items: List<Entry> }
 fn Model.mail(self, item: Item) -> Mail? {
   if item.state() != "open" { return none }
   landing = @packs[item.pack].landing(@timetable)
-  mail_by = first_from(@finish_day(item.pack), @timetable)
+  mail_by = first_from(@finish_day(@packs[item.pack], @packs), @timetable)
   carrier = if item.mailed_on is some(day) { first_from(day, @timetable) } else { mail_by }
   is_late = carrier is some(day) and day + 4 < @today
   progress = if item.mailed_on is not none {
@@ -146,15 +151,15 @@ type Report = mail | unmail | lose | excuse | ask | withdraw | strike_out
 fn Item.after(self, report: Report, today: Int) -> Item? {
   (state, is_awaited) = (@state(), @state() == "open" or (@state() == "lost" and not @is_replaced))
   match report {
-    :mail if is_awaited => Item { ..self, mailed_on: today, is_found: @is_lost }
+    :mail if is_awaited => Item { ..self, mailed_on: today, is_found: @lost_on is not none }
     :unmail if state == "open" => Item { ..self, mailed_on: none, is_found: false }
     :lose if state == "open" => Item {
       ..self,
-      is_lost: true,
+      lost_on: today,
       is_found: false,
       is_asked_while_lost: false,
     }
-    :excuse if is_awaited => Item { ..self, is_excused: true }
+    :excuse if is_awaited => Item { ..self, excused_on: today }
     :ask if state == "returned" and not @is_replaced => Item { ..self, is_asked: true }
     :ask if state == "lost" and not @is_replaced => Item { ..self, is_asked_while_lost: true }
     :withdraw if state == "lost" and @is_asked_while_lost and not @is_replaced => Item {
@@ -162,7 +167,11 @@ fn Item.after(self, report: Report, today: Int) -> Item? {
       is_asked_while_lost: false,
     }
     :withdraw if @is_asked and not @is_replaced => Item { ..self, is_asked: false }
-    :strike_out if state == "returned" and not @is_asked => Item { ..self, arrival: none }
+    :strike_out if state == "returned" and not @is_asked => Item {
+      ..self,
+      arrival: none,
+      arrived_on: none,
+    }
     else => none
   }
 }
@@ -188,15 +197,10 @@ fn Model.pack(edit self, home: Home) {
   expect column(slip, "items", "code") == codes
   for at, item in resends { expect slip.int_at("items.{at}.replaces_id") == item.id }
 
-  var pack = Pack {
-    child: home.child,
-    packed_on: @today,
-    days: codes.sum(code => days_for(code)),
-    promised: 0,
-    timetable: @timetable,
-  }
+  var pack = Pack { child: home.child, packed_on: @today, days: codes.sum(code => days_for(code)) }
 
-  pack.promised = max(pack.landing(@timetable), @free_day(home.child)) + pack.days
+  pack.promised = @day_for(pack, @packs)
+  pack.finish_by = pack.promised
   expect preview.text_at("finish_by") == "{march(pack.promised)}"
 
   for edit item in @items {
@@ -269,6 +273,7 @@ fn Model.arrive(edit self, home: Home, neighbor: Home, clue: Clue, at: Size) {
     expect logged.int_at("arrivals.0.item_id") == newest
     edit item = @items.first_where(item => item.id == newest) else panic("it's from that list")
     item.arrival = logged.int_at("arrivals.0.id")
+    item.arrived_on = @today
   }
 }
 
@@ -373,6 +378,7 @@ test "a family's deadlines and states follow a plain model for eight weeks" (ste
       model.today = at + 1
       school.go_to_march(model.today)
       model.take_step(step, children, neighbor)
+      model.review_packs()
       for child in children {
         if model.timetable.has(model.today + 2) { model.pack(child) }
         model.expect_ledger(child)
