@@ -42,8 +42,15 @@ pub fn find_match(clue: Clue, awaited: [Awaited]) -> Match {
 
   // A copy that's still at the station, as far as the mail goes, is never credited in place of one
   // that could have come.
-  claim if result is :item(id) and awaited.any(item => item.fits(clue) and item.could_have_left) {
-    awaited.any(item => item.id == id and item.could_have_left)
+  claim if result is :item(id) and clue is :code(code, named) {
+    every flown in awaited {
+      if flown.code == code
+          and flown.has_landed
+          and flown.could_have_left
+          and (named is none or named == flown.child_id) {
+        awaited.any(item => item.id == id and item.could_have_left)
+      }
+    }
   }
 
   // A piece is left unmatched only if nothing fits it, or two children's items do.
