@@ -5,6 +5,9 @@
 - **Do weekends and school holidays count as study days?** They do here: a piece's `days` are calendar days, so teachers have to allow for breaks when they set them.
 - **Does a lost prerequisite still count as sent?** It does here. Its replacement is packed ahead of any new unit.
 - **Had the child already done a piece that's lost or excused?** Nobody reports that, so the service takes the safer side each time. The forecast and the size of packs assume not, unless the piece was mailed, came back or was past its day to be finished. Deadlines assume that it may have been. So if it had been done, later warnings come that many days early, and the child has that much more work in hand.
+- **Should a mailing be refused if it's dated before the pack could have landed?** It's accepted here, since someone may have fetched the pack from town. If it was a slip, the item shows as missing once that plane's bag is due, which can be before any plane could have brought it back. Undoing the mailing mends that.
+- **Should a teacher be able to take back an item's excusal?** They can't here, and they can't ask for another copy of an excused item unless it comes back. So a piece that's excused by mistake has to be set again in a new unit.
+- **Should a teacher be warned when a bag is about to close with nothing packed?** The shortages count on the office packing the next bag, and `/packing-list` shows who still needs one. If the office misses a bag, the warning comes only once it has closed.
 - **May a family learn how much the school sends to others?** It can here. Labels and other ids come from counters that the school shares, so a gap shows how many rows others were given, though not whose or what.
 
 ## Rules that must always hold
