@@ -103,4 +103,4 @@ These hold of the functions that decide, for any input on which they return. Rea
 - src/weeks.tests follows two siblings through the routes for eight weeks, and compares each day's states, deadlines, matches and late items with a plain model (1 to 5).
 - src/reports.tests draws an item's past, makes up to three mistaken reports and undoes them, and finds the child's items and next pack as they were (3, 5).
 - src/access.tests tries the routes as another family, in each role, and as someone who has left. src/privacy.tests checks that no reply to a family or its teacher changes with another family's records, apart from gaps in ids. It doesn't compare how long a reply takes (7).
-- Requests at the same time, lost replies and the largest requests, including the lists for 200 children with the longest plans and timetables.
+- Requests at the same time, lost replies and the largest requests, including the lists for 100 children with the longest plans and timetables.
