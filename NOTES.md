@@ -1,14 +1,8 @@
 # Notes
 
 ## Open questions
-- **Does a prerequisite in the same mailbag count as sent?** It does here, if it's packed ahead of the unit that needs it. Otherwise a course in which each unit needs the last would move one unit a plane.
 - **Do weekends and school holidays count as study days?** They do here: a piece's `days` are calendar days, so teachers have to allow for breaks when they set them.
-- **Does a lost prerequisite still count as sent?** It does here. Its replacement is packed ahead of any new unit.
-- **Had the child already done a piece that's lost or excused?** Nobody reports that, so the service takes the safer side each time. The forecast and the size of packs assume not, unless the piece was mailed, came back or was past its day to be finished. Deadlines assume that it may have been. So if it had been done, later warnings come that many days early, and the child has that much more work in hand.
 - **Should a mailing be refused if it's dated before the pack could have landed?** It's accepted here, since someone may have fetched the pack from town. If it was a slip, the item shows as missing once that plane's bag is due, which can be before any plane could have brought it back. Undoing the mailing mends that.
-- **Should a teacher be able to take back an item's excusal?** They can't here, and they can't ask for another copy of an excused item unless it comes back. So a piece that's excused by mistake has to be set again in a new unit.
-- **Should a teacher be warned when a bag is about to close with nothing packed?** The shortages count on the office packing the next bag, and `/packing-list` shows who still needs one. If the office misses a bag, the warning comes only once it has closed.
-- **May a family learn how much the school sends to others?** It can here. Labels and other ids come from counters that the school shares, so a gap shows how many rows others were given, though not whose or what.
 
 ## Rules that must always hold
 1. My child's work is never marked overdue before a mail run could have brought it back.
@@ -18,6 +12,7 @@
 5. No unit is sent to my child twice, and each resubmission goes out once.
 6. If my child will run out of work before another delivery, the teacher can see it.
 7. No other family can see or change my child's records.
+8. An excusal that's taken back leaves the item as it stood, and nothing is sent twice because of it.
 
 ## Other rules
 Mail days
@@ -35,11 +30,14 @@ Deadlines
 
 Packs
 - A unit can't be changed once it's added, and can only need older units. A piece's code is unique in the school, whatever its case.
+- A prerequisite counts as sent if it's ahead in the same bag, and also if it's lost. Its replacement is packed ahead of any new unit.
 - If no plane is known after the next, a pack is filled as if one came a week later.
 - A pack can't be taken back, and an empty one is refused. A second pack for the same bag has only what has been needed since.
-- A unit that has been sent can't be excused, though its items can. An excusal can't be withdrawn once a unit that needs it has gone.
+- A unit that has been sent can't be excused, though its items can. A unit's excusal can't be withdrawn once a unit that needs it has gone.
 - A child who isn't enrolled gets no packs and is on no list but that of late items.
-- The forecast leaves out work that's mailed, closed or past its day to be finished, and work that a child who studied every day would have done by now, even if it isn't reported. It counts on the office packing the next bag. It can't see that a child is ahead of that pace until the work is reported or arrives, and from that day it takes the child to be working on the rest.
+- The forecast leaves out work that's mailed, closed or past its day to be finished, and work that a child who studied every day would have done by now, even if it isn't reported. It can't see that a child is ahead of that pace until the work is reported or arrives, and from that day it takes the child to be working on the rest.
+- Warnings and the size of packs assume that lost or excused work wasn't done, unless it was mailed, came back or was past its day to be finished. Deadlines assume that it may have been.
+- Shortages count on the office packing the next bag. The packing list is the reminder.
 
 Items
 - Lost work goes in the next pack, unless it's excused, mailed or returned first. Lost equipment goes again only if a teacher asks for a resubmission.
@@ -48,7 +46,12 @@ Items
 - A label matches even if the timetable says that the item couldn't be back. A code matches the newest copy that a plane could have picked up, or else the newest that could have landed.
 - A piece that matches nothing stays in the log. An arrival can't be struck out while its item has a resubmission.
 - Undoing a mailing or an arrival, or withdrawing a resubmission, puts the item back as it stood. One that had been lost is lost again, and a teacher's request for another stands again, though without its note if a second request has been made since.
+- The child's teacher can take back an item's excusal while the item is excused, so not once it has arrived. It's then open or lost again, with its mailing, its note and any request for another copy. Deadlines, warnings and the next pack follow, so it may be overdue at once. Packs that have been made keep their contents.
+- An item that was excused before excusals could be taken back comes back without its earlier note, and without a request that stood when it was excused.
 - A report of several items is refused whole if one of them is wrong.
+
+Ids
+- Labels and other ids come from counters that the school shares. A gap shows how many rows others were given, though not whose or what, and that's acceptable.
 
 Sizes
 - A unit has up to 50 pieces and 50 prerequisites, and a plan 1,000 units. A piece takes up to 366 days.
