@@ -1,7 +1,8 @@
 import json
 import server/scenarios { Reply }
 import ./school {
-  Home, add_busy_home, column, go_to_march, office, send_pack, statuses, with_server,
+  Home, add_busy_home, add_home_with_unit, column, go_to_march, items_of, office, send_pack,
+  statuses, with_server,
 }
 
 with scenarios
@@ -19,6 +20,39 @@ test "mailed work is traveling until its bag is in, and then missing and not ove
     expect school.report_mailed(home, items[1..]).status() == 204
     expect home.tutor.delete("/items/{items[2]}/mailing").status() == 204
     expect statuses(home) == ["missing", "traveling", "overdue"]
+  })
+}
+
+test "work that's reported mailed before its pack lands waits for the plane after that" {
+  with_server(() => {
+    go_to_march(3)
+    (home, items) = add_home_with_unit("Kelly", [7])
+    expect school.report_mailed(home, items).status() == 204
+    for (day, status, late) in [(9, "traveling", 0), (22, "traveling", 0), (23, "missing", 1)] {
+      go_to_march(day)
+      expect statuses(home) == [status]
+      expect items_of(home).text_at("items.0.mailed_on") == "2027-03-03"
+      expect items_of(home).text_at("items.0.mail.due_back_on") == "2027-03-22"
+      expect home.teacher.get("/late-items").int_at("items.size") == late
+    }
+  })
+}
+
+test "work that's mailed on the day that it lands waits for a later plane, as mail days change" {
+  with_server(() => {
+    (home, items) = add_home_with_unit("Kelly", [7])
+    go_to_march(4)
+    expect school.report_mailed(home, items).status() == 204
+    go_to_march(9)
+    expect statuses(home) == ["traveling"]
+    expect items_of(home).text_at("items.0.mail.due_back_on") == "2027-03-15"
+
+    school.cancel_planes(home.family, "2027-03-04", "2027-03-04")
+    expect items_of(home).text_at("items.0.mail.due_back_on") == "2027-03-22"
+
+    school.cancel_planes(home.family, "2027-03-01", "2027-12-31")
+    expect items_of(home).json_at("items.0.mail")
+      == `{"progress":"traveling","lands_on":null,"mail_by":null,"due_back_on":null}`
   })
 }
 

@@ -138,15 +138,20 @@ pub fn go_to_march(day: Int) {
 // The child's first pack has gone, with a week each of NAME-1 and NAME-2, and NAME-KIT. It lands on
 // March 4, should be mailed on the 18th, and is due back on the 22nd. Returns its items' ids too.
 pub fn add_busy_home(name: Str) -> (Home, List<Int>) {
+  add_home_with_unit(name, [7, 7], has_kit: true)
+}
+
+// The child's plan is one unit, NAME, which is packed today. Returns its items' ids too.
+pub fn add_home_with_unit(name: Str, days: [Int], has_kit: Bool = false) -> (Home, List<Int>) {
   home = add_home(name)
-  set_plan(home, [set_unit(home.teacher, name, [7, 7], has_kit: true)])
+  set_plan(home, [set_unit(home.teacher, name, days, has_kit: has_kit)])
   slip = send_pack(home)
-  (home, List.filled_by(3, at => slip.int_at("items.{at}.id")))
+  (home, List.filled_by(slip.int_at("items.size"), at => slip.int_at("items.{at}.id")))
 }
 
 // Each item's progress if it's open, and otherwise its state.
 pub fn statuses(home: Home) -> List<Text> {
-  listed = home.tutor.get("/children/{home.child}/items")
+  listed = items_of(home)
   var found = column(listed, "items", "state")
   for at in 0..found.size {
     if found[at] == "open" { found[at] = listed.text_at("items.{at}.mail.progress") }
@@ -154,6 +159,8 @@ pub fn statuses(home: Home) -> List<Text> {
 
   found
 }
+
+pub fn items_of(home: Home) -> Reply { home.tutor.get("/children/{home.child}/items") }
 
 pub fn report_mailed(home: Home, items: [Int]) -> Reply {
   home.tutor.post("/mailings", json.object().put("items", items).finish())
