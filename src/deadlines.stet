@@ -109,6 +109,14 @@ pub Standing is Json { writes_null = true }
 // `packs` is all of the child's packs, from `put_off`, and `mailed_on` is what the home tutor has
 // reported.
 pub fn standing(pack: Pack, mailed_on: Date?, packs: [Pack], runs: [Run], today: Date) -> Standing {
+  // Whatever is reported, work isn't late in any way before one plane could have delivered it and a
+  // later one brought it back.
+  claim if result.progress is :overdue | :missing {
+    any back in runs {
+      follows_delivery(back, pack, runs) and back.returns_on < today
+    }
+  }
+
   // Work is overdue only if one plane could have delivered it, a later one could have picked it up
   // once the child had had time for it, and that one's bag was at the school before today.
   claim if result.progress is :overdue {
@@ -128,6 +136,18 @@ pub fn standing(pack: Pack, mailed_on: Date?, packs: [Pack], runs: [Run], today:
   claim if result.progress is :missing {
     mailed_on is some(mailed)
       and any back in runs { back.lands_on >= mailed and back.returns_on < today }
+  }
+
+  // Mailed work is due back with the first plane that could have taken it, if there is one.
+  claim if mailed_on is some(mailed) {
+    match result.due_back_on {
+      some(due) => any back in runs {
+        back.returns_on == due and could_take(back, mailed, pack, runs) and every other in runs {
+          if could_take(other, mailed, pack, runs) { back.lands_on <= other.lands_on }
+        }
+      }
+      none => every back in runs { not could_take(back, mailed, pack, runs) }
+    }
   }
 
   // Late work does show, from the day after the one that's given for it.
@@ -165,3 +185,14 @@ pub fn standing(pack: Pack, mailed_on: Date?, packs: [Pack], runs: [Run], today:
 }
 
 fn has_landed(run: Run?, today: Date) -> Bool { run is some(known) and known.lands_on <= today }
+
+// A plane that could have had the pack on board lands before `back` does.
+spec fn follows_delivery(back: Run, pack: Pack, runs: [Run]) -> Bool {
+  any out in runs {
+    out.closes_on >= pack.packed_on and out.lands_on < back.lands_on
+  }
+}
+
+spec fn could_take(back: Run, mailed_on: Date, pack: Pack, runs: [Run]) -> Bool {
+  back.lands_on >= mailed_on and follows_delivery(back, pack, runs)
+}
