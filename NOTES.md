@@ -2,10 +2,9 @@
 
 ## Open questions
 - **Do weekends and school holidays count as study days?** They do here: a piece's `days` are calendar days, so teachers have to allow for breaks when they set them.
-- **Should a mailing be refused if it's dated before the pack could have landed?** It's accepted here, since someone may have fetched the pack from town. If it was a slip, the item shows as missing once that plane's bag is due, which can be before any plane could have brought it back. Undoing the mailing mends that.
 
 ## Rules that must always hold
-1. My child's work is never marked overdue before a mail run could have brought it back.
+1. My child's work is never shown as overdue or missing before one plane could have delivered it and a later one brought it back.
 2. A unit is packed only when its prerequisites have been sent or excused.
 3. Every item sent is returned, excused, reported lost or still open: exactly one of those, and none ever drops off the record.
 4. A piece that arrives is credited once, and never to another family's child or to a guess between siblings.
@@ -26,7 +25,7 @@ Deadlines
 - All of a pack, with its equipment, is due together. Its time starts after the work that the child had in hand, and handing work in early never brings a deadline ahead of the one that it was packed with.
 - Packs that land on the same plane each get the time for all of them.
 - A pack is put off if the child turns out to have had more in hand than was thought when it was packed, as when an earlier pack was held up or a report is undone. It gets the day that it would have been given then.
-- Work that's reported mailed on a plane's day is taken to be on that plane. Reporting it again changes the day.
+- Work can be reported mailed from the day that it's packed, and keeps the day that's reported. It's taken to be on the first plane that lands on or after that day and later than the plane that delivers its pack. With no such plane, it's traveling and has no day to be back. Reporting it again changes the day.
 
 Packs
 - A unit can't be changed once it's added, and can only need older units. A piece's code is unique in the school, whatever its case.

@@ -87,7 +87,7 @@ The numbers are those of the rules in NOTES.md.
 
 ### Proved
 These hold of the functions that decide, for any input on which they return. Reading their inputs from the database and saving their answers is only tested.
-- **Late work (1).** Work is overdue only if one plane could have delivered it, a later one could have picked it up once the child had had the pack's study days, and that plane's bag was due at the school before today. Work that's reported mailed is never overdue. No change of mail days or reports brings the day to finish a pack ahead of the one that it was packed with. That a deadline also allows for the child's other packs, and is no later than it should be, is only tested.
+- **Late work (1).** Work is overdue or missing only if one plane could have delivered it, a later one could have picked it up, and that plane's bag was due at the school before today. For overdue work, the child had also had the pack's study days by then. Work that's reported mailed is never overdue. It's due back with the first such later plane that lands on or after the reported day, and is missing from the day after that bag is due. No change of mail days or reports brings the day to finish a pack ahead of the one that it was packed with. That a deadline also allows for the child's other packs, and is no later than it should be, is only tested.
 - **The next pack (2, 5).** A pack is proposed whenever a bag is open. Each of its units is in the plan, is there once, hasn't been sent or excused, and has every prerequisite sent, excused or ahead of it in the pack. It's reported short only if no other unit is ready. Its lines have each item that's due to go again, and every line that isn't a new copy is a piece of one of those units. How many days to fill is only tested.
 - **Items (3, 5).** The tally counts each item once, under its own state. An item is closed only by a report that says so, or by undoing the arrival or mailing of one that had been lost or excused. One that's back can't be credited again. If an arrival, a first mailing or a first request for another copy is undone before anything else happens to the item, it has the dates that it had, and is due to go again exactly if it was before. Undoing several in turn, and keeping the notes, is only tested. Only lost work and what a teacher asks for is due to go again, and never once it has been replaced.
 - **Matching (4).** A piece is matched only to an item with its label, or with its code that could have landed, and never by a guess between siblings. A code isn't matched to a copy that no plane could have picked up, if another that the child hasn't returned could have been. Finding the family's items, and which of them have landed or could have left, is only tested.

@@ -5,6 +5,7 @@ import server/request_search
 import server/scenarios
 import server/test_db
 import ./days { march }
+import ./mail
 import ./school {
   Home, add_home, log_bag, office, report_mailed, send_pack, set_plan, set_unit, with_server,
 }
@@ -61,12 +62,16 @@ fn set_up_family(name: Str) -> Customer {
   _ = teacher.delete(resubmission)
   _ = teacher.post(resubmission, note)
 
-  // A sibling's bag needs packing, and by tomorrow the mailed item is missing.
+  // A sibling's bag needs packing, and in two days the mailed item is missing.
   sibling = Home { ..home, child: school.enrol("{name}-sibling", home.family, home.teacher_id) }
   set_plan(sibling, planned)
   today = Date.parse(slip.text_at("packed_on")) else panic("that's a date")
-  school.add_plane(home.family, today, days_out: 0, days_back: 0)
-  scenarios.move_clock(24h)
+  for day in [today, mail.days_after(today, 1)] {
+    school.add_plane(home.family, day, days_out: 0, days_back: 0)
+  }
+
+  scenarios.move_clock(48h)
+  expect teacher.get("/late-items").int_at("items.size") == 1
 
   for list in ["/children", "/units", "/families/{home.family}/mail-days"] {
     next = tutor.get("{list}?limit=1").text_at("next")

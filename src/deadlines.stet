@@ -161,7 +161,13 @@ pub fn standing(pack: Pack, mailed_on: Date?, packs: [Pack], runs: [Run], today:
     none
   }
 
-  carrier = if mailed_on is some(day) { run_back(runs, day) } else { expected }
+  // The plane that delivers a pack can't also take it away, whenever it's reported mailed.
+  carrier = if mailed_on is some(day) and out is some(run) {
+    run_back(runs, max(day, days_after(run.lands_on, 1)))
+  } else {
+    expected
+  }
+
   is_late = carrier is some(run) and run.returns_on < today
 
   progress: Progress = if mailed_on is not none {

@@ -30,6 +30,17 @@ test "mailed work travels until its own bag is in, and then it's missing" {
   expect on_day(99, runs, march(26)).progress == :traveling
 }
 
+test "mailed work waits for a plane to deliver its pack, and then for another" {
+  expect [1, 4, 11].map(day => on_day(1, planes([18, 11, 4]), march(day)).due_back_on)
+    == [march(15), march(15), march(15)]
+
+  // The bag for the plane on the 2nd had closed.
+  for runs in [planes([2]), planes([2, 4])] {
+    found = on_day(99, runs, march(1))
+    expect found.progress == :traveling and found.due_back_on is none
+  }
+}
+
 test "work waits for as long as no plane comes" {
   expect on_day(9999, []).progress == :outbound
   expect on_day(9999, planes([4, 11])).progress == :with_child

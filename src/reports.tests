@@ -73,6 +73,8 @@ test "a mailing with a wrong item or day is refused whole" {
     expect statuses(home) == ["with_child", "excused", "with_child"]
 
     expect office().post("/mailings", dated.replace("DAY", "2027-03-04")).status() == 204
+    expect items_of(home).text_at("items.0.mailed_on") == "2027-03-04"
+    go_to_march(16)
     expect statuses(home)[0] == "missing"
   })
 }

@@ -112,7 +112,8 @@ fn Model.mail(self, item: Item) -> Mail? {
   if item.state() != "open" { return none }
   landing = @packs[item.pack].landing(@timetable)
   mail_by = first_from(@finish_day(@packs[item.pack], @packs), @timetable)
-  carrier = if item.mailed_on is some(day) { first_from(day, @timetable) } else { mail_by }
+  later_planes = @timetable.filter(plane => plane > landing)
+  carrier = if item.mailed_on is some(day) { first_from(day, later_planes) } else { mail_by }
   is_late = carrier is some(day) and day + 4 < @today
   progress = if item.mailed_on is not none {
     if is_late { "missing" } else { "traveling" }
