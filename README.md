@@ -71,7 +71,7 @@ Send a token as `Authorization: Bearer`. A tutor reaches their own family's chil
 | `POST /mailings` | all | `items`, `mailed_on?` (today) |
 | `DELETE /items/:id/mailing` | all | |
 | `POST /items/:id/loss` | all | |
-| `POST /items/:id/excusal` | teacher | `reason` |
+| `POST`, `DELETE /items/:id/excusal` | teacher | `reason` |
 | `POST`, `DELETE /items/:id/resubmission` | teacher | `note` |
 | `POST /families/:id/arrivals` | office | `arrived_on?` (today), `pieces` of `label?` or else `code?` and `child_id?`, and `note?` |
 | `GET /arrivals` | office | `unmatched?` |

@@ -61,6 +61,10 @@ fn set_up_family(name: Str) -> Customer {
   _ = teacher.post(resubmission, note)
   _ = teacher.delete(resubmission)
   _ = teacher.post(resubmission, note)
+  (excusal, reason) = ("/items/{sent[3]}/excusal", json.object().put("reason", name).finish())
+  _ = teacher.post(excusal, reason)
+  _ = teacher.delete(excusal)
+  _ = teacher.post(excusal, reason)
 
   // A sibling's bag needs packing, and in two days the mailed item is missing.
   sibling = Home { ..home, child: school.enrol("{name}-sibling", home.family, home.teacher_id) }
@@ -90,9 +94,6 @@ fn set_up_family(name: Str) -> Customer {
     .put("teacher_id", home.teacher_id)
     .put("is_enrolled", true)
 
-  // This works only once, so it comes last.
-  _ = teacher.post("/items/{sent[3]}/excusal", json.object().put("reason", name).finish())
-
   Customer {
     people: [teacher, tutor],
     staff: [office()],
@@ -117,7 +118,10 @@ fn set_up_family(name: Str) -> Customer {
       ([teacher, tutor], "select arrival::text from arrival"),
       ([tutor], "select plan::text from plan"),
       ([tutor], "select excusal::text from excusal"),
-      ([tutor], "select id, excused_on::text, note, resubmission_note from item"),
+      (
+        [tutor],
+        "select id, excused_on::text, note, note_before_excusal, resubmission_note from item",
+      ),
     ],
     leavers: [
       (governess.client, office().new_request("DELETE", "/accounts/{governess.id}/token", "")),

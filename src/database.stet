@@ -228,5 +228,16 @@ pub Migrations is db.Schema {
           add column resubmission_note text
         """,
     ),
+    db.step("add_note_before_excusal", "alter table item add column note_before_excusal text"),
+
+    // Excusing a lost item used to leave this as it was, so it may tell of a request that had been
+    // withdrawn. Taking the excusal back would then send a copy that nobody wants.
+    db.step(
+      "forget_requests_of_excused_items",
+      """
+        update item set was_asked_for = false
+        where was_asked_for and excused_on is not null and lost_on is not null
+        """,
+    ),
   ]
 }

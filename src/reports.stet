@@ -15,6 +15,7 @@ pub fn add_routes(edit router: http.Router<Text>) {
   router.change("DELETE /items/:id/mailing", undo_mailing)
   router.change("POST /items/:id/loss", report_lost)
   router.change("POST /items/:id/excusal", excuse)
+  router.change("DELETE /items/:id/excusal", take_back_excusal)
   router.change("POST /items/:id/resubmission", ask_resubmission)
   router.change("DELETE /items/:id/resubmission", withdraw_resubmission)
 }
@@ -50,7 +51,19 @@ data Excuse is Json { reason: Note }
 fn excuse(teacher: Teacher, edit tx: Tx, id: Int, given: Excuse) {
   item = records.find_item(teacher.user, edit tx, id)
   records.record(teacher.user, edit tx, item, :excuse(calendar.today()))
-  tx.must_change("update {access.items(teacher.user)} set note = {given.reason} where id = {id}")
+  tx.must_change("""
+    update {access.items(teacher.user)} set note = {given.reason}, note_before_excusal = note
+    where id = {id}
+    """)
+}
+
+fn take_back_excusal(teacher: Teacher, edit tx: Tx, id: Int) {
+  item = records.find_item(teacher.user, edit tx, id)
+  records.record(teacher.user, edit tx, item, :undo_excuse)
+  tx.must_change("""
+    update {access.items(teacher.user)} set note = note_before_excusal, note_before_excusal = null
+    where id = {id}
+    """)
 }
 
 data Resubmission is Json { note: Note }

@@ -1,4 +1,6 @@
 import json
+import sql
+import tasks
 import server/scenarios { Reply }
 import ./school {
   Home, add_busy_home, add_home_with_unit, column, go_to_march, items_of, office, send_pack,
@@ -171,6 +173,147 @@ test "withdrawing a resubmission leaves the note that the item was sent with" {
     _ = home.teacher.post("{second}/resubmission", `{"note":"Meant for another child"}`)
     expect home.teacher.delete("{second}/resubmission").status() == 204
     expect column(send_pack(home), "items", "note") == ["Show your working"]
+  })
+}
+
+fn excuse_item(home: Home, item: Int) -> Reply {
+  home.teacher.post("/items/{item}/excusal", `{"reason":"Ill"}`)
+}
+
+fn take_back(home: Home, item: Int) -> Reply { home.teacher.delete("/items/{item}/excusal") }
+
+test "the child's teacher can take back an excusal, for as long as the item is excused" {
+  with_server(() => {
+    ((home, items), other) = (add_home_with_unit("Kelly", [7]), school.add_home("Tran"))
+    (item, path) = (items[0], "/items/{items[0]}/excusal")
+    go_to_march(5)
+    expect excuse_item(home, item).status() == 204
+    expect [home.tutor, office(), other.teacher].map(person => person.delete(path).status())
+      == [403, 403, 404]
+    expect items_of(home).text_at("items.0.note") == "Ill"
+
+    expect take_back(home, item).status() == 204
+    listed = items_of(home)
+    expect statuses(home) == ["with_child"]
+    expect listed.text_at("items.0.mail.mail_by") == "2027-03-11"
+    expect not listed.contains("note") and not listed.contains("excused_on")
+    expect take_back(home, item).status() == 409
+
+    expect excuse_item(home, item).status() == 204
+    go_to_march(16)
+    expect take_back(home, item).status() == 204
+    expect statuses(home) == ["overdue"]
+
+    expect excuse_item(home, item).status() == 204
+    _ = school.log_bag(home, `[{"label":1}]`)
+    expect take_back(home, item).status() == 409
+    expect statuses(home) == ["returned"]
+  })
+}
+
+// The kit is item 2.
+fn add_home_with_excused_kit() -> Home {
+  (home, items) = add_home_with_unit("Kelly", [7], has_kit: true)
+  go_to_march(5)
+  expect home.tutor.post("/items/{items[1]}/loss", "").status() == 204
+  expect home.teacher.post("/items/{items[1]}/resubmission", `{"note":"Spare kit"}`).status() == 204
+  expect excuse_item(home, items[1]).status() == 204
+  home
+}
+
+test "a kit that a teacher had asked for goes once when its excusal is taken back" {
+  with_server(() => {
+    home = add_home_with_excused_kit()
+    expect send_pack(home).text_at("code") == "nothing_to_pack"
+    expect take_back(home, 2).status() == 204
+    expect statuses(home)[1] == "lost"
+    expect items_of(home).json_at("items.1.needs_resending") == "true"
+
+    slip = send_pack(home)
+    expect column(slip, "items", "code") == ["KELLY-KIT"]
+    expect column(slip, "items", "note") == ["Spare kit"]
+    for day in [5, 12, 19] {
+      go_to_march(day)
+      expect excuse_item(home, 2).status() == 409 and take_back(home, 2).status() == 409
+      expect send_pack(home).text_at("code") == "nothing_to_pack"
+    }
+  })
+}
+
+test "when an excusal is taken back twice as the office packs, one copy goes" {
+  with_server(() => {
+    home = add_home_with_excused_kit()
+    (first, second, packed) = simulate(only: [], () => {
+      tasks.all(
+        () => take_back(home, 2).status(),
+        () => take_back(home, 2).status(),
+        () => send_pack(home).status(),
+      )
+    })
+
+    expect [first, second].sorted() == [204, 409]
+    expect [packed, send_pack(home).status()].sorted() == [201, 409]
+    expect statuses(home) == ["with_child", "lost", "outbound"]
+    expect items_of(home).text_at("items.2.note") == "Spare kit"
+  })
+}
+
+test "a pack that was made during an excusal keeps its contents, and is put off" {
+  with_server(() => {
+    (home, items) = add_home_with_unit("Kelly", [14])
+    school.set_plan(home, [school.set_unit(home.teacher, "MAPS", [7])])
+    go_to_march(5)
+    _ = excuse_item(home, items[0])
+    slip = send_pack(home)
+    go_to_march(10)
+    expect items_of(home).text_at("items.1.mail.mail_by") == "2027-03-18"
+    expect column(office().get("/shortages"), "items", "shortage.runs_out_on") == ["2027-03-10"]
+
+    expect take_back(home, items[0]).status() == 204
+    expect office().get("/packs/{slip.int_at("id")}").body == slip.body
+    expect column(items_of(home), "items", "mail.mail_by") == ["2027-03-18", "2027-03-25"]
+    expect office().get("/shortages").int_at("items.size") == 0
+  })
+}
+
+// These end with "keep_what_an_undoing_needs".
+const migrations_of_old_build = 21
+
+// All four items were excused for "Ill". The second is lost work. Both kits were lost, asked for
+// and reported mailed. For the first kit that was undone, and the request was withdrawn.
+const old_excusals: Sql = """
+  insert into account (name, role) values ('Ms Reid', 'teacher');
+  insert into family (name, station) values ('Kelly', 'Mulga Downs');
+  insert into child (family_id, teacher_id, name, is_enrolled) values (1, 2, 'Mia', true);
+  insert into mail_run values (1, '2027-03-02', '2027-03-04', '2027-03-08');
+  insert into unit (title) values ('Sums');
+  insert into piece (unit_id, code, title, kind, days) values
+    (1, 'A', 'Sheet', 'work', 7), (1, 'B', 'Sheet', 'work', 7),
+    (1, 'C', 'Kit', 'equipment', 0), (1, 'D', 'Kit', 'equipment', 0);
+  insert into pack (child_id, packed_on, study_days, finish_by) values (1, '2027-03-01', 14, '2027-03-18');
+  with sent as (insert into sent_unit values (1, 1))
+  insert into item
+    (child_id, pack_id, piece_id, excused_on, note, lost_on, mailed_on, was_lost_on, was_asked_for, resubmission_note)
+  values
+    (1, 1, 1, '2027-03-01', 'Ill', null, null, null, false, null),
+    (1, 1, 2, '2027-03-01', 'Ill', '2027-03-01', null, null, false, null),
+    (1, 1, 3, '2027-03-01', 'Ill', '2027-03-01', null, null, true, null),
+    (1, 1, 4, '2027-03-01', 'Ill', null, '2027-03-01', '2027-03-01', true, 'Spare kit')
+  """
+
+test "an excusal from an older build is taken back without its reason, or a withdrawn request" {
+  school.with_old_rows(migrations_of_old_build, [old_excusals], () => {
+    teacher = school.sign_in("teacher", 2)
+    expect column(teacher.get("/children/1/items"), "items", "note") == List.filled(4, "Ill")
+    for id in 1..=4 { expect teacher.delete("/items/{id}/excusal").status() == 204 }
+    listed = teacher.get("/children/1/items")
+    expect column(listed, "items", "state") == ["open", "lost", "lost", "open"]
+    expect not listed.contains("note")
+
+    expect teacher.delete("/items/4/mailing").status() == 204
+    slip = teacher.post("/children/1/packs", "")
+    expect column(slip, "items", "code") == ["B", "D"]
+    expect not slip.contains("Ill") and slip.text_at("items.1.note") == "Spare kit"
   })
 }
 

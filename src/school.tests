@@ -14,6 +14,12 @@ const admin_token: Str = "the admin's token for tests"
 
 pub fn with_server(scene: fn()) { with_rows([], scene) }
 
+// The rows are written after the first `migrations`, and the server runs the rest as it starts.
+pub fn with_old_rows(migrations: Size, inserts: [Sql], scene: fn()) {
+  (steps, settings) = (database.Migrations.steps[..migrations], ["ADMIN_TOKEN={admin_token}"])
+  test_db.run(main.main, steps, settings: settings, inserts: inserts, scene)
+}
+
 // Like `with_server`, but a family, a child, a pack and so on never have the same id, so that one
 // can't pass for another. Units still count from 1.
 pub fn with_distinct_ids(scene: fn()) {
@@ -26,8 +32,7 @@ pub fn with_distinct_ids(scene: fn()) {
 }
 
 fn with_rows(inserts: [Sql], scene: fn()) {
-  settings = ["ADMIN_TOKEN={admin_token}"]
-  test_db.run(main.main, database.Migrations.steps, settings: settings, inserts: inserts, scene)
+  with_old_rows(database.Migrations.steps.size, inserts, scene)
 }
 
 fn with_token(name: Str, token: Str) -> TestClient {
@@ -40,10 +45,11 @@ pub data Person { id: Int, client: TestClient }
 
 fn add_account(name: Str, body: Str) -> Person {
   id = office().post("/accounts", body).int_at("id")
-  Person {
-    id,
-    client: with_token(name, office().post("/accounts/{id}/token", "").text_at("token")),
-  }
+  Person { id, client: sign_in(name, id) }
+}
+
+pub fn sign_in(name: Str, account: Int) -> TestClient {
+  with_token(name, office().post("/accounts/{account}/token", "").text_at("token"))
 }
 
 pub fn add_teacher(name: Str) -> Person {

@@ -17,7 +17,7 @@ pub data History {
   is_resubmission_asked: Bool = false,
   is_replaced: Bool = false,  // A later pack has had another copy.
 
-  // When a lost item is reported mailed or back, what that overrules is kept in case it's undone.
+  // When a lost item is mailed, back or excused, what that overrules is kept in case it's undone.
   was_lost_on: Date? = none,
   was_asked_for: Bool = false,
 }
@@ -72,6 +72,7 @@ pub type Event =
   | undo_mail
   | lose(Date)
   | excuse(Date)
+  | undo_excuse
   | arrive(Date)
   | undo_arrival
   | ask_resubmission
@@ -79,14 +80,17 @@ pub type Event =
 
 // Returns none if the event can't happen to the item as it stands.
 pub fn History.after(self, event: Event) -> History? {
-  // An item is closed only by the report that says so, or by undoing the one that reopened it, and
-  // an open one can always be closed.
+  // An item is closed only by the report that says so, or by undoing the one that overruled that,
+  // and an open one can always be closed.
   claim if result is some(next) and next.state() != @state() and event is not :undo_arrival {
     match next.state() {
       :returned => event is :arrive(_)
       :excused => event is :excuse(_)
-      :lost => event is :lose(_) or (event is :undo_mail and @was_lost_on is not none)
-      :open => event is :mail(_) and @state() is :lost
+      :lost => event is :lose(_)
+        or (event is :undo_mail and @was_lost_on is not none)
+        or (event is :undo_excuse and @lost_on is not none)
+      :open =>
+        (event is :mail(_) and @state() is :lost) or (event is :undo_excuse and @lost_on is none)
     }
   }
 
@@ -112,6 +116,9 @@ pub fn History.after(self, event: Event) -> History? {
       and (@was_asked_for or not next.is_resubmission_asked)
   }
 
+  // An excusal can be taken back for just as long as the item is excused.
+  claim if event is :undo_excuse { (result is not none) == (@state() is :excused) }
+
   // No report makes the service forget that another copy has gone.
   claim if result is some(next) { next.is_replaced == @is_replaced and next.kind == @kind }
 
@@ -125,7 +132,7 @@ pub fn History.after(self, event: Event) -> History? {
 
     // A lost item that's mailed has been found.
     :mail(day) if is_outstanding => History {
-      ..@turned_up(),
+      ..@with_request_set_aside(),
       mailed_on: day,
       lost_on: none,
       was_lost_on: @lost_on,
@@ -137,12 +144,13 @@ pub fn History.after(self, event: Event) -> History? {
       was_lost_on: none,
     }.with_request_restored()
     :lose(day) if state is :open => History { ..self, lost_on: day }
-    :excuse(day) if is_outstanding => History {
-      ..self,
-      excused_on: day,
-      is_resubmission_asked: false,
+    :excuse(day) if is_outstanding => History { ..@with_request_set_aside(), excused_on: day }
+    :undo_excuse if state is :excused =>
+      History { ..self, excused_on: none }.with_request_restored()
+    :arrive(day) if state is not :returned => History {
+      ..@with_request_set_aside(),
+      returned_on: day,
     }
-    :arrive(day) if state is not :returned => History { ..@turned_up(), returned_on: day }
     :undo_arrival if state is :returned and not @is_resubmission_asked =>
       History { ..self, returned_on: none }.with_request_restored()
     :ask_resubmission if state is :returned | :lost and not @is_replaced => History {
@@ -157,8 +165,8 @@ pub fn History.after(self, event: Event) -> History? {
   }
 }
 
-// There's no need for another copy of an item that's mailed or back.
-fn History.turned_up(self) -> History {
+// There's no need for another copy of an item that's mailed, back or excused.
+fn History.with_request_set_aside(self) -> History {
   was_asked_for = if @state() is :lost { @is_resubmission_asked } else { @was_asked_for }
   History { ..self, is_resubmission_asked: false, was_asked_for }
 }
@@ -181,6 +189,30 @@ pub proof fn undoing_puts_an_item_back(before: History, day: Date) {
   claim if not before.is_resubmission_asked and before.after(:ask_resubmission) is some(next) {
     next.after(:withdraw_resubmission) is some(undone) and stands_as(undone, before)
   }
+}
+
+// So can an excusal, even if the item was logged by mistake while it was excused.
+pub proof fn taking_back_an_excusal_puts_an_item_back(before: History, day: Date, later: Date) {
+  claim if before.after(:excuse(day)) is some(excused) {
+    excused.after(:undo_excuse) is some(undone) and is_restored(undone, before)
+  }
+
+  claim if before.after(:excuse(day)) is some(excused) {
+    excused.after(:arrive(later)) is some(logged)
+      and logged.after(:undo_arrival) is some(struck_out)
+      and struck_out.after(:undo_excuse) is some(undone)
+      and is_restored(undone, before)
+  }
+}
+
+// A lost item also has its request, and an open one has what undoing its mailing would bring back.
+spec fn is_restored(item: History, before: History) -> Bool {
+  stands_as(item, before)
+    and if before.state() is :lost {
+      item.is_resubmission_asked == before.is_resubmission_asked
+    } else {
+      (item.was_lost_on, item.was_asked_for) == (before.was_lost_on, before.was_asked_for)
+    }
 }
 
 // All that a family or a teacher is shown of the two is the same.
