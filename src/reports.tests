@@ -240,6 +240,23 @@ test "a kit that a teacher had asked for goes once when its excusal is taken bac
   })
 }
 
+test "a copy has its note and its mailing again when its excusal is taken back" {
+  with_server(() => {
+    (home, items) = add_home_with_unit("Kelly", [7])
+    _ = school.log_bag(home, `[{"label":1}]`)
+    _ = home.teacher.post("/items/{items[0]}/resubmission", `{"note":"Show your working"}`)
+    second = send_pack(home).int_at("items.0.id")
+    expect school.report_mailed(home, [second]).status() == 204
+    before = items_of(home)
+    expect before.text_at("items.1.note") == "Show your working"
+
+    for _ in 0..2 {
+      expect excuse_item(home, second).status() == 204 and take_back(home, second).status() == 204
+      expect items_of(home).body == before.body
+    }
+  })
+}
+
 test "when an excusal is taken back twice as the office packs, one copy goes" {
   with_server(() => {
     home = add_home_with_excused_kit()
@@ -317,15 +334,17 @@ test "an excusal from an older build is taken back without its reason, or a with
   })
 }
 
-type Report = mail | arrive | ask
+type Report = mail | arrive | ask | excuse
 
-// `note` is for a resubmission.
+// `note` is for a resubmission or an excusal.
 fn report(home: Home, item: Int, made: Report, note: Str) -> Reply {
   match made {
     :mail => school.report_mailed(home, [item])
     :arrive => school.log_bag(home, "[\{\"label\":{item}}]")
     :ask =>
       home.teacher.post("/items/{item}/resubmission", json.object().put("note", note).finish())
+    :excuse =>
+      home.teacher.post("/items/{item}/excusal", json.object().put("reason", note).finish())
   }
 }
 
@@ -334,6 +353,7 @@ fn undo(home: Home, item: Int, made: Report, reply: Reply) -> Reply {
     :mail => home.tutor.delete("/items/{item}/mailing")
     :arrive => office().delete("/arrivals/{reply.int_at("arrivals.0.id")}")
     :ask => home.teacher.delete("/items/{item}/resubmission")
+    :excuse => take_back(home, item)
   }
 }
 
@@ -342,7 +362,7 @@ fn all_that_is_shown(home: Home) -> List<Text> {
 }
 
 type Past = lost | excused | returned | asked | sent_again
-type Mistakes = List<Report> where it.size <= 3
+type Mistakes = List<Report> where it.size <= 4
 
 // The mistakes are made one on top of another, and undone from the last to the first.
 test "mistakes that are undone leave no trace, whatever had happened to the item" (

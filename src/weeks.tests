@@ -146,7 +146,7 @@ fn Model.entry(self, item: Item) -> Entry {
   }
 }
 
-type Report = mail | unmail | lose | excuse | ask | withdraw | strike_out
+type Report = mail | unmail | lose | excuse | take_back | ask | withdraw | strike_out
 
 // Returns none if the report should be refused.
 fn Item.after(self, report: Report, today: Int) -> Item? {
@@ -161,6 +161,7 @@ fn Item.after(self, report: Report, today: Int) -> Item? {
       is_asked_while_lost: false,
     }
     :excuse if is_awaited => Item { ..self, excused_on: today }
+    :take_back if state == "excused" => Item { ..self, excused_on: none }
     :ask if state == "returned" and not @is_replaced => Item { ..self, is_asked: true }
     :ask if state == "lost" and not @is_replaced => Item { ..self, is_asked_while_lost: true }
     :withdraw if state == "lost" and @is_asked_while_lost and not @is_replaced => Item {
@@ -227,6 +228,7 @@ fn Model.report(edit self, home: Home, report: Report, at: Size) {
     :unmail => home.tutor.delete("{path}/mailing")
     :lose => home.tutor.post("{path}/loss", "")
     :excuse => home.teacher.post("{path}/excusal", `{"reason":"Done on air"}`)
+    :take_back => home.teacher.delete("{path}/excusal")
     :ask => home.teacher.post("{path}/resubmission", `{"note":"Again"}`)
     :withdraw => home.teacher.delete("{path}/resubmission")
     :strike_out => office().delete("/arrivals/{item.arrival else return}")
