@@ -1,4 +1,5 @@
 import server/scenarios
+import ./days { march }
 import ./school {
   add_busy_home, add_home, cancel_planes, column, go_to_march, office, set_plan, set_unit,
   with_server,
@@ -54,6 +55,68 @@ test "a child who hands one piece in early is taken to have started on the next"
       go_to_march(today)
       expect column(home.teacher.get("/shortages"), "items", "shortage.runs_out_on")
         == [runs_out_on]
+    }
+  })
+}
+
+test "pieces that came back together all count as done" {
+  with_server(() => {
+    (home, sent) = school.add_home_with_unit("Kelly", [7, 7, 14])
+    go_to_march(11)
+    _ = school.report_mailed(home, sent[..2])
+    go_to_march(15)
+    _ = school.log_bag(home, `[{"label":1},{"label":2}]`)
+    go_to_march(17)
+    expect column(home.teacher.get("/shortages"), "items", "shortage.runs_out_on") == ["2027-03-25"]
+  })
+}
+
+type PieceDays = Int where 1 <= it <= 7
+type Few = Int where 1 <= it <= 3
+
+// How the school hears of finished work. A mailing is logged on the next day.
+type Heard = mailed | logged | logged_and_asked_again
+
+// No plane is listed after the first, so the child is always on the list. The test keeps its own
+// count of what's left to do.
+test "a warning is for the day that the work ends, however the rest was handed in" (
+  lengths: [PieceDays; 8],
+  spurts: [(Few, Few, Heard); 3],
+) {
+  set_time_limit(120s)
+  with_server(() => {
+    var left = lengths.map(days => Int(days)), today = 4, in_the_mail = List<Int>(), handed_in = 0
+    (home, sent) = school.add_home_with_unit("Kelly", left, has_kit: true)
+    cancel_planes(home.family, "2027-03-05", "2027-12-31")
+
+    // Each time, the child finishes a few more pieces at once, and then does a day's work each day.
+    for (pieces, days, heard) in spurts {
+      go_to_march(today)
+      finished = min(left.count(days_left => days_left == 0) + pieces, left.size)
+      for at in 0..finished { left[at] = 0 }
+      batch = sent[handed_in..finished]
+      handed_in = finished
+      if batch.is_empty() { break }
+      if heard is :mailed {
+        expect school.report_mailed(home, batch).status() == 204
+        in_the_mail = copy batch
+      } else {
+        school.log_labels(home, batch)
+      }
+
+      if heard is :logged_and_asked_again {
+        expect home.teacher.post("/items/{batch[0]}/resubmission", `{"note":"Again"}`).status()
+          == 204
+      }
+
+      for _ in 0..=days {
+        expect column(home.teacher.get("/shortages"), "items", "shortage.runs_out_on")
+          == ["{march(today + left.sum())}"]
+        if left.find_where(days_left => days_left > 0) is some(at) { left[at] -= 1 }
+        today += 1
+        go_to_march(today)
+        if not in_the_mail.is_empty() { school.log_labels(home, replace(edit in_the_mail, [])) }
+      }
     }
   })
 }

@@ -176,3 +176,9 @@ pub fn report_mailed(home: Home, items: [Int]) -> Reply {
 pub fn log_bag(home: Home, pieces: Str) -> Reply {
   office().post("/families/{home.family}/arrivals", "\{\"pieces\":{pieces}}")
 }
+
+pub fn log_labels(home: Home, items: [Int]) {
+  pieces = items.map(id => json.object().put("label", id).finish())
+  expect column(log_bag(home, "[{pieces.join(",")}]"), "arrivals", "outcome")
+    == List.filled(items.size, "matched")
+}

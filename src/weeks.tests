@@ -1,10 +1,16 @@
 // Follows two siblings through eight weeks of drawn reports, by the routes alone. Each day, the
-// replies are compared with a plain model of NOTES.md, which shares no code with the service.
+// replies are compared with a plain model of NOTES.md, which shares no code with the service. The
+// exception is the forecast, whose rules term.tests checks. Here they're given the model's records,
+// to check those that the service reads from the database.
 import json { Json }
 import time { Date }
 import server/scenarios
-import ./days { march }
+import ./choosing { Candidate }
+import ./days { march, planes }
+import ./deadlines
+import ./mailbag { SentPack, Situation }
 import ./school { Home, column, office }
+import ./tracking { History, Work }
 
 with scenarios
 
@@ -34,6 +40,8 @@ type Model { today: Int = 1, timetable: List<Int>, packs: List<Pack> = [], items
 
 // Each unit has NAME-1 and NAME-2, of three and four days, and NAME-KIT.
 const unit_count = 9
+
+const spare_days = 7
 
 fn days_for(code: Str) -> Int {
   if code.ends_with("-1") { 3 } else if code.ends_with("-2") { 4 } else { 0 }
@@ -178,6 +186,46 @@ fn Item.after(self, report: Report, today: Int) -> Item? {
   }
 }
 
+// ## The forecast, from the model's records
+
+fn Item.work(self) -> Work {
+  history = History {
+    kind: if days_for(@code) > 0 { :work } else { :equipment },
+    mailed_on: @mailed_on.map(day => march(day)),
+    returned_on: @arrived_on.map(day => march(day)),
+    excused_on: @excused_on.map(day => march(day)),
+    lost_on: if @is_found { none } else { @lost_on.map(day => march(day)) },
+  }
+
+  Work { days: days_for(@code), history }
+}
+
+fn Model.situation(self, child: Int) -> Situation {
+  items = @items.filter(item => item.child == child)
+  var sent = List<SentPack>()
+  for at, pack in @packs {
+    if pack.child != child { continue }
+    current = deadlines.Pack {
+      packed_on: march(pack.packed_on),
+      study_days: pack.days,
+      finish_by: march(pack.finish_by),
+    }
+
+    sent.push(SentPack.of(current, items.filter(item => item.pack == at).map(item => item.work())))
+  }
+
+  units = List.filled_by(unit_count, id => Candidate { id, prerequisites: [], days: 7 })
+  Situation {
+    today: march(@today),
+    runs: planes(@timetable),
+    sent,
+    resend_days: items.filter(item => item.goes_again()).sum(item => days_for(item.code)),
+    plan: units.filter(unit => not items.any(item => item.code == "U{unit.id}-1")),
+    cleared: Set(),
+    spare_days,
+  }
+}
+
 // ## The steps, each taken on the server and in the model
 
 fn Model.pack(edit self, home: Home) {
@@ -310,6 +358,15 @@ fn Model.expect_lists(self, children: [Home]) {
     })
 
     expect has_work or (ids.find("{home.child}") is some(at) and days[at] == "{march(@today)}")
+
+    // Every warning, and the size of the next pack, is what the model's records give.
+    situation = @situation(home.child)
+    expect ids.find("{home.child}").map(at => short.json_at("items.{at}.shortage"))
+      == situation.shortage().map(warning => json.encode(warning))
+    next = home.teacher.get("/children/{home.child}/next-pack")
+    expect situation.proposal()
+        .map(proposal => (Int(proposal.pack.study_days), proposal.days_short))
+      == (next.int_at("study_days"), next.int_at("days_short"))
   }
 }
 
@@ -322,6 +379,7 @@ type Step =
   | report(Report, Pick)
   | refused_report(Report, Pick)
   | arrive(Clue, Pick)
+  | arrive_together(Pick)
   | cancel_plane(Week)
   | add_plane(Week, is_early: Bool)
   | pack_early
@@ -337,6 +395,10 @@ fn Model.take_step(edit self, step: Step, children: [Home], neighbor: Home) {
     }
     :arrive(clue, pick) => if not @items.is_empty() {
       @arrive(home, neighbor, clue, pick % @items.size)
+    }
+    :arrive_together(pick) => if not @items.is_empty() {
+      first = pick % @items.size
+      for at in first..min(first + 4, @items.size) { @arrive(home, neighbor, :label, at) }
     }
     :cancel_plane(week) => {
       day = 4 + 7 * week
@@ -361,7 +423,7 @@ fn set_course(children: [Home]) {
     units.insert(at - at % 2, unit)
   }
 
-  for home in children { school.set_plan(home, units) }
+  for home in children { school.set_plan(home, units, spare_days) }
 }
 
 test "a family's deadlines and states follow a plain model for eight weeks" (steps: [Step; 56]) {
