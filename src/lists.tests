@@ -1,7 +1,7 @@
-import server/scenarios
+import server/scenarios { TestClient }
 import ./days { march }
 import ./school {
-  add_busy_home, add_home, cancel_planes, column, go_to_march, office, set_plan, set_unit,
+  Home, add_busy_home, add_home, cancel_planes, column, go_to_march, office, set_plan, set_unit,
   with_server,
 }
 
@@ -157,9 +157,7 @@ test "late items are listed even for a child who has left, who is on no other li
   with_server(() => {
     (home, sent) = add_busy_home("Kelly")
     set_plan(home, [set_unit(home.teacher, "MAPS", [30])])
-    left =
-      json.object().put("name", "Mia").put("teacher_id", home.teacher_id).put("is_enrolled", false)
-    _ = office().put("/children/{home.child}", left.finish())
+    school.withdraw(home)
     go_to_march(11)
     _ = school.report_mailed(home, sent[1..2])
     _ = school.log_bag(home, `[{"label":1}]`)
@@ -170,5 +168,77 @@ test "late items are listed even for a child who has left, who is on no other li
       == ["missing", "overdue"]
     expect office().get("/shortages").int_at("items.size") == 0
     expect office().get("/packing-list").int_at("items.size") == 0
+  })
+}
+
+test "each of 101 children has its late item listed" {
+  set_time_limit(120s)
+  with_server(() => {
+    (home, _) = school.add_home_with_unit("Kelly", [7])
+    for _ in 0..100 {
+      sibling = Home { ..home, child: school.enrol("Sibling", home.family, home.teacher_id) }
+      set_plan(sibling, [1])
+      expect school.send_pack(sibling).status() == 201
+    }
+
+    go_to_march(16)
+    expect child_ids(home.teacher, "/late-items") == List.filled_by(101, at => at + 1)
+  })
+}
+
+data Named { id: Int }
+data Entry { child: Named }
+data Entries is Json { items: List<Entry> }
+
+fn child_ids(staff: TestClient, list: Str) -> List<Int> {
+  json.decode<Entries>(staff.get(list).body).items.map(entry => entry.child.id)
+}
+
+data Pupil { id: Int, is_kelly: Bool, is_packed: Bool, has_left: Bool }
+
+// Each child who is packed gets a week's work and a kit. The first `quiet` have left without any,
+// and so are on no list.
+fn enrol_pupils(kelly: Home, tran: Home, count: Size, quiet: Size) -> List<Pupil> {
+  plan = [set_unit(kelly.teacher, "SUMS", [7], has_kit: true), set_unit(kelly.teacher, "MAPS", [7])]
+  var pupils = List<Pupil>()
+  for at in 0..count {
+    (is_kelly, is_packed, has_left) =
+      (at % 9 != 4, at >= quiet and at % 7 != 3, at < quiet or at % 11 == 5)
+    family = if is_kelly { kelly } else { tran }
+    home = Home { ..family, child: school.enrol("Mia", family.family, family.teacher_id) }
+    set_plan(home, plan, spare_days: 0)
+    if is_packed { expect school.send_pack(home).int_at("items.size") == 2 }
+    if has_left { school.withdraw(home) }
+    pupils.push(Pupil { id: home.child, is_kelly, is_packed, has_left })
+  }
+
+  pupils
+}
+
+test "each list has every child that it should, most urgent first, however many batches it takes" {
+  set_time_limit(120s)
+  (count, quiet) = each((2 * batch_size + 1, 0), (3 * batch_size + 50, batch_size))
+  school.with_distinct_ids(() => {
+    (kelly, tran) = (add_home("Kelly"), add_home("Tran"))
+    for home in [kelly, tran] { school.withdraw(home) }
+
+    // The Kellys' work is due back first, and the Trans' next bag closes first.
+    cancel_planes(tran.family, "2027-03-04", "2027-03-04")
+    cancel_planes(kelly.family, "2027-03-25", "2027-03-25")
+    everyone = enrol_pupils(kelly, tran, count, quiet)
+    go_to_march(23)
+
+    for (staff, pupils) in [
+      (office(), everyone),
+      (kelly.teacher, everyone.filter(pupil => pupil.is_kelly)),
+    ] {
+      late = pupils.filter(pupil => pupil.is_packed).sorted_by(pupil => not pupil.is_kelly)
+      expect child_ids(staff, "/late-items") == late.flat_map(pupil => List.filled(2, pupil.id))
+
+      enrolled = pupils.filter(pupil => not pupil.has_left)
+      expect child_ids(staff, "/shortages") == enrolled.map(pupil => pupil.id)
+      expect child_ids(staff, "/packing-list")
+        == enrolled.sorted_by(pupil => pupil.is_kelly).map(pupil => pupil.id)
+    }
   })
 }

@@ -82,6 +82,12 @@ pub fn add_home(name: Str) -> Home {
   Home { family, child, teacher_id: teacher.id, teacher: teacher.client, tutor: tutor.client }
 }
 
+// The child leaves the school.
+pub fn withdraw(home: Home) {
+  left = json.object().put("name", "Mia").put("teacher_id", home.teacher_id).put("is_enrolled", false)
+  expect office().put("/children/{home.child}", left.finish()).status() == 200
+}
+
 // A plane lands on each Thursday from March 4 to June 24. Its bag closes at the school on the
 // Tuesday before, and the station's bag reaches the school on the Monday after.
 fn fly_on_thursdays(family: Int) {
