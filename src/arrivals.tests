@@ -1,5 +1,6 @@
 import tasks
 import server/scenarios
+import ./days { march }
 import ./school { Home, add_busy_home, column, enrol, go_to_march, office, statuses, with_server }
 
 with scenarios
@@ -72,6 +73,60 @@ test "a kit that turns up isn't taken for one that no plane has come to pick up"
     go_to_march(15)
     expect outcomes(home, `[{"code":"KELLY-KIT"}]`) == ["matched"]
     expect statuses(home)[2..] == ["returned", "with_child"]
+  })
+}
+
+// The kit that's lost is item 2, which lands on the 4th. Item 3 replaces it, and is packed on the
+// 8th to land on the 11th.
+fn add_home_with_second_kit() -> Home {
+  (home, items) = school.add_home_with_unit("Kelly", [7], has_kit: true)
+  go_to_march(8)
+  _ = home.tutor.post("/items/{items[1]}/loss", "")
+  _ = home.teacher.post("/items/{items[1]}/resubmission", `{"note":"Send another"}`)
+  expect column(school.send_pack(home), "items", "id") == ["3"]
+  home
+}
+
+test "a bag that's logged late isn't credited with a kit that only a later plane could bring" {
+  with_server(() => {
+    home = add_home_with_second_kit()
+    go_to_march(19)
+    expect school.log_bag_of(home, 15, `[{"code":"KELLY-KIT"}]`).status() == 201
+    expect statuses(home)[1..] == ["returned", "traveling"]
+  })
+}
+
+// Logs one piece, perhaps matches it by hand, and strikes it out again. Returns the item that was
+// credited.
+fn credited(home: Home, arrived_on: Int, piece: Str, by_hand: Str? = none) -> Int? {
+  id = school.log_bag_of(home, arrived_on, "[{piece}]").int_at("arrivals.0.id")
+  if by_hand is some(choice) { _ = office().post("/arrivals/{id}/match", choice) }
+  listed = school.items_of(home)
+  at = column(listed, "items", "state").find("returned")
+  if at is some(found) {
+    expect listed.text_at("items.{found}.returned_on") == "{march(arrived_on)}"
+  }
+
+  expect office().delete("/arrivals/{id}").status() == 204
+  at.map(found => listed.int_at("items.{found}.id"))
+}
+
+test "what a piece is credited to goes by the day that it arrived, whenever it's logged" {
+  set_time_limit(120s)
+  with_server(() => {
+    home = add_home_with_second_kit()
+    for today in [8, 11, 18, 26] {
+      go_to_march(today)
+      for day in 1..=today {
+        // The plane on the 18th is the first that could pick up the second kit.
+        by_code: Int? = if day >= 18 { 3 } else if day >= 4 { 2 } else { none }
+        expect credited(home, day, `{"code":"KELLY-KIT"}`) == by_code
+
+        by_label: Int? = if day >= 8 { 3 } else { none }
+        expect credited(home, day, `{"label":3}`) == by_label
+        expect credited(home, day, `{}`, by_hand: `{"item_id":3}`) == by_label
+      }
+    }
   })
 }
 

@@ -183,6 +183,12 @@ pub fn log_bag(home: Home, pieces: Str) -> Reply {
   office().post("/families/{home.family}/arrivals", "\{\"pieces\":{pieces}}")
 }
 
+// The bag had arrived on that day of March.
+pub fn log_bag_of(home: Home, day: Int, pieces: Str) -> Reply {
+  body = "\{\"arrived_on\":\"{march(day)}\",\"pieces\":{pieces}}"
+  office().post("/families/{home.family}/arrivals", body)
+}
+
 pub fn log_labels(home: Home, items: [Int]) {
   pieces = items.map(id => json.object().put("label", id).finish())
   expect column(log_bag(home, "[{pieces.join(",")}]"), "arrivals", "outcome")

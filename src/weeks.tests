@@ -290,7 +290,7 @@ fn Model.report(edit self, home: Home, report: Report, at: Size) {
 // What the office reads on a piece, and whose bag it's in.
 type Clue = label | code | code_and_name | label_in_another_bag
 
-fn Model.arrive(edit self, home: Home, neighbor: Home, clue: Clue, at: Size) {
+fn Model.arrive(edit self, home: Home, neighbor: Home, clue: Clue, at: Size, day: Int) {
   piece = @items[at]
   written = match clue {
     :label | :label_in_another_bag => json.object().put("label", piece.id)
@@ -299,17 +299,17 @@ fn Model.arrive(edit self, home: Home, neighbor: Home, clue: Clue, at: Size) {
   }
 
   fitting = @items.filter(
-    item => item.arrival is none and match clue {
+    item => item.arrival is none and @packs[item.pack].packed_on <= day and match clue {
       :label => item.id == piece.id
       :label_in_another_bag => false
       :code | :code_and_name => item.code == piece.code
-        and @packs[item.pack].landing(@timetable) <= @today
+        and @packs[item.pack].landing(@timetable) <= day
         and (clue is :code or item.child == piece.child)
     }
   )
 
   bag = if clue is :label_in_another_bag { neighbor } else { home }
-  logged = school.log_bag(bag, "[{written.finish()}]")
+  logged = school.log_bag_of(bag, day, "[{written.finish()}]")
   outcome = logged.text_at("arrivals.0.outcome")
   if fitting.is_empty() {
     expect outcome == "not_awaited"
@@ -317,14 +317,14 @@ fn Model.arrive(edit self, home: Home, neighbor: Home, clue: Clue, at: Size) {
     expect outcome == "ambiguous"
   } else {
     flown = fitting.filter(item => {
-      @timetable.any(day => @packs[item.pack].landing(@timetable) < day <= @today)
+      @timetable.any(plane => @packs[item.pack].landing(@timetable) < plane <= day)
     })
 
     newest = (flown.last() else fitting[fitting.size - 1]).id
     expect logged.int_at("arrivals.0.item_id") == newest
     edit item = @items.first_where(item => item.id == newest) else panic("it's from that list")
     item.arrival = logged.int_at("arrivals.0.id")
-    item.arrived_on = @today
+    item.arrived_on = day
   }
 }
 
@@ -374,11 +374,12 @@ fn Model.expect_lists(self, children: [Home]) {
 
 type Week = Int where 0 <= it <= 8
 type Pick = Int where 0 <= it <= 59
+type DaysAgo = Int where 0 <= it <= 14
 
 type Step =
   | report(Report, Pick)
   | refused_report(Report, Pick)
-  | arrive(Clue, Pick)
+  | arrive(Clue, Pick, DaysAgo)
   | arrive_together(Pick)
   | cancel_plane(Week)
   | add_plane(Week, is_early: Bool)
@@ -393,12 +394,12 @@ fn Model.take_step(edit self, step: Step, children: [Home], neighbor: Home) {
         .filter(at => (@items[at].after(report, @today) is none) == (step is :refused_report(_, _)))
       if not fitting.is_empty() { @report(home, report, fitting[pick % fitting.size]) }
     }
-    :arrive(clue, pick) => if not @items.is_empty() {
-      @arrive(home, neighbor, clue, pick % @items.size)
+    :arrive(clue, pick, days_ago) => if not @items.is_empty() {
+      @arrive(home, neighbor, clue, pick % @items.size, @today - days_ago)
     }
     :arrive_together(pick) => if not @items.is_empty() {
       first = pick % @items.size
-      for at in first..min(first + 4, @items.size) { @arrive(home, neighbor, :label, at) }
+      for at in first..min(first + 4, @items.size) { @arrive(home, neighbor, :label, at, @today) }
     }
     :cancel_plane(week) => {
       day = 4 + 7 * week
