@@ -39,6 +39,10 @@ with serving():
     call(teacher, "POST", "/mailings", {"items": labels})
     bag = {"pieces": [{"label": label, "note": "n" * 1000} for label in labels]}
     call(OFFICE, "POST", f"/families/{family}/arrivals", bag)
+    excusal = f"/items/{items[-1]['id']}/excusal"
+    call(teacher, "POST", excusal, {"reason": "r" * 1000})
+    call(teacher, "DELETE", excusal)
+    call(teacher, "POST", "/mailings", {"items": [item["id"] for item in items[-200:]]})
     tally = call(teacher, "GET", f"/children/{child}/items")["tally"]
     assert tally == {"sent": 1980, "open": 1780, "returned": 200, "excused": 0, "lost": 0}, tally
 
