@@ -43,7 +43,7 @@ A **unit** has **pieces**, which are work or equipment. An **item** is one copy 
 | `with_child` | The plane that should pick it up hasn't come |
 | `traveling` | It's reported mailed, or may be in a bag that hasn't reached the school |
 | `overdue` | The bag that it should have been in has come, and nobody says that it was mailed |
-| `missing` | It's reported mailed, but its bag has come without it |
+| `missing` | It's reported mailed, but its bag has come without it. That's never the bag of the plane that delivered it, or of an earlier one |
 
 **A shortage** is a day with no work before the bag after the next one lands. Its cause is `waiting_for_mail`, `nothing_to_send` or `no_mail_day`.
 
@@ -89,7 +89,8 @@ The numbers are those of the rules in NOTES.md.
 These hold of the functions that decide, for any input on which they return. Reading their inputs from the database and saving their answers is only tested.
 - **Late work (1).** Work is overdue or missing only if one plane could have delivered it, a later one could have picked it up, and that plane's bag was due at the school before today. For overdue work, the child had also had the pack's study days by then. Work that's reported mailed is never overdue. It's due back with the first such later plane that lands on or after the reported day, and is missing from the day after that bag is due. No change of mail days or reports brings the day to finish a pack ahead of the one that it was packed with. That a deadline also allows for the child's other packs, and is no later than it should be, is only tested.
 - **The next pack (2, 5).** A pack is proposed whenever a bag is open. Each of its units is in the plan, is there once, hasn't been sent or excused, and has every prerequisite sent, excused or ahead of it in the pack. It's reported short only if no other unit is ready. Its lines have each item that's due to go again, and every line that isn't a new copy is a piece of one of those units. How many days to fill is only tested.
-- **Items (3, 5).** The tally counts each item once, under its own state. An item is closed only by a report that says so, or by undoing the arrival or mailing of one that had been lost or excused. One that's back can't be credited again. If an arrival, a first mailing or a first request for another copy is undone before anything else happens to the item, it has the dates that it had, and is due to go again exactly if it was before. Undoing several in turn, and keeping the notes, is only tested. Only lost work and what a teacher asks for is due to go again, and never once it has been replaced.
+- **Items (3, 5).** The tally counts each item once, under its own state. An item is closed only by a report that says so, or by undoing the arrival, mailing or excusal of one that had been lost or excused. One that's back can't be credited again. If an arrival, a first mailing or a first request for another copy is undone before anything else happens to the item, it has the dates that it had, and is due to go again exactly if it was before. Undoing several in turn, and keeping the notes, is only tested. Only lost work and what a teacher asks for is due to go again, and never once it has been replaced.
+- **Excusals (8).** An item's excusal can be taken back exactly while the item is excused. The item then has the dates and the request for another copy that it had, and is due to go again exactly if it was before. That holds even if it was logged by mistake in between, and struck out. Getting its note back, excusals from an older build, and the effect on deadlines, warnings and packs are only tested.
 - **Matching (4).** A piece is matched only to an item with its label, or with its code that could have landed, and never by a guess between siblings. A code isn't matched to a copy that no plane could have picked up, if another that the child hasn't returned could have been. Finding the family's items, and which of them have landed or could have left, is only tested.
 - **Shortages (6).** A child has no shortage only if, for each day until the bag after the next one lands, enough open work will have landed to fill every day so far. That counts the proposed pack, and until that lands, some of the work has to be within its time. The same holds for each day before a shortage's `runs_out_on`. The proof takes a pack's open work as still to do. So allowing for work that's done but not reported, or for a child who is ahead, is only tested, as are raising no false alarm and gathering the list.
 
@@ -100,7 +101,9 @@ These hold of the functions that decide, for any input on which they return. Rea
 
 ### Only tested
 - src/term.tests draws terms with canceled and unlisted planes, lost and excused work, resubmissions, a child who gets ahead, and a tutor who reports late, never or by mistake. Once the office knows which planes came, a child who works every day is never marked late, and never runs out without warning. The warning is for the exact day unless work was lost or excused (1, 6).
-- src/weeks.tests follows two siblings through the routes for eight weeks, and compares each day's states, deadlines, matches and late items with a plain model (1 to 5).
-- src/reports.tests draws an item's past, makes up to three mistaken reports and undoes them, and finds the child's items and next pack as they were (3, 5).
+- src/weeks.tests follows two siblings through the routes for eight weeks, and compares each day's states, deadlines, matches and late items with a plain model. It also checks that warnings and the size of packs are what the forecast gives for the model's own records (1 to 6, 8).
+- src/lists.tests draws a child who hands work in early, a few pieces at a time, and expects a warning for the exact day. It also checks every entry of each list, in a school of 350 children (6).
+- src/arrivals.tests logs a piece for each past day, and expects the match to go by that day and not by today (4).
+- src/reports.tests draws an item's past, makes up to four mistaken reports or excusals and undoes them, and finds the child's items and next pack as they were (3, 5, 8).
 - src/access.tests tries the routes as another family, in each role, and as someone who has left. src/privacy.tests checks that no reply to a family or its teacher changes with another family's records, apart from gaps in ids. It doesn't compare how long a reply takes (7).
 - Requests at the same time, lost replies and the largest requests, including the lists for 100 children with the longest plans and timetables.

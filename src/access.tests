@@ -173,7 +173,7 @@ test "another family's people can't undo a report, or see a child on a list" {
   })
 }
 
-// The first test tries these less fully, as they work only once or depend on the day.
+// The first test tries most of these less fully, as they work only once or depend on the day.
 test "only the office logs mail, and only a teacher excuses work" {
   with_server(() => {
     (home, sent) = school.add_busy_home("Kelly")
