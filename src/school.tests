@@ -84,7 +84,8 @@ pub fn add_home(name: Str) -> Home {
 
 // The child leaves the school.
 pub fn withdraw(home: Home) {
-  left = json.object().put("name", "Mia").put("teacher_id", home.teacher_id).put("is_enrolled", false)
+  left =
+    json.object().put("name", "Mia").put("teacher_id", home.teacher_id).put("is_enrolled", false)
   expect office().put("/children/{home.child}", left.finish()).status() == 200
 }
 
