@@ -1,7 +1,7 @@
 # Notes
 
 ## Open questions
-- **Do weekends and school holidays count as study days?** They do here: a piece's `days` are calendar days, so teachers have to allow for breaks when they set them.
+None.
 
 ## Rules that must always hold
 1. My child's work is never shown as overdue or missing before one plane could have delivered it and a later one brought it back.
@@ -9,9 +9,11 @@
 3. Every item sent is returned, excused, reported lost or still open: exactly one of those, and none ever drops off the record.
 4. A piece that arrives is credited once, and never to another family's child or to a guess between siblings.
 5. No unit is sent to my child twice, and each resubmission goes out once.
-6. If my child will run out of work before another delivery, the teacher can see it.
+6. If my child will have no work on a study day before another delivery, the teacher can see it.
 7. No other family can see or change my child's records.
 8. An excusal that's taken back leaves the item as it stood, and nothing is sent twice because of it.
+9. Once the school has the right planes and breaks, a child who works on each study day and mails by the next plane is never shown as overdue, however late the breaks were entered.
+10. Adding a break never brings a deadline forward. Removing it, with nothing else done in between, leaves everything as it was.
 
 ## Other rules
 Mail days
@@ -20,21 +22,31 @@ Mail days
 - A later plane's bag can't close before an earlier one's.
 - A pack goes in the first bag that closes on or after the day that it's packed. If that plane is canceled, it goes on the next.
 
+Breaks
+- A child's study days are the days that no break of the school's, the family's or the child's covers. Weekends are study days until they're entered as a break.
+- The mail ignores breaks. Planes deliver and collect on days off, work can be reported and logged on them, and mailed work goes missing on the same day.
+- A teacher gets 403 for changing the break of a family that they reach, and 404 for any other family's.
+- A weekday that's listed twice is kept once.
+
 Deadlines
-- Days are calendar days at the school, and an item is late from the day after its bag is due there.
+- Work is counted in study days, and the mail in calendar days at the school. An item is late from the day after its bag is due there.
+- A pack of equipment alone needs no study day, so a break puts it off only by putting off other work.
 - All of a pack, with its equipment, is due together. Its time starts after the work that the child had in hand, and handing work in early never brings a deadline ahead of the one that it was packed with.
 - Packs that land on the same plane each get the time for all of them.
 - A pack is put off if the child turns out to have had more in hand than was thought when it was packed, as when an earlier pack was held up or a report is undone. It gets the day that it would have been given then.
+- A break that's entered late gives each pack the day that it would have been packed with, by the planes and reports that were known then, or a later one if it has been put off since. A pack from before there were breaks has no record of what was known, so it goes by what's now known of the day that it was packed.
+- Removing a break takes its time away again, but never brings a deadline ahead of the one that the pack was made with.
 - Work can be reported mailed from the day that it's packed, and keeps the day that's reported. It's taken to be on the first plane that lands on or after that day and later than the plane that delivers its pack. With no such plane, it's traveling and has no day to be back. Reporting it again changes the day.
 
 Packs
 - A unit can't be changed once it's added, and can only need older units. A piece's code is unique in the school, whatever its case.
 - A prerequisite counts as sent if it's ahead in the same bag, and also if it's lost. Its replacement is packed ahead of any new unit.
-- If no plane is known after the next, a pack is filled as if one came a week later.
+- If no plane is known after the next, a pack is filled as if one came a calendar week later.
+- Resubmissions and lost work go in the next bag even in a holiday, and so do new units if the child has fewer than the spare days in hand.
 - A pack can't be taken back, and an empty one is refused. A second pack for the same bag has only what has been needed since.
 - A unit that has been sent can't be excused, though its items can. A unit's excusal can't be withdrawn once a unit that needs it has gone.
 - A child who isn't enrolled gets no packs and is on no list but that of late items.
-- The forecast leaves out work that's mailed, closed or past its day to be finished, and work that a child who studied every day would have done by now, even if it isn't reported. It can't see that a child is ahead of that pace until the work is reported or arrives, and from that day it takes the child to be working on the rest.
+- The forecast leaves out work that's mailed, closed or past its day to be finished, and work that a child who worked on each study day would have done by now, even if it isn't reported. It can't see that a child is ahead of that pace until the work is reported or arrives, and from that day it takes the child to be working on the rest.
 - Warnings and the size of packs assume that lost or excused work wasn't done, unless it was mailed, came back or was past its day to be finished. Deadlines assume that it may have been.
 - Shortages count on the office packing the next bag. The packing list is the reminder.
 
@@ -54,4 +66,4 @@ Ids
 
 Sizes
 - A unit has up to 50 pieces and 50 prerequisites, and a plan 1,000 units. A piece takes up to 366 days.
-- One request has up to 200 mailed items or arriving pieces, or two years of mail days. Dates are in the years 2000 to 2199.
+- One request has up to 200 mailed items or arriving pieces, or two years of mail days, of a break or of study days. Dates are in the years 2000 to 2199.
