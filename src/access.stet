@@ -160,6 +160,38 @@ pub fn mail_runs(user: User) -> Rows<MailRuns> {
 
 pub fn editable_mail_runs(_: Office) -> Writable<MailRuns, Everyone> { MailRuns.rows() }
 
+pub type Breaks {}
+
+Breaks is tables.Shared {
+  name = "study_break"
+  fixed = ["family_id", "child_id"]
+}
+
+pub Breaks is row_ids.Table {
+  Key = Int
+  fn column() -> row_ids.Column { Breaks.whole().ids_in("id") }
+}
+
+// Everyone sees the school's breaks. Any other goes with its family or its child.
+pub fn breaks(user: User) -> Rows<Breaks> {
+  Breaks.rows()
+    .where("""
+      (family_id is null and child_id is null)
+        or family_id in (select family.id from {families(user)})
+        or child_id in (select child.id from {children(user)})
+      """)
+    .read_only()
+}
+
+// The office changes any break, and a teacher only those that are for one of their own pupils.
+pub fn editable_breaks(staff: Staff) -> Writable<Breaks, Everyone> {
+  Breaks.rows().restrict_to(match staff.user.role {
+    :tutor => "false"
+    :teacher => "child_id is not null and child_id in (select child.id from {children(staff.user)})"
+    :office => "true"
+  })
+}
+
 // The whole school shares its units, and any teacher may add one.
 pub type Units {}
 Units is tables.Shared { name = "unit" }

@@ -4,7 +4,7 @@ import server/access_test { Customer }
 import server/request_search
 import server/scenarios
 import server/test_db
-import ./days { march }
+import ./days { march, off }
 import ./mail
 import ./school {
   Home, add_home, log_bag, office, report_mailed, send_pack, set_plan, set_unit, with_server,
@@ -77,7 +77,12 @@ fn set_up_family(name: Str) -> Customer {
   scenarios.move_clock(48h)
   expect teacher.get("/late-items").int_at("items.size") == 1
 
-  for list in ["/children", "/units", "/families/{home.family}/mail-days"] {
+  school.delete_break(teacher, school.enter_break(teacher, :child(home.child), off(50, 50)))
+  _ = teacher.post("/breaks", school.break_json(:child(home.child), off(42, 42 + weeks), name))
+  _ = teacher.post("/breaks", school.break_json(:child(home.child), off(40, 41), name))
+  _ = tutor.get("{child}/study-days?first=2027-04-01&last=2027-04-30")
+
+  for list in ["/children", "/units", "/breaks", "/families/{home.family}/mail-days"] {
     next = tutor.get("{list}?limit=1").text_at("next")
     expect tutor.get("{list}?limit=1&after={next}").status() == 200
   }
@@ -107,15 +112,16 @@ fn set_up_family(name: Str) -> Customer {
     refused: [
       (
         tutor,
-        "/* except /mailings /items/:id/mailing /items/:id/loss /families /families/:id/mail-days /children /children/:id/plan /children/:id/items /packs/:id /units",
+        "/* except /mailings /items/:id/mailing /items/:id/loss /families /families/:id/mail-days /children /children/:id/plan /children/:id/items /children/:id/study-days /packs/:id /units /breaks",
       ),
-      (tutor, "POST PUT /units /children/:id/plan"),
+      (tutor, "POST PUT /units /breaks /children/:id/plan"),
     ],
     never_changes: [
       ([teacher, tutor], "select account::text from account"),
       ([teacher, tutor], "select child::text from child"),
       ([teacher, tutor], "select mail_run::text from mail_run"),
       ([teacher, tutor], "select arrival::text from arrival"),
+      ([tutor], "select study_break::text from study_break"),
       ([tutor], "select plan::text from plan"),
       ([tutor], "select excusal::text from excusal"),
       (

@@ -239,5 +239,24 @@ pub Migrations is db.Schema {
         where was_asked_for and excused_on is not null and lost_on is not null
         """,
     ),
+    db.step(
+      "create_study_break",
+      """
+        create table study_break (
+          id bigserial primary key,
+          first date not null,
+          last date not null,
+          reason text not null,
+          weekdays text[] check (
+            cardinality(weekdays) > 0
+              and weekdays <@ array['mon', 'tue', 'wed', 'thu', 'fri', 'sat', 'sun']),
+          family_id bigint references family,
+          child_id bigint references child,
+          check (first <= last),
+          check (family_id is null or child_id is null));
+        create index study_break_by_family on study_break (family_id, child_id);
+        create index study_break_by_child on study_break (child_id)
+        """,
+    ),
   ]
 }

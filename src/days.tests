@@ -1,6 +1,7 @@
 // Helpers for the tests of rules on plain values.
 import time { Date }
 import ./mail { Run }
+import ./study { Break }
 
 // Day 1 is March 1, 2027, and the count runs on past both ends of that month.
 pub fn march(day: Int) -> Date {
@@ -15,3 +16,8 @@ pub fn planes(days: [Int]) -> List<Run> {
     returns_on: march(day + 4),
   })
 }
+
+pub fn off(first: Int, last: Int) -> Break { Break { first: march(first), last: march(last) } }
+
+// From March 1, which is a Monday, to December 31.
+pub fn weekends() -> Break { Break { ..off(1, 306), weekdays: [:sat, :sun] } }

@@ -1,4 +1,5 @@
 // The kinds of value that several routes read.
+import error
 import time { Date }
 import server/owned
 
@@ -15,6 +16,13 @@ fn is_code_byte(byte: u8) -> Bool { byte.is_letter() or byte.is_digit() or byte 
 
 // The range catches a mistyped year, and leaves room to count on from any day.
 pub type Day = Date where 2000 <= it.year <= 2199
+
+const max_span_days = 731
+
+pub fn check_span(first: Day, last: Day) {
+  span = time.days_between(first, last)
+  error.check(0 <= span <= max_span_days, "last has to be from first to two years after it")
+}
 
 // A number of days, up to a year.
 pub type Days = Int where 0 <= it <= 366

@@ -39,12 +39,9 @@ data Timetable is Json {
   days_back: Days,
 }
 
-const max_timetable_days = 731
-
 fn Timetable.runs(self) -> List<Run> {
-  span = time.days_between(@first, @last)
-  error.check(0 <= span <= max_timetable_days, "last has to be from first to two years after it")
-  List.filled_by(span / @every_days + 1, turn => {
+  fields.check_span(@first, @last)
+  List.filled_by(time.days_between(@first, @last) / @every_days + 1, turn => {
     lands_on = days_after(@first, turn * @every_days)
     Run {
       closes_on: days_after(lands_on, -@days_out),

@@ -11,6 +11,7 @@ import server/http
 import ./access
 import ./accounts
 import ./arrivals
+import ./breaks
 import ./calendar
 import ./database
 import ./families
@@ -26,6 +27,7 @@ fn add_routes(edit router: http.Router<Text>) {
   accounts.add_routes(edit router)
   families.add_routes(edit router)
   mail_days.add_routes(edit router)
+  breaks.add_routes(edit router)
   units.add_routes(edit router)
   plans.add_routes(edit router)
   packs.add_routes(edit router)

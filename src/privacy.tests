@@ -5,6 +5,7 @@ import server/db
 import server/scenarios { Reply, anonymous }
 import server/test_db
 import server/two_worlds
+import ./days { off }
 import ./school {
   Home, add_home, go_to_march, log_bag, report_mailed, send_pack, set_plan, set_unit,
 }
@@ -19,6 +20,8 @@ fn live_through_march(home: Home, units: [Int]) -> Reply {
   slip = send_pack(home)
   sent = List.filled_by(6, at => slip.int_at("items.{at}.id"))
   school.cancel_planes(home.family, "2027-03-25", "2027-04-08")
+  _ = school.enter_break(school.office(), :family(home.family), off(24, 26))
+  _ = school.enter_break(home.teacher, :child(home.child), off(23, 23))
 
   expect report_mailed(home, sent[..1]).status() == 204
   expect home.tutor.post("/items/{sent[1]}/loss", "").status() == 204
@@ -32,7 +35,8 @@ fn live_through_march(home: Home, units: [Int]) -> Reply {
 // given (NOTES.md). This takes that one difference away.
 fn skip_ids() {
   skip: Sql = """
-    select setval('child_id_seq', 3500), setval('pack_id_seq', 4500), setval('item_id_seq', 5500)
+    select setval('child_id_seq', 3500), setval('pack_id_seq', 4500), setval('item_id_seq', 5500),
+      setval('study_break_id_seq', 7500)
     """
   with db.Pool = db.new_pool(), db.Db = test_db.of_scene() {
     db.transaction(tx => tx.execute(db.unchecked(skip)))
@@ -49,6 +53,7 @@ test "nothing that a family or its teacher is sent depends on another family's r
       outsiders: [tran.tutor, tran.teacher, anonymous()],
       () => {
         _ = school.enrol("Sibling", kelly.family, kelly.teacher_id)
+        _ = school.enter_break(school.office(), :family(kelly.family), off(27, 60))
         live_through_march(kelly, units.reversed())
       },
     )
@@ -57,6 +62,12 @@ test "nothing that a family or its teacher is sent depends on another family's r
     own = live_through_march(tran, units)
     _ = report_mailed(tran, [own.int_at("items.4.id"), hidden.int_at("items.4.id")])
     go_to_march(23)
-    worlds.also_get(["/children?limit=1", "/families?limit=1", "/children/:id/items?state=lost"])
+    worlds.also_get([
+      "/children?limit=1",
+      "/families?limit=1",
+      "/breaks?limit=1",
+      "/children/:id/items?state=lost",
+      "/children/:id/study-days?first=2027-03-01&last=2027-04-30",
+    ])
   })
 }

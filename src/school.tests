@@ -9,6 +9,7 @@ import server/test_db
 import ./database
 import ./days { march }
 import ./main
+import ./study { Break }
 
 const admin_token: Str = "the admin's token for tests"
 
@@ -26,7 +27,8 @@ pub fn with_distinct_ids(scene: fn()) {
   restart: Sql = """
     select setval('account_id_seq', 1000), setval('family_id_seq', 2000),
       setval('child_id_seq', 3000), setval('pack_id_seq', 4000),
-      setval('item_id_seq', 5000), setval('arrival_id_seq', 6000)
+      setval('item_id_seq', 5000), setval('arrival_id_seq', 6000),
+      setval('study_break_id_seq', 7000)
     """
   with_rows([restart], scene)
 }
@@ -104,6 +106,29 @@ pub fn add_plane(family: Int, day: Date, days_out: Int = 2, days_back: Int = 4) 
 
 pub fn cancel_planes(family: Int, first: Str, last: Str) {
   expect office().delete("/families/{family}/mail-days?first={first}&last={last}").status() == 204
+}
+
+// Whom a break is for.
+pub type Scope = school | family(Int) | child(Int)
+
+pub fn break_json(scope: Scope, days: Break, reason: Str = "Muster") -> Text {
+  var body = json.object().put("first", days.first).put("last", days.last).put("reason", reason)
+  if days.weekdays is some(listed) { body = body.put("weekdays", listed) }
+  match scope {
+    :school => body.finish()
+    :family(id) => body.put("family_id", id).finish()
+    :child(id) => body.put("child_id", id).finish()
+  }
+}
+
+pub fn enter_break(staff: TestClient, scope: Scope, days: Break) -> Int {
+  added = staff.post("/breaks", break_json(scope, days))
+  expect added.status() == 201
+  added.int_at("id")
+}
+
+pub fn delete_break(staff: TestClient, id: Int) {
+  expect staff.delete("/breaks/{id}").status() == 204
 }
 
 // The unit has a piece of work for each of `days`, whose codes are NAME-1, NAME-2 and so on. If it
