@@ -1,10 +1,10 @@
 // Tells late work from work that's still traveling. Nothing here is stored, so the answers follow
-// the mail days as they change.
+// the mail days and the breaks as they change.
 import json { Json }
 import sql { Row }
 import time { Date }
-import ./forecast { Supply }
 import ./mail { Run, days_after, run_back, run_out }
+import ./study { Calendar }
 import ./tracking { Work }
 
 // `study_days` is how long the pack's work takes. `finish_by` is when the child was expected to be
@@ -16,8 +16,9 @@ pub Pack is Row
 pub data Packed { pack: Pack, work: List<Work> }
 
 // Works out each `finish_by` again from what's now known of the day of packing, since the office
-// may have heard of a plane, or a report may have been undone. The packs are oldest first.
-pub fn put_off(sent: [Packed], runs: [Run]) -> List<Pack> {
+// may have heard of a plane or a break, or a report may have been undone. The packs are oldest
+// first.
+pub fn put_off(sent: [Packed], runs: [Run], calendar: Calendar) -> List<Pack> {
   // No day is brought forward, and nothing else about a pack changes.
   claim result.size == sent.size
   claim every at, pack in result {
@@ -28,7 +29,8 @@ pub fn put_off(sent: [Packed], runs: [Run]) -> List<Pack> {
   // Each pack has its own study days after it lands.
   claim every pack in result {
     if run_out(runs, pack.packed_on) is some(out) {
-      time.days_between(out.lands_on, pack.finish_by) >= pack.study_days
+      pack.finish_by >= out.lands_on
+        and calendar.days_between(out.lands_on, pack.finish_by) >= pack.study_days
     }
   }
 
@@ -37,8 +39,8 @@ pub fn put_off(sent: [Packed], runs: [Run]) -> List<Pack> {
   for at, packed in sent {
     var pack = packed.pack
     if landings[at] is some(lands_on) {
-      starts_on = max(lands_on, backlog.free_day(pack.packed_on))
-      pack.finish_by = max(pack.finish_by, days_after(starts_on, pack.study_days))
+      starts_on = max(lands_on, backlog.free_day(pack.packed_on, calendar))
+      pack.finish_by = max(pack.finish_by, calendar.finish(starts_on, pack.study_days))
       backlog.add(pack, lands_on, packed.work)
     }
 
@@ -58,21 +60,33 @@ fn Backlog.add(edit self, pack: Pack, lands_on: Date, work: [Work]) {
   @days_landing[lands_on] = (@days_landing.get(lands_on) else 0) + pack.study_days
 }
 
-// When the child is through the work that's left on `day`, if each pack may take until it's due.
-// The days come in order, so this forgets the packs that are over.
-fn Backlog.free_day(edit self, day: Date) -> Date {
-  var supplies = List<Supply>(), current = List<Earlier>()
+// When the child is through the work that's left on `day`. The days come in order, so this forgets
+// the packs that are over.
+fn Backlog.free_day(edit self, day: Date, calendar: Calendar) -> Date {
+  var in_hand = List<Commitment>(), current = List<Earlier>()
   for pack in @packs {
-    due_on = max(pack.finish_by, days_after(pack.lands_on, @days_landing[pack.lands_on]))
+    due_on = max(pack.finish_by, calendar.finish(pack.lands_on, @days_landing[pack.lands_on]))
     days = pack.work.filter(item => item.history.was_to_do_on(day)).sum(item => item.days)
     if days == 0 or due_on <= day { continue }
-    lands_in = time.days_between(day, pack.lands_on)
-    supplies.push(Supply { lands_in, days, due_in: time.days_between(day, due_on) })
+    in_hand.push(Commitment { lands_on: pack.lands_on, days, due_on })
     current.push(copy pack)
   }
 
   @packs = current
-  days_after(day, forecast.first_free_day(supplies))
+  free_day(in_hand, day, calendar)
+}
+
+// What's left of one pack, which may take until it's due.
+pub data Commitment { lands_on: Date, days: Size, due_on: Date }
+
+// When a child who starts on `day` is through all of the work, which is in the order that it lands.
+pub fn free_day(in_hand: [Commitment], day: Date, calendar: Calendar) -> Date {
+  var free = day
+  for work in in_hand {
+    free = max(free, min(calendar.finish(max(free, work.lands_on), work.days), work.due_on))
+  }
+
+  free
 }
 
 // The study days of all the packs that land with `out`. When a plane is canceled, its pack lands
@@ -85,14 +99,14 @@ fn days_landing_with(out: Run, packs: [Pack], runs: [Run]) -> Int {
     .sum(pack => pack.study_days)
 }
 
-// The day by which a pack that lands with `out` should be finished. A late plane can put it off,
-// but nothing brings it ahead of the day that the family was first given.
-pub fn finish_day(pack: Pack, out: Run, packs: [Pack], runs: [Run]) -> Date {
+// The day by which a pack that lands with `out` should be finished. A late plane or a break can put
+// it off, but nothing brings it ahead of the day that the family was first given.
+pub fn finish_day(pack: Pack, out: Run, packs: [Pack], runs: [Run], calendar: Calendar) -> Date {
   claim result >= pack.finish_by and result > out.lands_on
-  claim time.days_between(out.lands_on, result) >= pack.study_days
+  claim calendar.days_between(out.lands_on, result) >= pack.study_days
 
-  days = max(max(pack.study_days, 1), days_landing_with(out, packs, runs))
-  max(pack.finish_by, days_after(out.lands_on, days))
+  days = max(pack.study_days, days_landing_with(out, packs, runs))
+  max(max(pack.finish_by, calendar.finish(out.lands_on, days)), days_after(out.lands_on, 1))
 }
 
 pub type Progress =
@@ -108,7 +122,14 @@ pub Standing is Json { writes_null = true }
 
 // `packs` is all of the child's packs, from `put_off`, and `mailed_on` is what the home tutor has
 // reported.
-pub fn standing(pack: Pack, mailed_on: Date?, packs: [Pack], runs: [Run], today: Date) -> Standing {
+pub fn standing(
+  pack: Pack,
+  mailed_on: Date?,
+  packs: [Pack],
+  runs: [Run],
+  calendar: Calendar,
+  today: Date,
+) -> Standing {
   // Whatever is reported, work isn't late in any way before one plane could have delivered it and a
   // later one brought it back.
   claim if result.progress is :overdue | :missing {
@@ -124,7 +145,7 @@ pub fn standing(pack: Pack, mailed_on: Date?, packs: [Pack], runs: [Run], today:
       any back in runs {
         out.closes_on >= pack.packed_on
           and back.lands_on > out.lands_on
-          and time.days_between(out.lands_on, back.lands_on) >= pack.study_days
+          and calendar.days_between(out.lands_on, back.lands_on) >= pack.study_days
           and back.lands_on >= pack.finish_by
           and back.returns_on < today
       }
@@ -156,7 +177,7 @@ pub fn standing(pack: Pack, mailed_on: Date?, packs: [Pack], runs: [Run], today:
 
   out = run_out(runs, pack.packed_on)
   expected = if out is some(run) {
-    run_back(runs, finish_day(pack, run, packs, runs))
+    run_back(runs, finish_day(pack, run, packs, runs, calendar))
   } else {
     none
   }

@@ -7,7 +7,7 @@ fn ten_days() -> Pack {
 }
 
 fn on_day(today: Int, runs: [Run], mailed_on: Date? = none) -> Standing {
-  standing(ten_days(), mailed_on, [ten_days()], runs, march(today))
+  standing(ten_days(), mailed_on, [ten_days()], runs, Calendar(), march(today))
 }
 
 test "unreported work is overdue the day after its bag reaches the school" {
@@ -51,8 +51,10 @@ test "work waits for as long as no plane comes" {
 test "a pack that's held up until the next one lands gets time for both" {
   second = Pack { packed_on: march(8), study_days: 7, finish_by: march(21) }
   packs = [ten_days(), second]
-  expect standing(second, none, packs, planes([4, 11, 18, 25, 32]), march(9)).mail_by == march(25)
-  expect standing(second, none, packs, planes([11, 18, 25, 32]), march(9)).mail_by == march(32)
+  expect standing(second, none, packs, planes([4, 11, 18, 25, 32]), Calendar(), march(9)).mail_by
+    == march(25)
+  expect standing(second, none, packs, planes([11, 18, 25, 32]), Calendar(), march(9)).mail_by
+    == march(32)
 }
 
 test "a delay carries over only as far as the earlier work was still in hand" {
@@ -70,7 +72,7 @@ test "a delay carries over only as far as the earlier work was still in hand" {
     (History { kind: :work, lost_on: march(12), returned_on: march(29) }, 24),
   ] {
     first = Packed { pack: ten_days(), work: [Work { days: 10, history }] }
-    expect put_off([first, second], planes([11, 18, 25])).map(pack => pack.finish_by)
+    expect put_off([first, second], planes([11, 18, 25]), Calendar()).map(pack => pack.finish_by)
       == [march(21), march(finish_by)]
   }
 }
@@ -96,7 +98,7 @@ test "work is overdue exactly when a punctual child's would be in" (
   }
 
   pack = Pack { packed_on: march(packed), study_days, finish_by: march(promised) }
-  found = standing(pack, none, [pack], planes(landings), march(today))
+  found = standing(pack, none, [pack], planes(landings), Calendar(), march(today))
   expect found.due_back_on == back.map(day => march(day))
   expect (found.progress is :overdue) == (back is some(day) and today > day)
 }
@@ -113,8 +115,15 @@ test "canceling a plane never makes work due sooner" (
   })
 
   for pack in packs {
-    before = standing(pack, none, packs, planes(landings), march(1))
-    after = standing(pack, none, packs, planes(landings.filter(day => day != canceled)), march(1))
+    before = standing(pack, none, packs, planes(landings), Calendar(), march(1))
+    after = standing(
+      pack,
+      none,
+      packs,
+      planes(landings.filter(day => day != canceled)),
+      Calendar(),
+      march(1),
+    )
     if after.due_back_on is some(later) { expect before.due_back_on is some(due) and due <= later }
   }
 }

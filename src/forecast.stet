@@ -1,5 +1,5 @@
-// Forecasts how long a child's work will last, at a day's work each day. Days are counted from
-// today, which is 0.
+// Forecasts how long a child's work will last, at a day's work each day. Only study days are
+// counted, and the first from today is 0.
 
 // What's left of one pack. Work isn't counted past `due_in`, since the child may well have done it
 // without anyone saying so.

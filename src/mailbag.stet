@@ -2,9 +2,10 @@
 import json { Json }
 import time { Date }
 import ./choosing { Candidate, has_unit }
-import ./deadlines { Pack }
+import ./deadlines { Commitment, Pack }
 import ./forecast { Supply }
 import ./mail { Run, days_after, run_out }
+import ./study { Calendar }
 import ./tracking { Work }
 
 // Work that's known to have been done by a day.
@@ -30,14 +31,15 @@ pub fn SentPack.of(pack: Pack, work: [Work]) -> SentPack {
   }
 }
 
-// When a child who starts on day `start` and works every day is through the pack. Each report of
-// work that's done shows how much can have been left by then. Days are counted from `today`.
-fn SentPack.end(self, start: Int, today: Date) -> Int {
+// When a child who starts on day `start` and works each study day is through the pack. Each report
+// of work that's done shows how much can have been left by then. Study days are counted from
+// `today`.
+fn SentPack.end(self, start: Int, today: Date, calendar: Calendar) -> Int {
   var left = Int(@pack.study_days)
   var end = start + left
   for part in @done {
     left -= part.days
-    end = min(end, max(start, time.days_between(today, part.on)) + left)
+    end = min(end, max(start, calendar.days_between(today, part.on)) + left)
   }
 
   end
@@ -47,6 +49,7 @@ fn SentPack.end(self, start: Int, today: Date) -> Int {
 pub data Situation {
   today: Date,
   runs: List<Run>,
+  calendar: Calendar,
   sent: List<SentPack>,  // oldest first, from `deadlines.put_off`
   resend_days: Size,     // the work that has to go out again
   plan: List<Candidate>,
@@ -60,7 +63,8 @@ pub data Proposal { run: Run, units: List<Candidate>, pack: Pack, days_short: In
 // How long a pack has to last if no later plane is known.
 const usual_days_between_planes = 7
 
-fn Situation.days_until(self, day: Date) -> Int { time.days_between(@today, day) }
+// The study days from today that are before `day`.
+fn Situation.days_until(self, day: Date) -> Int { @calendar.days_between(@today, day) }
 
 // The first run whose bag will still be open once `run`'s has closed.
 fn Situation.run_after(self, run: Run) -> Run? {
@@ -75,8 +79,8 @@ fn Situation.run_after(self, run: Run) -> Run? {
 }
 
 // The work that the child can be counted on to have. Much of what's done isn't reported until a
-// plane takes it, so a pack is counted only up to the day when a child who had worked every day
-// would be through it. A pack with no plane to take it supplies nothing.
+// plane takes it, so a pack is counted only up to the day when a child who had worked each study
+// day would be through it. A pack with no plane to take it supplies nothing.
 fn Situation.supplies(self) -> List<Supply> {
   claim every day: Int {
     forecast.days_landed(result, day) == open_days_landed(self, @sent, day)
@@ -97,7 +101,8 @@ fn Situation.supplies(self) -> List<Supply> {
 
     lands_in = @days_until(landings[at] else continue)
     starts_in = max(lands_in, done_in else lands_in)
-    due_in = min(sent.end(starts_in, @today), @days_until(sent.pack.finish_by)) - sent.skipped_days
+    due_in = min(sent.end(starts_in, @today, @calendar), @days_until(sent.pack.finish_by))
+      - sent.skipped_days
     if sent.open_days > 0 {
       found.push(Supply { lands_in, days: sent.open_days, due_in })
     }
@@ -109,14 +114,14 @@ fn Situation.supplies(self) -> List<Supply> {
 }
 
 // The work that the child may still have, since each pack may take until its deadline.
-fn Situation.commitments(self) -> List<Supply> {
+fn Situation.commitments(self) -> List<Commitment> {
   packs = @sent.map(sent => sent.pack)
   @sent.filter(sent => sent.open_days > 0).filter_map(sent => {
     out = try run_out(@runs, sent.pack.packed_on)
-    Supply {
-      lands_in: @days_until(out.lands_on),
+    Commitment {
+      lands_on: out.lands_on,
       days: sent.open_days,
-      due_in: @days_until(deadlines.finish_day(sent.pack, out, packs, @runs)),
+      due_on: deadlines.finish_day(sent.pack, out, packs, @runs, @calendar),
     }
   })
 }
@@ -159,17 +164,18 @@ pub fn Situation.proposal(self) -> Proposal? {
   claim if result is some(next) {
     next.pack.packed_on == @today
       and next.pack.study_days == @resend_days + next.units.sum(unit => unit.days)
-      and time.days_between(next.run.lands_on, next.pack.finish_by) >= next.pack.study_days
+      and next.pack.finish_by >= next.run.lands_on
+      and @calendar.days_between(next.run.lands_on, next.pack.finish_by) >= next.pack.study_days
   }
 
   run = try run_out(@runs, @today)
   lands_in = @days_until(run.lands_on)
-  refilled_in = @run_after(run).map(next => @days_until(next.lands_on))
-    else (lands_in + usual_days_between_planes)
+  refilled_in =
+    @days_until(@run_after(run)?.lands_on else days_after(run.lands_on, usual_days_between_planes))
 
   // Where it's unsure how much the child has left, the pack errs toward more work and more time.
   needed_days = refilled_in + @spare_days - max(lands_in, forecast.first_free_day(@supplies()))
-  starts_in = max(lands_in, forecast.first_free_day(@commitments()))
+  starts_on = max(run.lands_on, deadlines.free_day(@commitments(), @today, @calendar))
 
   units = choosing.choose(@plan, @cleared, needed_days - @resend_days)
   study_days = @resend_days + units.sum(unit => unit.days)
@@ -179,7 +185,7 @@ pub fn Situation.proposal(self) -> Proposal? {
     pack: Pack {
       packed_on: @today,
       study_days,
-      finish_by: days_after(@today, starts_in + study_days),
+      finish_by: @calendar.finish(starts_on, study_days),
     },
     days_short: max(needed_days - study_days, 0),
   }
@@ -190,15 +196,15 @@ pub type Cause =
   | nothing_to_send   // The plan is used up, or the rest of it is waiting for prerequisites.
   | no_mail_day       // No plane is known that could bring more.
 
-// `runs_out_on` is the first day with no work, which is today for a child who has none now.
+// `runs_out_on` is the first study day, from today, with no work.
 pub data Shortage { runs_out_on: Date, next_delivery_on: Date?, cause: Cause }
 pub Shortage is Json { writes_null = true }
 
-// Returns none if the child has work for every day until the bag after the next one lands. That
-// counts on the office packing the next bag as it's proposed.
+// Returns none if the child has work for every study day until the bag after the next one lands.
+// That counts on the office packing the next bag as it's proposed.
 pub fn Situation.shortage(self) -> Shortage? {
-  // A child is left off the list only if there's work for each day until a plane whose bag is still
-  // open after the next one has closed.
+  // A child is left off the list only if there's work for each study day until a plane whose bag is
+  // still open after the next one has closed.
   claim if result is none {
     @proposal() is some(next) and any refill in @runs {
       refill.closes_on > next.run.closes_on
@@ -206,9 +212,10 @@ pub fn Situation.shortage(self) -> Shortage? {
     }
   }
 
-  // A warning is never for a later day than the work can last.
+  // A warning is for a study day, and never a later one than the work can last.
   claim if result is some(warning) {
     warning.runs_out_on >= @today
+      and @calendar.is_study_day(warning.runs_out_on)
       and every day in 0..@days_until(warning.runs_out_on) { has_work(self, @proposal(), day) }
   }
 
@@ -236,9 +243,8 @@ pub fn Situation.shortage(self) -> Shortage? {
 
   idle_in = forecast.first_idle_day(supplies)
   prove every day in 0..idle_in { has_work(self, proposed, day) }
-  runs_out_on = days_after(@today, idle_in)
-  if supplies.first_where(supply => supply.lands_in > idle_in) is some(late) {
-    next_delivery_on = days_after(@today, late.lands_in)
+  runs_out_on = @calendar.study_day(@today, idle_in)
+  if @deliveries(proposed).first_where(day => day > runs_out_on) is some(next_delivery_on) {
     return Shortage { runs_out_on, next_delivery_on, cause: :waiting_for_mail }
   }
 
@@ -248,8 +254,16 @@ pub fn Situation.shortage(self) -> Shortage? {
   Shortage { runs_out_on, next_delivery_on: none, cause }
 }
 
+// When each pack that has work to do lands, which may be on a day off.
+fn Situation.deliveries(self, proposed: Proposal?) -> List<Date> {
+  packed = @sent.filter(sent => sent.open_days > 0).map(sent => sent.pack.packed_on)
+  var found = mail.landings(@runs, packed).filter_map(day => day)
+  if proposed is some(next) and next.pack.study_days > 0 { found.push(next.run.lands_on) }
+  found
+}
+
 // ## What the claims mean by having work
-// A `day` is counted from today, which is 0.
+// A `day` is a study day, and the first from today is 0.
 
 // Enough work has landed by `day` to fill each day so far, and some of it is still current.
 spec fn has_work(child: Situation, next: Proposal?, day: Int) -> Bool {
@@ -263,7 +277,9 @@ spec fn has_work(child: Situation, next: Proposal?, day: Int) -> Bool {
     and (proposed_days > 0 or any sent in child.sent { is_current(child, sent, day) })
 }
 
-spec fn day_of(child: Situation, date: Date) -> Int { time.days_between(child.today, date) }
+spec fn day_of(child: Situation, date: Date) -> Int {
+  child.calendar.days_between(child.today, date)
+}
 
 spec fn has_landed(child: Situation, pack: Pack, day: Int) -> Bool {
   any run in child.runs {

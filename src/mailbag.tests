@@ -6,6 +6,7 @@ fn new_child(landings: [Int]) -> Situation {
   Situation {
     today: march(1),
     runs: planes(landings),
+    calendar: Calendar(),
     sent: [],
     resend_days: 0,
     plan: List.filled_by(40, id => Candidate { id, prerequisites: [], days: 3 }),

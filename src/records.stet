@@ -5,6 +5,7 @@ import time { Date }
 import server/db { Tx }
 import server/row_ids { Id }
 import ./access { Items, User }
+import ./breaks
 import ./calendar
 import ./choosing { Candidate }
 import ./deadlines { Pack, Packed, Standing }
@@ -13,6 +14,7 @@ import ./fields { Days }
 import ./mail { Run }
 import ./mailbag { SentPack, Situation }
 import ./plans { Plan }
+import ./study { Calendar }
 import ./tracking { Event, History, Work }
 import ./units
 
@@ -87,14 +89,15 @@ data SettledRow is Row {
   returned_on: Date?,
 }
 
-// What a child has been sent, and the mail days that its deadlines depend on. `unsettled` leaves
-// out the items that are back and done with, which are nearly all of them. `work` has those too, by
-// their pack.
+// What a child has been sent, and the mail days and study days that its deadlines depend on.
+// `unsettled` leaves out the items that are back and done with, which are nearly all of them.
+// `work` has those too, by their pack.
 pub type Timeline {
   pub child: Child,
   pub unsettled: List<Item>,
   today: Date,
   runs: List<Run>,
+  calendar: Calendar,
   packs: Map<Int, Pack>,
   work: Map<Int, List<Work>>,
 }
@@ -121,6 +124,7 @@ pub fn timelines(user: User, edit tx: Tx, children: [Child]) -> List<Timeline> {
     group by 1, 2, 3, 4
     """)
     .group_by(row => row.child_id)
+  calendars = breaks.calendars(user, edit tx, children)
 
   today = calendar.today()
   children.map(child => {
@@ -131,9 +135,15 @@ pub fn timelines(user: User, edit tx: Tx, children: [Child]) -> List<Timeline> {
       child,
       unsettled: items_out,
       today,
-      packs: current_packs(group(packs, child.id.value), work, family_runs),
+      packs: current_packs(
+        group(packs, child.id.value),
+        work,
+        family_runs,
+        calendars[child.id.value],
+      ),
       work,
       runs: family_runs,
+      calendar: calendars[child.id.value],
     }
   })
 }
@@ -152,10 +162,15 @@ fn work_by_pack(unsettled: [Item], settled: [SettledRow]) -> Map<Int, List<Work>
   found
 }
 
-fn current_packs(rows: [PackRow], work: Map<Int, List<Work>>, runs: [Run]) -> Map<Int, Pack> {
+fn current_packs(
+  rows: [PackRow],
+  work: Map<Int, List<Work>>,
+  runs: [Run],
+  study_days: Calendar,
+) -> Map<Int, Pack> {
   sent = rows.map(row => Packed { pack: row.pack, work: copy work[row.id] })
   var found = Map<Int, Pack>()
-  for at, pack in deadlines.put_off(sent, runs) { found[rows[at].id] = pack }
+  for at, pack in deadlines.put_off(sent, runs, study_days) { found[rows[at].id] = pack }
   found
 }
 
@@ -164,7 +179,14 @@ fn group<T: Copy>(groups: Map<Int, List<T>>, id: Int) -> List<T> { copy groups.g
 // Returns none unless the item is open.
 pub fn Timeline.standing(self, item: Item) -> Standing? {
   if item.history.state() is not :open { return none }
-  deadlines.standing(@packs[item.pack_id], item.history.mailed_on, @packs.values(), @runs, @today)
+  deadlines.standing(
+    @packs[item.pack_id],
+    item.history.mailed_on,
+    @packs.values(),
+    @runs,
+    @calendar,
+    @today,
+  )
 }
 
 // A child's situation, with the rows that it stands for.
@@ -198,6 +220,7 @@ fn Timeline.outlook(self, plan: Plan, cleared: Set<Int>, catalog: Map<Int, Candi
   situation = Situation {
     today: @today,
     runs: @runs,
+    calendar: @calendar,
     sent: @packs.map((id, pack) => SentPack.of(pack, @work[id])),
     resend_days: resends.sum(item => item.days),
     plan: plan.units.filter(id => not cleared.has(id)).map(id => catalog[id]),

@@ -2,6 +2,7 @@
 import json { Json }
 import sql { Row }
 import time { Date }
+import ./mail { days_after }
 
 pub type Weekday = mon | tue | wed | thu | fri | sat | sun
 pub Weekday is Json
@@ -37,6 +38,30 @@ pub fn Calendar.adding(self, breaks: [Break]) -> Calendar {
 
 pub fn Calendar.is_study_day(self, day: Date) -> Bool {
   @position(day.day_number() + 1) > @position(day.day_number())
+}
+
+// The study days from `since` that are before `to`. It's negative if `to` is the earlier.
+pub fn Calendar.days_between(self, since: Date, to: Date) -> Int {
+  @position(to.day_number()) - @position(since.day_number())
+}
+
+// The first study day from `since`, once `passed` of them have gone by.
+pub fn Calendar.study_day(self, since: Date, passed: Size) -> Date {
+  wanted = @position(since.day_number()) + passed
+
+  // Counts the days off that come before it.
+  var low: Size = 0, high: Size = @days_off.size
+  while low < high {
+    middle = (low + high) / 2
+    if @days_off[middle] - middle <= wanted { low = middle + 1 } else { high = middle }
+  }
+
+  days_after(since, wanted + low - since.day_number())
+}
+
+// The day after the last study day that some work needs, or `start` if it needs none.
+pub fn Calendar.finish(self, start: Date, days: Size) -> Date {
+  if days == 0 { start } else { days_after(@study_day(start, days - 1), 1) }
 }
 
 // A day number that only goes up after a study day.

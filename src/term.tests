@@ -7,6 +7,7 @@ import ./choosing { Candidate }
 import ./days { march, planes }
 import ./deadlines { Pack, Packed }
 import ./mailbag { SentPack, Situation }
+import ./study { Calendar }
 import ./tracking { Event, History, Work }
 
 const term_days = 56
@@ -72,13 +73,14 @@ fn Term.situation(self) -> Situation {
   })
 
   var sent = List<SentPack>()
-  for at, pack in deadlines.put_off(packed, planes(@timetable)) {
+  for at, pack in deadlines.put_off(packed, planes(@timetable), Calendar()) {
     sent.push(SentPack.of(pack, packed[at].work))
   }
 
   Situation {
     today: march(@today),
     runs: planes(@timetable),
+    calendar: Calendar(),
     sent,
     resend_days: @sheets
       .filter(sheet => sheet.work.history.needs_resending())
@@ -208,7 +210,14 @@ fn Term.expect_nothing_late(self) {
   for sheet in @sheets {
     history = sheet.work.history
     if history.state() is not :open { continue }
-    found = deadlines.standing(packs[sheet.pack], history.mailed_on, packs, runs, march(@today))
+    found = deadlines.standing(
+      packs[sheet.pack],
+      history.mailed_on,
+      packs,
+      runs,
+      Calendar(),
+      march(@today),
+    )
     expect found.progress is not :overdue | :missing
   }
 }

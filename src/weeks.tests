@@ -10,6 +10,7 @@ import ./days { march, planes }
 import ./deadlines
 import ./mailbag { SentPack, Situation }
 import ./school { Home, column, office }
+import ./study { Calendar }
 import ./tracking { History, Work }
 
 with scenarios
@@ -218,6 +219,7 @@ fn Model.situation(self, child: Int) -> Situation {
   Situation {
     today: march(@today),
     runs: planes(@timetable),
+    calendar: Calendar(),
     sent,
     resend_days: items.filter(item => item.goes_again()).sum(item => days_for(item.code)),
     plan: units.filter(unit => not items.any(item => item.code == "U{unit.id}-1")),

@@ -1,0 +1,210 @@
+// How deadlines, packs and shortages follow the calendar, by the routes alone.
+import server/scenarios { Reply }
+import ./days { march, off, weekends }
+import ./school {
+  Home, column, delete_break, enter_break, go_to_march, items_of, office, send_pack, set_plan,
+  set_unit, statuses, with_distinct_ids,
+}
+
+with scenarios
+
+// A plane lands on every Thursday to the year's end.
+fn add_home(name: Str = "Kelly") -> Home {
+  home = school.add_home(name)
+  timetable = `{"first":"2027-07-01","last":"2027-12-31","days_out":2,"days_back":4}`
+  expect office().post("/families/{home.family}/mail-days", timetable).status() == 204
+  home
+}
+
+// Plans `count` units, each with a piece for each of `days`.
+fn plan(home: Home, count: Size, days: [Int], spare_days: Int = 7) -> List<Int> {
+  units = List.filled_by(count, at => set_unit(home.teacher, "U{home.child}.{at}", days))
+  set_plan(home, units, spare_days)
+  units
+}
+
+fn pack(home: Home) { expect send_pack(home).status() == 201 }
+
+fn next_pack(home: Home) -> Reply { home.teacher.get("/children/{home.child}/next-pack") }
+
+fn expect_next_pack(home: Home, items: Int, finish_by: Int, days_short: Int) {
+  next = next_pack(home)
+  expect (next.int_at("items.size"), next.text_at("finish_by"), next.int_at("days_short"))
+    == (items, "{march(finish_by)}", days_short)
+}
+
+fn expect_mail_by(home: Home, days: [Int]) {
+  expect column(items_of(home), "items", "mail.mail_by") == days.map(day => "{march(day)}")
+}
+
+fn shortage(home: Home) -> Text? {
+  listed = home.teacher.get("/shortages")
+  if listed.int_at("items.size") == 0 { none } else { listed.json_at("items.0.shortage") }
+}
+
+fn expect_nothing_to_send(home: Home, runs_out_on: Int) {
+  expect shortage(home)
+    == "\{\"runs_out_on\":\"{march(runs_out_on)}\",\"next_delivery_on\":null,\"cause\":\"nothing_to_send\"}"
+}
+
+test "a pack is to be finished on the day after the last study day that it needs" {
+  with_distinct_ids(() => {
+    (kelly, tran) = (add_home(), add_home("Tran"))
+    _ = enter_break(office(), :school, weekends())
+    _ = (plan(kelly, 1, [7]), plan(tran, 1, [5]))
+    expect_next_pack(kelly, items: 1, finish_by: 13, days_short: 5)
+    expect_next_pack(tran, items: 1, finish_by: 11, days_short: 7)
+    for home in [kelly, tran] { pack(home) }
+    expect_mail_by(kelly, [18])
+    expect_mail_by(tran, [11])
+    expect items_of(kelly).text_at("items.0.mail.due_back_on") == "2027-03-22"
+
+    go_to_march(22)
+    expect statuses(kelly) == ["traveling"]
+    go_to_march(23)
+    expect statuses(kelly) == ["overdue"]
+  })
+}
+
+test "a pack is filled for the study days before the next plane, and the spare ones" {
+  with_distinct_ids(() => {
+    home = add_home()
+    _ = enter_break(office(), :school, weekends())
+    units = plan(home, 30, [1])
+    expect_next_pack(home, items: 12, finish_by: 20, days_short: 0)
+    set_plan(home, units[..10])
+    expect_next_pack(home, items: 10, finish_by: 18, days_short: 2)
+
+    // With no later plane, it's filled for a week, which has five study days.
+    school.cancel_planes(home.family, "2027-03-05", "2027-12-31")
+    expect_next_pack(home, items: 10, finish_by: 18, days_short: 2)
+  })
+}
+
+test "a break that's heard of afterward puts off one child's packs, until it's removed" {
+  with_distinct_ids(() => {
+    home = add_home()
+    sibling = Home { ..home, child: school.enrol("Sibling", home.family, home.teacher_id) }
+    set_plan(sibling, plan(home, 2, [7], spare_days: 0), spare_days: 0)
+    for child in [home, sibling] { pack(child) }
+    go_to_march(8)
+    for child in [home, sibling] { pack(child) }
+
+    go_to_march(16)
+    for child in [home, sibling] {
+      expect statuses(child) == ["overdue", "with_child"]
+      expect_mail_by(child, [11, 18])
+    }
+
+    paths = [
+      "/children/{home.child}/items",
+      "/children/{home.child}/next-pack",
+      "/late-items",
+      "/shortages",
+      "/packing-list",
+    ]
+    before = paths.map(path => home.teacher.get(path).body)
+    illness = enter_break(home.teacher, :child(home.child), off(8, 12))
+    expect statuses(home) == ["with_child", "with_child"]
+    expect_mail_by(home, [18, 25])
+    expect column(home.teacher.get("/late-items"), "items", "child.name") == ["Sibling"]
+
+    delete_break(home.teacher, illness)
+    expect paths.map(path => home.teacher.get(path).body) == before
+  })
+}
+
+test "removing a break leaves the deadline that a pack was made with, but the work runs out sooner" {
+  with_distinct_ids(() => {
+    home = add_home()
+    muster = enter_break(office(), :family(home.family), off(8, 21))
+    _ = plan(home, 1, [7])
+    pack(home)
+    go_to_march(5)
+    expect_mail_by(home, [25])
+    expect shortage(home) is none
+
+    delete_break(office(), muster)
+    expect_mail_by(home, [25])
+    expect_nothing_to_send(home, runs_out_on: 11)
+
+    // The same days aren't given twice.
+    _ = enter_break(office(), :family(home.family), off(8, 21))
+    expect_mail_by(home, [25])
+  })
+}
+
+test "a shortage is for the first study day with no work" {
+  with_distinct_ids(() => {
+    home = add_home()
+    _ = enter_break(office(), :school, weekends())
+    _ = plan(home, 1, [2])
+    pack(home)
+    go_to_march(4)
+    expect_nothing_to_send(home, runs_out_on: 8)
+
+    _ = enter_break(office(), :school, off(8, 21))
+    expect shortage(home) is none
+    go_to_march(9)
+    expect shortage(home) is none
+    go_to_march(10)
+    expect_nothing_to_send(home, runs_out_on: 22)
+  })
+}
+
+test "a shortage names the day of the delivery, even if that's a day off" {
+  with_distinct_ids(() => {
+    home = add_home()
+    _ = enter_break(office(), :school, off(3, 14))
+    _ = plan(home, 1, [7])
+    waiting =
+      `{"runs_out_on":"2027-03-01","next_delivery_on":"2027-03-04","cause":"waiting_for_mail"}`
+    expect shortage(home) == waiting
+    pack(home)
+    expect shortage(home) == waiting
+    _ = enter_break(office(), :school, off(1, 2))
+    expect shortage(home) is none
+  })
+}
+
+test "new units stop in a long holiday, but the mail and lost work don't" {
+  with_distinct_ids(() => {
+    home = add_home()
+    _ = enter_break(office(), :school, off(11, 31 + 7))
+    _ = plan(home, 10, [7])
+    first = send_pack(home).int_at("items.0.id")
+    expect_mail_by(home, [31 + 15, 31 + 15])
+    for day in [8, 11, 15] {
+      go_to_march(day)
+      if day == 11 { expect school.report_mailed(home, [first]).status() == 204 }
+      refused = send_pack(home)
+      expect refused.status() == 409 and refused.text_at("code") == "nothing_to_pack"
+      expect office().get("/packing-list").int_at("items.size") == 0
+    }
+
+    go_to_march(16)
+    expect statuses(home) == ["missing", "with_child"]
+    expect home.tutor.post("/items/{first}/loss", "").status() == 204
+    expect column(next_pack(home), "items", "replaces_id") == ["{first}"]
+
+    // New units start again with the bag that lands as term begins.
+    expect home.teacher.post("/items/{first}/excusal", `{"reason":"Done"}`).status() == 204
+    go_to_march(29)
+    expect next_pack(home).int_at("items.size") == 0
+    go_to_march(31 + 5)
+    expect_next_pack(home, items: 1, finish_by: 31 + 22, days_short: 0)
+  })
+}
+
+test "a pack of equipment alone needs no study day" {
+  with_distinct_ids(() => {
+    (home, sent) = school.add_home_with_unit("Kelly", [1], has_kit: true)
+    go_to_march(15)
+    school.log_labels(home, sent)
+    expect home.teacher.post("/items/{sent[1]}/resubmission", `{"note":"Again"}`).status() == 204
+    _ = enter_break(office(), :school, off(15, 45))
+    expect_next_pack(home, items: 1, finish_by: 18, days_short: 7)
+    pack(home)
+    expect items_of(home).text_at("items.2.mail.mail_by") == "2027-03-25"
+  })
+}
