@@ -258,5 +258,6 @@ pub Migrations is db.Schema {
         create index study_break_by_child on study_break (child_id)
         """,
     ),
+    db.step("add_pack_news", "alter table pack add column news text not null default '[]'"),
   ]
 }

@@ -1,4 +1,4 @@
-// Tells late work from work that's still traveling. Nothing here is stored, so the answers follow
+// Tells late work from work that's still traveling. No answer here is stored, so they all follow
 // the mail days and the breaks as they change.
 import json { Json }
 import sql { Row }
@@ -12,19 +12,92 @@ import ./tracking { Work }
 pub data Pack { packed_on: Date, study_days: Size, finish_by: Date }
 pub Pack is Row
 
-// A pack, and all of its items.
-pub data Packed { pack: Pack, work: List<Work> }
+// A pack, all of its items, and the `news` that was saved with it. A pack from before there were
+// breaks has none.
+pub data Packed { pack: Pack, work: List<Work>, news: List<Start> = [] }
+
+// All that the planes and the reports have to say about when a pack's time starts.
+pub data Start {
+  lands_on: Date?,
+  days_landing: Size,  // its study days, and those of earlier packs on the same plane
+
+  // The work that was done or dropped since the pack before it was made, as the position of an
+  // earlier pack and a number of days.
+  closed: List<(Size, Size)> = [],
+}
+
+pub Start is Json
+
+fn starts(sent: [Packed], runs: [Run]) -> List<Start> {
+  var found = List<Start>(), days_landing = Map<Date?, Int>()
+  for at, lands_on in mail.landings(runs, sent.map(packed => packed.pack.packed_on)) {
+    days_landing.get_or_insert(lands_on, 0) += sent[at].pack.study_days
+    found.push(Start { lands_on, days_landing: days_landing[lands_on] })
+  }
+
+  for at, packed in sent {
+    for item in packed.work {
+      if item.days == 0 { continue }
+      closed_on = item.history.closed_on() else continue
+      gap = sent[at + 1..].find_where(later => later.pack.packed_on >= closed_on) else continue
+      edit closed = found[at + 1 + gap].closed
+      if closed.last() is not some((last, _)) or last != at { closed.push((at, 0)) }
+      closed[closed.size - 1].1 += item.days
+    }
+  }
+
+  found
+}
+
+// What to save with the `next` pack, so that its day can be worked out again for another calendar.
+// That's the start of every pack up to it, leaving off the oldest ones that are as they were saved.
+// It's usually just its own.
+pub fn news(sent: [Packed], next: Pack, runs: [Run]) -> List<Start> {
+  var saved = Map<Int, Start>()
+  for last, packed in sent {
+    for at, start in packed.news { saved[last + 1 - packed.news.size + at] = start }
+  }
+
+  now = starts(sent + [Packed { pack: next, work: [] }], runs)
+  var same: Size = 0
+  while same < sent.size and saved.get(same) == now[same] { same += 1 }
+  copy now[same..]
+}
+
+// Gives each pack the day that it would have been packed with if `calendar` had been known, where
+// that's later. What's now known of the planes and the reports isn't enough for that, since it may
+// be that the child could have started sooner than was thought.
+fn as_if_known(sent: [Packed], calendar: Calendar) -> List<Pack> {
+  claim result.size == sent.size
+  claim every at, pack in result { is_put_off(pack, sent[at].pack) }
+
+  // `backlogs[n]` is what the first n packs leave, by the news so far.
+  var packs = sent.map(packed => packed.pack), backlogs: List<Backlog> = [Backlog {}]
+  for last, packed in sent {
+    first = last + 1 - packed.news.size
+    backlogs.truncate(first + 1)
+    for at in first..=last {
+      var backlog = copy backlogs[at]
+      finish_by = backlog.add(at, packs[at], packed.news[at - first], calendar)
+      backlogs.push(backlog)
+      if at == last { packs[at].finish_by = finish_by }
+    }
+  }
+
+  packs
+}
+
+// Its day isn't brought forward, and nothing else about it changes.
+spec fn is_put_off(pack: Pack, made: Pack) -> Bool {
+  pack.finish_by >= made.finish_by and pack == Pack { ..made, finish_by: pack.finish_by }
+}
 
 // Works out each `finish_by` again from what's now known of the day of packing, since the office
 // may have heard of a plane or a break, or a report may have been undone. The packs are oldest
 // first.
 pub fn put_off(sent: [Packed], runs: [Run], calendar: Calendar) -> List<Pack> {
-  // No day is brought forward, and nothing else about a pack changes.
   claim result.size == sent.size
-  claim every at, pack in result {
-    pack.finish_by >= sent[at].pack.finish_by
-      and pack == Pack { ..sent[at].pack, finish_by: pack.finish_by }
-  }
+  claim every at, pack in result { is_put_off(pack, sent[at].pack) }
 
   // Each pack has its own study days after it lands.
   claim every pack in result {
@@ -34,46 +107,50 @@ pub fn put_off(sent: [Packed], runs: [Run], calendar: Calendar) -> List<Pack> {
     }
   }
 
-  landings = mail.landings(runs, sent.map(packed => packed.pack.packed_on))
-  var found = List<Pack>(), backlog = Backlog {}
-  for at, packed in sent {
-    var pack = packed.pack
-    if landings[at] is some(lands_on) {
-      starts_on = max(lands_on, backlog.free_day(pack.packed_on, calendar))
-      pack.finish_by = max(pack.finish_by, calendar.finish(starts_on, pack.study_days))
-      backlog.add(pack, lands_on, packed.work)
+  var packs = as_if_known(sent, calendar), backlog = Backlog {}
+  for at, start in starts(sent, runs) {
+    packs[at].finish_by = backlog.add(at, packs[at], start, calendar)
+  }
+
+  packs
+}
+
+data Earlier { at: Size, left: Commitment }
+
+// The packs that a child may still be working on.
+type Backlog { packs: List<Earlier> = [] }
+
+// Queues the pack behind the work that was left when it was made, and returns the day to finish it.
+// The packs come in order, so this forgets those that are over.
+fn Backlog.add(edit self, at: Size, pack: Pack, start: Start, calendar: Calendar) -> Date {
+  claim result >= pack.finish_by
+  claim if start.lands_on is some(lands_on) {
+    result >= lands_on and calendar.days_between(lands_on, result) >= pack.study_days
+  }
+
+  for (closed_at, days) in start.closed {
+    edit earlier = @packs.first_where(earlier => earlier.at == closed_at) else continue
+    earlier.left.days -= days
+  }
+
+  lands_on = start.lands_on else return pack.finish_by
+  @packs.retain(earlier => earlier.left.days > 0 and earlier.left.due_on > pack.packed_on)
+  free_on = free_day(@packs.map(earlier => earlier.left), pack.packed_on, calendar)
+  finish_by = max(pack.finish_by, calendar.finish(max(lands_on, free_on), pack.study_days))
+
+  @packs.push(Earlier {
+    at,
+    left: Commitment { lands_on, days: pack.study_days, due_on: finish_by },
+  })
+
+  all_done_on = calendar.finish(lands_on, start.days_landing)
+  for edit earlier in @packs {
+    if earlier.left.lands_on == lands_on {
+      earlier.left.due_on = max(earlier.left.due_on, all_done_on)
     }
-
-    found.push(pack)
   }
 
-  found
-}
-
-data Earlier { lands_on: Date, finish_by: Date, work: List<Work> }
-
-// The packs that a child may still be working on, and the study days that each plane brings.
-type Backlog { packs: List<Earlier> = [], days_landing: Map<Date, Int> = Map() }
-
-fn Backlog.add(edit self, pack: Pack, lands_on: Date, work: [Work]) {
-  @packs.push(Earlier { lands_on, finish_by: pack.finish_by, work: copy work })
-  @days_landing[lands_on] = (@days_landing.get(lands_on) else 0) + pack.study_days
-}
-
-// When the child is through the work that's left on `day`. The days come in order, so this forgets
-// the packs that are over.
-fn Backlog.free_day(edit self, day: Date, calendar: Calendar) -> Date {
-  var in_hand = List<Commitment>(), current = List<Earlier>()
-  for pack in @packs {
-    due_on = max(pack.finish_by, calendar.finish(pack.lands_on, @days_landing[pack.lands_on]))
-    days = pack.work.filter(item => item.history.was_to_do_on(day)).sum(item => item.days)
-    if days == 0 or due_on <= day { continue }
-    in_hand.push(Commitment { lands_on: pack.lands_on, days, due_on })
-    current.push(copy pack)
-  }
-
-  @packs = current
-  free_day(in_hand, day, calendar)
+  finish_by
 }
 
 // What's left of one pack, which may take until it's due.

@@ -1,10 +1,13 @@
 // How deadlines, packs and shortages follow the calendar, by the routes alone.
+import json
+import sql
 import server/scenarios { Reply }
 import ./days { march, off, weekends }
 import ./school {
   Home, column, delete_break, enter_break, go_to_march, items_of, office, send_pack, set_plan,
   set_unit, statuses, with_distinct_ids,
 }
+import ./study { Break }
 
 with scenarios
 
@@ -206,5 +209,75 @@ test "a pack of equipment alone needs no study day" {
     expect_next_pack(home, items: 1, finish_by: 18, days_short: 7)
     pack(home)
     expect items_of(home).text_at("items.2.mail.mail_by") == "2027-03-25"
+  })
+}
+
+// Each is a way to learn that a child could have started on a pack sooner than was thought.
+type Hindsight = earlier_plane | late_report | excusal
+
+test "a late break gives the time that it would have, whatever else has been heard since packing" {
+  hindsight = each(Hindsight.all)
+  with_distinct_ids(() => {
+    home = add_home()
+    twin = Home { ..home, child: school.enrol("Twin", home.family, home.teacher_id) }
+    set_plan(twin, plan(home, 3, [7]))
+    school.cancel_planes(home.family, "2027-03-04", "2027-03-04")
+    _ = enter_break(home.teacher, :child(twin.child), off(19, 23))
+    for child in [home, twin] { pack(child) }
+    go_to_march(15)
+    for child in [home, twin] {
+      pack(child)
+      first_two = [0, 1].map(at => items_of(child).int_at("items.{at}.id"))
+      if hindsight is :late_report {
+        report = json.object().put("items", first_two).put("mailed_on", march(14)).finish()
+        expect child.tutor.post("/mailings", report).status() == 204
+      } else if hindsight is :excusal {
+        for id in first_two {
+          expect child.teacher.post("/items/{id}/excusal", `{"reason":"Done"}`).status() == 204
+        }
+      }
+    }
+
+    if hindsight is :earlier_plane { school.add_plane(home.family, march(4)) }
+    go_to_march(24)
+    expect items_of(home).text_at("items.2.mail.mail_by") == "2027-04-01"
+    _ = enter_break(home.teacher, :child(home.child), off(19, 23))
+    for child in [home, twin] {
+      expect items_of(child).text_at("items.2.mail.mail_by") == "2027-04-08"
+    }
+  })
+}
+
+const migrations_before_breaks = 23
+
+test "packs from before there were breaks follow the calendar, as do those made after them" {
+  rows: Sql = """
+    with teacher as (insert into account (name, role) values ('Ms Reid', 'teacher')),
+      family as (insert into family (name, station) values ('Kelly', 'Mulga Downs')),
+      child as (insert into child (family_id, teacher_id, name, is_enrolled) values (1, 2, 'Mia', true)),
+      runs as (
+        insert into mail_run
+        select 1, date '2027-02-16' + 7 * n, date '2027-02-18' + 7 * n, date '2027-02-22' + 7 * n
+        from generate_series(0, 12) n),
+      units as (insert into unit (title) values ('A'), ('B'), ('C')),
+      pieces as (
+        insert into piece (unit_id, code, title, kind, days)
+        select n, 'U' || n, 'Sheet', 'work', 7 from generate_series(1, 3) n),
+      plan as (insert into plan values (1, array[1, 2, 3], 7)),
+      packs as (
+        insert into pack (child_id, packed_on, study_days, finish_by)
+        values (1, '2027-02-15', 7, '2027-02-25'), (1, '2027-02-22', 7, '2027-03-04')),
+      sent as (insert into sent_unit values (1, 1), (1, 2))
+    insert into item (child_id, pack_id, piece_id) values (1, 1, 1), (1, 2, 2)
+    """
+  school.with_old_rows(migrations_before_breaks, [rows], () => {
+    teacher = school.sign_in("Ms Reid", 2)
+    home = Home { family: 1, child: 1, teacher_id: 2, teacher, tutor: teacher }
+    expect_mail_by(home, [-3, 4])
+    _ = enter_break(office(), :school, Break { ..weekends(), first: march(-27) })
+    pack(home)
+    expect_mail_by(home, [4, 11, 25])
+    _ = enter_break(teacher, :child(1), off(-6, 1))
+    expect_mail_by(home, [11, 18, 32])
   })
 }

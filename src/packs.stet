@@ -10,6 +10,7 @@ import server/row_ids { Id }
 import server/verbs { Verbs }
 import ./access { Items, Packs, Staff, User }
 import ./choosing { Candidate }
+import ./deadlines
 import ./families { Child }
 import ./mail { Run }
 import ./mailbag { Proposal }
@@ -112,9 +113,10 @@ fn send_pack(staff: Staff, edit tx: Tx, id: Int) -> Created<Slip> {
   }
 
   pack = proposal.pack
+  news = json.AsText(deadlines.news(outlook.sent, pack, outlook.situation.runs))
   pack_id = row.required(tx.execute_one<Int>("""
-    insert into {access.editable_packs(staff)} (child_id, packed_on, study_days, finish_by)
-    values ({id}, {pack.packed_on}, {pack.study_days}, {pack.finish_by})
+    insert into {access.editable_packs(staff)} (child_id, packed_on, study_days, finish_by, news)
+    values ({id}, {pack.packed_on}, {pack.study_days}, {pack.finish_by}, {news})
     returning id
     """))
   _ = tx.insert_all(

@@ -1,5 +1,6 @@
 // Reads a child's rows into the plain values that the rules decide on, and saves an item's changes.
 import error
+import json
 import sql { Row }
 import time { Date }
 import server/db { Tx }
@@ -8,7 +9,7 @@ import ./access { Items, User }
 import ./breaks
 import ./calendar
 import ./choosing { Candidate }
-import ./deadlines { Pack, Packed, Standing }
+import ./deadlines { Pack, Packed, Standing, Start }
 import ./families { Child }
 import ./fields { Days }
 import ./mail { Run }
@@ -78,7 +79,7 @@ fn refusal(item: Item) -> error.Error {
 }
 
 data RunRow is Row { family_id: Int, run: Run }
-data PackRow is Row { id: Int, child_id: Int, pack: Pack }
+data PackRow is Row { id: Int, child_id: Int, pack: Pack, news: json.AsText<List<Start>> }
 
 // The work of one pack that came back together, and is done with.
 data SettledRow is Row {
@@ -91,7 +92,7 @@ data SettledRow is Row {
 
 // What a child has been sent, and the mail days and study days that its deadlines depend on.
 // `unsettled` leaves out the items that are back and done with, which are nearly all of them.
-// `work` has those too, by their pack.
+// `sent` has those too, by their pack.
 pub type Timeline {
   pub child: Child,
   pub unsettled: List<Item>,
@@ -99,7 +100,7 @@ pub type Timeline {
   runs: List<Run>,
   calendar: Calendar,
   packs: Map<Int, Pack>,
-  work: Map<Int, List<Work>>,
+  sent: List<Packed>,
 }
 
 // This and `outlooks` take several children, so that a list needn't send statements for each.
@@ -131,17 +132,19 @@ pub fn timelines(user: User, edit tx: Tx, children: [Child]) -> List<Timeline> {
     family_runs = group(runs, child.family_id).map(row => row.run)
     items_out = group(unsettled, child.id.value)
     work = work_by_pack(items_out, group(settled, child.id.value))
+    rows = group(packs, child.id.value)
+    sent = rows.map(row => Packed { pack: row.pack, work: copy work[row.id], news: row.news.value })
+    var current = Map<Int, Pack>()
+    for at, pack in deadlines.put_off(sent, family_runs, calendars[child.id.value]) {
+      current[rows[at].id] = pack
+    }
+
     Timeline {
       child,
       unsettled: items_out,
       today,
-      packs: current_packs(
-        group(packs, child.id.value),
-        work,
-        family_runs,
-        calendars[child.id.value],
-      ),
-      work,
+      packs: current,
+      sent,
       runs: family_runs,
       calendar: calendars[child.id.value],
     }
@@ -162,18 +165,6 @@ fn work_by_pack(unsettled: [Item], settled: [SettledRow]) -> Map<Int, List<Work>
   found
 }
 
-fn current_packs(
-  rows: [PackRow],
-  work: Map<Int, List<Work>>,
-  runs: [Run],
-  study_days: Calendar,
-) -> Map<Int, Pack> {
-  sent = rows.map(row => Packed { pack: row.pack, work: copy work[row.id] })
-  var found = Map<Int, Pack>()
-  for at, pack in deadlines.put_off(sent, runs, study_days) { found[rows[at].id] = pack }
-  found
-}
-
 fn group<T: Copy>(groups: Map<Int, List<T>>, id: Int) -> List<T> { copy groups.get(id) else [] }
 
 // Returns none unless the item is open.
@@ -190,7 +181,7 @@ pub fn Timeline.standing(self, item: Item) -> Standing? {
 }
 
 // A child's situation, with the rows that it stands for.
-pub data Outlook { child: Child, situation: Situation, resends: List<Item> }
+pub data Outlook { child: Child, situation: Situation, resends: List<Item>, sent: List<Packed> }
 
 data PlanRow is Row { child_id: Int, plan: Plan }
 data ClearedRow is Row { child_id: Int, unit_id: Int }
@@ -216,17 +207,18 @@ pub fn outlooks(user: User, edit tx: Tx, children: [Child]) -> List<Outlook> {
 
 fn Timeline.outlook(self, plan: Plan, cleared: Set<Int>, catalog: Map<Int, Candidate>) -> Outlook {
   resends = @unsettled.filter(item => item.history.needs_resending())
+  packs = @packs.values()
 
   situation = Situation {
     today: @today,
     runs: @runs,
     calendar: @calendar,
-    sent: @packs.map((id, pack) => SentPack.of(pack, @work[id])),
+    sent: List.filled_by(packs.size, at => SentPack.of(packs[at], @sent[at].work)),
     resend_days: resends.sum(item => item.days),
     plan: plan.units.filter(id => not cleared.has(id)).map(id => catalog[id]),
     cleared,
     spare_days: plan.spare_days,
   }
 
-  Outlook { child: @child, situation, resends }
+  Outlook { child: @child, situation, resends, sent: @sent }
 }

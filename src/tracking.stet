@@ -59,10 +59,8 @@ pub fn History.dropped_on(self) -> Date? {
   if @done_on() is none { @lost_on else @excused_on } else { none }
 }
 
-// Whether the item was still to be done at the end of `day`, by what's known now.
-pub fn History.was_to_do_on(self, day: Date) -> Bool {
-  (@done_on() else @dropped_on()) is not some(closed_on) or closed_on > day
-}
+// The day from whose end the item was no longer to be done, by what's known now.
+pub fn History.closed_on(self) -> Date? { @done_on() else @dropped_on() }
 
 // An item, and how long it takes.
 pub data Work { days: Size, history: History }
