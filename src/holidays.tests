@@ -1,6 +1,7 @@
 // How deadlines, packs and shortages follow the calendar, by the routes alone.
 import json
 import sql
+import tasks
 import server/scenarios { Reply }
 import ./days { march, off, weekends }
 import ./school {
@@ -170,6 +171,21 @@ test "a shortage names the day of the delivery, even if that's a day off" {
   })
 }
 
+test "a child whose next unit waits for the end of a holiday is waiting for the mail" {
+  with_distinct_ids(() => {
+    home = add_home()
+    _ = enter_break(office(), :school, off(4, 21))
+    expect_nothing_to_send(home, runs_out_on: 1)
+    _ = plan(home, 1, [7], spare_days: 0)
+    expect next_pack(home).int_at("items.size") == 0
+    expect shortage(home)
+      == `{"runs_out_on":"2027-03-01","next_delivery_on":"2027-03-18","cause":"waiting_for_mail"}`
+
+    go_to_march(15)
+    expect next_pack(home).int_at("items.size") == 1
+  })
+}
+
 test "new units stop in a long holiday, but the mail and lost work don't" {
   with_distinct_ids(() => {
     home = add_home()
@@ -209,6 +225,57 @@ test "a pack of equipment alone needs no study day" {
     expect_next_pack(home, items: 1, finish_by: 18, days_short: 7)
     pack(home)
     expect items_of(home).text_at("items.2.mail.mail_by") == "2027-03-25"
+  })
+}
+
+data Sheet { id: Int, lands_on: Int, left: Int, mailed_on: Int? = none }
+
+test "a child who works on weekdays in term is never late, idle or swamped in twenty weeks" {
+  set_time_limit(120s)
+  (holiday_from, holiday_to) = (31 + 5, 31 + 18)
+  entered_on = each(1, holiday_to + 1)
+  with_distinct_ids(() => {
+    (home, lengths) = (add_home(), [2, 2, 1])
+    _ = enter_break(office(), :school, weekends())
+    _ = plan(home, 50, lengths)
+    var sheets = List<Sheet>()
+    for today in 1..=140 {
+      go_to_march(today)
+      if today == entered_on {
+        _ = enter_break(office(), :school, off(holiday_from, holiday_to))
+      }
+
+      if today % 7 == 1 {
+        bag = sheets.filter(sheet => sheet.mailed_on == today - 4).map(sheet => sheet.id)
+        if not bag.is_empty() { school.log_labels(home, bag) }
+        slip = send_pack(home)
+        if slip.status() == 201 {
+          for at in 0..slip.int_at("items.size") {
+            id = slip.int_at("items.{at}.id")
+            sheets.push(Sheet { id, lands_on: today + 3, left: lengths[at % 3] })
+          }
+        } else {
+          expect slip.text_at("code") == "nothing_to_pack"
+        }
+      }
+
+      for edit sheet in sheets {
+        if today % 7 != 4 or sheet.left > 0 or sheet.mailed_on is not none { continue }
+        expect school.report_mailed(home, [sheet.id]).status() == 204
+        sheet.mailed_on = today
+      }
+
+      if today >= entered_on {
+        expect home.teacher.get("/late-items").int_at("items.size") == 0
+      }
+
+      in_hand = sheets.filter(sheet => sheet.lands_on <= today).sum(sheet => sheet.left)
+      if entered_on == 1 { expect in_hand <= 15 }
+      if today < 4 or today % 7 is 6 | 0 or holiday_from <= today <= holiday_to { continue }
+      expect in_hand > 0
+      edit oldest = sheets.first_where(sheet => sheet.left > 0) else panic("there's work in hand")
+      oldest.left -= 1
+    }
   })
 }
 
@@ -279,5 +346,17 @@ test "packs from before there were breaks follow the calendar, as do those made 
     expect_mail_by(home, [4, 11, 25])
     _ = enter_break(teacher, :child(1), off(-6, 1))
     expect_mail_by(home, [11, 18, 32])
+  })
+}
+
+test "a break that's added as the bag is packed puts the pack off, whichever comes first" {
+  with_distinct_ids(() => {
+    home = add_home()
+    _ = plan(home, 1, [7])
+    _ = simulate(only: [], () => {
+      tasks.all(() => pack(home), () => enter_break(home.teacher, :child(home.child), off(8, 21)))
+    })
+
+    expect_mail_by(home, [25])
   })
 }

@@ -258,8 +258,23 @@ pub fn Situation.shortage(self) -> Shortage? {
 fn Situation.deliveries(self, proposed: Proposal?) -> List<Date> {
   packed = @sent.filter(sent => sent.open_days > 0).map(sent => sent.pack.packed_on)
   var found = mail.landings(@runs, packed).filter_map(day => day)
-  if proposed is some(next) and next.pack.study_days > 0 { found.push(next.run.lands_on) }
+  next = proposed else return found
+  if next.pack.study_days > 0 {
+    found.push(next.run.lands_on)
+  } else if @deferred_run(next.run) is some(run) {
+    found.push(run.lands_on)
+  }
+
   found
+}
+
+// With no spare days, a unit that's ready isn't sent in a break until the break's last bag. Returns
+// that bag's run, if it's later than `next`.
+fn Situation.deferred_run(self, next: Run) -> Run? {
+  resumes_on = @calendar.study_day(next.lands_on, 0)
+  later = @runs.filter(run => run.closes_on > next.closes_on and run.lands_on <= resumes_on)
+  closes_on = try later.map(run => run.closes_on).max()
+  if choosing.choose(@plan, @cleared, 1).is_empty() { none } else { run_out(@runs, closes_on) }
 }
 
 // ## What the claims mean by having work

@@ -1,13 +1,15 @@
-// Plays a term at one station, with planes that don't come or aren't listed, work that's lost,
-// excused or asked for again, and a tutor who is slow to report and makes mistakes. The child does
-// a day's work on each day that there is some, sometimes gets ahead, and sends back whatever is
-// finished on each plane. The test keeps its own count of what's left to do, and never shows that
-// to the service.
+// Plays a term at one station, with planes that don't come or aren't listed, breaks that are
+// entered late or by mistake, work that's lost, excused or asked for again, and a tutor who is slow
+// to report and makes mistakes. The child does a day's work on each study day that there is some,
+// sometimes gets ahead, and sends back whatever is finished on each plane. The test keeps its own
+// count of what's left to do, and never shows that to the service.
+import time { Date }
 import ./choosing { Candidate }
-import ./days { march, planes }
-import ./deadlines { Pack, Packed }
+import ./days { march, off, planes, weekends }
+import ./deadlines { Pack, Packed, Start }
+import ./mail
 import ./mailbag { SentPack, Situation }
-import ./study { Calendar }
+import ./study { Break, Calendar }
 import ./tracking { Event, History, Work }
 
 const term_days = 56
@@ -22,7 +24,24 @@ type Units = Int where 0 <= it <= 30
 // How long after a plane its tutor reports what was on it. From 4, the bag gets there first.
 type Lag = Int where 0 <= it <= 4
 
-// The office may hear of a canceled or an unlisted plane before its day, or long after.
+type Length = Int where 1 <= it <= 21
+type TimeOff = weekends | days(InTerm, Length)
+
+fn TimeOff.has(self, day: Int) -> Bool {
+  match self {
+    :weekends => day % 7 is 6 | 0
+    :days(first, length) => first <= day < first + length
+  }
+}
+
+fn calendar_of(time_off: [TimeOff]) -> Calendar {
+  Calendar(time_off.map(entered => match entered {
+    :weekends => Break { ..weekends(), last: march(732) }
+    :days(first, length) => off(first, first + length - 1)
+  }))
+}
+
+// The office may hear of a break, or a canceled or an unlisted plane, before its day or long after.
 type News =
   | canceled(Week)
   | unlisted(Week)
@@ -32,17 +51,23 @@ type News =
   | gets_ahead
   | packs_early
   | mistake(Pick)
+  | time_off(TimeOff)
+  | mistaken_break(TimeOff)
 
 data Sheet { pack: Size, work: Work, left: Int, flown_on: Int? = none }
 
 type Term {
   today: Int = 0,
-  flights: List<Int>,    // the days on which a plane really lands
-  timetable: List<Int>,  // what the office believes
+  flights: List<Int>,          // the days on which a plane really lands
+  timetable: List<Int>,        // what the office believes
+  time_off: List<TimeOff>,     // when the child really doesn't study
+  breaks: List<TimeOff> = [],  // what has been entered
   plan: List<Candidate>,
   spare_days: Size,
   cleared: Set<Int> = Set(),
   packs: List<Pack> = [],
+  saved_news: List<List<Start>> = [],
+  foreseen: List<Pack> = [],  // the same packs, if all the time off had been known
   sheets: List<Sheet> = [],
   has_dropped_work: Bool = false,
 }
@@ -66,21 +91,35 @@ fn Sheet.report_mailed(edit self, day: Int) {
   }
 }
 
-fn Term.situation(self) -> Situation {
-  packed = List.filled_by(@packs.size, at => Packed {
+fn Term.packed(self) -> List<Packed> {
+  List.filled_by(@packs.size, at => Packed {
     pack: @packs[at],
     work: @sheets.filter(sheet => sheet.pack == at).map(sheet => sheet.work),
+    news: @saved_news[at],
   })
+}
 
+// The term as it would be if all the time off had been entered first. That needs no saved news.
+fn Term.with_foresight(self) -> Term {
+  Term {
+    ..self,
+    breaks: @time_off,
+    packs: @foreseen,
+    saved_news: @foreseen.map(_ => List<Start>()),
+  }
+}
+
+fn Term.situation(self) -> Situation {
+  (packed, calendar) = (@packed(), calendar_of(@breaks))
   var sent = List<SentPack>()
-  for at, pack in deadlines.put_off(packed, planes(@timetable), Calendar()) {
+  for at, pack in deadlines.put_off(packed, planes(@timetable), calendar) {
     sent.push(SentPack.of(pack, packed[at].work))
   }
 
   Situation {
     today: march(@today),
     runs: planes(@timetable),
-    calendar: Calendar(),
+    calendar,
     sent,
     resend_days: @sheets
       .filter(sheet => sheet.work.history.needs_resending())
@@ -110,7 +149,11 @@ fn Term.pack(edit self) {
     @sheets.push(Sheet { pack: @packs.size, work, left: days })
   }
 
-  if not lengths.is_empty() { @packs.push(proposal.pack) }
+  if lengths.is_empty() { return }
+  same_work = Situation { ..@with_foresight().situation(), plan: [], resend_days: lengths.sum() }
+  @foreseen.push(same_work.proposal()?.pack else panic("the same bag is open"))
+  @saved_news.push(deadlines.news(@packed(), proposal.pack, planes(@timetable)))
+  @packs.push(proposal.pack)
 }
 
 // Picks one of the sheets that the event can happen to.
@@ -139,6 +182,22 @@ fn Term.pack_after_mistake(edit self, pick: Pick) {
   @sheets[at].record(:undo_mail)
 }
 
+// The day that each pack's `mail_by` goes by.
+fn Term.finish_days(self) -> List<Date> {
+  known = @situation()
+  packs = known.sent.map(sent => sent.pack)
+  packs.map(pack => {
+    out = mail.run_out(known.runs, pack.packed_on) else return pack.finish_by
+    deadlines.finish_day(pack, out, packs, known.runs, known.calendar)
+  })
+}
+
+fn Term.enter_break(edit self, days: TimeOff) {
+  before = @finish_days()
+  @breaks.push(days)
+  for at, day in @finish_days() { expect day >= before[at] }
+}
+
 fn Term.hear(edit self, news: News) {
   match news {
     :canceled(week) => @timetable.retain(day => day != plane_in(week))
@@ -149,6 +208,12 @@ fn Term.hear(edit self, news: News) {
     :gets_ahead => @get_ahead()
     :packs_early => @pack()
     :mistake(pick) => @pack_after_mistake(pick)
+    :time_off(days) => @enter_break(days)
+    :mistaken_break(days) => {
+      @enter_break(days)
+      @pack()
+      _ = @breaks.pop()
+    }
   }
 
   if news is :lost(_) | :excused(_) { @has_dropped_work = true }
@@ -173,16 +238,18 @@ fn Term.sheet_in_hand(self) -> Size? {
   })
 }
 
-// Returns false if the child has nothing to do today.
+// Returns false if it's a study day, and the child has nothing to do.
 fn Term.study(edit self) -> Bool {
+  if @time_off.any(days => days.has(@today)) { return true }
   at = @sheet_in_hand() else return false
   @sheets[at].left -= 1
   true
 }
 
-// The child's first day with nothing to do, if the next bag is packed and nothing else goes wrong.
+// The child's first study day with nothing to do, if the next bag is packed and nothing else goes
+// wrong.
 fn Term.first_idle_day(self) -> Int {
-  var ahead = Term { ..self, flights: @timetable }
+  var ahead = Term { ..self, flights: @timetable, time_off: @breaks }
   ahead.pack()
   while ahead.study() { ahead.today += 1 }
   ahead.today
@@ -207,17 +274,12 @@ fn Term.expect_warning(self) {
 
 fn Term.expect_nothing_late(self) {
   (packs, runs) = (@situation().sent.map(sent => sent.pack), planes(@timetable))
+  calendar = calendar_of(@breaks)
   for sheet in @sheets {
     history = sheet.work.history
     if history.state() is not :open { continue }
-    found = deadlines.standing(
-      packs[sheet.pack],
-      history.mailed_on,
-      packs,
-      runs,
-      Calendar(),
-      march(@today),
-    )
+    found =
+      deadlines.standing(packs[sheet.pack], history.mailed_on, packs, runs, calendar, march(@today))
     expect found.progress is not :overdue | :missing
   }
 }
@@ -237,6 +299,7 @@ fn play(
     timetable: timetable.filter(day => {
       not news.any(((_, heard)) => heard is :unlisted(week) and plane_in(week) == day)
     }),
+    time_off: news.filter_map(((_, heard)) => if heard is :time_off(days) { days } else { none }),
     plan: List.filled_by(unit_days.size, id => Candidate {
       id,
       prerequisites: [],
@@ -254,22 +317,34 @@ fn play(
     term.carry_mail(lag)
     if term.timetable.has(today + 2) { term.pack() }
 
-    // The service can be right only once the office knows which planes came.
-    if timetable.all(day => day > today or term.timetable.has(day) == term.flights.has(day)) {
+    // The service can be right only once the office knows which planes came, and which days were
+    // off.
+    unheard = term.time_off.filter(days => not term.breaks.has(days))
+    if timetable.all(day => day > today or term.timetable.has(day) == term.flights.has(day))
+        and unheard.all(days => days is :days(first, _) and first > today) {
       term.expect_warning()
       term.expect_nothing_late()
     }
 
     // A pack keeps its day unless what was known when it was packed turns out to be wrong.
-    if not news.any(((_, heard)) => heard is :canceled(_) | :unlisted(_) | :mistake(_)) {
+    if not news.any(
+      ((_, heard)) => heard is :canceled(_) | :unlisted(_) | :mistake(_) | :time_off(_)
+    ) {
       expect term.situation().sent.map(sent => sent.pack) == term.packs
+    }
+
+    // Late breaks give just the time that they would have, and only a mistaken one leaves more.
+    if unheard.is_empty() {
+      (given, foreseen) = (term.finish_days(), term.with_foresight().finish_days())
+      for at, day in given { expect day >= foreseen[at] }
+      expect given == foreseen or news.any(((_, heard)) => heard is :mistaken_break(_))
     }
 
     _ = term.study()
   }
 }
 
-test "a child who works every day is never late, and never idle without warning" (
+test "a child who works on each study day is never late, and never idle without warning" (
   news: List<(InTerm, News)>,
   lag: Lag,
   lengths: (UnitDays, UnitDays, UnitDays),
@@ -301,4 +376,16 @@ test "the office hears on one day that a plane never came, and that an unlisted 
     (3, :packs_early),
   ]
   play(news, 0, [1, 7, 5, 1, 7, 5], 0, [])
+}
+
+test "weekends and an illness are entered late, after the planes and the reports have changed twice" {
+  news: List<(InTerm, News)> = [
+    (10, :canceled(0)),
+    (17, :gets_ahead),
+    (24, :unlisted(1)),
+    (25, :mistake(0)),
+    (each(26..40), :time_off(:days(12, 9))),
+    (40, :time_off(:weekends)),
+  ]
+  play(news, 3, List.filled(30, 4), 10, [])
 }

@@ -1,16 +1,16 @@
-// Follows two siblings through eight weeks of drawn reports, by the routes alone. Each day, the
-// replies are compared with a plain model of NOTES.md, which shares no code with the service. The
-// exception is the forecast, whose rules term.tests checks. Here they're given the model's records,
-// to check those that the service reads from the database.
+// Follows two siblings through eight weeks of drawn reports and breaks, by the routes alone. Each
+// day, the replies are compared with a plain model of NOTES.md, which shares no code with the
+// service. The exception is the forecast, whose rules term.tests checks. Here they're given the
+// model's records, to check those that the service reads from the database.
 import json { Json }
 import time { Date }
 import server/scenarios
 import ./choosing { Candidate }
-import ./days { march, planes }
+import ./days { march, off, planes }
 import ./deadlines
 import ./mailbag { SentPack, Situation }
-import ./school { Home, column, office }
-import ./study { Calendar }
+import ./school { Home, Scope, column, office }
+import ./study { Break, Calendar }
 import ./tracking { History, Work }
 
 with scenarios
@@ -18,7 +18,16 @@ with scenarios
 // ## The model
 
 // `promised` is the day to finish it that it was packed with, and `finish_by` is that day now.
-data Pack { child: Int, packed_on: Int, days: Int, promised: Int = 0, finish_by: Int = 0 }
+// `timetable` and `items` are all that was known when it was packed.
+data Pack {
+  child: Int,
+  packed_on: Int,
+  days: Int,
+  timetable: List<Int>,
+  items: List<Item>,
+  promised: Int = 0,
+  finish_by: Int = 0,
+}
 
 data Item {
   id: Int,
@@ -36,8 +45,16 @@ data Item {
   is_asked_while_lost: Bool = false,
 }
 
+data TimeOff { id: Int, children: List<Int>, days: List<Int> }
+
 // Each plane's bag closes two days before it lands, and is back four days after.
-type Model { today: Int = 1, timetable: List<Int>, packs: List<Pack> = [], items: List<Item> = [] }
+type Model {
+  today: Int = 1,
+  timetable: List<Int>,
+  packs: List<Pack> = [],
+  items: List<Item> = [],
+  breaks: List<TimeOff> = [],
+}
 
 // Each unit has NAME-1 and NAME-2, of three and four days, and NAME-KIT.
 const unit_count = 9
@@ -72,11 +89,30 @@ fn Pack.landing(self, timetable: [Int]) -> Int {
   first_from(@packed_on + 2, timetable) else panic("a plane is left")
 }
 
+// The child's first `count` study days from `start`.
+fn Model.study_days(self, child: Int, start: Int, count: Int) -> List<Int> {
+  var found = List<Int>(), day = start
+  while found.size < count {
+    if not @breaks.any(entered => entered.children.has(child) and entered.days.has(day)) {
+      found.push(day)
+    }
+
+    day += 1
+  }
+
+  found
+}
+
+fn Model.day_after(self, child: Int, start: Int, count: Int) -> Int {
+  @study_days(child, start, count).last().map(day => day + 1) else start
+}
+
 fn Model.finish_day(self, pack: Pack, packs: [Pack]) -> Int {
   landing = pack.landing(@timetable)
   together =
     packs.filter(other => other.child == pack.child and other.landing(@timetable) == landing)
-  max(pack.finish_by, landing + max(together.sum(other => other.days), 1))
+  all_done = @day_after(pack.child, landing, together.sum(other => other.days))
+  max(pack.finish_by, max(all_done, landing + 1))
 }
 
 // The day to finish a pack, if the child first does the work that was in hand when it was packed, a
@@ -89,18 +125,33 @@ fn Model.day_for(self, next: Pack, earlier: [Pack]) -> Int {
       .filter(item => item.pack == at and item.was_to_do(next.packed_on))
       .sum(item => days_for(item.code))
     (start, due) = (max(free, pack.landing(@timetable)), @finish_day(pack, earlier))
-    for day in start..start + left {
-      if day < due { free = day + 1 }
+    for day in @study_days(next.child, start, left) {
+      free = if day < due { day + 1 } else { max(free, due) }
     }
   }
 
-  max(next.landing(@timetable), free) + next.days
+  @day_after(next.child, max(next.landing(@timetable), free), next.days)
 }
 
-fn Model.review_packs(edit self) {
+fn Model.put_off(edit self) {
   for at in 0..@packs.size {
     @packs[at].finish_by = max(@packs[at].promised, @day_for(@packs[at], @packs[..at]))
   }
+}
+
+// Makes each pack again with today's breaks, and then goes by what has been heard since.
+fn Model.review_packs(edit self) {
+  var again = Model { ..self, packs: [] }
+  for at, pack in @packs {
+    again = Model { ..again, timetable: pack.timetable, items: pack.items }
+    again.packs.push(pack)
+    again.put_off()
+    again.packs[at].promised = again.packs[at].finish_by
+  }
+
+  again = Model { ..self, packs: again.packs }
+  again.put_off()
+  for at, pack in again.packs { @packs[at].finish_by = pack.finish_by }
 }
 
 // The parts of a reply that the model knows.
@@ -215,11 +266,13 @@ fn Model.situation(self, child: Int) -> Situation {
     sent.push(SentPack.of(current, items.filter(item => item.pack == at).map(item => item.work())))
   }
 
+  days_off =
+    @breaks.filter(entered => entered.children.has(child)).flat_map(entered => entered.days)
   units = List.filled_by(unit_count, id => Candidate { id, prerequisites: [], days: 7 })
   Situation {
     today: march(@today),
     runs: planes(@timetable),
-    calendar: Calendar(),
+    calendar: Calendar(days_off.map(day => off(day, day))),
     sent,
     resend_days: items.filter(item => item.goes_again()).sum(item => days_for(item.code)),
     plan: units.filter(unit => not items.any(item => item.code == "U{unit.id}-1")),
@@ -249,7 +302,13 @@ fn Model.pack(edit self, home: Home) {
   expect column(slip, "items", "code") == codes
   for at, item in resends { expect slip.int_at("items.{at}.replaces_id") == item.id }
 
-  var pack = Pack { child: home.child, packed_on: @today, days: codes.sum(code => days_for(code)) }
+  var pack = Pack {
+    child: home.child,
+    packed_on: @today,
+    days: codes.sum(code => days_for(code)),
+    timetable: @timetable,
+    items: @items,
+  }
 
   pack.promised = @day_for(pack, @packs)
   pack.finish_by = pack.promised
@@ -348,7 +407,7 @@ fn Model.expect_lists(self, children: [Home]) {
   expect column(children[0].teacher.get("/late-items"), "items", "item.id").sorted()
     == late.map(item => "{item.id}")
 
-  // A child with nothing to do today is on the list of shortages, for today.
+  // A child with nothing to do on a study day is on the list of shortages, for that day.
   short = children[0].teacher.get("/shortages")
   (ids, days) = (column(short, "items", "child.id"), column(short, "items", "shortage.runs_out_on"))
   for home in children {
@@ -359,7 +418,10 @@ fn Model.expect_lists(self, children: [Home]) {
         and @packs[item.pack].landing(@timetable) <= @today
     })
 
-    expect has_work or (ids.find("{home.child}") is some(at) and days[at] == "{march(@today)}")
+    is_off = @study_days(home.child, @today, 1) != [@today]
+    expect has_work
+      or is_off
+      or (ids.find("{home.child}") is some(at) and days[at] == "{march(@today)}")
 
     // Every warning, and the size of the next pack, is what the model's records give.
     situation = @situation(home.child)
@@ -378,6 +440,10 @@ type Week = Int where 0 <= it <= 8
 type Pick = Int where 0 <= it <= 59
 type DaysAgo = Int where 0 <= it <= 14
 
+type Day = Int where 1 <= it <= 60
+type Length = Int where 1 <= it <= 30
+type Whose = school | family | first_child | second_child | neighbor
+
 type Step =
   | report(Report, Pick)
   | refused_report(Report, Pick)
@@ -386,6 +452,8 @@ type Step =
   | cancel_plane(Week)
   | add_plane(Week, is_early: Bool)
   | pack_early
+  | add_break(Whose, Day, Length, is_weekends: Bool)
+  | remove_break(Pick)
 
 fn Model.take_step(edit self, step: Step, children: [Home], neighbor: Home) {
   home = children[0]
@@ -414,6 +482,31 @@ fn Model.take_step(edit self, step: Step, children: [Home], neighbor: Home) {
       @timetable.push_unique(day)
     }
     :pack_early => @pack(home)
+    :add_break(whose, first, length, is_weekends) => {
+      ids = children.map(child => child.child)
+      (scope, covered): (Scope, List<Int>) = match whose {
+        :school => (:school, ids)
+        :family => (:family(home.family), ids)
+        :first_child => (:child(ids[0]), [ids[0]])
+        :second_child => (:child(ids[1]), [ids[1]])
+        :neighbor => (:family(neighbor.family), [])
+      }
+
+      var entered = off(first, first + length - 1), days = List.filled_by(length, at => first + at)
+      if is_weekends {
+        entered = Break { ..entered, weekdays: [:sat, :sun] }
+        days.retain(day => day % 7 is 6 | 0)
+      }
+
+      @breaks.push(TimeOff {
+        id: school.enter_break(office(), scope, entered),
+        children: covered,
+        days,
+      })
+    }
+    :remove_break(pick) => if not @breaks.is_empty() {
+      school.delete_break(office(), @breaks.remove(pick % @breaks.size).id)
+    }
   }
 }
 
