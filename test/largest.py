@@ -3,7 +3,7 @@
 they allow. CHILDREN sets the size of the school for the lists that cover all of it."""
 import os
 from concurrent.futures import ThreadPoolExecutor
-from school import OFFICE, PORTS, add_family, add_teacher, call, day, send, serving
+from school import OFFICE, PORTS, add_break, add_family, add_teacher, call, day, send, serving
 
 CHILDREN = int(os.environ.get("CHILDREN", 100))
 
@@ -52,10 +52,36 @@ with serving():
         pieces = [{"code": f"Y{n}-{k}", "title": "Sheet", "kind": "work", "days": 1} for k in range(5)]
         unit = {"title": "Week", "prerequisites": year[-1:], "pieces": pieces}
         year.append(call(teacher, "POST", "/units", unit)["id"])
+    pupils = []
     for n in range(CHILDREN):
         pupil = add_child(add_family(5, 365, 7), year, 7)
+        pupils.append(pupil)
         if n % 2:
             call(OFFICE, "POST", f"/children/{pupil}/packs")
     assert len(call(teacher, "GET", "/shortages")["items"]) == CHILDREN + 1
     assert len(call(teacher, "GET", "/packing-list")["items"]) == (CHILDREN + 1) // 2
     assert call(teacher, "GET", "/late-items")["items"] == []
+
+    # The same school with two years of weekends and holidays, and a few breaks for each child. It's
+    # on holiday for the next four weeks, so nobody will run out before more work has landed.
+    add_break(-365, 366, weekdays=["sat", "sun"])
+    for first in range(-364, 364, 91):
+        add_break(first, first + 27)
+    for pupil in pupils:
+        for first in (-200, -100, 100):
+            add_break(first, first + 4, child_id=pupil)
+    assert len(call(teacher, "GET", "/breaks")["items"]) == min(9 + 3 * CHILDREN, 200)
+    assert call(teacher, "GET", "/shortages")["items"] == []
+    assert len(call(teacher, "GET", "/packing-list")["items"]) == (CHILDREN + 1) // 2
+    assert call(teacher, "GET", "/late-items")["items"] == []
+
+    # The longest break, and the longest span of study days, for the child with the largest pack.
+    def study_days():
+        return call(teacher, "GET", f"/children/{child}/study-days?first={day(367)}&last={day(1098)}")["days"]
+
+    before = call(teacher, "GET", f"/children/{child}/items")
+    longest = add_break(367, 1098, child_id=child)
+    assert study_days() == []
+    call(teacher, "DELETE", f"/breaks/{longest}")
+    assert study_days() == [day(n) for n in range(367, 1099)]
+    assert call(teacher, "GET", f"/children/{child}/items") == before

@@ -1,8 +1,8 @@
 #!/usr/bin/env python3
 """A list reads a hundred children at a time. These hundred are at every limit at once: the longest
 timetable, the most spare days, and the longest plan, backwards, of the shortest units with the most
-pieces and prerequisites."""
-from school import add_family, add_teacher, call, serving
+pieces and prerequisites. Then the school, each family and each child get the longest break."""
+from school import add_break, add_family, add_teacher, call, serving
 
 with serving():
     teacher, add_child = add_teacher()
@@ -12,8 +12,20 @@ with serving():
         pieces[0] |= {"kind": "work", "days": 1}
         unit = {"title": "u" * 100, "prerequisites": course[-50:], "pieces": pieces}
         course.append(call(teacher, "POST", "/units", unit)["id"])
+    homes = []
     for n in range(100):
-        pupil = add_child(add_family(5, 736, 1), course[::-1], 366)
+        family = add_family(5, 736, 1)
+        pupil = add_child(family, course[::-1], 366)
+        homes.append((family, pupil))
     assert len(call(teacher, "GET", f"/children/{pupil}/next-pack")["items"]) == 367 * 50
     assert len(call(teacher, "GET", "/shortages")["items"]) == 100
     assert len(call(teacher, "GET", "/packing-list")["items"]) == 100
+
+    add_break(-1, 730, weekdays=["sat", "sun"])
+    for family, pupil in homes:
+        add_break(-733, -2, family_id=family)
+        add_break(-1, 730, child_id=pupil)
+    assert len(call(teacher, "GET", f"/children/{pupil}/next-pack")["items"]) == 366 * 50
+    assert call(teacher, "GET", "/shortages")["items"] == []
+    assert len(call(teacher, "GET", "/packing-list")["items"]) == 100
+    assert call(teacher, "GET", "/late-items")["items"] == []

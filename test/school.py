@@ -49,6 +49,10 @@ def add_family(first, last, every_days):
     return family
 
 
+def add_break(first, last, **more):
+    return call(OFFICE, "POST", "/breaks", {"first": day(first), "last": day(last), "reason": "r" * 1000} | more)["id"]
+
+
 def add_teacher():
     """Returns the teacher's token, and a function that gives them a pupil."""
     teacher_id = call(OFFICE, "POST", "/accounts", {"name": "Ms Reid", "role": "teacher"})["id"]
