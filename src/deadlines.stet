@@ -29,6 +29,11 @@ pub data Start {
 pub Start is Json
 
 fn starts(sent: [Packed], runs: [Run]) -> List<Start> {
+  claim result.size == sent.size
+  claim every at, start in result {
+    start.lands_on == run_out(runs, sent[at].pack.packed_on)?.lands_on
+  }
+
   var found = List<Start>(), days_landing = Map<Date?, Int>()
   for at, lands_on in mail.landings(runs, sent.map(packed => packed.pack.packed_on)) {
     days_landing.get_or_insert(lands_on, 0) += sent[at].pack.study_days
@@ -109,6 +114,15 @@ pub fn put_off(sent: [Packed], runs: [Run], calendar: Calendar) -> List<Pack> {
 
   var packs = as_if_known(sent, calendar), backlog = Backlog {}
   for at, start in starts(sent, runs) {
+    invariant packs.size == sent.size
+      and every other, pack in packs { is_put_off(pack, sent[other].pack) }
+    invariant every pack in packs[..at] {
+      if run_out(runs, pack.packed_on) is some(out) {
+        pack.finish_by >= out.lands_on
+          and calendar.days_between(out.lands_on, pack.finish_by) >= pack.study_days
+      }
+    }
+
     packs[at].finish_by = backlog.add(at, packs[at], start, calendar)
   }
 
