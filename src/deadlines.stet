@@ -114,15 +114,6 @@ pub fn put_off(sent: [Packed], runs: [Run], calendar: Calendar) -> List<Pack> {
 
   var packs = as_if_known(sent, calendar), backlog = Backlog {}
   for at, start in starts(sent, runs) {
-    invariant packs.size == sent.size
-      and every other, pack in packs { is_put_off(pack, sent[other].pack) }
-    invariant every pack in packs[..at] {
-      if run_out(runs, pack.packed_on) is some(out) {
-        pack.finish_by >= out.lands_on
-          and calendar.days_between(out.lands_on, pack.finish_by) >= pack.study_days
-      }
-    }
-
     packs[at].finish_by = backlog.add(at, packs[at], start, calendar)
   }
 

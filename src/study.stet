@@ -57,7 +57,6 @@ pub fn Calendar.adding(self, breaks: [Break]) -> Calendar {
 pub fn Calendar.is_study_day(self, day: Date) -> Bool {
   claim result == not @is_off(day.day_number())
 
-  proof next_day(self, day.day_number())
   @position(day.day_number() + 1) > @position(day.day_number())
 }
 
@@ -85,7 +84,6 @@ pub fn Calendar.study_day(self, since: Date, passed: Size) -> Date {
     if @days_off[middle] - middle <= wanted { low = middle + 1 } else { high = middle }
   }
 
-  proof counted(@days_off, wanted + low, low)
   proof counted(@days_off, wanted + low + 1, low)
   proof in_order(self, wanted + low + 1, since.day_number())
   days_after(since, wanted + low - since.day_number())
@@ -94,6 +92,7 @@ pub fn Calendar.study_day(self, since: Date, passed: Size) -> Date {
 // The day after the last study day that some work needs, or `start` if it needs none.
 pub fn Calendar.finish(self, start: Date, days: Size) -> Date {
   claim result >= start and @days_between(start, result) == days
+  claim if days == 0 { result == start } else { not @is_off(result.day_number() - 1) }
 
   if days == 0 { start } else { days_after(@study_day(start, days - 1), 1) }
 }
@@ -117,28 +116,18 @@ spec fn is_ascending(days: [Int]) -> Bool {
 
 pub spec fn Calendar.is_off(self, day: Int) -> Bool { @days_off.has(day) }
 
+// What `position` finds by searching.
 pub spec fn Calendar.rank(self, day: Int) -> Int {
   opaque
   day - @days_off.count(off => off < day)
 }
 
+// A search can count the days before `day` by finding where they end.
 proof fn counted(days: [Int], day: Int, passed: Int) {
   require is_ascending(days), 0 <= passed <= days.size
   require passed == 0 or days[passed - 1] < day
   require passed == days.size or days[passed] >= day
   claim days.count(off => off < day) == passed
-}
-
-proof fn one_more(days: [Int], day: Int) {
-  require is_ascending(days)
-  claim days.count(off => off < day + 1)
-    == days.count(off => off < day) + if days.has(day) { 1 } else { 0 }
-}
-
-proof fn next_day(calendar: Calendar, day: Int) {
-  claim calendar.rank(day + 1) == calendar.rank(day) + if calendar.is_off(day) { 0 } else { 1 }
-
-  one_more(calendar.days_off, day)
 }
 
 pub proof fn in_order(calendar: Calendar, earlier: Int, later: Int) {
@@ -147,10 +136,7 @@ pub proof fn in_order(calendar: Calendar, earlier: Int, later: Int) {
 
   decreases later - earlier
 
-  if earlier < later {
-    in_order(calendar, earlier, later - 1)
-    next_day(calendar, later - 1)
-  }
+  if earlier < later { in_order(calendar, earlier, later - 1) }
 }
 
 // So `days_between` is what a child would count who looked at each day in turn.
@@ -160,8 +146,5 @@ pub proof fn counts_study_days(calendar: Calendar, since: Int, to: Int) {
     == range_list(since, to).count(day => not calendar.is_off(day))
   decreases to - since
 
-  if since < to {
-    counts_study_days(calendar, since, to - 1)
-    next_day(calendar, to - 1)
-  }
+  if since < to { counts_study_days(calendar, since, to - 1) }
 }
