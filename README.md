@@ -19,6 +19,7 @@ This sets up one child, sends a pack, and logs a piece that comes back:
     call $office POST /families '{"name":"Kelly","station":"Mulga Downs"}'
     call $office POST /families/1/children '{"name":"Mia","teacher_id":2}'
     call $office POST /families/1/mail-days '{"first":"2027-01-07","last":"2028-12-14","days_out":2,"days_back":4}'
+    call $office POST /breaks '{"first":"2027-01-01","last":"2028-12-31","reason":"Weekends","weekdays":["sat","sun"]}'
 
     call $teacher POST /units '{"title":"Fractions","pieces":[
       {"code":"FRAC-1","title":"Halves and quarters","kind":"work","days":10},
@@ -33,7 +34,9 @@ This sets up one child, sends a pack, and logs a piece that comes back:
 ## How it decides
 A **unit** has **pieces**, which are work or equipment. An **item** is one copy of a piece that was sent to one child, and its id is the number on its label. A **mail run** has a day when its bag closes at the school, a day when the plane lands, and a day when the station's bag reaches the school.
 
-**The next pack** has the resubmissions and lost work, and then the first units in the child's plan whose prerequisites are cleared. It's filled until the child has work up to the plane after this one, and for the plan's `spare_days` beyond that.
+A **break** is a span of days off, or some weekdays within one, for the school, a family or a child. A child's **study days** are those that no break of theirs covers. A piece's `days`, a plan's `spare_days`, and a pack's `study_days` and `days_short` count study days. A break that's entered afterward puts off the packs that it would have, and the mail ignores breaks.
+
+**The next pack** has the resubmissions and lost work, and then the first units in the child's plan whose prerequisites are cleared. It's filled until the child has work for each study day before the plane after this one, and for the plan's `spare_days` beyond that.
 
 **An item** is `open`, `returned`, `excused` or `lost`. A pack should be mailed on the first plane after the child has had time for all of it, and an open item's `mail.progress` is one of these:
 
@@ -45,7 +48,7 @@ A **unit** has **pieces**, which are work or equipment. An **item** is one copy 
 | `overdue` | The bag that it should have been in has come, and nobody says that it was mailed |
 | `missing` | It's reported mailed, but its bag has come without it. That's never the bag of the plane that delivered it, or of an earlier one |
 
-**A shortage** is a day with no work before the bag after the next one lands. Its cause is `waiting_for_mail`, `nothing_to_send` or `no_mail_day`.
+**A shortage** is a study day with no work before the bag after the next one lands. Its cause is `waiting_for_mail`, `nothing_to_send` or `no_mail_day`.
 
 ## Routes
 Send a token as `Authorization: Bearer`. A tutor reaches their own family's children, a teacher their own pupils, and the office everyone. Anyone else's gets 404. *Staff* are teachers and the office.
@@ -60,6 +63,10 @@ Send a token as `Authorization: Bearer`. A tutor reaches their own family's chil
 | `PUT /children/:id` | office | `name`, `teacher_id`, `is_enrolled` |
 | `POST /families/:id/mail-days` | office | `first`, `last`, `every_days?` (7), `days_out`, `days_back` |
 | `DELETE /families/:id/mail-days` | office | Cancels the planes from `first` to `last`, in the query |
+| `GET /breaks` | all | The school's, and those of the families and children that the caller reaches |
+| `POST /breaks` | staff | `first`, `last`, `reason`, `weekdays?` (of `mon` to `sun`), and `family_id?` or `child_id?`. A teacher's has to be for their own pupil |
+| `DELETE /breaks/:id` | staff | A teacher removes only a pupil's own |
+| `GET /children/:id/study-days` | all | `first` and `last`, in the query |
 | `POST /units` | teacher | `title`, `prerequisites?`, `pieces` of `code`, `title`, `kind` and work's `days` |
 | `GET /children/:id/plan` | all | |
 | `PUT /children/:id/plan` | teacher | `units` in order, `spare_days?` (7) |
@@ -87,12 +94,13 @@ The numbers are those of the rules in NOTES.md.
 
 ### Proved
 These hold of the functions that decide, for any input on which they return. Reading their inputs from the database and saving their answers is only tested.
-- **Late work (1).** Work is overdue or missing only if one plane could have delivered it, a later one could have picked it up, and that plane's bag was due at the school before today. For overdue work, the child had also had the pack's study days by then. Work that's reported mailed is never overdue. It's due back with the first such later plane that lands on or after the reported day, and is missing from the day after that bag is due. No change of mail days or reports brings the day to finish a pack ahead of the one that it was packed with. That a deadline also allows for the child's other packs, and is no later than it should be, is only tested.
+- **Study days.** A calendar's days off are exactly those that its breaks cover, and its counts leave out just those days. Which days one break covers, and which breaks are a child's, is only tested.
+- **Late work (1).** Work is overdue or missing only if one plane could have delivered it, a later one could have picked it up, and that plane's bag was due at the school before today. For overdue work, the child had also had the pack's study days by then. Work that's reported mailed is never overdue. It's due back with the first such later plane that lands on or after the reported day, and is missing from the day after that bag is due. No change of mail days, breaks or reports brings the day to finish a pack ahead of the one that it was packed with. That a deadline also allows for the child's other packs and for breaks that are entered late, is never brought forward by a new break, and is no later than it should be, is only tested (9, 10).
 - **The next pack (2, 5).** A pack is proposed whenever a bag is open. Each of its units is in the plan, is there once, hasn't been sent or excused, and has every prerequisite sent, excused or ahead of it in the pack. It's reported short only if no other unit is ready. Its lines have each item that's due to go again, and every line that isn't a new copy is a piece of one of those units. How many days to fill is only tested.
 - **Items (3, 5).** The tally counts each item once, under its own state. An item is closed only by a report that says so, or by undoing the arrival, mailing or excusal of one that had been lost or excused. One that's back can't be credited again. If an arrival, a first mailing or a first request for another copy is undone before anything else happens to the item, it has the dates that it had, and is due to go again exactly if it was before. Undoing several in turn, and keeping the notes, is only tested. Only lost work and what a teacher asks for is due to go again, and never once it has been replaced.
 - **Excusals (8).** An item's excusal can be taken back exactly while the item is excused. The item then has the dates and the request for another copy that it had, and is due to go again exactly if it was before. That holds even if it was logged by mistake in between, and struck out. Getting its note back, excusals from an older build, and the effect on deadlines, warnings and packs are only tested.
 - **Matching (4).** A piece is matched only to an item with its label, or with its code that could have landed, and never by a guess between siblings. A code isn't matched to a copy that no plane could have picked up, if another that the child hasn't returned could have been. Finding the family's items, and which of them have landed or could have left, is only tested.
-- **Shortages (6).** A child has no shortage only if, for each day until the bag after the next one lands, enough open work will have landed to fill every day so far. That counts the proposed pack, and until that lands, some of the work has to be within its time. The same holds for each day before a shortage's `runs_out_on`. The proof takes a pack's open work as still to do. So allowing for work that's done but not reported, or for a child who is ahead, is only tested, as are raising no false alarm and gathering the list.
+- **Shortages (6).** A child has no shortage only if, for each study day until the bag after the next one lands, enough open work will have landed to fill every study day so far. That counts the proposed pack, and until that lands, some of the work has to be within its time. A shortage's `runs_out_on` is a study day, and the same holds for each one before it. The proof takes a pack's open work as still to do. So allowing for work that's done but not reported, or for a child who is ahead, is only tested, as are raising no false alarm and gathering the list.
 
 ### Checked by the database at each commit
 - A unit goes to a child once, with all of its pieces, and only with its prerequisites cleared. Each item is of a unit that was sent (2, 5).
@@ -100,10 +108,11 @@ These hold of the functions that decide, for any input on which they return. Rea
 - A returned item has exactly one arrival, and that's from its own family's bag (4).
 
 ### Only tested
-- src/term.tests draws terms with canceled and unlisted planes, lost and excused work, resubmissions, a child who gets ahead, and a tutor who reports late, never or by mistake. Once the office knows which planes came, a child who works every day is never marked late, and never runs out without warning. The warning is for the exact day unless work was lost or excused (1, 6).
-- src/weeks.tests follows two siblings through the routes for eight weeks, and compares each day's states, deadlines, matches and late items with a plain model. It also checks that warnings and the size of packs are what the forecast gives for the model's own records (1 to 6, 8).
+- src/term.tests draws terms with canceled and unlisted planes, breaks that are entered late or by mistake, lost and excused work, resubmissions, a child who gets ahead, and a tutor who reports late, never or by mistake. Once the office knows which planes came and which days were off, a child who works on each study day is never marked late, and never runs out without warning. The warning is for the exact day unless work was lost or excused. A new break brings no deadline forward, and a late one gives the same deadlines as if it had been known from the start (1, 6, 9, 10).
+- src/weeks.tests follows two siblings through the routes for eight weeks, as breaks are added and removed, and compares each day's states, deadlines, matches and late items with a plain model. It also checks that warnings and the size of packs are what the forecast gives for the model's own records (1 to 6, 8, 10).
+- src/holidays.tests has examples of deadlines, packs and shortages around breaks, including packs from an older build, and twenty weeks of a child who works on weekdays in term (6, 9, 10).
 - src/lists.tests draws a child who hands work in early, a few pieces at a time, and expects a warning for the exact day. It also checks every entry of each list, in a school of 350 children (6).
 - src/arrivals.tests logs a piece for each past day, and expects the match to go by that day and not by today (4).
 - src/reports.tests draws an item's past, makes up to four mistaken reports or excusals and undoes them, and finds the child's items and next pack as they were (3, 5, 8).
 - src/access.tests tries the routes as another family, in each role, and as someone who has left. src/privacy.tests checks that no reply to a family or its teacher changes with another family's records, apart from gaps in ids. It doesn't compare how long a reply takes (7).
-- Requests at the same time, lost replies and the largest requests, including the lists for 100 children with the longest plans and timetables.
+- Requests at the same time, lost replies and the largest requests, including the lists for 100 children with the longest plans, timetables and breaks.
