@@ -1,12 +1,15 @@
 # Notes
 
 ## Open questions
-None.
+The ticket lets any pack be taken back until its bag closes. In three cases that would break a rule below, so it gets 409 and nothing changes. Is that what's wanted?
+- Another pack has a unit that needs one of this pack's (rule 2). Take that pack back first.
+- Another pack has a new copy of one of this pack's items, so the unit would go twice (rule 5). Take that pack back first.
+- One of its items has been logged as arrived, and would lose its credit (rules 3 and 4). If that was a mistake, strike it out first.
 
 ## Rules that must always hold
 1. My child's work is never shown as overdue or missing before one plane could have delivered it and a later one brought it back.
 2. A unit is packed only when its prerequisites have been sent or excused.
-3. Every item sent is returned, excused, reported lost or still open: exactly one of those, and none ever drops off the record.
+3. Every item sent is returned, excused, reported lost or still open: exactly one of those, and none ever drops off the record. A pack that's taken back was never sent.
 4. A piece that arrives is credited once, and never to another family's child or to a guess between siblings.
 5. No unit is sent to my child twice, and each resubmission goes out once.
 6. If my child will have no work on a study day before another delivery, the teacher can see it.
@@ -14,6 +17,8 @@ None.
 8. An excusal that's taken back leaves the item as it stood, and nothing is sent twice because of it.
 9. Once the school has the right planes and breaks, a child who works on each study day and mails by the next plane is never shown as overdue, however late the breaks were entered.
 10. Adding a break never brings a deadline forward. Removing it, with nothing else done in between, leaves everything as it was.
+11. Making a pack and taking it back, with nothing else done in between, leaves my child's items, deadlines, next pack and warnings as they were.
+12. A pack whose bag has closed is never taken back.
 
 ## Other rules
 Mail days
@@ -43,13 +48,19 @@ Packs
 - A prerequisite counts as sent if it's ahead in the same bag, and also if it's lost. Its replacement is packed ahead of any new unit.
 - If no plane is known after the next, a pack is filled as if one came a calendar week later.
 - Resubmissions and lost work go in the next bag even in a holiday, and so do new units if the child has fewer than the spare days in hand.
-- A pack can't be taken back, and an empty one is refused. A second pack for the same bag has only what has been needed since.
+- An empty pack is refused. A second pack for the same bag has only what has been needed since.
 - A unit that has been sent can't be excused, though its items can. A unit's excusal can't be withdrawn once a unit that needs it has gone.
 - A child who isn't enrolled gets no packs and is on no list but that of late items.
 - The forecast leaves out work that's mailed, closed or past its day to be finished, and work that a child who worked on each study day would have done by now, even if it isn't reported. It can't see that a child is ahead of that pace until the work is reported or arrives, and from that day it takes the child to be working on the rest.
 - Warnings and the size of packs assume that lost or excused work wasn't done, unless it was mailed, came back or was past its day to be finished. Deadlines assume that it may have been.
 - With no spare days, a unit that's ready waits for a break's last bag. A child who runs out before the break is `waiting_for_mail` for that one.
 - Shortages count on the office packing the next bag. The packing list is the reminder.
+
+Taking a pack back
+- It can be done up to and including the day that its bag closes, by the mail days as they now stand, or for as long as it has no plane. The child needn't be enrolled.
+- Its units are unsent again, and its labels aren't used again. Any report that one of its items was mailed, lost or excused goes with it.
+- A resubmission or lost work that it held is due to go again with its note, unless the lost item has arrived since.
+- The child's other packs keep the time that they were made with, even what allowed for this one, but it no longer puts them off if a plane is canceled. A break that's entered late still gives them the day that they would have been packed with.
 
 Items
 - Lost work goes in the next pack, unless it's excused, mailed or returned first. Lost equipment goes again only if a teacher asks for a resubmission.
