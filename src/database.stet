@@ -259,5 +259,61 @@ pub Migrations is db.Schema {
         """,
     ),
     db.step("add_pack_news", "alter table pack add column news text not null default '[]'"),
+
+    // A pack that's taken back keeps its row, since later packs' news builds on its own. Its items
+    // and its sent units are deleted, and no others can be.
+    db.step("add_pack_taken_back_on", "alter table pack add column taken_back_on date"),
+    db_rules.on_update(
+      "packs_are_taken_back_whole",
+      "pack",
+      """
+        old.taken_back_on is null
+          and (new.taken_back_on is null or not exists (select 1 from item where pack_id = new.id))
+        """,
+    ),
+    db_rules.on_update(
+      "closed_bags_keep_their_packs",
+      "pack",
+      """
+        not exists (
+          select 1 from child join mail_run run on run.family_id = child.family_id
+          where child.id = new.child_id
+            and run.closes_on >= new.packed_on and run.closes_on < new.taken_back_on)
+        """,
+    ),
+    db_rules.on_delete(
+      "sent_items_stay_on_record",
+      "item",
+      "exists (select 1 from pack where id = old.pack_id and taken_back_on is not null)",
+    ),
+    db_rules.on_delete(
+      "units_are_unsent_with_their_items",
+      "item",
+      """
+        old.replaces_id is not null or not exists (
+          select 1 from piece join sent_unit sent on sent.unit_id = piece.unit_id
+          where piece.id = old.piece_id and sent.child_id = old.child_id)
+        """,
+    ),
+    db_rules.on_delete(
+      "sent_units_stay_on_record_with_items",
+      "sent_unit",
+      """
+        not exists (
+          select 1 from piece join item on item.piece_id = piece.id
+          where piece.unit_id = old.unit_id and item.child_id = old.child_id)
+        """,
+    ),
+    db_rules.on_delete(
+      "needed_units_stay_sent",
+      "sent_unit",
+      """
+        not exists (
+          select 1 from prerequisite need join sent_unit sent on sent.unit_id = need.unit_id
+          where need.needs_id = old.unit_id and sent.child_id = old.child_id)
+        """,
+    ),
+    db_rules.drop("items_stay_on_record"),
+    db_rules.drop("sent_units_stay_on_record"),
   ]
 }

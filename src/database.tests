@@ -2,6 +2,7 @@
 import sql
 import server/scenarios
 import server/test_db
+import ./days { march }
 import ./school { add_busy_home, add_home, send_pack, set_plan, set_unit, with_server }
 
 with scenarios
@@ -95,5 +96,36 @@ test "a returned item has one arrival, which was in its own family's bag" {
 
     expect_broken("arrivals_stay_in_their_family", ["update arrival set family_id = {tran.family}"])
     expect_broken("arrivals_stay_in_their_family", ["update child set family_id = {tran.family}"])
+  })
+}
+
+// The statements that take back pack 1, whose bag closes on the 2nd.
+fn taking_back(day: Int) -> List<Sql> {
+  [
+    "update pack set taken_back_on = {march(day)} where id = 1",
+    "delete from item where pack_id = 1",
+    "delete from sent_unit where unit_id = 1",
+  ]
+}
+
+test "a pack is taken back whole, for good, and before its bag closes" {
+  with_server(() => {
+    send_first_unit()
+    steps = taking_back(2)
+    expect_broken("packs_are_taken_back_whole", steps[..1])
+    expect_broken("units_are_unsent_with_their_items", steps[..2])
+    expect_broken("sent_items_stay_on_record", steps[1..])
+    expect_broken("closed_bags_keep_their_packs", taking_back(3))
+    expect refusal(steps) is none
+    expect_broken("packs_are_taken_back_whole", ["update pack set taken_back_on = null"])
+  })
+}
+
+test "a unit stays sent while one that needs it is" {
+  with_server(() => {
+    (home, _) = school.add_home_with_unit("Kelly", [3])
+    set_plan(home, [set_unit(home.teacher, "BUGS", [3], needs: [1])])
+    expect send_pack(home).status() == 201
+    expect_broken("needed_units_stay_sent", taking_back(1))
   })
 }
