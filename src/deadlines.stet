@@ -13,8 +13,14 @@ pub data Pack { packed_on: Date, study_days: Size, finish_by: Date }
 pub Pack is Row
 
 // A pack, all of its items, and the `news` that was saved with it. A pack from before there were
-// breaks has none.
-pub data Packed { pack: Pack, work: List<Work>, news: List<Start> = [] }
+// breaks has none. One that's taken back has no items and never lands, but it keeps its position,
+// which the news of later packs goes by.
+pub data Packed {
+  pack: Pack,
+  work: List<Work>,
+  news: List<Start> = [],
+  is_taken_back: Bool = false,
+}
 
 // All that the planes and the reports have to say about when a pack's time starts.
 pub data Start {
@@ -31,11 +37,17 @@ pub Start is Json
 fn starts(sent: [Packed], runs: [Run]) -> List<Start> {
   claim result.size == sent.size
   claim every at, start in result {
-    start.lands_on == run_out(runs, sent[at].pack.packed_on)?.lands_on
+    start.lands_on
+      == if sent[at].is_taken_back {
+        none
+      } else {
+        run_out(runs, sent[at].pack.packed_on)?.lands_on
+      }
   }
 
   var found = List<Start>(), days_landing = Map<Date?, Int>()
-  for at, lands_on in mail.landings(runs, sent.map(packed => packed.pack.packed_on)) {
+  for at, landing in mail.landings(runs, sent.map(packed => packed.pack.packed_on)) {
+    lands_on = if sent[at].is_taken_back { none } else { landing }
     days_landing.get_or_insert(lands_on, 0) += sent[at].pack.study_days
     found.push(Start { lands_on, days_landing: days_landing[lands_on] })
   }
@@ -104,9 +116,9 @@ pub fn put_off(sent: [Packed], runs: [Run], calendar: Calendar) -> List<Pack> {
   claim result.size == sent.size
   claim every at, pack in result { is_put_off(pack, sent[at].pack) }
 
-  // Each pack has its own study days after it lands.
-  claim every pack in result {
-    if run_out(runs, pack.packed_on) is some(out) {
+  // Each pack that goes has its own study days after it lands.
+  claim every at, pack in result {
+    if not sent[at].is_taken_back and run_out(runs, pack.packed_on) is some(out) {
       pack.finish_by >= out.lands_on
         and calendar.days_between(out.lands_on, pack.finish_by) >= pack.study_days
     }

@@ -1,8 +1,8 @@
 // Plays a term at one station, with planes that don't come or aren't listed, breaks that are
-// entered late or by mistake, work that's lost, excused or asked for again, and a tutor who is slow
-// to report and makes mistakes. The child does a day's work on each study day that there is some,
-// sometimes gets ahead, and sends back whatever is finished on each plane. The test keeps its own
-// count of what's left to do, and never shows that to the service.
+// entered late or by mistake, packs that are taken back, work that's lost, excused or asked for
+// again, and a tutor who is slow to report and makes mistakes. The child does a day's work on each
+// study day that there is some, sometimes gets ahead, and sends back whatever is finished on each
+// plane. The test keeps its own count of what's left to do, and never shows that to the service.
 import time { Date }
 import ./choosing { Candidate }
 import ./days { march, off, planes, weekends }
@@ -53,8 +53,18 @@ type News =
   | mistake(Pick)
   | time_off(TimeOff)
   | mistaken_break(TimeOff)
+  | mistaken_pack
+  | takes_back(Pick)
 
-data Sheet { pack: Size, work: Work, left: Int, flown_on: Int? = none }
+// `unit` is none for a new copy, and `resent_in` is the pack that has this one's.
+data Sheet {
+  pack: Size,
+  unit: Int?,
+  work: Work,
+  left: Int,
+  flown_on: Int? = none,
+  resent_in: Size? = none,
+}
 
 type Term {
   today: Int = 0,
@@ -68,6 +78,7 @@ type Term {
   packs: List<Pack> = [],
   saved_news: List<List<Start>> = [],
   foreseen: List<Pack> = [],  // the same packs, if all the time off had been known
+  taken_back: List<Size> = [],
   sheets: List<Sheet> = [],
   has_dropped_work: Bool = false,
 }
@@ -96,6 +107,7 @@ fn Term.packed(self) -> List<Packed> {
     pack: @packs[at],
     work: @sheets.filter(sheet => sheet.pack == at).map(sheet => sheet.work),
     news: @saved_news[at],
+    is_taken_back: @taken_back.has(at),
   })
 }
 
@@ -113,7 +125,7 @@ fn Term.situation(self) -> Situation {
   (packed, calendar) = (@packed(), calendar_of(@breaks))
   var sent = List<SentPack>()
   for at, pack in deadlines.put_off(packed, planes(@timetable), calendar) {
-    sent.push(SentPack.of(pack, packed[at].work))
+    if not @taken_back.has(at) { sent.push(SentPack.of(pack, packed[at].work)) }
   }
 
   Situation {
@@ -132,28 +144,50 @@ fn Term.situation(self) -> Situation {
 
 fn Term.pack(edit self) {
   proposal = @situation().proposal() else return
-  var lengths = List<Size>()
+  var contents = List<(Int?, Size)>()
   for edit sheet in @sheets {
     if not sheet.work.history.needs_resending() { continue }
     sheet.work.history.is_replaced = true
-    lengths.push(sheet.work.days)
+    sheet.resent_in = @packs.size
+    contents.push((none, sheet.work.days))
   }
 
   for unit in proposal.units {
     @cleared.add(unit.id)
-    lengths.push(unit.days)
+    contents.push((unit.id, unit.days))
   }
 
-  for days in lengths {
+  for (unit, days) in contents {
     work = Work { days, history: History { kind: :work } }
-    @sheets.push(Sheet { pack: @packs.size, work, left: days })
+    @sheets.push(Sheet { pack: @packs.size, unit, work, left: days })
   }
 
-  if lengths.is_empty() { return }
-  same_work = Situation { ..@with_foresight().situation(), plan: [], resend_days: lengths.sum() }
+  if contents.is_empty() { return }
+  resend_days = contents.sum(((_, days)) => days)
+  same_work = Situation { ..@with_foresight().situation(), plan: [], resend_days }
   @foreseen.push(same_work.proposal()?.pack else panic("the same bag is open"))
   @saved_news.push(deadlines.news(@packed(), proposal.pack, planes(@timetable)))
   @packs.push(proposal.pack)
+}
+
+// The packs that are still in the office, by the timetable too, and that no later one has a copy
+// from.
+fn Term.packs_to_lift(self) -> List<Size> {
+  List.filled_by(@packs.size, at => Size(at)).filter(at => {
+    not @taken_back.has(at)
+      and (landing(@packs[at], @flights + @timetable) is not some(day) or day - 2 >= @today)
+      and not @sheets.any(sheet => sheet.pack == at and sheet.work.history.is_replaced)
+  })
+}
+
+fn Term.take_back(edit self, at: Size) {
+  for edit sheet in @sheets {
+    if sheet.resent_in == at { sheet.work.history.is_replaced = false }
+    if sheet.pack == at and sheet.unit is some(id) { _ = @cleared.swap_remove(id) }
+  }
+
+  @sheets.retain(sheet => sheet.pack != at)
+  @taken_back.push(at)
 }
 
 // Picks one of the sheets that the event can happen to.
@@ -213,6 +247,21 @@ fn Term.hear(edit self, news: News) {
       @enter_break(days)
       @pack()
       _ = @breaks.pop()
+    }
+    :mistaken_pack => {
+      at = @packs.size
+      @pack()
+      if @packs.size > at { @take_back(at) }
+    }
+
+    // A week's extra work is packed first, so that there's often a choice.
+    :takes_back(pick) => {
+      @pack()
+      @spare_days += 7
+      @pack()
+      @spare_days -= 7
+      waiting = @packs_to_lift()
+      if not waiting.is_empty() { @take_back(waiting[pick % waiting.size]) }
     }
   }
 
@@ -278,19 +327,20 @@ fn Term.expect_nothing_late(self) {
   for sheet in @sheets {
     history = sheet.work.history
     if history.state() is not :open { continue }
-    found =
-      deadlines.standing(packs[sheet.pack], history.mailed_on, packs, runs, calendar, march(@today))
+    pack = packs[sheet.pack - @taken_back.count(at => at < sheet.pack)]
+    found = deadlines.standing(pack, history.mailed_on, packs, runs, calendar, march(@today))
     expect found.progress is not :overdue | :missing
   }
 }
 
+// Returns what the service knew on each day.
 fn play(
   news: [(InTerm, News)],
   lag: Lag,
   unit_days: [UnitDays],
   spare_days: Spare,
   extra: [InTerm],
-) {
+) -> List<Situation> {
   timetable = Set.of(List.filled_by(10, week => plane_in(week)) + extra.map(day => Int(day))).keys()
   var term = Term {
     flights: timetable.filter(day => {
@@ -308,6 +358,7 @@ fn play(
     spare_days,
   }
 
+  var known = List<Situation>()
   for today in 1..=term_days {
     term.today = today
     for (day, heard) in news {
@@ -330,7 +381,8 @@ fn play(
     if not news.any(
       ((_, heard)) => heard is :canceled(_) | :unlisted(_) | :mistake(_) | :time_off(_)
     ) {
-      expect term.situation().sent.map(sent => sent.pack) == term.packs
+      kept = term.packed().filter(packed => not packed.is_taken_back)
+      expect term.situation().sent.map(sent => sent.pack) == kept.map(packed => packed.pack)
     }
 
     // Late breaks give just the time that they would have, and only a mistaken one leaves more.
@@ -340,8 +392,11 @@ fn play(
       expect given == foreseen or news.any(((_, heard)) => heard is :mistaken_break(_))
     }
 
+    known.push(term.situation())
     _ = term.study()
   }
+
+  known
 }
 
 test "a child who works on each study day is never late, and never idle without warning" (
@@ -353,19 +408,19 @@ test "a child who works on each study day is never late, and never idle without 
   extra: List<InTerm>,
 ) {
   pattern = [lengths.0, lengths.1, lengths.2]
-  play(news, lag, List.filled_by(units, at => pattern[at % 3]), spare_days, extra)
+  _ = play(news, lag, List.filled_by(units, at => pattern[at % 3]), spare_days, extra)
 }
 
 test "a piece that's lost on its way out is one day less to do" {
-  play([(3, :lost(0))], 0, [1, 1], 0, [])
+  _ = play([(3, :lost(0))], 0, [1, 1], 0, [])
 }
 
 test "a first plane is heard to be canceled only after two more packs have gone" {
-  play([(17, :canceled(0))], 0, List.filled(30, 7), 7, [])
+  _ = play([(17, :canceled(0))], 0, List.filled(30, 7), 7, [])
 }
 
 test "a pack is made while the work ahead of it is wrongly reported mailed" {
-  play([(11, :mistake(0))], 0, [7, 2, 6, 7, 2, 6, 7], 0, [])
+  _ = play([(11, :mistake(0))], 0, [7, 2, 6, 7, 2, 6, 7], 0, [])
 }
 
 test "the office hears on one day that a plane never came, and that an unlisted one did" {
@@ -375,7 +430,7 @@ test "the office hears on one day that a plane never came, and that an unlisted 
     (1, :lost(0)),
     (3, :packs_early),
   ]
-  play(news, 0, [1, 7, 5, 1, 7, 5], 0, [])
+  _ = play(news, 0, [1, 7, 5, 1, 7, 5], 0, [])
 }
 
 test "weekends and an illness are entered late, after the planes and the reports have changed twice" {
@@ -387,5 +442,26 @@ test "weekends and an illness are entered late, after the planes and the reports
     (each(26..40), :time_off(:days(12, 9))),
     (40, :time_off(:weekends)),
   ]
-  play(news, 3, List.filled(30, 4), 10, [])
+  _ = play(news, 3, List.filled(30, 4), 10, [])
+}
+
+test "a pack that's made and taken back makes no difference for the rest of the term" (
+  news: List<(InTerm, News)>,
+  mistakes: List<InTerm>,
+  lag: Lag,
+  unit_days: UnitDays,
+  spare_days: Spare,
+) {
+  units = List.filled(30, unit_days)
+  with_mistakes = news + mistakes.map(day => (day, News.mistaken_pack))
+  expect play(with_mistakes, lag, units, spare_days, []) == play(news, lag, units, spare_days, [])
+}
+
+test "either of two packs is taken back, and a plane and an illness are heard of late" {
+  news: List<(InTerm, News)> = [
+    (each(1, 8, 9, 12), :takes_back(each(0, 1))),
+    (20, :canceled(each(0, 1, 2))),
+    (each(10, 30), :time_off(:days(8, 5))),
+  ]
+  _ = play(news, 3, List.filled(30, 4), 7, [])
 }
