@@ -69,6 +69,7 @@ fn set_up_family(name: Str) -> Customer {
   // A sibling's bag needs packing, and in two days the mailed item is missing.
   sibling = Home { ..home, child: school.enrol("{name}-sibling", home.family, home.teacher_id) }
   set_plan(sibling, planned)
+  expect teacher.delete("/packs/{send_pack(sibling).int_at("id")}").status() == 204
   today = Date.parse(slip.text_at("packed_on")) else panic("that's a date")
   for day in [today, mail.days_after(today, 1)] {
     school.add_plane(home.family, day, days_out: 0, days_back: 0)
@@ -115,6 +116,7 @@ fn set_up_family(name: Str) -> Customer {
         "/* except /mailings /items/:id/mailing /items/:id/loss /families /families/:id/mail-days /children /children/:id/plan /children/:id/items /children/:id/study-days /packs/:id /units /breaks",
       ),
       (tutor, "POST PUT /units /breaks /children/:id/plan"),
+      (tutor, "DELETE /packs/:id"),
     ],
     never_changes: [
       ([teacher, tutor], "select account::text from account"),
@@ -124,6 +126,7 @@ fn set_up_family(name: Str) -> Customer {
       ([tutor], "select study_break::text from study_break"),
       ([tutor], "select plan::text from plan"),
       ([tutor], "select excusal::text from excusal"),
+      ([tutor], "select pack::text from pack"),
       (
         [tutor],
         "select id, excused_on::text, note, note_before_excusal, resubmission_note from item",

@@ -29,6 +29,11 @@ pub fn run_out(runs: [Run], day: Date) -> Run? {
   runs.filter(run => run.closes_on >= day).min_by(run => run.lands_on.day_number())
 }
 
+// Whether the bag that takes what was packed on `day` closed before `today`.
+pub fn has_bag_closed(runs: [Run], day: Date, today: Date) -> Bool {
+  runs.any(run => day <= run.closes_on < today)
+}
+
 // When the `run_out` for each of `days` lands. If those are in order, this takes one pass over the
 // runs, which matters for a child with years of packs.
 pub fn landings(runs: [Run], days: [Date]) -> List<Date?> {

@@ -1,4 +1,4 @@
-// Staff look at a child's next pack, and pack it.
+// Staff look at a child's next pack, pack it, and may take it back until its bag closes.
 import error
 import json { Json }
 import sql { Row }
@@ -9,10 +9,12 @@ import server/row
 import server/row_ids { Id }
 import server/verbs { Verbs }
 import ./access { Items, Packs, Staff, User }
+import ./calendar
 import ./choosing { Candidate }
 import ./deadlines
 import ./families { Child }
 import ./mail { Run }
+import ./mail_days
 import ./mailbag { Proposal }
 import ./records { Item, Outlook }
 import ./units { Kind, Unit }
@@ -21,6 +23,7 @@ pub fn add_routes(edit router: http.Router<Text>) {
   router.query("GET /children/:id/next-pack", show_next_pack)
   router.change("POST /children/:id/packs", send_pack)
   router.query("GET /packs/:id", show_pack)
+  router.change("DELETE /packs/:id", take_back)
 }
 
 // One thing to put in the bag. `note` is the teacher's, on a resubmission.
@@ -151,8 +154,37 @@ data Label is Row {
 
 data Heading is Row { id: Id<Packs>, child_id: Int, packed_on: Date }
 
+fn find_pack(user: User, edit tx: Tx, id: Int) -> Heading {
+  error.found(tx.find<Heading>(access.packs(user).where("taken_back_on is null"), id))
+}
+
 fn show_pack(user: User, edit tx: Tx, id: Int) -> Slip {
-  pack = error.found(tx.find<Heading>(access.packs(user), id))
+  pack = find_pack(user, edit tx, id)
   items = tx.all<Label>("select * from {records.items(user)} where pack_id = {id} order by id")
   Slip { id: pack.id, child_id: pack.child_id, packed_on: pack.packed_on, items }
+}
+
+// Whatever the pack's items replaced is due to go again once they're deleted.
+fn take_back(staff: Staff, edit tx: Tx, id: Int) {
+  (pack, today) = (find_pack(staff.user, edit tx, id), calendar.today())
+  child = families.find_child(staff.user, edit tx, pack.child_id)
+  runs = mail_days.runs_of(staff.user, edit tx, child.family_id)
+  if mail.has_bag_closed(runs, pack.packed_on, today) {
+    fail error.conflict("that pack's bag has closed", code: "bag_closed")
+  }
+
+  new_units = tx.all<Int>("""
+    select distinct piece.unit_id
+    from {access.items(staff.user)} join {access.pieces()} on piece.id = item.piece_id
+    where item.pack_id = {id} and item.replaces_id is null
+    """)
+
+  tx.execute("delete from {access.items(staff.user)} where pack_id = {id}")
+  tx.execute("""
+    delete from {access.editable_sent_units(staff)}
+    where child_id = {child.id} and unit_id = any({new_units})
+    """)
+  tx.must_change(
+    "update {access.editable_packs(staff)} set taken_back_on = {today} where id = {id}"
+  )
 }

@@ -17,6 +17,7 @@ with scenarios
 fn live_through_march(home: Home, units: [Int]) -> Reply {
   set_plan(home, units)
   _ = home.teacher.put("/children/{home.child}/excused-units/{units[2]}", `{"reason":"Done"}`)
+  expect home.teacher.delete("/packs/{send_pack(home).int_at("id")}").status() == 204
   slip = send_pack(home)
   sent = List.filled_by(6, at => slip.int_at("items.{at}.id"))
   school.cancel_planes(home.family, "2027-03-25", "2027-04-08")

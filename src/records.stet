@@ -79,7 +79,14 @@ fn refusal(item: Item) -> error.Error {
 }
 
 data RunRow is Row { family_id: Int, run: Run }
-data PackRow is Row { id: Int, child_id: Int, pack: Pack, news: json.AsText<List<Start>> }
+
+data PackRow is Row {
+  id: Int,
+  child_id: Int,
+  pack: Pack,
+  news: json.AsText<List<Start>>,
+  taken_back_on: Date?,
+}
 
 // The work of one pack that came back together, and is done with.
 data SettledRow is Row {
@@ -92,7 +99,8 @@ data SettledRow is Row {
 
 // What a child has been sent, and the mail days and study days that its deadlines depend on.
 // `unsettled` leaves out the items that are back and done with, which are nearly all of them.
-// `sent` has those too, by their pack.
+// `sent` has those too, by their pack. It also has the packs that were taken back, and `packs`
+// doesn't.
 pub type Timeline {
   pub child: Child,
   pub unsettled: List<Item>,
@@ -133,10 +141,19 @@ pub fn timelines(user: User, edit tx: Tx, children: [Child]) -> List<Timeline> {
     items_out = group(unsettled, child.id.value)
     work = work_by_pack(items_out, group(settled, child.id.value))
     rows = group(packs, child.id.value)
-    sent = rows.map(row => Packed { pack: row.pack, work: copy work[row.id], news: row.news.value })
+    sent = rows.map(row => {
+      is_taken_back = row.taken_back_on is not none
+      Packed {
+        pack: row.pack,
+        work: if is_taken_back { [] } else { copy work[row.id] },
+        news: row.news.value,
+        is_taken_back,
+      }
+    })
+
     var current = Map<Int, Pack>()
     for at, pack in deadlines.put_off(sent, family_runs, calendars[child.id.value]) {
-      current[rows[at].id] = pack
+      if not sent[at].is_taken_back { current[rows[at].id] = pack }
     }
 
     Timeline {
@@ -208,12 +225,16 @@ pub fn outlooks(user: User, edit tx: Tx, children: [Child]) -> List<Outlook> {
 fn Timeline.outlook(self, plan: Plan, cleared: Set<Int>, catalog: Map<Int, Candidate>) -> Outlook {
   resends = @unsettled.filter(item => item.history.needs_resending())
   packs = @packs.values()
+  var sent = List<SentPack>()
+  for packed in @sent {
+    if not packed.is_taken_back { sent.push(SentPack.of(packs[sent.size], packed.work)) }
+  }
 
   situation = Situation {
     today: @today,
     runs: @runs,
     calendar: @calendar,
-    sent: List.filled_by(packs.size, at => SentPack.of(packs[at], @sent[at].work)),
+    sent,
     resend_days: resends.sum(item => item.days),
     plan: plan.units.filter(id => not cleared.has(id)).map(id => catalog[id]),
     cleared,

@@ -1,0 +1,260 @@
+// Taking back a pack, by the routes alone.
+import sql
+import server/scenarios { Reply }
+import ./days { march, off }
+import ./school {
+  Home, add_home, cancel_planes, column, go_to_march, items_of, office, send_pack, set_plan,
+  set_unit, statuses, with_distinct_ids,
+}
+
+with scenarios
+
+// Returns the units A, B and C too. Each has a week's work, and the first `planned` are the plan.
+fn add_home_with_plan(planned: Size, spare_days: Int = 7) -> (Home, List<Int>) {
+  home = add_home("Kelly")
+  units = ["A", "B", "C"].map(name => set_unit(home.teacher, name, [7]))
+  set_plan(home, units[..planned], spare_days)
+  (home, units)
+}
+
+fn path_of(slip: Reply) -> Text { "/packs/{slip.int_at("id")}" }
+fn label(slip: Reply, at: Int) -> Int { slip.int_at("items.{at}.id") }
+fn codes(reply: Reply) -> List<Text> { column(reply, "items", "code") }
+fn next_pack(home: Home) -> Reply { office().get("/children/{home.child}/next-pack") }
+fn take_back(slip: Reply) { expect office().delete(path_of(slip)).status() == 204 }
+
+fn lose(home: Home, item: Int) {
+  expect home.tutor.post("/items/{item}/loss", "").status() == 204
+}
+
+fn all_that_is_shown(home: Home) -> List<Text> {
+  pages = ["items", "next-pack", "plan"].map(page => "children/{home.child}/{page}")
+  (pages + ["shortages", "packing-list", "late-items", "arrivals"]).map(
+    page => office().get("/{page}").body
+  )
+}
+
+fn expect_refused(home: Home, slip: Reply, code: Str) {
+  before = all_that_is_shown(home)
+  refusal = office().delete(path_of(slip))
+  expect refusal.status() == 409 and refusal.text_at("code") == code
+  expect all_that_is_shown(home) == before and office().get(path_of(slip)).body == slip.body
+}
+
+fn expect_mail_by(home: Home, days: [Int]) {
+  expect column(items_of(home), "items", "mail.mail_by") == days.map(day => "{march(day)}")
+}
+
+test "the child's teacher takes a pack back, and its units can be packed again or excused" {
+  with_distinct_ids(() => {
+    (home, units) = add_home_with_plan(3)
+    slip = send_pack(home)
+    expect codes(slip) == ["A-1", "B-1"]
+    callers = [home.tutor, school.add_teacher("Other").client, home.teacher, home.teacher]
+    expect callers.map(caller => caller.delete(path_of(slip)).status()) == [403, 404, 204, 404]
+    expect office().get(path_of(slip)).status() == 404
+    expect home.tutor.post("/items/{label(slip, 0)}/loss", "").status() == 404
+    expect items_of(home).int_at("tally.sent") == 0
+    expect column(office().get("/packing-list"), "items", "child.id") == ["{home.child}"]
+    expect codes(next_pack(home)) == ["A-1", "B-1"]
+    expect next_pack(home).text_at("finish_by") == "2027-03-18"
+
+    set_plan(home, [units[2], units[0], units[1]])
+    excusal = "/children/{home.child}/excused-units/{units[0]}"
+    expect home.teacher.put(excusal, `{"reason":"Knows it"}`).status() == 204
+    go_to_march(2)
+    again = send_pack(home)
+    expect codes(again) == ["C-1", "B-1"] and label(again, 0) > label(slip, 1)
+    expect_mail_by(home, [18, 18])
+
+    go_to_march(15)
+    logged = school.log_bag(home, "[\{\"label\":{label(slip, 1)}}]")
+    expect logged.text_at("arrivals.0.outcome") == "not_awaited"
+    expect statuses(home) == ["with_child", "with_child"]
+  })
+}
+
+test "a pack can be taken back until its bag closes, by the mail days as they now stand" {
+  day = each(9, 10)
+  with_distinct_ids(() => {
+    (home, _) = add_home_with_plan(1)
+    _ = add_home("Tran")  // Their planes make no difference.
+    slip = send_pack(home)
+    go_to_march(3)
+    expect_refused(home, slip, "bag_closed")
+    expect statuses(home) == ["outbound"]
+
+    cancel_planes(home.family, "2027-03-04", "2027-03-04")
+    go_to_march(day)
+    if day == 10 {
+      expect_refused(home, slip, "bag_closed")
+      cancel_planes(home.family, "2027-03-05", "2027-12-31")
+    }
+
+    take_back(slip)
+  })
+}
+
+// In Darwin, 14:30 UTC is midnight.
+test "a pack that's made as its bag closes has until the end of the school's day" {
+  with_distinct_ids(() => {
+    (home, _) = add_home_with_plan(1)
+    go_to_march(2)
+    scenarios.move_clock(11h + 59m)
+    take_back(send_pack(home))
+    slip = send_pack(home)
+    scenarios.move_clock(2m)
+    expect_refused(home, slip, "bag_closed")
+  })
+}
+
+test "a resubmission and lost work that are taken back go again, once" {
+  with_distinct_ids(() => {
+    (home, _) = add_home_with_plan(2)
+    first = send_pack(home)
+    (returned, lost) = (label(first, 0), label(first, 1))
+    go_to_march(15)
+    school.log_labels(home, [returned])
+    _ = home.teacher.post("/items/{returned}/resubmission", `{"note":"Show your working"}`)
+    lose(home, lost)
+    copies = send_pack(home)
+    expect codes(copies) == ["A-1", "B-1"]
+
+    go_to_march(16)
+    take_back(copies)
+    listed = items_of(home)
+    expect listed.json_at("tally") == `{"sent":2,"open":0,"returned":1,"excused":0,"lost":1}`
+    expect column(listed, "items", "needs_resending") == ["true", "true"]
+
+    again = send_pack(home)
+    expect column(again, "items", "replaces_id") == ["{returned}", "{lost}"]
+    expect again.text_at("items.0.note") == "Show your working"
+    refusal = send_pack(home)
+    expect refusal.status() == 409 and refusal.text_at("code") == "nothing_to_pack"
+  })
+}
+
+test "a later pack keeps its contents and its time, and a late break still puts it off" {
+  with_distinct_ids(() => {
+    (home, units) = add_home_with_plan(1)
+    first = send_pack(home)
+    go_to_march(2)
+    set_plan(home, units[..2])
+    second = send_pack(home)
+    take_back(first)
+    expect codes(items_of(home)) == ["B-1"] and office().get(path_of(second)).body == second.body
+    expect_mail_by(home, [18])
+
+    expect codes(send_pack(home)) == ["A-1"]
+    expect_mail_by(home, [18, 18])
+    go_to_march(16)
+    _ = school.enter_break(home.teacher, :child(home.child), off(8, 12))
+    expect_mail_by(home, [25, 25])
+  })
+}
+
+test "a child is short of work once the bag closes without the pack that was taken back" {
+  with_distinct_ids(() => {
+    (home, _) = add_home_with_plan(2, spare_days: 0)
+    _ = send_pack(home)
+    go_to_march(8)
+    second = send_pack(home)
+    go_to_march(9)
+    take_back(second)
+    expect home.teacher.get("/shortages").int_at("items.size") == 0
+    go_to_march(10)
+    expect home.teacher.get("/shortages").json_at("items.0.shortage")
+      == `{"runs_out_on":"2027-03-11","next_delivery_on":"2027-03-18","cause":"waiting_for_mail"}`
+  })
+}
+
+test "the pack of a child who has left is taken back, and is never late" {
+  with_distinct_ids(() => {
+    (home, _) = add_home_with_plan(1)
+    slip = send_pack(home)
+    go_to_march(2)
+    school.withdraw(home)
+    take_back(slip)
+    go_to_march(16)
+    expect office().get("/late-items").int_at("items.size") == 0
+  })
+}
+
+test "reports of a pack's items go with it, and a sibling's pack stays" {
+  with_distinct_ids(() => {
+    (home, units) = add_home_with_plan(3, spare_days: 14)
+    sibling = Home { ..home, child: school.enrol("Sibling", home.family, home.teacher_id) }
+    set_plan(sibling, units)
+    _ = send_pack(sibling)
+    before = [home, sibling].map(child => all_that_is_shown(child))
+
+    slip = send_pack(home)
+    expect school.report_mailed(home, [label(slip, 0)]).status() == 204
+    lose(home, label(slip, 1))
+    expect home.teacher.post("/items/{label(slip, 2)}/excusal", `{"reason":"Ill"}`).status() == 204
+    take_back(slip)
+    expect [home, sibling].map(child => all_that_is_shown(child)) == before
+  })
+}
+
+test "lost work that has turned up doesn't go again when its copy is taken back" {
+  with_distinct_ids(() => {
+    (home, _) = add_home_with_plan(1)
+    item = label(send_pack(home), 0)
+    go_to_march(15)
+    lose(home, item)
+    slip = send_pack(home)
+    school.log_labels(home, [item])
+    take_back(slip)
+    expect statuses(home) == ["returned"] and codes(next_pack(home)).is_empty()
+  })
+}
+
+test "a retry doesn't bring back a pack, or its slip" {
+  with_distinct_ids(() => {
+    (home, _) = add_home_with_plan(1)
+    (packer, path) = (office().with_header("idempotency-key", "in"), "/children/{home.child}/packs")
+    (lifter, slip) = (office().with_header("idempotency-key", "out"), packer.post(path, ""))
+    _ = simulate(only: [:lost_reply], () => lifter.delete(path_of(slip)))
+    expect lifter.delete(path_of(slip)).status() == 204
+    expect packer.post(path, "").status() == 409 and statuses(home).is_empty()
+  })
+}
+
+const migrations_before_taking_back = 25
+
+// Units 1 to 3 are in a pack each, all for the plane on the 4th. The first is from before packs had
+// news.
+const old_packs: Sql = """
+  insert into account (name, role) values ('Ms Reid', 'teacher');
+  insert into family (name, station) values ('Kelly', 'Mulga Downs');
+  insert into child (family_id, teacher_id, name, is_enrolled) values (1, 2, 'Mia', true);
+  insert into mail_run
+    select 1, date '2027-03-02' + 7 * n, date '2027-03-04' + 7 * n, date '2027-03-08' + 7 * n
+    from generate_series(0, 12) n;
+  insert into unit (title) values ('A'), ('B'), ('C');
+  insert into piece (unit_id, code, title, kind, days)
+    select n, 'U' || n, 'Sheet', 'work', 7 from generate_series(1, 3) n;
+  insert into plan values (1, array[1, 2, 3], 14);
+  insert into pack (child_id, packed_on, study_days, finish_by, news) values
+    (1, '2027-02-25', 7, '2027-03-11', '[]'),
+    (1, '2027-02-26', 7, '2027-03-18',
+      '[\{"lands_on":"2027-03-04","days_landing":7,"closed":[]},
+        \{"lands_on":"2027-03-04","days_landing":14,"closed":[]}]'),
+    (1, '2027-02-27', 7, '2027-03-25', '[\{"lands_on":"2027-03-04","days_landing":21,"closed":[]}]');
+  with sent as (insert into sent_unit values (1, 1), (1, 2), (1, 3))
+  insert into item (child_id, pack_id, piece_id) values (1, 1, 1), (1, 2, 2), (1, 3, 3)
+  """
+
+test "a pack from an older build is taken back" {
+  id = each(1..=3)
+  school.with_old_rows(migrations_before_taking_back, [old_packs], () => {
+    teacher = school.sign_in("Ms Reid", 2)
+    home = Home { family: 1, child: 1, teacher_id: 2, teacher, tutor: teacher }
+    expect teacher.delete("/packs/{id}").status() == 204
+    expect_mail_by(home, [18, if id == 3 { 18 } else { 25 }])
+    expect codes(send_pack(home)) == ["U{id}"]
+    _ = school.enter_break(teacher, :child(1), off(8, 12))
+    expect_mail_by(home, [32, 32, 32])
+  })
+}
