@@ -69,7 +69,6 @@ fn set_up_family(name: Str) -> Customer {
   // A sibling's bag needs packing, and in two days the mailed item is missing.
   sibling = Home { ..home, child: school.enrol("{name}-sibling", home.family, home.teacher_id) }
   set_plan(sibling, planned)
-  expect teacher.delete("/packs/{send_pack(sibling).int_at("id")}").status() == 204
   today = Date.parse(slip.text_at("packed_on")) else panic("that's a date")
   for day in [today, mail.days_after(today, 1)] {
     school.add_plane(home.family, day, days_out: 0, days_back: 0)
@@ -99,6 +98,8 @@ fn set_up_family(name: Str) -> Customer {
     .put("name", "{name}-cousin")
     .put("teacher_id", home.teacher_id)
     .put("is_enrolled", true)
+
+  expect teacher.delete("/packs/{send_pack(sibling).int_at("id")}").status() == 204
 
   Customer {
     people: [teacher, tutor],

@@ -178,6 +178,8 @@ fn take_back(staff: Staff, edit tx: Tx, id: Int) {
     from {access.items(staff.user)} join {access.pieces()} on piece.id = item.piece_id
     where item.pack_id = {id} and item.replaces_id is null
     """)
+  check_items_can_be_unsent(staff.user, edit tx, id)
+  check_units_can_be_unsent(staff.user, edit tx, child, new_units)
 
   tx.execute("delete from {access.items(staff.user)} where pack_id = {id}")
   tx.execute("""
@@ -187,4 +189,37 @@ fn take_back(staff: Staff, edit tx: Tx, id: Int) {
   tx.must_change(
     "update {access.editable_packs(staff)} set taken_back_on = {today} where id = {id}"
   )
+}
+
+// An item that has arrived would lose its credit, and one with a new copy would go a second time.
+fn check_items_can_be_unsent(user: User, edit tx: Tx, pack_id: Int) {
+  for item in tx.all<Item>(
+    "select * from {records.items(user)} where pack_id = {pack_id} order by id"
+  ) {
+    id = item.id.value
+    if item.history.state() is :returned {
+      fail error.conflict("item {id} has been logged as arrived", code: "already_returned")
+    }
+
+    if item.history.is_replaced {
+      fail error.conflict("a later pack has a new copy of item {id}", code: "already_resent")
+    }
+  }
+}
+
+fn check_units_can_be_unsent(user: User, edit tx: Tx, child: Child, unit_ids: [Int]) {
+  stranded = tx.one<Int>("""
+    select prerequisite.unit_id
+    from {access.prerequisites()}
+      join {access.sent_units(user)} on sent_unit.unit_id = prerequisite.unit_id
+    where sent_unit.child_id = {child.id}
+      and prerequisite.needs_id = any({unit_ids}) and prerequisite.unit_id <> all({unit_ids})
+    order by 1 limit 1
+    """)
+  if stranded is some(id) {
+    fail error.conflict(
+      "unit {id} is in a later pack, and needs one in this",
+      code: "needed_by_later_pack",
+    )
+  }
 }

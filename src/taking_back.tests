@@ -1,5 +1,6 @@
 // Taking back a pack, by the routes alone.
 import sql
+import tasks
 import server/scenarios { Reply }
 import ./days { march, off }
 import ./school {
@@ -218,6 +219,103 @@ test "a retry doesn't bring back a pack, or its slip" {
     _ = simulate(only: [:lost_reply], () => lifter.delete(path_of(slip)))
     expect lifter.delete(path_of(slip)).status() == 204
     expect packer.post(path, "").status() == 409 and statuses(home).is_empty()
+  })
+}
+
+test "a prerequisite is taken back only with the unit that needs it, or after that" {
+  with_distinct_ids(() => {
+    (home, units) = add_home_with_plan(1)
+    first = send_pack(home)
+    plan = [units[0], set_unit(home.teacher, "D", [7], needs: units[..1])]
+    set_plan(home, plan)
+    second = send_pack(home)
+    expect_refused(home, first, "needed_by_later_pack")
+
+    // A sibling's units make no difference.
+    sibling = Home { ..home, child: school.enrol("Sibling", home.family, home.teacher_id) }
+    set_plan(sibling, plan)
+    expect codes(send_pack(sibling)) == ["A-1", "D-1"]
+    take_back(second)
+    take_back(first)
+
+    both = send_pack(home)
+    expect codes(both) == ["A-1", "D-1"]
+    take_back(both)
+  })
+}
+
+test "a unit's excusal can be withdrawn once the unit that needed it is taken back" {
+  with_distinct_ids(() => {
+    (home, units) = add_home_with_plan(0)
+    excusal = "/children/{home.child}/excused-units/{units[0]}"
+    _ = home.teacher.put(excusal, `{"reason":"Knows it"}`)
+    set_plan(home, [set_unit(home.teacher, "D", [7], needs: units[..1])])
+    slip = send_pack(home)
+    expect home.teacher.delete(excusal).status() == 409
+    take_back(slip)
+    expect home.teacher.delete(excusal).status() == 204
+  })
+}
+
+test "a pack stays while a later one has a new copy of its item" {
+  with_distinct_ids(() => {
+    (home, _) = add_home_with_plan(1)
+    first = send_pack(home)
+    lose(home, label(first, 0))
+    second = send_pack(home)
+    expect_refused(home, first, "already_resent")
+    take_back(second)
+    take_back(first)
+    expect codes(send_pack(home)) == ["A-1"] and statuses(home) == ["outbound"]
+  })
+}
+
+test "a pack stays while one of its items is logged as arrived, even with no plane" {
+  with_distinct_ids(() => {
+    (home, _) = add_home_with_plan(2)
+    slip = send_pack(home)
+    arrival = school.log_bag(home, "[\{\"label\":{label(slip, 1)}}]").int_at("arrivals.0.id")
+    expect_refused(home, slip, "already_returned")
+    go_to_march(15)
+    expect_refused(home, slip, "bag_closed")
+    cancel_planes(home.family, "2027-03-01", "2027-12-31")
+    expect_refused(home, slip, "already_returned")
+    expect office().delete("/arrivals/{arrival}").status() == 204
+    take_back(slip)
+  })
+}
+
+test "when a pack is taken back twice as the next is made, each unit goes once and in order" {
+  with_distinct_ids(() => {
+    (home, units) = add_home_with_plan(1)
+    path = path_of(send_pack(home))
+    set_plan(home, [units[0], set_unit(home.teacher, "D", [7], needs: units[..1])])
+    (first, second, packed) = simulate(only: [], () => {
+      tasks.all(
+        () => office().delete(path).status(),
+        () => home.teacher.delete(path).status(),
+        () => codes(send_pack(home)),
+      )
+    })
+
+    expect [first, second].sorted() == if packed == ["D-1"] { [409, 409] } else { [204, 404] }
+    expect codes(items_of(home)) == ["A-1", "D-1"]
+  })
+}
+
+test "when a piece is logged as its pack is taken back, it's credited only if the pack stays" {
+  with_distinct_ids(() => {
+    (home, _) = add_home_with_plan(1)
+    slip = send_pack(home)
+    (status, outcome) = simulate(only: [], () => {
+      tasks.all(
+        () => office().delete(path_of(slip)).status(),
+        () => school.log_bag(home, "[\{\"label\":{label(slip, 0)}}]").text_at("arrivals.0.outcome"),
+      )
+    })
+
+    expect (status, outcome, items_of(home).int_at("tally.returned")) is (409, "matched", 1)
+      | (204, "not_awaited", 0)
   })
 }
 
