@@ -18,13 +18,15 @@ with scenarios
 // ## The model
 
 // `promised` is the day to finish it that it was packed with, and `finish_by` is that day now.
-// `timetable` and `items` are all that was known when it was packed.
+// `timetable`, `items` and `taken_back` are all that was known when it was packed.
 data Pack {
+  id: Int,
   child: Int,
   packed_on: Int,
   days: Int,
   timetable: List<Int>,
   items: List<Item>,
+  taken_back: List<Int>,
   promised: Int = 0,
   finish_by: Int = 0,
 }
@@ -34,6 +36,7 @@ data Item {
   child: Int,
   pack: Size,
   code: Text,
+  replaces: Int?,
   mailed_on: Int? = none,
   arrival: Int? = none,
   arrived_on: Int? = none,
@@ -52,6 +55,7 @@ type Model {
   today: Int = 1,
   timetable: List<Int>,
   packs: List<Pack> = [],
+  taken_back: List<Int> = [],  // those packs' ids
   items: List<Item> = [],
   breaks: List<TimeOff> = [],
 }
@@ -109,8 +113,11 @@ fn Model.day_after(self, child: Int, start: Int, count: Int) -> Int {
 
 fn Model.finish_day(self, pack: Pack, packs: [Pack]) -> Int {
   landing = pack.landing(@timetable)
-  together =
-    packs.filter(other => other.child == pack.child and other.landing(@timetable) == landing)
+  together = packs.filter(
+    other => other.child == pack.child
+      and other.landing(@timetable) == landing
+      and not @taken_back.has(other.id)
+  )
   all_done = @day_after(pack.child, landing, together.sum(other => other.days))
   max(pack.finish_by, max(all_done, landing + 1))
 }
@@ -143,7 +150,13 @@ fn Model.put_off(edit self) {
 fn Model.review_packs(edit self) {
   var again = Model { ..self, packs: [] }
   for at, pack in @packs {
-    again = Model { ..again, timetable: pack.timetable, items: pack.items }
+    again = Model {
+      ..again,
+      timetable: pack.timetable,
+      items: pack.items,
+      taken_back: pack.taken_back,
+    }
+
     again.packs.push(pack)
     again.put_off()
     again.packs[at].promised = again.packs[at].finish_by
@@ -256,7 +269,7 @@ fn Model.situation(self, child: Int) -> Situation {
   items = @items.filter(item => item.child == child)
   var sent = List<SentPack>()
   for at, pack in @packs {
-    if pack.child != child { continue }
+    if pack.child != child or @taken_back.has(pack.id) { continue }
     current = deadlines.Pack {
       packed_on: march(pack.packed_on),
       study_days: pack.days,
@@ -303,11 +316,13 @@ fn Model.pack(edit self, home: Home) {
   for at, item in resends { expect slip.int_at("items.{at}.replaces_id") == item.id }
 
   var pack = Pack {
+    id: slip.int_at("id"),
     child: home.child,
     packed_on: @today,
     days: codes.sum(code => days_for(code)),
     timetable: @timetable,
     items: @items,
+    taken_back: @taken_back,
   }
 
   pack.promised = @day_for(pack, @packs)
@@ -324,10 +339,58 @@ fn Model.pack(edit self, home: Home) {
       child: home.child,
       pack: @packs.size,
       code,
+      replaces: resends.get(at)?.id,
     })
   }
 
   @packs.push(pack)
+}
+
+// Why a pack has to stay, if it does.
+fn Model.refusals(self, at: Size) -> List<Text> {
+  pack = @packs[at]
+  if pack.landing(@timetable) - 2 < @today { return ["bag_closed"] }
+  own = @items.filter(item => item.pack == at)
+  others = @items.filter(item => item.child == pack.child and item.pack != at)
+  var found = List<Text>()
+  if own.any(item => item.arrival is not none) { found.push("already_returned") }
+  if own.any(item => item.is_replaced) { found.push("already_resent") }
+  for unit in 0..unit_count by 2 {
+    if own.any(item => item.code == "U{unit}-1" and item.replaces is none)
+        and others.any(item => item.code == "U{unit + 1}-1") {
+      found.push("needed_by_later_pack")
+    }
+  }
+
+  found
+}
+
+fn Model.take_back(edit self, at: Size) {
+  (id, refusals) = (@packs[at].id, @refusals(at))
+  reply = office().delete("/packs/{id}")
+  if @taken_back.has(id) {
+    expect reply.status() == 404
+  } else if not refusals.is_empty() {
+    expect reply.status() == 409 and refusals.has(reply.text_at("code"))
+  } else {
+    expect reply.status() == 204
+    replaced = @items.filter(item => item.pack == at).filter_map(item => item.replaces)
+    for edit item in @items {
+      if replaced.has(item.id) { item.is_replaced = false }
+    }
+
+    @items.retain(item => item.pack != at)
+    @taken_back.push(id)
+  }
+}
+
+fn Model.pack_by_mistake(edit self, home: Home) {
+  paths = ["items", "next-pack", "plan"].map(page => "/children/{home.child}/{page}")
+    + ["/shortages", "/packing-list", "/late-items"]
+  (before, at) = (paths.map(path => home.teacher.get(path).body), @packs.size)
+  @pack(home)
+  if @packs.size > at { @take_back(at) }
+  expect paths.map(path => home.teacher.get(path).body) == before
 }
 
 fn Model.report(edit self, home: Home, report: Report, at: Size) {
@@ -438,6 +501,7 @@ fn Model.expect_lists(self, children: [Home]) {
 
 type Week = Int where 0 <= it <= 8
 type Pick = Int where 0 <= it <= 59
+type Few = Int where 0 <= it <= 3
 type DaysAgo = Int where 0 <= it <= 14
 
 type Day = Int where 1 <= it <= 60
@@ -452,10 +516,12 @@ type Step =
   | cancel_plane(Week)
   | add_plane(Week, is_early: Bool)
   | pack_early
+  | pack_by_mistake
+  | take_back_pack(from_last: Few, packs_first: Few)
   | add_break(Whose, Day, Length, is_weekends: Bool)
   | remove_break(Pick)
 
-fn Model.take_step(edit self, step: Step, children: [Home], neighbor: Home) {
+fn Model.take_step(edit self, step: Step, children: [Home], neighbor: Home, course: [Int]) {
   home = children[0]
   match step {
     :report(report, pick) | :refused_report(report, pick) => {
@@ -482,6 +548,16 @@ fn Model.take_step(edit self, step: Step, children: [Home], neighbor: Home) {
       @timetable.push_unique(day)
     }
     :pack_early => @pack(home)
+    :pack_by_mistake => @pack_by_mistake(home)
+    :take_back_pack(from_last, packs_first) => {
+      for weeks in 0..packs_first {
+        school.set_plan(home, course, spare_days + 7 * weeks)
+        @pack(home)
+      }
+
+      school.set_plan(home, course, spare_days)
+      if from_last < @packs.size { @take_back(@packs.size - 1 - from_last) }
+    }
     :add_break(whose, first, length, is_weekends) => {
       ids = children.map(child => child.child)
       (scope, covered): (Scope, List<Int>) = match whose {
@@ -510,8 +586,8 @@ fn Model.take_step(edit self, step: Step, children: [Home], neighbor: Home) {
   }
 }
 
-// Each odd unit needs the one before it, and the plan lists it first.
-fn set_course(children: [Home]) {
+// Each odd unit needs the one before it, and the plan lists it first. Returns the plan.
+fn set_course(children: [Home]) -> List<Int> {
   var units = List<Int>()
   for at in 0..unit_count {
     needs = if at % 2 == 1 { units.last_items(1) } else { [] }
@@ -520,6 +596,7 @@ fn set_course(children: [Home]) {
   }
 
   for home in children { school.set_plan(home, units, spare_days) }
+  units
 }
 
 test "a family's deadlines and states follow a plain model for eight weeks" (steps: [Step; 56]) {
@@ -527,7 +604,7 @@ test "a family's deadlines and states follow a plain model for eight weeks" (ste
   school.with_distinct_ids(() => {
     (home, neighbor) = (school.add_home("Kelly"), school.add_home("Tran"))
     children = [home, Home { ..home, child: school.enrol("Sibling", home.family, home.teacher_id) }]
-    set_course(children)
+    course = set_course(children)
 
     // The neighbor's planes and packs must make no difference.
     school.cancel_planes(neighbor.family, "2027-03-11", "2027-03-25")
@@ -538,7 +615,7 @@ test "a family's deadlines and states follow a plain model for eight weeks" (ste
     for at, step in steps {
       model.today = at + 1
       school.go_to_march(model.today)
-      model.take_step(step, children, neighbor)
+      model.take_step(step, children, neighbor, course)
       model.review_packs()
       for child in children {
         if model.timetable.has(model.today + 2) { model.pack(child) }
