@@ -28,6 +28,13 @@ with serving():
     child = add_child(family, units[::-1], 366)
     assert len(call(teacher, "GET", f"/children/{child}/next-pack")["items"]) == 1980
 
+    before = call(teacher, "GET", f"/children/{child}/next-pack")
+    with ThreadPoolExecutor() as pool:
+        path = f"/packs/{call(OFFICE, 'POST', f'/children/{child}/packs')['id']}"
+        statuses = list(pool.map(lambda port: send(teacher, "DELETE", path, port=port)[0], PORTS))
+    assert sorted(statuses) == [204, 404], statuses
+    assert call(teacher, "GET", f"/children/{child}/next-pack") == before
+
     with ThreadPoolExecutor() as pool:
         path = f"/children/{child}/packs"
         replies = list(pool.map(lambda port: send(OFFICE, "POST", path, port=port), PORTS))

@@ -1,7 +1,8 @@
 #!/usr/bin/env python3
 """A list reads a hundred children at a time. These hundred are at every limit at once: the longest
 timetable, the most spare days, and the longest plan, backwards, of the shortest units with the most
-pieces and prerequisites. Then the school, each family and each child get the longest break."""
+pieces and prerequisites. One child's pack is made and taken back. Then the school, each family and
+each child get the longest break."""
 from school import add_break, add_family, add_teacher, call, serving
 
 with serving():
@@ -18,6 +19,9 @@ with serving():
         pupil = add_child(family, course[::-1], 366)
         homes.append((family, pupil))
     assert len(call(teacher, "GET", f"/children/{pupil}/next-pack")["items"]) == 367 * 50
+    slip = call(teacher, "POST", f"/children/{pupil}/packs")
+    call(teacher, "DELETE", f"/packs/{slip['id']}")
+    assert call(teacher, "GET", f"/children/{pupil}/items")["items"] == []
     assert len(call(teacher, "GET", "/shortages")["items"]) == 100
     assert len(call(teacher, "GET", "/packing-list")["items"]) == 100
 
