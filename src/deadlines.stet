@@ -265,6 +265,12 @@ pub fn standing(
     }
   }
 
+  // Taking a pack back can't hide late work. The table of runs checks the order of their days.
+  claim if result.progress is :overdue | :missing
+      and runs.all(run => run.closes_on <= run.lands_on <= run.returns_on) {
+    mail.has_bag_closed(runs, pack.packed_on, today)
+  }
+
   // Late work does show, from the day after the one that's given for it.
   claim (result.progress is :overdue | :missing)
     == (result.due_back_on is some(due) and due < today)

@@ -31,7 +31,26 @@ pub fn run_out(runs: [Run], day: Date) -> Run? {
 
 // Whether the bag that takes what was packed on `day` closed before `today`.
 pub fn has_bag_closed(runs: [Run], day: Date, today: Date) -> Bool {
+  // It's open for as long as there's no plane, and never once the pack's own bag has closed.
+  claim match run_out(runs, day) {
+    none => not result
+    some(out) => result or today <= out.closes_on
+  }
+
+  // No bag overtakes another, and so it's open up to and including the day that its own closes.
+  claim if is_in_order(runs) and run_out(runs, day) is some(out) {
+    result == (out.closes_on < today)
+  }
+
   runs.any(run => day <= run.closes_on < today)
+}
+
+spec fn is_in_order(runs: [Run]) -> Bool {
+  every first in runs {
+    every second in runs {
+      if first.lands_on <= second.lands_on { first.closes_on <= second.closes_on }
+    }
+  }
 }
 
 // When the `run_out` for each of `days` lands. If those are in order, this takes one pass over the
