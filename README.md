@@ -3,7 +3,7 @@
 A distance school's HTTP service, on Postgres. It matches returned work to the packs sent out, uses each family's mail days to tell late work from work that's still traveling, builds each child's next pack, and shows teachers who will run out of work. NOTES.md has the open questions and the finer rules.
 
 ## Running it
-`stet build` writes tmp/main, and `stet release` writes a build to ship to out/. It needs a database on Postgres 14 or later, and makes its own tables. Several copies can share one.
+`stet build` writes tmp/main, and `stet release` writes a build to ship to out/. It needs a database on Postgres 14 or later, and makes its own tables. Several copies can share one. A build without `DELETE /packs/:id` can't read the records of a child whose pack has been taken back, so stop any such copy before using that route.
 
     export DATABASE_URL=postgres://localhost/school ADMIN_TOKEN=$(openssl rand -hex 16)
     tmp/main &
@@ -37,6 +37,15 @@ A **unit** has **pieces**, which are work or equipment. An **item** is one copy 
 A **break** is a span of days off, or some weekdays within one, for the school, a family or a child. A child's **study days** are those that no break of theirs covers. A piece's `days`, a plan's `spare_days`, and a pack's `study_days` and `days_short` count study days. A break that's entered afterward puts off the packs that it would have, and the mail ignores breaks.
 
 **The next pack** has the resubmissions and lost work, and then the first units in the child's plan whose prerequisites are cleared. It's filled until the child has work for each study day before the plane after this one, and for the plan's `spare_days` beyond that.
+
+**A pack can be taken back** up to and including the day that its bag closes, and then counts as never sent. Its units are unsent again, and its resubmissions and lost work are due to go again. A refusal is a 409 with one of these codes:
+
+| Code | Meaning |
+|-|-|
+| `bag_closed` | Its bag has closed, by the mail days as they now stand |
+| `needed_by_later_pack` | A later pack has a unit that needs one of its units. Take that pack back first |
+| `already_resent` | A later pack has a new copy of one of its items. Take that pack back first |
+| `already_returned` | One of its items is logged as arrived. If that's a mistake, strike it out first |
 
 **An item** is `open`, `returned`, `excused` or `lost`. A pack should be mailed on the first plane after the child has had time for all of it, and an open item's `mail.progress` is one of these:
 
@@ -74,6 +83,7 @@ Send a token as `Authorization: Bearer`. A tutor reaches their own family's chil
 | `GET /children/:id/next-pack` | staff | Shows what would be packed, and what's held back |
 | `POST /children/:id/packs` | staff | Packs it, and returns the slip |
 | `GET /packs/:id` | all | |
+| `DELETE /packs/:id` | staff | Takes it back |
 | `GET /children/:id/items` | all | `state?` |
 | `POST /mailings` | all | `items`, `mailed_on?` (today) |
 | `DELETE /items/:id/mailing` | all | |
@@ -97,6 +107,7 @@ These hold of the functions that decide, for any input on which they return. Rea
 - **Study days.** A calendar's days off are exactly those that its breaks cover, and its counts leave out just those days. Which days one break covers, and which breaks are a child's, is only tested.
 - **Late work (1).** Work is overdue or missing only if one plane could have delivered it, a later one could have picked it up, and that plane's bag was due at the school before today. For overdue work, the child had also had the pack's study days by then. Work that's reported mailed is never overdue. It's due back with the first such later plane that lands on or after the reported day, and is missing from the day after that bag is due. No change of mail days, breaks or reports brings the day to finish a pack ahead of the one that it was packed with. That a deadline also allows for the child's other packs and for breaks that are entered late, is never brought forward by a new break, and is no later than it should be, is only tested (9, 10).
 - **The next pack (2, 5).** A pack is proposed whenever a bag is open. Each of its units is in the plan, is there once, hasn't been sent or excused, and has every prerequisite sent, excused or ahead of it in the pack. It's reported short only if no other unit is ready. Its lines have each item that's due to go again, and every line that isn't a new copy is a piece of one of those units. How many days to fill is only tested.
+- **Closed bags (12).** A pack's bag is found to be closed on every day after its closing day, and never if the pack has no plane. If no bag overtakes another, it's found to be open until then. The bag of work that's overdue or missing is always found to be closed. What taking a pack back does, and its other refusals, are only tested (11).
 - **Items (3, 5).** The tally counts each item once, under its own state. An item is closed only by a report that says so, or by undoing the arrival, mailing or excusal of one that had been lost or excused. One that's back can't be credited again. If an arrival, a first mailing or a first request for another copy is undone before anything else happens to the item, it has the dates that it had, and is due to go again exactly if it was before. Undoing several in turn, and keeping the notes, is only tested. Only lost work and what a teacher asks for is due to go again, and never once it has been replaced.
 - **Excusals (8).** An item's excusal can be taken back exactly while the item is excused. The item then has the dates and the request for another copy that it had, and is due to go again exactly if it was before. That holds even if it was logged by mistake in between, and struck out. Getting its note back, excusals from an older build, and the effect on deadlines, warnings and packs are only tested.
 - **Matching (4).** A piece is matched only to an item with its label, or with its code that could have landed, and never by a guess between siblings. A code isn't matched to a copy that no plane could have picked up, if another that the child hasn't returned could have been. Finding the family's items, and which of them have landed or could have left, is only tested.
@@ -104,12 +115,14 @@ These hold of the functions that decide, for any input on which they return. Rea
 
 ### Checked by the database at each commit
 - A unit goes to a child once, with all of its pieces, and only with its prerequisites cleared. Each item is of a unit that was sent (2, 5).
-- An item is never deleted. It's replaced at most once, and only if it's lost or asked for (3, 5).
+- A pack is taken back whole and for good, on a day when its bag hasn't closed, and not while another pack needs one of its units (2, 12).
+- An item is deleted only with a pack that's taken back. It's replaced at most once, and only if it's lost or asked for (3, 5).
 - A returned item has exactly one arrival, and that's from its own family's bag (4).
 
 ### Only tested
-- src/term.tests draws terms with canceled and unlisted planes, breaks that are entered late or by mistake, lost and excused work, resubmissions, a child who gets ahead, and a tutor who reports late, never or by mistake. Once the office knows which planes came and which days were off, a child who works on each study day is never marked late, and never runs out without warning. The warning is for the exact day unless work was lost or excused. A new break brings no deadline forward, and a late one gives the same deadlines as if it had been known from the start (1, 6, 9, 10).
-- src/weeks.tests follows two siblings through the routes for eight weeks, as breaks are added and removed, and compares each day's states, deadlines, matches and late items with a plain model. It also checks that warnings and the size of packs are what the forecast gives for the model's own records (1 to 6, 8, 10).
+- src/term.tests draws terms with canceled and unlisted planes, breaks that are entered late or by mistake, packs that are taken back, lost and excused work, resubmissions, a child who gets ahead, and a tutor who reports late, never or by mistake. Once the office knows which planes came and which days were off, a child who works on each study day is never marked late, and never runs out without warning. The warning is for the exact day unless work was lost or excused. A new break brings no deadline forward, and a late one gives the same deadlines as if it had been known from the start. A pack that's made and taken back at once makes no difference for the rest of the term (1, 6, 9 to 11).
+- src/weeks.tests follows two siblings through the routes for eight weeks, as breaks are added and removed and packs are taken back, and compares each day's states, deadlines, matches and late items with a plain model. It also checks that warnings and the size of packs are what the forecast gives for the model's own records (1 to 6, 8, 10 to 12).
+- src/taking_back.tests has examples of taking a pack back and of each refusal, including packs from an older build, and requests that race with packing or an arrival (2 to 5, 11, 12).
 - src/holidays.tests has examples of deadlines, packs and shortages around breaks, including packs from an older build, and twenty weeks of a child who works on weekdays in term (6, 9, 10).
 - src/lists.tests draws a child who hands work in early, a few pieces at a time, and expects a warning for the exact day. It also checks every entry of each list, in a school of 350 children (6).
 - src/arrivals.tests logs a piece for each past day, and expects the match to go by that day and not by today (4).
