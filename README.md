@@ -103,15 +103,32 @@ A list that has a `next` goes on at `?after=NEXT`. A write that's repeated with 
 The numbers are those of the rules in NOTES.md.
 
 ### Proved
-These hold of the functions that decide, for any input on which they return. Reading their inputs from the database and saving their answers is only tested.
-- **Study days.** A calendar's days off are exactly those that its breaks cover, and its counts leave out just those days. Which days one break covers, and which breaks are a child's, is only tested.
-- **Late work (1).** Work is overdue or missing only if one plane could have delivered it, a later one could have picked it up, and that plane's bag was due at the school before today. For overdue work, the child had also had the pack's study days by then. Work that's reported mailed is never overdue. It's due back with the first such later plane that lands on or after the reported day, and is missing from the day after that bag is due. No change of mail days, breaks or reports brings the day to finish a pack ahead of the one that it was packed with. That a deadline also allows for the child's other packs and for breaks that are entered late, is never brought forward by a new break, and is no later than it should be, is only tested (9, 10).
-- **The next pack (2, 5).** A pack is proposed whenever a bag is open. Each of its units is in the plan, is there once, hasn't been sent or excused, and has every prerequisite sent, excused or ahead of it in the pack. It's reported short only if no other unit is ready. Its lines have each item that's due to go again, and every line that isn't a new copy is a piece of one of those units. How many days to fill is only tested.
-- **Closed bags (12).** A pack's bag is found to be closed on every day after its closing day, and never if the pack has no plane. If no bag overtakes another, it's found to be open until then. The bag of work that's overdue or missing is always found to be closed. What taking a pack back does, and its other refusals, are only tested (11).
-- **Items (3, 5).** The tally counts each item once, under its own state. An item is closed only by a report that says so, or by undoing the arrival, mailing or excusal of one that had been lost or excused. One that's back can't be credited again. If an arrival, a first mailing or a first request for another copy is undone before anything else happens to the item, it has the dates that it had, and is due to go again exactly if it was before. Undoing several in turn, and keeping the notes, is only tested. Only lost work and what a teacher asks for is due to go again, and never once it has been replaced.
+These hold of the functions that decide, for any input on which they return. The work around them is only tested: gathering a child's planes, breaks, open work and items to send again, and then saving or listing the answers.
+- **Study days.** A child's days off are exactly those that their breaks cover, and counts of study days leave out just those. Which days one break covers is only tested.
+- **Late work (1).**
+  - Work is overdue or missing only if one plane could have delivered it, a later one could have picked it up, and that plane's bag was due at the school before today.
+  - Work is overdue only if that later plane came after the child had had the pack's study days, and not before the `finish_by` that it was packed with.
+  - Work that's reported mailed is never overdue. It's due back with the first plane that could have taken it, and is missing from the day after that bag is due.
+  - The rest of a deadline is only tested: the `mail_by` that a family sees, the time for other packs and for late breaks, and that it's no later than it should be (9, 10). `mail_by` can move earlier, and taking back another pack can wrongly do that (REVIEWS.md, bug 1).
+- **The next pack (2, 5).**
+  - A pack is proposed whenever a bag is open.
+  - Each of its units is in the plan, is there once, and hasn't been sent or excused. Every prerequisite is sent, excused or ahead of it in the pack.
+  - It's reported short only if no other unit is ready.
+  - It has a new copy of each item that's due to go again. Whatever isn't such a copy is a piece of one of its units.
+  - How many days to fill is only tested.
+- **Closed bags (12).** A pack's bag counts as open up to and including its closing day, and as closed after that. With no plane, it stays open. The bag of overdue or missing work always counts as closed. This relies on no bag overtaking another, which is checked whenever mail days are added. Taking a pack back, with its refusals, isn't proved (11), but see the database's checks below.
+- **Items (3, 5).**
+  - The tally counts each item once, under its own state.
+  - An item is closed only by a report that says so, or by an undoing that leaves it lost or excused as it was before. One that's back can't be credited again.
+  - Only lost work and what a teacher asks for is due to go again, and never once it has been replaced.
+  - If an arrival, a mailing or a request for another copy is undone before anything else happens to the item, it has the dates that it had, and is due to go again exactly if it was before. That leaves out an item that already had a mailing or a request. Undoing a second mailing erases the first too (REVIEWS.md, bug 2).
+  - Undoing several reports in turn, and keeping the notes, is only tested.
 - **Excusals (8).** An item's excusal can be taken back exactly while the item is excused. The item then has the dates and the request for another copy that it had, and is due to go again exactly if it was before. That holds even if it was logged by mistake in between, and struck out. Getting its note back, excusals from an older build, and the effect on deadlines, warnings and packs are only tested.
-- **Matching (4).** A piece is matched only to an item with its label, or with its code that could have landed, and never by a guess between siblings. A code isn't matched to a copy that no plane could have picked up, if another that the child hasn't returned could have been. Finding the family's items, and which of them have landed or could have left, is only tested.
-- **Shortages (6).** A child has no shortage only if, for each study day until the bag after the next one lands, enough open work will have landed to fill every study day so far. That counts the proposed pack, and until that lands, some of the work has to be within its time. A shortage's `runs_out_on` is a study day, and the same holds for each one before it. The proof takes a pack's open work as still to do. So allowing for work that's done but not reported, or for a child who is ahead, is only tested, as are raising no false alarm and gathering the list.
+- **Matching (4).** A piece is matched only to an item with its label, or to one with its code that could have landed. It's never a guess between siblings. Among a child's copies that aren't back, a code goes to one that a plane could have picked up, if there is one. Working out which items have landed or could have been picked up is only tested.
+- **Shortages (6).**
+  - A child has no shortage only if enough open work lands in time to fill each study day until the bag after the next one lands. That counts on the next bag being packed as proposed. Until it lands, some of the open work also has to be within its time.
+  - A shortage's `runs_out_on` is a study day, and there's enough open work for each study day before it.
+  - The proof takes all open work as still to do, so it doesn't show that a real child is warned in time. Allowing for work that's done but not reported, or for a child who is ahead, is only tested, as is raising no false alarm. A warning can be missed if excused work comes back blank (REVIEWS.md).
 
 ### Checked by the database at each commit
 - A unit goes to a child once, with all of its pieces, and only with its prerequisites cleared. Each item is of a unit that was sent (2, 5).
