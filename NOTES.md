@@ -1,11 +1,5 @@
 # Notes
 
-## Open questions
-The ticket lets any pack be taken back until its bag closes. In three cases that would break a rule below, so it gets 409 and nothing changes. Is that what's wanted?
-- Another pack has a unit that needs one of this pack's (rule 2). Take that pack back first.
-- Another pack has a new copy of one of this pack's items, so the unit would go twice (rule 5). Take that pack back first.
-- One of its items has been logged as arrived, and would lose its credit (rules 3 and 4). If that was a mistake, strike it out first.
-
 ## Rules that must always hold
 1. My child's work is never shown as overdue or missing before one plane could have delivered it and a later one brought it back.
 2. A unit is packed only when its prerequisites have been sent or excused.
