@@ -5,8 +5,8 @@ import tasks
 import server/scenarios { Reply }
 import ./days { march, off, weekends }
 import ./school {
-  Home, column, delete_break, enter_break, go_to_march, items_of, office, send_pack, set_plan,
-  set_unit, statuses, with_distinct_ids,
+  Home, column, delete_break, enter_break, expect_mail_by, go_to_march, items_of, office, send_pack,
+  set_plan, set_unit, shortage, statuses, with_distinct_ids,
 }
 import ./study { Break }
 
@@ -35,15 +35,6 @@ fn expect_next_pack(home: Home, items: Int, finish_by: Int, days_short: Int) {
   next = next_pack(home)
   expect (next.int_at("items.size"), next.text_at("finish_by"), next.int_at("days_short"))
     == (items, "{march(finish_by)}", days_short)
-}
-
-fn expect_mail_by(home: Home, days: [Int]) {
-  expect column(items_of(home), "items", "mail.mail_by") == days.map(day => "{march(day)}")
-}
-
-fn shortage(home: Home) -> Text? {
-  listed = home.teacher.get("/shortages")
-  if listed.int_at("items.size") == 0 { none } else { listed.json_at("items.0.shortage") }
 }
 
 fn expect_nothing_to_send(home: Home, runs_out_on: Int) {

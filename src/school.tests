@@ -200,6 +200,16 @@ pub fn statuses(home: Home) -> List<Text> {
 
 pub fn items_of(home: Home) -> Reply { home.tutor.get("/children/{home.child}/items") }
 
+pub fn expect_mail_by(home: Home, days: [Int]) {
+  expect column(items_of(home), "items", "mail.mail_by") == days.map(day => "{march(day)}")
+}
+
+// The teacher's most urgent warning, as JSON.
+pub fn shortage(home: Home) -> Text? {
+  listed = home.teacher.get("/shortages")
+  if listed.int_at("items.size") == 0 { none } else { listed.json_at("items.0.shortage") }
+}
+
 pub fn report_mailed(home: Home, items: [Int]) -> Reply {
   home.tutor.post("/mailings", json.object().put("items", items).finish())
 }

@@ -4,8 +4,8 @@ import tasks
 import server/scenarios { Reply }
 import ./days { march, off }
 import ./school {
-  Home, add_home, cancel_planes, column, go_to_march, items_of, office, send_pack, set_plan,
-  set_unit, statuses, with_distinct_ids,
+  Home, add_home, cancel_planes, column, expect_mail_by, go_to_march, items_of, office, send_pack,
+  set_plan, set_unit, statuses, with_distinct_ids,
 }
 
 with scenarios
@@ -40,10 +40,6 @@ fn expect_refused(home: Home, slip: Reply, code: Str) {
   refusal = office().delete(path_of(slip))
   expect refusal.status() == 409 and refusal.text_at("code") == code
   expect all_that_is_shown(home) == before and office().get(path_of(slip)).body == slip.body
-}
-
-fn expect_mail_by(home: Home, days: [Int]) {
-  expect column(items_of(home), "items", "mail.mail_by") == days.map(day => "{march(day)}")
 }
 
 test "the child's teacher takes a pack back, and its units can be packed again or excused" {
