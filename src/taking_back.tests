@@ -150,6 +150,42 @@ test "a later pack keeps its contents and its time, and a late break still puts 
   })
 }
 
+// A is packed on the 1st and its item is excused, and B joins it in the bag on the 2nd. Returns A's
+// slip.
+fn pack_behind_excused_work(home: Home, units: [Int]) -> Reply {
+  first = send_pack(home)
+  expect home.teacher.post("/items/{label(first, 0)}/excusal", `{"reason":"Wrong"}`).status() == 204
+  go_to_march(2)
+  set_plan(home, [units[1]])
+  expect codes(send_pack(home)) == ["B-1"]
+  first
+}
+
+test "a pack keeps its deadline when excused work ahead of it in the bag is taken back" {
+  with_distinct_ids(() => {
+    (home, units) = add_home_with_plan(1)
+    first = pack_behind_excused_work(home, units)
+    expect items_of(home).text_at("items.1.mail.mail_by") == "2027-03-18"
+    take_back(first)
+    expect_mail_by(home, [18])
+    expect items_of(home).text_at("items.0.mail.due_back_on") == "2027-03-22"
+    go_to_march(16)
+    expect statuses(home) == ["with_child"]
+    expect office().get("/late-items").int_at("items.size") == 0
+  })
+}
+
+test "a pack that's behind excused work keeps its deadline when a break is removed" {
+  with_distinct_ids(() => {
+    (home, units) = add_home_with_plan(1)
+    muster = school.enter_break(office(), :school, off(12, 17))
+    _ = pack_behind_excused_work(home, units)
+    expect items_of(home).text_at("items.1.mail.mail_by") == "2027-03-25"
+    school.delete_break(office(), muster)
+    expect items_of(home).text_at("items.1.mail.mail_by") == "2027-03-25"
+  })
+}
+
 test "a child is short of work once the bag closes without the pack that was taken back" {
   with_distinct_ids(() => {
     (home, _) = add_home_with_plan(2, spare_days: 0)
@@ -350,5 +386,45 @@ test "a pack from an older build is taken back" {
     expect codes(send_pack(home)) == ["U{id}"]
     _ = school.enter_break(teacher, :child(1), off(8, 12))
     expect_mail_by(home, [32, 32, 32])
+  })
+}
+
+// Both packs are for the plane on the 4th. The second was made once the first's work had been
+// excused, so its row has time for just its own, though the family was shown the 18th.
+fn old_pack_behind_excused_work(first_news: Str, second_news: Str) -> Sql {
+  """
+    with teacher as (insert into account (name, role) values ('Ms Reid', 'teacher')),
+      family as (insert into family (name, station) values ('Kelly', 'Mulga Downs')),
+      child as (insert into child (family_id, teacher_id, name, is_enrolled) values (1, 2, 'Mia', true)),
+      runs as (
+        insert into mail_run
+        select 1, date '2027-03-02' + 7 * n, date '2027-03-04' + 7 * n, date '2027-03-08' + 7 * n
+        from generate_series(0, 12) n),
+      units as (insert into unit (title) values ('A'), ('B')),
+      pieces as (
+        insert into piece (unit_id, code, title, kind, days)
+        select n, 'U' || n, 'Sheet', 'work', 7 from generate_series(1, 2) n),
+      packs as (
+        insert into pack (child_id, packed_on, study_days, finish_by, news)
+        values (1, '2027-02-25', 7, '2027-03-11', {first_news}), (1, '2027-02-26', 7, '2027-03-11', {second_news})),
+      sent as (insert into sent_unit values (1, 1), (1, 2))
+    insert into item (child_id, pack_id, piece_id, excused_on) values (1, 1, 1, '2027-02-25'), (1, 2, 2, null)
+    """
+}
+
+test "a pack from an older build keeps the deadline that its family was shown" {
+  rows = each(
+    old_pack_behind_excused_work("[]", "[]"),
+    old_pack_behind_excused_work(
+      `[{"lands_on":"2027-03-04","days_landing":7,"closed":[]}]`,
+      `[{"lands_on":"2027-03-04","days_landing":14,"closed":[[0,7]]}]`,
+    ),
+  )
+  school.with_old_rows(migrations_before_taking_back, [rows], () => {
+    teacher = school.sign_in("Ms Reid", 2)
+    home = Home { family: 1, child: 1, teacher_id: 2, teacher, tutor: teacher }
+    expect items_of(home).text_at("items.1.mail.mail_by") == "2027-03-18"
+    expect teacher.delete("/packs/1").status() == 204
+    expect_mail_by(home, [18])
   })
 }
