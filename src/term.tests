@@ -50,6 +50,8 @@ type News =
   | resubmission(Pick)
   | gets_ahead
   | packs_early
+  | tops_up(UnitDays)
+  | repacks
   | mistake(Pick)
   | time_off(TimeOff)
   | mistaken_break(TimeOff)
@@ -78,6 +80,7 @@ type Term {
   packs: List<Pack> = [],
   saved_news: List<List<Start>> = [],
   foreseen: List<Pack> = [],  // the same packs, if all the time off had been known
+  promised: List<Date> = [],  // each one's finish day when it was made
   taken_back: List<Size> = [],
   sheets: List<Sheet> = [],
   has_dropped_work: Bool = false,
@@ -168,6 +171,15 @@ fn Term.pack(edit self) {
   @foreseen.push(same_work.proposal()?.pack else panic("the same bag is open"))
   @saved_news.push(deadlines.news(@packed(), proposal.pack, planes(@timetable)))
   @packs.push(proposal.pack)
+  @promised.push(@finish_days().last() else panic("a pack has been made"))
+}
+
+// Fills the bag, and then adds a pack with some more days' work.
+fn Term.top_up(edit self, days: Size) {
+  @pack()
+  @spare_days += days
+  @pack()
+  @spare_days -= days
 }
 
 // The packs that are still in the office, by the timetable too, and that no later one has a copy
@@ -241,6 +253,14 @@ fn Term.hear(edit self, news: News) {
     :resubmission(pick) => @report(:ask_resubmission, pick)
     :gets_ahead => @get_ahead()
     :packs_early => @pack()
+    :tops_up(days) => @top_up(days)
+
+    // The last sheet that was packed is excused, and the bag is filled again.
+    :repacks => {
+      @pack()
+      if not @sheets.is_empty() { @sheets[@sheets.size - 1].record(:excuse(march(@today))) }
+      @pack()
+    }
     :mistake(pick) => @pack_after_mistake(pick)
     :time_off(days) => @enter_break(days)
     :mistaken_break(days) => {
@@ -256,16 +276,13 @@ fn Term.hear(edit self, news: News) {
 
     // A week's extra work is packed first, so that there's often a choice.
     :takes_back(pick) => {
-      @pack()
-      @spare_days += 7
-      @pack()
-      @spare_days -= 7
+      @top_up(7)
       waiting = @packs_to_lift()
       if not waiting.is_empty() { @take_back(waiting[pick % waiting.size]) }
     }
   }
 
-  if news is :lost(_) | :excused(_) { @has_dropped_work = true }
+  if news is :lost(_) | :excused(_) | :repacks { @has_dropped_work = true }
 }
 
 fn Term.carry_mail(edit self, lag: Lag) {
@@ -333,6 +350,12 @@ fn Term.expect_nothing_late(self) {
   }
 }
 
+// Whatever has happened since, no pack is due sooner than its family was first told.
+fn Term.expect_promises_kept(self) {
+  kept = List.filled_by(@packs.size, at => Size(at)).filter(at => not @taken_back.has(at))
+  for at, day in @finish_days() { expect day >= @promised[kept[at]] }
+}
+
 // Returns what the service knew on each day.
 fn play(
   news: [(InTerm, News)],
@@ -367,6 +390,7 @@ fn play(
 
     term.carry_mail(lag)
     if term.timetable.has(today + 2) { term.pack() }
+    term.expect_promises_kept()
 
     // The service can be right only once the office knows which planes came, and which days were
     // off.
@@ -409,6 +433,26 @@ test "a child who works on each study day is never late, and never idle without 
 ) {
   pattern = [lengths.0, lengths.1, lengths.2]
   _ = play(news, lag, List.filled_by(units, at => pattern[at % 3]), spare_days, extra)
+}
+
+// The days on which the bag for the 11th is open.
+type WhileOpen = Int where 3 <= it <= 9
+
+test "all of that holds of a bag that's filled a pack at a time" (
+  filling: [(WhileOpen, UnitDays?); 3],
+  taken_back: Pick?,
+  other_news: [(InTerm, News); 3],
+  lag: Lag,
+  lengths: [UnitDays; 3],
+  spare_days: Spare,
+) {
+  var news: List<(InTerm, News)> = copy other_news[..]
+  for (day, more) in filling {
+    news.push((day, if more is some(days) { :tops_up(days) } else { :repacks }))
+  }
+
+  if taken_back is some(pick) { news.push((9, :takes_back(pick))) }
+  _ = play(news, lag, List.filled_by(30, at => lengths[at % 3]), spare_days, [])
 }
 
 test "a piece that's lost on its way out is one day less to do" {
