@@ -13,6 +13,7 @@
 10. Adding a break never brings a deadline forward. Removing it, with nothing else done in between, leaves everything as it was.
 11. Making a pack and taking it back, with nothing else done in between, leaves my child's items, deadlines, next pack and warnings as they were.
 12. A pack whose bag has closed is never taken back.
+13. With the same planes and breaks, a pack's `mail_by` is never earlier than the one that the family saw when it was made.
 
 ## Other rules
 Mail days
@@ -54,7 +55,7 @@ Taking a pack back
 - It can be done up to and including the day that its bag closes, by the mail days as they now stand, or for as long as it has no plane. The child needn't be enrolled.
 - Its units are unsent again, and its labels aren't used again. Any report that one of its items was mailed, lost or excused goes with it.
 - A resubmission or lost work that it held is due to go again with its note, unless the lost item has arrived since.
-- The child's other packs keep the time that they were made with, even what allowed for this one, but it no longer puts them off if a plane is canceled. A break that's entered late still gives them the day that they would have been packed with.
+- The child's other packs keep the time that they were made with, even what allowed for this one, but it no longer puts them off if a plane is canceled, unless they're from before there were breaks. A break that's entered late still gives them the day that they would have been packed with.
 
 Items
 - Lost work goes in the next pack, unless it's excused, mailed or returned first. Lost equipment goes again only if a teacher asks for a resubmission.

@@ -66,10 +66,18 @@ fn starts(sent: [Packed], runs: [Run]) -> List<Start> {
   found
 }
 
-// What to save with the `next` pack, so that its day can be worked out again for another calendar.
-// That's the start of every pack up to it, leaving off the oldest ones that are as they were saved.
-// It's usually just its own.
-pub fn news(sent: [Packed], next: Pack, runs: [Run]) -> List<Start> {
+// What to save of the `next` pack. Its day is the one that the family will see, which has time for
+// the rest of its bag too, so that it keeps that time whatever becomes of them.
+pub fn to_save(sent: [Packed], next: Pack, runs: [Run], calendar: Calendar) -> (Pack, List<Start>) {
+  next_news = news(sent, next, runs)
+  packs = put_off(sent + [Packed { pack: next, work: [], news: next_news }], runs, calendar)
+  (packs[sent.size], next_news)
+}
+
+// What's needed to work out the `next` pack's day again for another calendar. That's the start of
+// every pack up to it, leaving off the oldest ones that are as they were saved. It's usually just
+// its own.
+fn news(sent: [Packed], next: Pack, runs: [Run]) -> List<Start> {
   var saved = Map<Int, Start>()
   for last, packed in sent {
     for at, start in packed.news { saved[last + 1 - packed.news.size + at] = start }
@@ -81,15 +89,31 @@ pub fn news(sent: [Packed], next: Pack, runs: [Run]) -> List<Start> {
   copy now[same..]
 }
 
+// A pack with no news has no record of what was ahead of it in its bag. But none could be taken
+// back in those days, so it was made with time for all of them.
+fn as_made(sent: [Packed], runs: [Run], calendar: Calendar) -> List<Pack> {
+  claim result.size == sent.size
+  claim every at, pack in result { is_put_off(pack, sent[at].pack) }
+
+  var packs = sent.map(packed => packed.pack)
+  for at, start in starts(packs.map(pack => Packed { pack, work: [] }), runs) {
+    if sent[at].news.is_empty() and start.lands_on is some(day) {
+      packs[at].finish_by = max(packs[at].finish_by, calendar.finish(day, start.days_landing))
+    }
+  }
+
+  packs
+}
+
 // Gives each pack the day that it would have been packed with if `calendar` had been known, where
 // that's later. What's now known of the planes and the reports isn't enough for that, since it may
 // be that the child could have started sooner than was thought.
-fn as_if_known(sent: [Packed], calendar: Calendar) -> List<Pack> {
+fn as_if_known(sent: [Packed], runs: [Run], calendar: Calendar) -> List<Pack> {
   claim result.size == sent.size
   claim every at, pack in result { is_put_off(pack, sent[at].pack) }
 
   // `backlogs[n]` is what the first n packs leave, by the news so far.
-  var packs = sent.map(packed => packed.pack), backlogs: List<Backlog> = [Backlog {}]
+  var packs = as_made(sent, runs, calendar), backlogs: List<Backlog> = [Backlog {}]
   for last, packed in sent {
     first = last + 1 - packed.news.size
     backlogs.truncate(first + 1)
@@ -124,7 +148,7 @@ pub fn put_off(sent: [Packed], runs: [Run], calendar: Calendar) -> List<Pack> {
     }
   }
 
-  var packs = as_if_known(sent, calendar), backlog = Backlog {}
+  var packs = as_if_known(sent, runs, calendar), backlog = Backlog {}
   for at, start in starts(sent, runs) {
     packs[at].finish_by = backlog.add(at, packs[at], start, calendar)
   }
@@ -153,14 +177,15 @@ fn Backlog.add(edit self, at: Size, pack: Pack, start: Start, calendar: Calendar
   lands_on = start.lands_on else return pack.finish_by
   @packs.retain(earlier => earlier.left.days > 0 and earlier.left.due_on > pack.packed_on)
   free_on = free_day(@packs.map(earlier => earlier.left), pack.packed_on, calendar)
-  finish_by = max(pack.finish_by, calendar.finish(max(lands_on, free_on), pack.study_days))
+  own_done_on = calendar.finish(max(lands_on, free_on), pack.study_days)
+  all_done_on = calendar.finish(lands_on, start.days_landing)
+  finish_by = max(pack.finish_by, max(own_done_on, all_done_on))
 
   @packs.push(Earlier {
     at,
     left: Commitment { lands_on, days: pack.study_days, due_on: finish_by },
   })
 
-  all_done_on = calendar.finish(lands_on, start.days_landing)
   for edit earlier in @packs {
     if earlier.left.lands_on == lands_on {
       earlier.left.due_on = max(earlier.left.due_on, all_done_on)

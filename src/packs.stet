@@ -115,8 +115,9 @@ fn send_pack(staff: Staff, edit tx: Tx, id: Int) -> Created<Slip> {
     fail error.conflict("there's nothing to pack", code: "nothing_to_pack")
   }
 
-  pack = proposal.pack
-  news = json.AsText(deadlines.news(outlook.sent, pack, outlook.situation.runs))
+  known = outlook.situation
+  (pack, starts) = deadlines.to_save(outlook.sent, proposal.pack, known.runs, known.calendar)
+  news = json.AsText(starts)
   pack_id = row.required(tx.execute_one<Int>("""
     insert into {access.editable_packs(staff)} (child_id, packed_on, study_days, finish_by, news)
     values ({id}, {pack.packed_on}, {pack.study_days}, {pack.finish_by}, {news})

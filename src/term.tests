@@ -145,6 +145,10 @@ fn Term.situation(self) -> Situation {
   }
 }
 
+fn Term.to_save(self, next: Pack) -> (Pack, List<Start>) {
+  deadlines.to_save(@packed(), next, planes(@timetable), calendar_of(@breaks))
+}
+
 fn Term.pack(edit self) {
   proposal = @situation().proposal() else return
   var contents = List<(Int?, Size)>()
@@ -167,10 +171,12 @@ fn Term.pack(edit self) {
 
   if contents.is_empty() { return }
   resend_days = contents.sum(((_, days)) => days)
-  same_work = Situation { ..@with_foresight().situation(), plan: [], resend_days }
-  @foreseen.push(same_work.proposal()?.pack else panic("the same bag is open"))
-  @saved_news.push(deadlines.news(@packed(), proposal.pack, planes(@timetable)))
-  @packs.push(proposal.pack)
+  foresight = @with_foresight()
+  same_work = Situation { ..foresight.situation(), plan: [], resend_days }
+  @foreseen.push(foresight.to_save(same_work.proposal()?.pack else panic("the same bag is open")).0)
+  (saved, news) = @to_save(proposal.pack)
+  @saved_news.push(news)
+  @packs.push(saved)
   @promised.push(@finish_days().last() else panic("a pack has been made"))
 }
 
@@ -200,6 +206,7 @@ fn Term.take_back(edit self, at: Size) {
 
   @sheets.retain(sheet => sheet.pack != at)
   @taken_back.push(at)
+  @foreseen[at].study_days = 0  // With no news, those after it would still allow for it.
 }
 
 // Picks one of the sheets that the event can happen to.

@@ -111,14 +111,18 @@ fn Model.day_after(self, child: Int, start: Int, count: Int) -> Int {
   @study_days(child, start, count).last().map(day => day + 1) else start
 }
 
-fn Model.finish_day(self, pack: Pack, packs: [Pack]) -> Int {
-  landing = pack.landing(@timetable)
-  together = packs.filter(
+// Those of `packs` that land along with `pack`.
+fn Model.bag_of(self, pack: Pack, packs: [Pack]) -> List<Pack> {
+  packs.filter(
     other => other.child == pack.child
-      and other.landing(@timetable) == landing
+      and other.landing(@timetable) == pack.landing(@timetable)
       and not @taken_back.has(other.id)
   )
-  all_done = @day_after(pack.child, landing, together.sum(other => other.days))
+}
+
+fn Model.finish_day(self, pack: Pack, packs: [Pack]) -> Int {
+  landing = pack.landing(@timetable)
+  all_done = @day_after(pack.child, landing, @bag_of(pack, packs).sum(other => other.days))
   max(pack.finish_by, max(all_done, landing + 1))
 }
 
@@ -140,9 +144,16 @@ fn Model.day_for(self, next: Pack, earlier: [Pack]) -> Int {
   @day_after(next.child, max(next.landing(@timetable), free), next.days)
 }
 
+// It also gets the time for the packs that are ahead of it in its bag.
+fn Model.day_in_bag(self, next: Pack, earlier: [Pack]) -> Int {
+  landing = next.landing(@timetable)
+  days = @bag_of(next, earlier).sum(other => other.days) + next.days
+  max(@day_for(next, earlier), @day_after(next.child, landing, days))
+}
+
 fn Model.put_off(edit self) {
   for at in 0..@packs.size {
-    @packs[at].finish_by = max(@packs[at].promised, @day_for(@packs[at], @packs[..at]))
+    @packs[at].finish_by = max(@packs[at].promised, @day_in_bag(@packs[at], @packs[..at]))
   }
 }
 
@@ -325,9 +336,9 @@ fn Model.pack(edit self, home: Home) {
     taken_back: @taken_back,
   }
 
-  pack.promised = @day_for(pack, @packs)
+  pack.promised = @day_in_bag(pack, @packs)
   pack.finish_by = pack.promised
-  expect preview.text_at("finish_by") == "{march(pack.promised)}"
+  expect preview.text_at("finish_by") == "{march(@day_for(pack, @packs))}"
 
   for edit item in @items {
     if item.child == home.child and item.goes_again() { item.is_replaced = true }
