@@ -1,8 +1,9 @@
 // Plays a term at one station, with planes that don't come or aren't listed, breaks that are
 // entered late or by mistake, packs that are taken back, work that's lost, excused or asked for
 // again, and a tutor who is slow to report and makes mistakes. The child does a day's work on each
-// study day that there is some, sometimes gets ahead, and sends back whatever is finished on each
-// plane. The test keeps its own count of what's left to do, and never shows that to the service.
+// study day that there is some, takes a bag's work in any order, sometimes gets ahead, and sends
+// back whatever is finished on each plane. The test keeps its own count of what's left to do, and
+// never shows that to the service.
 import time { Date }
 import ./choosing { Candidate }
 import ./days { march, off, planes, weekends }
@@ -23,6 +24,9 @@ type Units = Int where 0 <= it <= 30
 
 // How long after a plane its tutor reports what was on it. From 4, the bag gets there first.
 type Lag = Int where 0 <= it <= 4
+
+// Which of a bag's sheets the child does next.
+type Order = as_packed | backwards | shortest_first | longest_first
 
 type Length = Int where 1 <= it <= 21
 type TimeOff = weekends | days(InTerm, Length)
@@ -76,6 +80,7 @@ type Term {
   breaks: List<TimeOff> = [],  // what has been entered
   plan: List<Candidate>,
   spare_days: Size,
+  order: Order,
   cleared: Set<Int> = Set(),
   packs: List<Pack> = [],
   saved_news: List<List<Start>> = [],
@@ -306,9 +311,21 @@ fn Term.carry_mail(edit self, lag: Lag) {
 }
 
 fn Term.sheet_in_hand(self) -> Size? {
-  @sheets.find_where(sheet => {
-    sheet.is_to_do() and landing(@packs[sheet.pack], @flights) is some(day) and day <= @today
-  })
+  var landed = List<(Int, Int, Size)>()
+  for at, sheet in @sheets {
+    if not sheet.is_to_do() { continue }
+    day = landing(@packs[sheet.pack], @flights) else continue
+    turn: Int = match @order {
+      :as_packed => at
+      :backwards => -at
+      :shortest_first => sheet.work.days
+      :longest_first => -sheet.work.days
+    }
+
+    if day <= @today { landed.push((day, turn, at)) }
+  }
+
+  landed.min().map(((_, _, at)) => at)
 }
 
 // Returns false if it's a study day, and the child has nothing to do.
@@ -370,6 +387,7 @@ fn play(
   unit_days: [UnitDays],
   spare_days: Spare,
   extra: [InTerm],
+  order: Order = :as_packed,
 ) -> List<Situation> {
   timetable = Set.of(List.filled_by(10, week => plane_in(week)) + extra.map(day => Int(day))).keys()
   var term = Term {
@@ -386,6 +404,7 @@ fn play(
       days: unit_days[id],
     }),
     spare_days,
+    order,
   }
 
   var known = List<Situation>()
@@ -404,7 +423,7 @@ fn play(
     unheard = term.time_off.filter(days => not term.breaks.has(days))
     if timetable.all(day => day > today or term.timetable.has(day) == term.flights.has(day))
         and unheard.all(days => days is :days(first, _) and first > today) {
-      term.expect_warning()
+      if order is :as_packed { term.expect_warning() }
       term.expect_nothing_late()
     }
 
@@ -437,9 +456,10 @@ test "a child who works on each study day is never late, and never idle without 
   units: Units,
   spare_days: Spare,
   extra: List<InTerm>,
+  order: Order,
 ) {
   pattern = [lengths.0, lengths.1, lengths.2]
-  _ = play(news, lag, List.filled_by(units, at => pattern[at % 3]), spare_days, extra)
+  _ = play(news, lag, List.filled_by(units, at => pattern[at % 3]), spare_days, extra, order)
 }
 
 // The days on which the bag for the 11th is open.
@@ -452,6 +472,7 @@ test "all of that holds of a bag that's filled a pack at a time" (
   lag: Lag,
   lengths: [UnitDays; 3],
   spare_days: Spare,
+  order: Order,
 ) {
   var news: List<(InTerm, News)> = copy other_news[..]
   for (day, more) in filling {
@@ -459,7 +480,7 @@ test "all of that holds of a bag that's filled a pack at a time" (
   }
 
   if taken_back is some(pick) { news.push((9, :takes_back(pick))) }
-  _ = play(news, lag, List.filled_by(30, at => lengths[at % 3]), spare_days, [])
+  _ = play(news, lag, List.filled_by(30, at => lengths[at % 3]), spare_days, [], order)
 }
 
 test "a piece that's lost on its way out is one day less to do" {
