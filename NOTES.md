@@ -9,7 +9,7 @@
 6. If my child will have no work on a study day before another delivery, the teacher can see it.
 7. No other family can see or change my child's records.
 8. An excusal that's taken back leaves the item as it stood, and nothing is sent twice because of it.
-9. Once the school has the right planes and breaks, a child who works on each study day and mails by the next plane is never shown as overdue, however late the breaks were entered.
+9. Once the school has the right planes and breaks, a child who works on each study day and mails by the next plane is never shown as overdue, however late the breaks were entered, and in whatever order they do a bag's work.
 10. Adding a break never brings a deadline forward. Removing it, with nothing else done in between, leaves everything as it was.
 11. Making a pack and taking it back, with nothing else done in between, leaves my child's items, deadlines, next pack and warnings as they were.
 12. A pack whose bag has closed is never taken back.
@@ -32,7 +32,7 @@ Deadlines
 - Work is counted in study days, and the mail in calendar days at the school. An item is late from the day after its bag is due there.
 - A pack of equipment alone needs no study day, so a break puts it off only by putting off other work.
 - All of a pack, with its equipment, is due together. Its time starts after the work that the child had in hand, and handing work in early never brings a deadline ahead of the one that it was packed with.
-- Packs that land on the same plane each get the time for all of them.
+- Packs that land on the same plane each get the time for all of them, starting after the work from earlier planes that was in hand on the day that the last was packed. A pack that joins a bag never brings another's day forward, and the preview's `finish_by` leaves out work in the bag that's already closed.
 - A pack is put off if the child turns out to have had more in hand than was thought when it was packed, as when an earlier pack was held up or a report is undone. It gets the day that it would have been given then.
 - A break that's entered late gives each pack the day that it would have been packed with, by the planes and reports that were known then, or a later one if it has been put off since. A pack from before there were breaks has no record of what was known, so it goes by what's now known of the day that it was packed.
 - Removing a break takes its time away again, but never brings a deadline ahead of the one that the pack was made with.

@@ -119,9 +119,9 @@ fn as_if_known(sent: [Packed], runs: [Run], calendar: Calendar) -> List<Pack> {
     backlogs.truncate(first + 1)
     for at in first..=last {
       var backlog = copy backlogs[at]
-      finish_by = backlog.add(at, packs[at], packed.news[at - first], calendar)
+      bag_day = backlog.add(at, packs[at], packed.news[at - first], calendar)
       backlogs.push(backlog)
-      if at == last { packs[at].finish_by = finish_by }
+      if at == last and bag_day is some(day) { packs[at].finish_by = max(packs[at].finish_by, day) }
     }
   }
 
@@ -148,9 +148,17 @@ pub fn put_off(sent: [Packed], runs: [Run], calendar: Calendar) -> List<Pack> {
     }
   }
 
-  var packs = as_if_known(sent, runs, calendar), backlog = Backlog {}
-  for at, start in starts(sent, runs) {
-    packs[at].finish_by = backlog.add(at, packs[at], start, calendar)
+  now = starts(sent, runs)
+  var packs = as_if_known(sent, runs, calendar), backlog = Backlog {}, bag_days = List<Date?>()
+  for at, start in now { bag_days.push(backlog.add(at, packs[at], start, calendar)) }
+
+  // Children open a bag in any order, so a pack also puts off those that were in its bag already.
+  var by_plane = Map<Date?, Date>()
+  for at, bag_day in reverse bag_days {
+    day = bag_day else continue
+    edit latest = by_plane.get_or_insert(now[at].lands_on, day)
+    latest = max(latest, day)
+    packs[at].finish_by = max(packs[at].finish_by, latest)
   }
 
   packs
@@ -161,12 +169,14 @@ data Earlier { at: Size, left: Commitment }
 // The packs that a child may still be working on.
 type Backlog { packs: List<Earlier> = [] }
 
-// Queues the pack behind the work that was left when it was made, and returns the day to finish it.
-// The packs come in order, so this forgets those that are over.
-fn Backlog.add(edit self, at: Size, pack: Pack, start: Start, calendar: Calendar) -> Date {
-  claim result >= pack.finish_by
+// Puts the pack in its bag. Returns when the child can be through that bag so far, after the work
+// from earlier planes that was left when the pack was made, or none if it has no plane. The packs
+// come in order, so this forgets those that are over.
+fn Backlog.add(edit self, at: Size, pack: Pack, start: Start, calendar: Calendar) -> Date? {
   claim if start.lands_on is some(lands_on) {
-    result >= lands_on and calendar.days_between(lands_on, result) >= pack.study_days
+    result is some(day)
+      and day >= lands_on
+      and calendar.days_between(lands_on, day) >= start.days_landing
   }
 
   for (closed_at, days) in start.closed {
@@ -174,16 +184,15 @@ fn Backlog.add(edit self, at: Size, pack: Pack, start: Start, calendar: Calendar
     earlier.left.days -= days
   }
 
-  lands_on = start.lands_on else return pack.finish_by
+  lands_on = try start.lands_on
   @packs.retain(earlier => earlier.left.days > 0 and earlier.left.due_on > pack.packed_on)
-  free_on = free_day(@packs.map(earlier => earlier.left), pack.packed_on, calendar)
-  own_done_on = calendar.finish(max(lands_on, free_on), pack.study_days)
-  all_done_on = calendar.finish(lands_on, start.days_landing)
-  finish_by = max(pack.finish_by, max(own_done_on, all_done_on))
+  in_hand = @packs.map(earlier => earlier.left).filter(left => left.lands_on < lands_on)
+  starts_on = max(lands_on, free_day(in_hand, pack.packed_on, calendar))
+  all_done_on = calendar.finish(starts_on, start.days_landing)
 
   @packs.push(Earlier {
     at,
-    left: Commitment { lands_on, days: pack.study_days, due_on: finish_by },
+    left: Commitment { lands_on, days: pack.study_days, due_on: pack.finish_by },
   })
 
   for edit earlier in @packs {
@@ -192,7 +201,7 @@ fn Backlog.add(edit self, at: Size, pack: Pack, start: Start, calendar: Calendar
     }
   }
 
-  finish_by
+  all_done_on
 }
 
 // What's left of one pack, which may take until it's due.
@@ -208,24 +217,14 @@ pub fn free_day(in_hand: [Commitment], day: Date, calendar: Calendar) -> Date {
   free
 }
 
-// The study days of all the packs that land with `out`. When a plane is canceled, its pack lands
-// along with the next, and the child needs time for both.
-fn days_landing_with(out: Run, packs: [Pack], runs: [Run]) -> Int {
-  earlier = runs.filter(run => run.lands_on < out.lands_on).map(run => run.closes_on).max()
-  packs
-    .filter(pack => pack.packed_on <= out.closes_on)
-    .filter(pack => earlier is not some(closed) or pack.packed_on > closed)
-    .sum(pack => pack.study_days)
-}
-
 // The day by which a pack that lands with `out` should be finished. A late plane or a break can put
 // it off, but nothing brings it ahead of the day that the family was first given.
-pub fn finish_day(pack: Pack, out: Run, packs: [Pack], runs: [Run], calendar: Calendar) -> Date {
+pub fn finish_day(pack: Pack, out: Run, calendar: Calendar) -> Date {
   claim result >= pack.finish_by and result > out.lands_on
   claim calendar.days_between(out.lands_on, result) >= pack.study_days
 
-  days = max(pack.study_days, days_landing_with(out, packs, runs))
-  max(max(pack.finish_by, calendar.finish(out.lands_on, days)), days_after(out.lands_on, 1))
+  done_on = calendar.finish(out.lands_on, pack.study_days)
+  max(max(pack.finish_by, done_on), days_after(out.lands_on, 1))
 }
 
 pub type Progress =
@@ -239,12 +238,10 @@ pub type Progress =
 pub data Standing { progress: Progress, lands_on: Date?, mail_by: Date?, due_back_on: Date? }
 pub Standing is Json { writes_null = true }
 
-// `packs` is all of the child's packs, from `put_off`, and `mailed_on` is what the home tutor has
-// reported.
+// `pack` is from `put_off`, and `mailed_on` is what the home tutor has reported.
 pub fn standing(
   pack: Pack,
   mailed_on: Date?,
-  packs: [Pack],
   runs: [Run],
   calendar: Calendar,
   today: Date,
@@ -301,11 +298,7 @@ pub fn standing(
     == (result.due_back_on is some(due) and due < today)
 
   out = run_out(runs, pack.packed_on)
-  expected = if out is some(run) {
-    run_back(runs, finish_day(pack, run, packs, runs, calendar))
-  } else {
-    none
-  }
+  expected = if out is some(run) { run_back(runs, finish_day(pack, run, calendar)) } else { none }
 
   // The plane that delivers a pack can't also take it away, whenever it's reported mailed.
   carrier = if mailed_on is some(day) and out is some(run) {

@@ -7,7 +7,7 @@ fn ten_days() -> Pack {
 }
 
 fn on_day(today: Int, runs: [Run], mailed_on: Date? = none) -> Standing {
-  standing(ten_days(), mailed_on, [ten_days()], runs, Calendar(), march(today))
+  standing(ten_days(), mailed_on, runs, Calendar(), march(today))
 }
 
 test "unreported work is overdue the day after its bag reaches the school" {
@@ -48,13 +48,22 @@ test "work waits for as long as no plane comes" {
   expect on_day(1, planes([11, 18, 25])).mail_by == march(25)
 }
 
+// How each pack stands on the 1st, with nothing reported.
+fn standings(packs: [Pack], runs: [Run]) -> List<Standing> {
+  put_off(packs.map(pack => Packed { pack, work: [] }), runs, Calendar())
+    .map(pack => standing(pack, none, runs, Calendar(), march(1)))
+}
+
 test "a pack that's held up until the next one lands gets time for both" {
   second = Pack { packed_on: march(8), study_days: 7, finish_by: march(21) }
   packs = [ten_days(), second]
-  expect standing(second, none, packs, planes([4, 11, 18, 25, 32]), Calendar(), march(9)).mail_by
-    == march(25)
-  expect standing(second, none, packs, planes([11, 18, 25, 32]), Calendar(), march(9)).mail_by
-    == march(32)
+  expect standings(packs, planes([4, 11, 18, 25, 32]))[1].mail_by == march(25)
+  expect standings(packs, planes([11, 18, 25, 32])).all(found => found.mail_by == march(32))
+}
+
+test "a pack doesn't wait for one on a later plane, even if the clock went back between them" {
+  later = Pack { packed_on: march(3), study_days: 7, finish_by: march(18) }
+  expect standings([later, ten_days()], planes([4, 11, 18, 25, 32]))[1].mail_by == march(18)
 }
 
 test "a delay carries over only as far as the earlier work was still in hand" {
@@ -98,7 +107,7 @@ test "work is overdue exactly when a punctual child's would be in" (
   }
 
   pack = Pack { packed_on: march(packed), study_days, finish_by: march(promised) }
-  found = standing(pack, none, [pack], planes(landings), Calendar(), march(today))
+  found = standing(pack, none, planes(landings), Calendar(), march(today))
   expect found.due_back_on == back.map(day => march(day))
   expect (found.progress is :overdue) == (back is some(day) and today > day)
 }
@@ -114,16 +123,10 @@ test "canceling a plane never makes work due sooner" (
     finish_by: march(day),
   })
 
-  for pack in packs {
-    before = standing(pack, none, packs, planes(landings), Calendar(), march(1))
-    after = standing(
-      pack,
-      none,
-      packs,
-      planes(landings.filter(day => day != canceled)),
-      Calendar(),
-      march(1),
-    )
-    if after.due_back_on is some(later) { expect before.due_back_on is some(due) and due <= later }
+  before = standings(packs, planes(landings))
+  for at, after in standings(packs, planes(landings.filter(day => day != canceled))) {
+    if after.due_back_on is some(later) {
+      expect before[at].due_back_on is some(due) and due <= later
+    }
   }
 }

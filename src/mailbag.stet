@@ -115,13 +115,12 @@ fn Situation.supplies(self) -> List<Supply> {
 
 // The work that the child may still have, since each pack may take until its deadline.
 fn Situation.commitments(self) -> List<Commitment> {
-  packs = @sent.map(sent => sent.pack)
   @sent.filter(sent => sent.open_days > 0).filter_map(sent => {
     out = try run_out(@runs, sent.pack.packed_on)
     Commitment {
       lands_on: out.lands_on,
       days: sent.open_days,
-      due_on: deadlines.finish_day(sent.pack, out, packs, @runs, @calendar),
+      due_on: deadlines.finish_day(sent.pack, out, @calendar),
     }
   })
 }

@@ -187,14 +187,7 @@ fn group<T: Copy>(groups: Map<Int, List<T>>, id: Int) -> List<T> { copy groups.g
 // Returns none unless the item is open.
 pub fn Timeline.standing(self, item: Item) -> Standing? {
   if item.history.state() is not :open { return none }
-  deadlines.standing(
-    @packs[item.pack_id],
-    item.history.mailed_on,
-    @packs.values(),
-    @runs,
-    @calendar,
-    @today,
-  )
+  deadlines.standing(@packs[item.pack_id], item.history.mailed_on, @runs, @calendar, @today)
 }
 
 // A child's situation, with the rows that it stands for.

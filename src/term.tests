@@ -243,10 +243,9 @@ fn Term.pack_after_mistake(edit self, pick: Pick) {
 // The day that each pack's `mail_by` goes by.
 fn Term.finish_days(self) -> List<Date> {
   known = @situation()
-  packs = known.sent.map(sent => sent.pack)
-  packs.map(pack => {
-    out = mail.run_out(known.runs, pack.packed_on) else return pack.finish_by
-    deadlines.finish_day(pack, out, packs, known.runs, known.calendar)
+  known.sent.map(sent => {
+    out = mail.run_out(known.runs, sent.pack.packed_on) else return sent.pack.finish_by
+    deadlines.finish_day(sent.pack, out, known.calendar)
   })
 }
 
@@ -369,7 +368,7 @@ fn Term.expect_nothing_late(self) {
     history = sheet.work.history
     if history.state() is not :open { continue }
     pack = packs[sheet.pack - @taken_back.count(at => at < sheet.pack)]
-    found = deadlines.standing(pack, history.mailed_on, packs, runs, calendar, march(@today))
+    found = deadlines.standing(pack, history.mailed_on, runs, calendar, march(@today))
     expect found.progress is not :overdue | :missing
   }
 }
@@ -427,12 +426,17 @@ fn play(
       term.expect_nothing_late()
     }
 
-    // A pack keeps its day unless what was known when it was packed turns out to be wrong.
+    // Unless what was known when it was packed turns out to be wrong, a pack is put off only by
+    // one that joins it in its bag, and never past that one's day.
     if not news.any(
       ((_, heard)) => heard is :canceled(_) | :unlisted(_) | :mistake(_) | :time_off(_)
     ) {
-      kept = term.packed().filter(packed => not packed.is_taken_back)
-      expect term.situation().sent.map(sent => sent.pack) == kept.map(packed => packed.pack)
+      kept = term.packed().filter(packed => not packed.is_taken_back).map(packed => packed.pack)
+      for at, sent in term.situation().sent {
+        bag = kept[at..].filter(pack => landing(pack, timetable) == landing(kept[at], timetable))
+        expect sent.pack.finish_by >= kept[at].finish_by
+        expect bag.any(pack => sent.pack.finish_by <= pack.finish_by)
+      }
     }
 
     // Late breaks give just the time that they would have, and only a mistaken one leaves more.

@@ -111,49 +111,49 @@ fn Model.day_after(self, child: Int, start: Int, count: Int) -> Int {
   @study_days(child, start, count).last().map(day => day + 1) else start
 }
 
-// Those of `packs` that land along with `pack`.
-fn Model.bag_of(self, pack: Pack, packs: [Pack]) -> List<Pack> {
-  packs.filter(
-    other => other.child == pack.child
-      and other.landing(@timetable) == pack.landing(@timetable)
-      and not @taken_back.has(other.id)
-  )
+fn Model.shares_bag(self, pack: Pack, other: Pack) -> Bool {
+  other.child == pack.child
+    and other.landing(@timetable) == pack.landing(@timetable)
+    and not @taken_back.has(pack.id)
+    and not @taken_back.has(other.id)
 }
 
-fn Model.finish_day(self, pack: Pack, packs: [Pack]) -> Int {
-  landing = pack.landing(@timetable)
-  all_done = @day_after(pack.child, landing, @bag_of(pack, packs).sum(other => other.days))
-  max(pack.finish_by, max(all_done, landing + 1))
-}
+fn Model.finish_day(self, pack: Pack) -> Int { max(pack.finish_by, pack.landing(@timetable) + 1) }
 
-// The day to finish a pack, if the child first does the work that was in hand when it was packed, a
-// day at a time until that's due.
-fn Model.day_for(self, next: Pack, earlier: [Pack]) -> Int {
+// The day to start a pack, if the child first does the work of `earlier` that was in hand when it
+// was packed, a day at a time until that's due.
+fn Model.start_day(self, next: Pack, earlier: [Pack]) -> Int {
   var free = next.packed_on
   for at, pack in earlier {
     if pack.child != next.child { continue }
     left = @items
       .filter(item => item.pack == at and item.was_to_do(next.packed_on))
       .sum(item => days_for(item.code))
-    (start, due) = (max(free, pack.landing(@timetable)), @finish_day(pack, earlier))
+    (start, due) = (max(free, pack.landing(@timetable)), @finish_day(pack))
     for day in @study_days(next.child, start, left) {
       free = if day < due { day + 1 } else { max(free, due) }
     }
   }
 
-  @day_after(next.child, max(next.landing(@timetable), free), next.days)
+  max(next.landing(@timetable), free)
 }
 
-// It also gets the time for the packs that are ahead of it in its bag.
-fn Model.day_in_bag(self, next: Pack, earlier: [Pack]) -> Int {
-  landing = next.landing(@timetable)
-  days = @bag_of(next, earlier).sum(other => other.days) + next.days
-  max(@day_for(next, earlier), @day_after(next.child, landing, days))
+// The day to finish a pack and those that are ahead of it in its bag.
+fn Model.day_for_bag(self, next: Pack, earlier: [Pack]) -> Int {
+  first = earlier.find_where(other => @shares_bag(next, other)) else earlier.size
+  days = earlier.filter(other => @shares_bag(next, other)).sum(other => other.days) + next.days
+  @day_after(next.child, @start_day(next, earlier[..first]), days)
 }
 
 fn Model.put_off(edit self) {
   for at in 0..@packs.size {
-    @packs[at].finish_by = max(@packs[at].promised, @day_in_bag(@packs[at], @packs[..at]))
+    day = @day_for_bag(@packs[at], @packs[..at])
+    @packs[at].finish_by = max(@packs[at].promised, day)
+    for other in 0..at {
+      if @shares_bag(@packs[at], @packs[other]) {
+        @packs[other].finish_by = max(@packs[other].finish_by, day)
+      }
+    }
   }
 }
 
@@ -195,7 +195,7 @@ data Ledger is Json { items: List<Entry> }
 fn Model.mail(self, item: Item) -> Mail? {
   if item.state() != "open" { return none }
   landing = @packs[item.pack].landing(@timetable)
-  mail_by = first_from(@finish_day(@packs[item.pack], @packs), @timetable)
+  mail_by = first_from(@finish_day(@packs[item.pack]), @timetable)
   later_planes = @timetable.filter(plane => plane > landing)
   carrier = if item.mailed_on is some(day) { first_from(day, later_planes) } else { mail_by }
   is_late = carrier is some(day) and day + 4 < @today
@@ -336,9 +336,9 @@ fn Model.pack(edit self, home: Home) {
     taken_back: @taken_back,
   }
 
-  pack.promised = @day_in_bag(pack, @packs)
-  pack.finish_by = pack.promised
-  expect preview.text_at("finish_by") == "{march(@day_for(pack, @packs))}"
+  pack.promised = @day_for_bag(pack, @packs)
+  own_day = @day_after(home.child, @start_day(pack, @packs), pack.days)
+  expect preview.text_at("finish_by") == "{march(own_day)}"
 
   for edit item in @items {
     if item.child == home.child and item.goes_again() { item.is_replaced = true }
@@ -355,6 +355,7 @@ fn Model.pack(edit self, home: Home) {
   }
 
   @packs.push(pack)
+  @review_packs()
 }
 
 // Why a pack has to stay, if it does.
