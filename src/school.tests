@@ -161,6 +161,11 @@ pub fn set_plan(home: Home, units: [Int], spare_days: Int = 7) {
   expect home.teacher.put("/children/{home.child}/plan", body).status() == 204
 }
 
+// The plan becomes 30 new units of a day each, so that a pack has just the days that are needed.
+pub fn plan_short_units(home: Home, spare_days: Int = 7) {
+  set_plan(home, List.filled_by(30, at => set_unit(home.teacher, "DAY{at}", [1])), spare_days)
+}
+
 pub fn send_pack(home: Home) -> Reply { office().post("/children/{home.child}/packs", "") }
 
 // Lists one field of each entry of a list in the reply.

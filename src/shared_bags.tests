@@ -1,5 +1,7 @@
 // Packs that land on the same plane, by the routes alone.
+import json
 import server/scenarios { Reply }
+import ./days { march }
 import ./school {
   Home, add_home, expect_mail_by, go_to_march, office, send_pack, set_plan, set_unit, statuses,
   with_distinct_ids,
@@ -42,5 +44,59 @@ test "a pack has its first day again when the one that joined it is taken back" 
     (_, _, c) = (pack_on(1, home, "A", 14), pack_on(8, home, "B", 5), pack_on(9, home, "C", 7))
     expect office().delete("/packs/{c.int_at("id")}").status() == 204
     expect_mail_by(home, [18, 25])
+  })
+}
+
+fn expect_waiting(home: Home, runs_out_on: Int, next_delivery_on: Int) {
+  warning = json.object()
+    .put("runs_out_on", march(runs_out_on))
+    .put("next_delivery_on", march(next_delivery_on))
+    .put("cause", "waiting_for_mail")
+  expect school.shortage(home) == warning.finish()
+}
+
+test "a child is out of work whichever pack in the bag is lost or excused" {
+  (dropped, is_lost) = (each(0, 1), each(true, false))
+  with_distinct_ids(() => {
+    home = add_home("Kelly")
+    slips = [pack_on(1, home, "A", 7), pack_on(2, home, "B", 7)]
+    go_to_march(11)
+    path = "/items/{label(slips[dropped])}"
+    reply = if is_lost {
+      home.tutor.post("{path}/loss", "")
+    } else {
+      home.teacher.post("{path}/excusal", `{"reason":"Not needed"}`)
+    }
+
+    expect reply.status() == 204
+    school.plan_short_units(home)
+    expect_waiting(home, runs_out_on: 11, next_delivery_on: 18)
+  })
+}
+
+test "a child is out of work when a pack that waited for the next plane is lost" {
+  with_distinct_ids(() => {
+    home = add_home("Kelly")
+    set_plan(home, List.filled_by(9, at => set_unit(home.teacher, "U{at}", [7])), spare_days: 0)
+    first = send_pack(home)
+    go_to_march(8)
+    expect send_pack(home).status() == 201
+    go_to_march(9)
+    school.cancel_planes(home.family, "2027-03-04", "2027-03-04")
+    go_to_march(18)
+    expect home.tutor.post("/items/{label(first)}/loss", "").status() == 204
+    expect_waiting(home, runs_out_on: 18, next_delivery_on: 25)
+  })
+}
+
+test "a child still has work whichever pack in the bag is mailed first" {
+  mailed = each(0, 1)
+  with_distinct_ids(() => {
+    home = add_home("Kelly")
+    slips = [pack_on(1, home, "A", 7), pack_on(2, home, "B", 7)]
+    go_to_march(11)
+    expect school.report_mailed(home, [label(slips[mailed])]).status() == 204
+    school.plan_short_units(home)
+    expect school.shortage(home) is none
   })
 }
