@@ -1,4 +1,5 @@
 import ./days { march, planes }
+import ./deadlines { Packed }
 import ./tracking { History }
 
 // It's March 1, and the child has a plan of forty units that each take three days.
@@ -128,5 +129,59 @@ test "a child is never idle without warning, nor at all while there's work and m
     edit oldest =
       child.sent.first_where(sent => sent.open_days > 0) else panic("there's work in hand")
     oldest.open_days -= 1
+  }
+}
+
+type Plane = Int where 0 <= it <= 2
+type SheetDays = Int where 1 <= it <= 9
+type Day = Int where 1 <= it <= 35
+type Fate = open | mailed | returned | lost | excused
+
+// `starts_pack` is whether the office began another pack for it, in the bag for that plane.
+data Sheet { plane: Plane, starts_pack: Bool, days: SheetDays, fate: Fate, closed_on: Day }
+
+fn Sheet.packed_on(self) -> Int { 1 + 7 * @plane }
+
+fn Sheet.work(self, today: Int) -> Work {
+  day: Date? = if @packed_on() <= @closed_on <= today { march(@closed_on) } else { none }
+  history = match @fate {
+    :open => History { kind: :work }
+    :mailed => History { kind: :work, mailed_on: day }
+    :returned => History { kind: :work, returned_on: day }
+    :lost => History { kind: :work, lost_on: day }
+    :excused => History { kind: :work, excused_on: day }
+  }
+
+  Work { days: @days, history }
+}
+
+fn child_with(sheets: [Sheet], today: Int) -> Situation {
+  var child = Situation { ..new_child([4, 11, 18, 25, 32, 39, 90]), today: march(today) }
+  var packs = List<Packed>()
+  for sheet in sheets.filter(sheet => sheet.packed_on() <= today).sorted_by(sheet => sheet.plane) {
+    packed_on = march(sheet.packed_on())
+    if sheet.starts_pack or packs.last()?.pack.packed_on != packed_on {
+      packs.push(Packed { pack: Pack { packed_on, study_days: 0, finish_by: packed_on }, work: [] })
+    }
+
+    edit last = packs[packs.size - 1]
+    last.pack.study_days += sheet.days
+    last.work.push(sheet.work(today))
+  }
+
+  for at, pack in deadlines.put_off(packs, child.runs, child.calendar) {
+    child.sent.push(SentPack.of(pack, packs[at].work))
+  }
+
+  child
+}
+
+test "warnings and the next pack are the same however a bag's work was split" (sheets: [Sheet; 6]) {
+  for today in 1..=35 {
+    split = child_with(sheets, today)
+    whole = child_with(sheets.map(sheet => Sheet { ..sheet, starts_pack: false }), today)
+    expect split.shortage() == whole.shortage()
+    expect Situation { ..split, plan: [] }.shortage() == Situation { ..whole, plan: [] }.shortage()
+    expect split.next() == whole.next()
   }
 }

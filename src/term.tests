@@ -422,7 +422,7 @@ fn play(
     unheard = term.time_off.filter(days => not term.breaks.has(days))
     if timetable.all(day => day > today or term.timetable.has(day) == term.flights.has(day))
         and unheard.all(days => days is :days(first, _) and first > today) {
-      if order is :as_packed { term.expect_warning() }
+      term.expect_warning()
       term.expect_nothing_late()
     }
 
