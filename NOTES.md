@@ -6,7 +6,7 @@
 3. Every item sent is returned, excused, reported lost or still open: exactly one of those, and none ever drops off the record. A pack that's taken back was never sent.
 4. A piece that arrives is credited once, and never to another family's child or to a guess between siblings.
 5. No unit is sent to my child twice, and each resubmission goes out once.
-6. If my child will have no work on a study day before another delivery, the teacher can see it.
+6. If my child will have no work on a study day before another delivery, the teacher can see it, however the work in a bag was split into packs.
 7. No other family can see or change my child's records.
 8. An excusal that's taken back leaves the item as it stood, and nothing is sent twice because of it.
 9. Once the school has the right planes and breaks, a child who works on each study day and mails by the next plane is never shown as overdue, however late the breaks were entered, and in whatever order they do a bag's work.
@@ -46,6 +46,7 @@ Packs
 - An empty pack is refused. A second pack for the same bag has only what has been needed since.
 - A unit that has been sent can't be excused, though its items can. A unit's excusal can't be withdrawn once a unit that needs it has gone.
 - A child who isn't enrolled gets no packs and is on no list but that of late items.
+- For warnings and the size of packs, those that land on the same plane are one pack, whose day to be finished is the latest of theirs.
 - The forecast leaves out work that's mailed, closed or past its day to be finished, and work that a child who worked on each study day would have done by now, even if it isn't reported. It can't see that a child is ahead of that pace until the work is reported or arrives, and from that day it takes the child to be working on the rest.
 - Warnings and the size of packs assume that lost or excused work wasn't done, unless it was mailed, came back or was past its day to be finished. Deadlines assume that it may have been.
 - With no spare days, a unit that's ready waits for a break's last bag. A child who runs out before the break is `waiting_for_mail` for that one.

@@ -8,36 +8,58 @@ import ./mail { Run, days_after, run_out }
 import ./study { Calendar }
 import ./tracking { Work }
 
-// Work that's known to have been done by a day.
-pub data Done { on: Date, days: Size }
+// Some days' work that was closed on a day.
+pub data Part { on: Date, days: Size }
 
 pub data SentPack {
   pack: Pack,
-  open_days: Size,         // the work that's open, and hasn't been reported mailed
-  skipped_days: Size = 0,  // the work that was lost or excused, perhaps before the child got to it
-  done: List<Done> = [],   // earliest first
+  open_days: Size,  // the work that's open, and hasn't been reported mailed
+  done: List<Part> = [],
+  dropped: List<Part> = [],  // the work that was lost or excused
 }
 
 // `work` is all of the pack's items.
 pub fn SentPack.of(pack: Pack, work: [Work]) -> SentPack {
   to_do = work.filter(item => item.history.state() is :open and item.history.mailed_on is none)
-  skipped = work.filter(item => item.history.dropped_on() is some(day) and day < pack.finish_by)
-  done = work.filter_map(item => Done { on: try item.history.done_on(), days: item.days })
   SentPack {
     pack,
     open_days: to_do.sum(item => item.days),
-    skipped_days: skipped.sum(item => item.days),
-    done: done.sorted_by(part => part.on),
+    done: work.filter_map(item => Part { on: try item.history.done_on(), days: item.days }),
+    dropped: work.filter_map(item => Part { on: try item.history.dropped_on(), days: item.days }),
   }
 }
 
-// When a child who starts on day `start` and works each study day is through the pack. Each report
+// The packs that land on one plane. Children open a bag in any order, so the forecast takes them as
+// one.
+data Bag {
+  lands_on: Date,
+  finish_by: Date,
+  study_days: Size = 0,
+  open_days: Size = 0,
+  done: List<Part> = [],
+  dropped: List<Part> = [],
+}
+
+fn Bag.add(edit self, sent: SentPack) {
+  @finish_by = max(@finish_by, sent.pack.finish_by)
+  @study_days += sent.pack.study_days
+  @open_days += sent.open_days
+  @done.extend(sent.done)
+  @dropped.extend(sent.dropped)
+}
+
+// The work that was dropped while there was time left, so perhaps before the child got to it.
+fn Bag.skipped_days(self) -> Int {
+  @dropped.sum(part => if part.on < @finish_by { part.days } else { 0 })
+}
+
+// When a child who starts on day `start` and works each study day is through the bag. Each report
 // of work that's done shows how much can have been left by then. Study days are counted from
 // `today`.
-fn SentPack.end(self, start: Int, today: Date, calendar: Calendar) -> Int {
-  var left = Int(@pack.study_days)
+fn Bag.end(self, start: Int, today: Date, calendar: Calendar) -> Int {
+  var left = Int(@study_days)
   var end = start + left
-  for part in @done {
+  for part in @done.sorted_by(part => part.on) {
     left -= part.days
     end = min(end, max(start, calendar.days_between(today, part.on)) + left)
   }
@@ -78,9 +100,35 @@ fn Situation.run_after(self, run: Run) -> Run? {
   run_out(@runs, days_after(run.closes_on, 1))
 }
 
+// A pack with no plane to take it is in none. The packs are oldest first, so those that share a
+// plane are together.
+fn Situation.bags(self) -> List<Bag> {
+  // No open work is lost or counted twice, or lands before its plane.
+  claim every day: Int {
+    bagged_days(self, result, day) == open_days_landed(self, @sent, day)
+  }
+
+  landings = mail.landings(@runs, @sent.map(sent => sent.pack.packed_on))
+  var found = List<Bag>()
+  for at, sent in @sent {
+    invariant every day: Int {
+      bagged_days(self, found, day) == open_days_landed(self, @sent[..at], day)
+    }
+
+    lands_on = landings[at] else continue
+    if found.last()?.lands_on != lands_on {
+      found.push(Bag { lands_on, finish_by: sent.pack.finish_by })
+    }
+
+    found[found.size - 1].add(sent)
+  }
+
+  found
+}
+
 // The work that the child can be counted on to have. Much of what's done isn't reported until a
-// plane takes it, so a pack is counted only up to the day when a child who had worked each study
-// day would be through it. A pack with no plane to take it supplies nothing.
+// plane takes it, so a bag is counted only up to the day when a child who had worked each study day
+// would be through it.
 fn Situation.supplies(self) -> List<Supply> {
   claim every day: Int {
     forecast.days_landed(result, day) == open_days_landed(self, @sent, day)
@@ -88,25 +136,22 @@ fn Situation.supplies(self) -> List<Supply> {
 
   claim every supply in result {
     every day in supply.lands_in..supply.due_in {
-      any sent in @sent { is_current(self, sent, day) }
+      any bag in @bags() { is_current(self, bag, day) }
     }
   }
 
-  landings = mail.landings(@runs, @sent.map(sent => sent.pack.packed_on))
+  bags = @bags()
   var found = List<Supply>(), done_in: Int? = none
-  for at, sent in @sent {
+  for at, bag in bags {
     invariant every day: Int {
-      forecast.days_landed(found, day) == open_days_landed(self, @sent[..at], day)
+      forecast.days_landed(found, day) == bagged_days(self, bags[..at], day)
     }
 
-    lands_in = @days_until(landings[at] else continue)
+    lands_in = @days_until(bag.lands_on)
     starts_in = max(lands_in, done_in else lands_in)
-    due_in = min(sent.end(starts_in, @today, @calendar), @days_until(sent.pack.finish_by))
-      - sent.skipped_days
-    if sent.open_days > 0 {
-      found.push(Supply { lands_in, days: sent.open_days, due_in })
-    }
-
+    due_in =
+      min(bag.end(starts_in, @today, @calendar), @days_until(bag.finish_by)) - bag.skipped_days()
+    if bag.open_days > 0 { found.push(Supply { lands_in, days: bag.open_days, due_in }) }
     done_in = due_in
   }
 
@@ -288,7 +333,7 @@ spec fn has_work(child: Situation, next: Proposal?, day: Int) -> Bool {
   }
 
   open_days_landed(child, child.sent, day) + proposed_days > day
-    and (proposed_days > 0 or any sent in child.sent { is_current(child, sent, day) })
+    and (proposed_days > 0 or any bag in child.bags() { is_current(child, bag, day) })
 }
 
 spec fn day_of(child: Situation, date: Date) -> Int {
@@ -305,9 +350,12 @@ spec fn open_days_landed(child: Situation, packs: [SentPack], day: Int) -> Int {
   packs.sum(sent => if has_landed(child, sent.pack, day) { sent.open_days } else { 0 })
 }
 
-// The pack has open work, and its time isn't up, leaving out the days of any work that was skipped.
-spec fn is_current(child: Situation, sent: SentPack, day: Int) -> Bool {
-  sent.open_days > 0
-    and has_landed(child, sent.pack, day)
-    and day < day_of(child, sent.pack.finish_by) - sent.skipped_days
+spec fn bagged_days(child: Situation, bags: [Bag], day: Int) -> Int {
+  bags.sum(bag => if day_of(child, bag.lands_on) <= day { bag.open_days } else { 0 })
+}
+
+// The bag has open work, and its time isn't up, leaving out the days of any work that was skipped.
+spec fn is_current(child: Situation, bag: Bag, day: Int) -> Bool {
+  bag.open_days > 0
+    and day_of(child, bag.lands_on) <= day < day_of(child, bag.finish_by) - bag.skipped_days()
 }

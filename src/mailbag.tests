@@ -84,8 +84,10 @@ test "work counts as skipped unless it was mailed, came back, or should have bee
   ]
 
   work = List.filled_by(histories.size, at => Work { days: 1 << at, history: histories[at] })
-  done = [Done { on: march(11), days: 16 }, Done { on: march(15), days: 32 }]
-  expect SentPack.of(pack, work) == SentPack { pack, open_days: 1, skipped_days: 2 + 4, done }
+  var bag = Bag { lands_on: march(4), finish_by: march(4) }
+  bag.add(SentPack.of(pack, work))
+  expect bag.open_days == 1 and bag.skipped_days() == 2 + 4
+  expect bag.done == [Part { on: march(11), days: 16 }, Part { on: march(15), days: 32 }]
 }
 
 type InTerm = Int where 3 <= it <= 60
