@@ -139,6 +139,28 @@ test "excused work isn't counted as still to do, though the rest isn't reported 
   })
 }
 
+test "excused work that comes back isn't counted as done" {
+  with_server(() => {
+    home = add_home("Kelly")
+    set_plan(home, [set_unit(home.teacher, "SUMS", [7, 7, 14])], spare_days: 0)
+    expect column(school.send_pack(home), "items", "id") == ["1", "2", "3"]
+    go_to_march(4)
+    expect home.teacher.post("/items/1/excusal", `{"reason":"Not needed"}`).status() == 204
+    go_to_march(11)
+    expect school.report_mailed(home, [2]).status() == 204
+    go_to_march(15)
+    school.log_labels(home, [1, 2])
+    expect school.items_of(home).int_at("tally.returned") == 2
+
+    go_to_march(17)
+    expect school.shortage(home)
+      == `{"runs_out_on":"2027-03-25","next_delivery_on":null,"cause":"nothing_to_send"}`
+    school.plan_short_units(home, spare_days: 0)
+    go_to_march(22)
+    expect home.teacher.get("/children/{home.child}/next-pack").int_at("study_days") == 7
+  })
+}
+
 test "the packing list has the bags that need something, by the day that they close" {
   with_server(() => {
     (kelly, tran, _) = (add_home("Kelly"), add_home("Tran"), add_home("Unplanned"))
