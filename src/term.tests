@@ -51,6 +51,7 @@ type News =
   | unlisted(Week)
   | lost(Pick)
   | excused(Pick)
+  | comes_back_blank(Pick, after: Length)
   | resubmission(Pick)
   | gets_ahead
   | packs_early
@@ -70,6 +71,7 @@ data Sheet {
   left: Int,
   flown_on: Int? = none,
   resent_in: Size? = none,
+  blank_back_on: Int? = none,
 }
 
 type Term {
@@ -222,6 +224,18 @@ fn Term.report(edit self, event: Event, pick: Pick) {
   if not fitting.is_empty() { @sheets[fitting[pick % fitting.size]].record(event) }
 }
 
+// A sheet that's still to do is excused, and reaches the school untouched some days later.
+fn Term.excuse_and_return(edit self, pick: Pick, after: Length) {
+  edit sheet = @sheets[@pick_to_do(pick) else return]
+  sheet.record(:excuse(march(@today)))
+  sheet.blank_back_on = @today + after
+}
+
+fn Term.pick_to_do(self, pick: Pick) -> Size? {
+  to_do = List.filled_by(@sheets.size, at => Size(at)).filter(at => @sheets[at].is_to_do())
+  if to_do.is_empty() { none } else { to_do[pick % to_do.size] }
+}
+
 // The child finishes the sheet in hand at once, and the tutor reports all that's finished.
 fn Term.get_ahead(edit self) {
   @sheets[@sheet_in_hand() else return].left = 0
@@ -232,9 +246,7 @@ fn Term.get_ahead(edit self) {
 
 // A sheet is reported mailed that wasn't, and the office packs before that's undone.
 fn Term.pack_after_mistake(edit self, pick: Pick) {
-  to_do = List.filled_by(@sheets.size, at => at).filter(at => @sheets[at].is_to_do())
-  if to_do.is_empty() { return }
-  at = to_do[pick % to_do.size]
+  at = @pick_to_do(pick) else return
   @sheets[at].report_mailed(@today)
   @pack()
   @sheets[at].record(:undo_mail)
@@ -261,6 +273,7 @@ fn Term.hear(edit self, news: News) {
     :unlisted(week) => if @flights.has(plane_in(week)) { @timetable.push_unique(plane_in(week)) }
     :lost(pick) => @report(:lose(march(@today)), pick)
     :excused(pick) => @report(:excuse(march(@today)), pick)
+    :comes_back_blank(pick, after) => @excuse_and_return(pick, after)
     :resubmission(pick) => @report(:ask_resubmission, pick)
     :gets_ahead => @get_ahead()
     :packs_early => @pack()
@@ -293,11 +306,14 @@ fn Term.hear(edit self, news: News) {
     }
   }
 
-  if news is :lost(_) | :excused(_) | :repacks { @has_dropped_work = true }
+  if news is :lost(_) | :excused(_) | :comes_back_blank(_, _) | :repacks {
+    @has_dropped_work = true
+  }
 }
 
 fn Term.carry_mail(edit self, lag: Lag) {
   for edit sheet in @sheets {
+    if sheet.blank_back_on == @today { sheet.record(:arrive(march(@today))) }
     if sheet.work.history.state() is not :open { continue }
     if sheet.left == 0 and sheet.flown_on is none and @flights.has(@today) {
       sheet.flown_on = @today
