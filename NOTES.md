@@ -48,7 +48,7 @@ Packs
 - A child who isn't enrolled gets no packs and is on no list but that of late items.
 - For warnings and the size of packs, those that land on the same plane are one pack, whose day to be finished is the latest of theirs.
 - The forecast leaves out work that's mailed, closed or past its day to be finished, and work that a child who worked on each study day would have done by now, even if it isn't reported. It can't see that a child is ahead of that pace until the work is reported or arrives, and from that day it takes the child to be working on the rest.
-- Warnings and the size of packs assume that lost or excused work wasn't done, unless it was mailed, came back or was past its day to be finished. Deadlines assume that it may have been.
+- Warnings and the size of packs assume that lost or excused work wasn't done, unless it was mailed, came back or was past its day to be finished. For excused work, coming back doesn't count. Deadlines assume that it may have been done.
 - With no spare days, a unit that's ready waits for a break's last bag. A child who runs out before the break is `waiting_for_mail` for that one.
 - Shortages count on the office packing the next bag. The packing list is the reminder.
 

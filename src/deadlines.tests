@@ -79,6 +79,7 @@ test "a delay carries over only as far as the earlier work was still in hand" {
     (History { kind: :work, mailed_on: march(15) }, 21),
     (History { kind: :work, excused_on: march(15) }, 21),
     (History { kind: :work, lost_on: march(12), returned_on: march(29) }, 24),
+    (History { kind: :work, excused_on: march(12), returned_on: march(29) }, 24),
   ] {
     first = Packed { pack: ten_days(), work: [Work { days: 10, history }] }
     expect put_off([first, second], planes([11, 18, 25]), Calendar()).map(pack => pack.finish_by)

@@ -72,8 +72,8 @@ test "a pack that landed sooner than was thought runs out sooner" {
   expect Situation { ..child, runs: planes([4, 11]) }.shortage()?.runs_out_on == march(19)
 }
 
-test "work counts as skipped unless it was mailed, came back, or should have been done by then" {
-  pack = Pack { packed_on: march(1), study_days: 63, finish_by: march(18) }
+test "work counts as skipped unless it was mailed, came back unexcused, or was past its time" {
+  pack = Pack { packed_on: march(1), study_days: 511, finish_by: march(18) }
   histories = [
     History { kind: :work },
     History { kind: :work, lost_on: march(17), excused_on: march(30) },
@@ -81,13 +81,16 @@ test "work counts as skipped unless it was mailed, came back, or should have bee
     History { kind: :work, lost_on: march(18) },
     History { kind: :work, lost_on: march(17), mailed_on: march(11) },
     History { kind: :work, lost_on: march(9), returned_on: march(15) },
+    History { kind: :work, excused_on: march(9), returned_on: march(15) },
+    History { kind: :work, excused_on: march(18), returned_on: march(22) },
+    History { kind: :work, mailed_on: march(8), excused_on: march(9), returned_on: march(15) },
   ]
 
   work = List.filled_by(histories.size, at => Work { days: 1 << at, history: histories[at] })
   var bag = Bag { lands_on: march(4), finish_by: march(4) }
   bag.add(SentPack.of(pack, work))
-  expect bag.open_days == 1 and bag.skipped_days() == 2 + 4
-  expect bag.done == [Part { on: march(11), days: 16 }, Part { on: march(15), days: 32 }]
+  expect bag.open_days == 1 and bag.skipped_days() == 2 + 4 + 64
+  expect bag.done == [Part { on: march(11), days: 16 }, Part { on: march(15), days: 32 }, Part { on: march(8), days: 256 }]
 }
 
 type InTerm = Int where 3 <= it <= 60

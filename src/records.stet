@@ -95,6 +95,8 @@ data SettledRow is Row {
   days: Size,
   mailed_on: Date?,
   returned_on: Date?,
+  excused_on: Date?,
+  lost_on: Date?,
 }
 
 // What a child has been sent, and the mail days and study days that its deadlines depend on.
@@ -127,10 +129,11 @@ pub fn timelines(user: User, edit tx: Tx, children: [Child]) -> List<Timeline> {
     """)
     .group_by(item => item.child_id)
   settled = tx.all<SettledRow>("""
-    select item.child_id, item.pack_id, item.mailed_on, item.returned_on, coalesce(sum(piece.days), 0) as days
+    select item.child_id, item.pack_id, item.mailed_on, item.returned_on, item.excused_on, item.lost_on,
+      coalesce(sum(piece.days), 0) as days
     from {access.items(user)} join {access.pieces()} on piece.id = item.piece_id
     where item.child_id = any({ids}) and item.returned_on is not null and not item.is_resubmission_asked
-    group by 1, 2, 3, 4
+    group by 1, 2, 3, 4, 5, 6
     """)
     .group_by(row => row.child_id)
   calendars = breaks.calendars(user, edit tx, children)
@@ -175,7 +178,7 @@ fn work_by_pack(unsettled: [Item], settled: [SettledRow]) -> Map<Int, List<Work>
   }
 
   for row in settled {
-    history = History { kind: :work, mailed_on: row.mailed_on, returned_on: row.returned_on }
+    history = History { kind: :work, mailed_on: row.mailed_on, returned_on: row.returned_on, excused_on: row.excused_on, lost_on: row.lost_on }
     found.get_or_insert(row.pack_id, []).push(Work { days: row.days, history })
   }
 

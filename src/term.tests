@@ -443,9 +443,14 @@ fn play(
     }
 
     // Unless what was known when it was packed turns out to be wrong, a pack is put off only by
-    // one that joins it in its bag, and never past that one's day.
+    // one that joins it in its bag, and never past that one's day. Deadlines take excused work that
+    // comes back to have been in hand after all.
     if not news.any(
-      ((_, heard)) => heard is :canceled(_) | :unlisted(_) | :mistake(_) | :time_off(_)
+      ((_, heard)) => heard is :canceled(_)
+        | :unlisted(_)
+        | :mistake(_)
+        | :time_off(_)
+        | :comes_back_blank(_, _)
     ) {
       kept = term.packed().filter(packed => not packed.is_taken_back).map(packed => packed.pack)
       for at, sent in term.situation().sent {

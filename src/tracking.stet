@@ -51,16 +51,20 @@ pub fn History.needs_resending(self) -> Bool {
   }
 }
 
-// The day by which the item is known to have been done.
-pub fn History.done_on(self) -> Date? { @mailed_on else @returned_on }
+// The day by which the item is known to have been done. An excused one may come back blank, so its
+// arrival shows nothing.
+pub fn History.done_on(self) -> Date? {
+  if @excused_on is none { @mailed_on else @returned_on } else { @mailed_on }
+}
 
 // The day that the item was lost or excused, unless it's known to have been done.
 pub fn History.dropped_on(self) -> Date? {
   if @done_on() is none { @lost_on else @excused_on } else { none }
 }
 
-// The day from whose end the item was no longer to be done, by what's known now.
-pub fn History.closed_on(self) -> Date? { @done_on() else @dropped_on() }
+// The day from whose end the item was no longer to be done, by what's known now. Deadlines go by
+// this, and allow that whatever came back may have been done.
+pub fn History.closed_on(self) -> Date? { @mailed_on else @returned_on else @dropped_on() }
 
 // An item, and how long it takes.
 pub data Work { days: Size, history: History }
