@@ -151,6 +151,45 @@ test "lost work that's reported mailed by mistake still goes again" {
   })
 }
 
+fn unmail(home: Home, item: Int) {
+  expect home.tutor.delete("/items/{item}/mailing").status() == 204
+}
+
+test "undoing a second mailing brings back the first, and undoing again leaves none" {
+  with_server(() => {
+    (home, items) = add_home_with_unit("Kelly", [7])
+    for day in [11, 16, 16] {
+      go_to_march(day)
+      expect school.report_mailed(home, items).status() == 204
+    }
+
+    expect statuses(home) == ["traveling"]
+    unmail(home, items[0])
+    expect statuses(home) == ["missing"]
+    expect items_of(home).text_at("items.0.mailed_on") == "2027-03-11"
+    unmail(home, items[0])
+    expect statuses(home) == ["overdue"] and not items_of(home).contains("mailed_on")
+  })
+}
+
+test "work that was lost in the mail has its mailing again when a later one is undone" {
+  with_server(() => {
+    (home, items) = add_home_with_unit("Kelly", [7, 7])
+    go_to_march(11)
+    expect school.report_mailed(home, items[..1]).status() == 204
+    go_to_march(16)
+    expect home.tutor.post("/items/{items[0]}/loss", "").status() == 204
+    school.plan_short_units(home)
+    expect school.report_mailed(home, items[..1]).status() == 204
+    unmail(home, items[0])
+
+    listed = items_of(home)
+    expect statuses(home)[0] == "lost" and listed.json_at("items.0.needs_resending") == "true"
+    expect school.shortage(home) is none
+    expect listed.text_at("items.0.mailed_on") == "2027-03-11"
+  })
+}
+
 test "a kit that a teacher has asked for still goes once a wrong arrival is struck out" {
   with_server(() => {
     (home, items) = add_busy_home("Kelly")
