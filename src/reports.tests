@@ -400,7 +400,7 @@ fn all_that_is_shown(home: Home) -> List<Text> {
   ["items", "next-pack"].map(page => home.teacher.get("/children/{home.child}/{page}").body)
 }
 
-type Past = lost | excused | returned | asked | sent_again
+type Past = mailed | lost | excused | returned | asked | sent_again
 type Mistakes = List<Report> where it.size <= 4
 
 // The mistakes are made one on top of another, and undone from the last to the first.
@@ -413,8 +413,9 @@ test "mistakes that are undone leave no trace, whatever had happened to the item
   with_server(() => {
     (home, items) = add_busy_home("Kelly")
     var item = items[if is_kit { 2 } else { 0 }], is_asked = false
-    for step in past {
+    for at, step in past {
       match step {
+        :mailed => _ = report(home, item, :mail, "")
         :lost => _ = home.tutor.post("/items/{item}/loss", "")
         :excused => _ = home.teacher.post("/items/{item}/excusal", `{"reason":"Ill"}`)
         :returned => if not is_asked { _ = report(home, item, :arrive, "") }
@@ -425,6 +426,8 @@ test "mistakes that are undone leave no trace, whatever had happened to the item
           is_asked = false
         }
       }
+
+      go_to_march(at + 2)
     }
 
     // A report that's made twice is undone by one call, so only the first of each is a mistake.

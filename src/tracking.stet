@@ -184,8 +184,13 @@ pub proof fn undoing_puts_an_item_back(before: History, day: Date) {
     next.after(:undo_arrival) is some(undone) and stands_as(undone, before)
   }
 
-  claim if before.mailed_on is none and before.after(:mail(day)) is some(next) {
-    next.after(:undo_mail) is some(undone) and stands_as(undone, before)
+  // Repeating an open item's mailing needs no undoing.
+  claim if before.after(:mail(day)) is some(next) {
+    if before.state() is :open and before.mailed_on == day {
+      next == before
+    } else {
+      next.after(:undo_mail) is some(undone) and stands_as(undone, before)
+    }
   }
 
   claim if not before.is_resubmission_asked and before.after(:ask_resubmission) is some(next) {
