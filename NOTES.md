@@ -1,5 +1,8 @@
 # Notes
 
+## Open questions
+Undoing a mailing for the second time leaves an open item unmailed, as the ticket says. So if a true mailing is followed by two mistakes with different days, undoing both erases it, and it has to be reported again. Should each undoing go back just one report instead?
+
 ## Rules that must always hold
 1. My child's work is never shown as overdue or missing before one plane could have delivered it and a later one brought it back.
 2. A unit is packed only when its prerequisites have been sent or excused.
@@ -14,6 +17,7 @@
 11. Making a pack and taking it back, with nothing else done in between, leaves my child's items, deadlines, next pack and warnings as they were.
 12. A pack whose bag has closed is never taken back.
 13. With the same planes and breaks, a pack's `mail_by` is never earlier than the one that the family saw when it was made.
+14. Making a mistaken report of a mailing and undoing it leaves the item as it stood.
 
 ## Other rules
 Mail days
@@ -36,7 +40,7 @@ Deadlines
 - A pack is put off if the child turns out to have had more in hand than was thought when it was packed, as when an earlier pack was held up or a report is undone. It gets the day that it would have been given then.
 - A break that's entered late gives each pack the day that it would have been packed with, by the planes and reports that were known then, or a later one if it has been put off since. A pack from before there were breaks has no record of what was known, so it goes by what's now known of the day that it was packed.
 - Removing a break takes its time away again, but never brings a deadline ahead of the one that the pack was made with.
-- Work can be reported mailed from the day that it's packed, and keeps the day that's reported. It's taken to be on the first plane that lands on or after that day and later than the plane that delivers its pack. With no such plane, it's traveling and has no day to be back. Reporting it again changes the day.
+- Work can be reported mailed from the day that it's packed, and keeps the day that's reported. It's taken to be on the first plane that lands on or after that day and later than the plane that delivers its pack. With no such plane, it's traveling and has no day to be back. Reporting it again changes the day. Repeating an open item's day changes nothing, and needs no undoing.
 
 Packs
 - A unit can't be changed once it's added, and can only need older units. A piece's code is unique in the school, whatever its case.
@@ -65,6 +69,7 @@ Items
 - A label matches even if the timetable says that the item couldn't be back. A code matches the newest copy that a plane could have picked up, or else the newest that could have landed.
 - A piece that matches nothing stays in the log. An arrival can't be struck out while its item has a resubmission.
 - Undoing a mailing or an arrival, or withdrawing a resubmission, puts the item back as it stood. One that had been lost is lost again, and a teacher's request for another stands again, though without its note if a second request has been made since.
+- Undoing a mailing brings back the one that it replaced. Undoing again leaves the item unmailed, or if it had been lost, lost with the mailing that it had then. A mailing that an older build replaced can't be brought back.
 - The child's teacher can take back an item's excusal while the item is excused, so not once it has arrived. It's then open or lost again, with its mailing, its note and any request for another copy. Deadlines, warnings and the next pack follow, so it may be overdue at once. Packs that have been made keep their contents.
 - An item that was excused before excusals could be taken back comes back without its earlier note, and without a request that stood when it was excused.
 - A report of several items is refused whole if one of them is wrong.

@@ -315,5 +315,9 @@ pub Migrations is db.Schema {
     ),
     db_rules.drop("items_stay_on_record"),
     db_rules.drop("sent_units_stay_on_record"),
+    db.step(
+      "keep_replaced_mailings",
+      "alter table item add column was_mailed_on date, add column earlier_mailed_on date",
+    ),
   ]
 }

@@ -62,7 +62,8 @@ pub fn record(user: User, edit tx: Tx, item: Item, event: Event) {
     set mailed_on = {next.mailed_on}, returned_on = {next.returned_on},
       excused_on = {next.excused_on}, lost_on = {next.lost_on},
       is_resubmission_asked = {next.is_resubmission_asked},
-      was_lost_on = {next.was_lost_on}, was_asked_for = {next.was_asked_for}
+      was_lost_on = {next.was_lost_on}, was_mailed_on = {next.was_mailed_on},
+      was_asked_for = {next.was_asked_for}, earlier_mailed_on = {next.earlier_mailed_on}
     where id = {item.id}
     """)
 }

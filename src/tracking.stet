@@ -19,7 +19,11 @@ pub data History {
 
   // When a lost item is mailed, back or excused, what that overrules is kept in case it's undone.
   was_lost_on: Date? = none,
+  was_mailed_on: Date? = none,
   was_asked_for: Bool = false,
+
+  // So is the mailing that an open item had, when it's reported again with another day.
+  earlier_mailed_on: Date? = none,
 }
 
 pub History is Row
@@ -130,7 +134,12 @@ pub fn History.after(self, event: Event) -> History? {
   state = @state()
   is_outstanding = state is :open or (state is :lost and not @is_replaced)
   match event {
-    :mail(day) if state is :open and @mailed_on is not none => History { ..self, mailed_on: day }
+    :mail(day) if state is :open and @mailed_on == day => self
+    :mail(day) if state is :open and @mailed_on is not none => History {
+      ..self,
+      mailed_on: day,
+      earlier_mailed_on: @mailed_on,
+    }
 
     // A lost item that's mailed has been found.
     :mail(day) if is_outstanding => History {
@@ -138,12 +147,20 @@ pub fn History.after(self, event: Event) -> History? {
       mailed_on: day,
       lost_on: none,
       was_lost_on: @lost_on,
+      was_mailed_on: @mailed_on,
+      earlier_mailed_on: none,
+    }
+    :undo_mail if state is :open and @earlier_mailed_on is not none => History {
+      ..self,
+      mailed_on: @earlier_mailed_on,
+      earlier_mailed_on: none,
     }
     :undo_mail if state is :open => History {
       ..self,
-      mailed_on: none,
+      mailed_on: @was_mailed_on,
       lost_on: @was_lost_on,
       was_lost_on: none,
+      was_mailed_on: none,
     }.with_request_restored()
     :lose(day) if state is :open => History { ..self, lost_on: day }
     :excuse(day) if is_outstanding => History { ..@with_request_set_aside(), excused_on: day }
@@ -219,6 +236,8 @@ spec fn is_restored(item: History, before: History) -> Bool {
       item.is_resubmission_asked == before.is_resubmission_asked
     } else {
       (item.was_lost_on, item.was_asked_for) == (before.was_lost_on, before.was_asked_for)
+        and item.was_mailed_on == before.was_mailed_on
+        and item.earlier_mailed_on == before.earlier_mailed_on
     }
 }
 

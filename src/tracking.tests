@@ -28,6 +28,19 @@ test "undoing an arrival leaves an item as it was" {
   expect replay([:arrive(march(9)), :ask_resubmission, :undo_arrival]) is none
 }
 
+test "the last mailing is undone first, and then all that were made since the item was lost" {
+  reports = [11, 12, 13, 13].map(day => Event.mail(march(day)))
+  for start in [
+    History { kind: :work },
+    History { kind: :work, lost_on: march(9) },
+    History { kind: :work, mailed_on: march(5), lost_on: march(9) },
+  ] {
+    once = replay(reports + [:undo_mail], start)
+    expect once?.state() == :open and once?.mailed_on == march(12)
+    expect replay(reports + [:undo_mail, :undo_mail], start) == start
+  }
+}
+
 test "once an item has been replaced, it can only turn up" {
   replaced = History { kind: :work, lost_on: march(5), is_replaced: true }
   for event in [

@@ -38,6 +38,7 @@ data Item {
   code: Text,
   replaces: Int?,
   mailed_on: Int? = none,
+  undoings: List<Int?> = [],  // what each mailing that can be undone replaced, oldest first
   arrival: Int? = none,
   arrived_on: Int? = none,
   excused_on: Int? = none,
@@ -236,11 +237,22 @@ type Report = mail | unmail | lose | excuse | take_back | ask | withdraw | strik
 fn Item.after(self, report: Report, today: Int) -> Item? {
   (state, is_awaited) = (@state(), @state() == "open" or (@state() == "lost" and not @is_replaced))
   match report {
-    :mail if is_awaited => Item { ..self, mailed_on: today, is_found: @lost_on is not none }
-    :unmail if state == "open" => Item { ..self, mailed_on: none, is_found: false }
+    :mail if state == "open" and @mailed_on == today => self
+    :mail if is_awaited => Item {
+      ..self,
+      mailed_on: today,
+      undoings: @undoings.first_items(1) + [@mailed_on],
+      is_found: @lost_on is not none,
+    }
+    :unmail if state == "open" => match @undoings {
+      [first, second] => Item { ..self, mailed_on: second, undoings: [first] }
+      [first] => Item { ..self, mailed_on: first, undoings: [], is_found: false }
+      else => self
+    }
     :lose if state == "open" => Item {
       ..self,
       lost_on: today,
+      undoings: [],
       is_found: false,
       is_asked_while_lost: false,
     }
