@@ -130,6 +130,25 @@ test "what a piece is credited to goes by the day that it arrived, whenever it's
   })
 }
 
+test "a lost kit in a slow bag isn't credited to a replacement that can't be back yet" {
+  with_server(() => {
+    home = add_home_with_second_kit()
+    for day in 4..=32 by 7 { school.add_plane(home.family, march(day), days_back: 9) }
+    go_to_march(27)
+    expect [20, 23, 24, 27].map(day => credited(home, day, `{"code":"KELLY-KIT"}`)) == [2, 2, 3, 3]
+    expect school.log_bag_of(home, 20, `[{"code":"KELLY-KIT"}]`).status() == 201
+    expect statuses(home)[1..] == ["returned", "traveling"]
+  })
+}
+
+test "a kit in a bag that's a day early is credited to the replacement" {
+  with_server(() => {
+    home = add_home_with_second_kit()
+    go_to_march(21)
+    expect credited(home, 21, `{"code":"KELLY-KIT"}`) == 3
+  })
+}
+
 test "a code matches from the day that its pack lands" {
   with_server(() => {
     (home, _) = add_busy_home("Kelly")
