@@ -149,6 +149,50 @@ test "a kit in a bag that's a day early is credited to the replacement" {
   })
 }
 
+type DaysBack = Int where 0 <= it <= 20
+
+// Looks outward from the day for a bag that's due, and returns the week of its plane.
+fn week_of_nearest_bag(day: Int, days_back: [DaysBack]) -> Int? {
+  for gap in 0..=40 {
+    for week, days in reverse days_back {
+      lands_on = 4 + 7 * week
+      if lands_on <= day and [day - gap, day + gap].has(lands_on + days) { return week }
+    }
+  }
+
+  none
+}
+
+test "a code goes to the newest copy that the nearest bag could hold, however slow each is" (
+  days_back: [DaysBack; 5],
+) {
+  set_time_limit(120s)
+  with_server(() => {
+    // Items 2, 3 and 4 land on the first three planes.
+    home = add_home_with_second_kit()
+    go_to_march(15)
+    _ = home.tutor.post("/items/3/loss", "")
+    _ = home.teacher.post("/items/3/resubmission", `{"note":"Send a third"}`)
+    expect column(school.send_pack(home), "items", "id") == ["4"]
+    for week, days in days_back {
+      school.add_plane(home.family, march(4 + 7 * week), days_back: days)
+    }
+
+    go_to_march(38)
+    for day in 1..=38 {
+      expected: Int? = match week_of_nearest_bag(day, days_back) {
+        none => none
+        some(0) => if day >= 18 { 4 } else if day >= 11 { 3 } else { 2 }
+        some(1) => 2
+        some(2) => 3
+        else => 4
+      }
+
+      expect credited(home, day, `{"code":"KELLY-KIT"}`) == expected
+    }
+  })
+}
+
 test "a code matches from the day that its pack lands" {
   with_server(() => {
     (home, _) = add_busy_home("Kelly")
