@@ -66,7 +66,7 @@ Items
 - Lost work goes in the next pack, unless it's excused, mailed or returned first. Lost equipment goes again only if a teacher asks for a resubmission.
 - A resubmission can be asked of a returned or a lost item, and withdrawn until it's packed. The new copy is an item of its own.
 - A lost or excused item that arrives is returned. If its replacement has gone, that stays open until the teacher excuses it.
-- A label matches even if the timetable says that the item couldn't be back. A code matches the newest copy that a plane could have picked up, or else the newest that could have landed.
+- A label matches even if the timetable says that the item couldn't be back. A match stays as it was logged, even if the mail days change.
 - A piece that matches nothing stays in the log. An arrival can't be struck out while its item has a resubmission.
 - Undoing a mailing or an arrival, or withdrawing a resubmission, puts the item back as it stood. One that had been lost is lost again, and a teacher's request for another stands again, though without its note if a second request has been made since.
 - Undoing a mailing brings back the one that it replaced. Undoing again leaves the item unmailed, or if it had been lost, lost with the mailing that it had then. A mailing that an older build replaced can't be brought back.

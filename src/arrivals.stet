@@ -102,7 +102,7 @@ fn awaited_items(office: Office, edit tx: Tx, family_id: Int, day: Date) -> List
     where child_id in (select child.id from {access.children(office.user)} where child.family_id = {family_id})
       and returned_on is null and packed_on <= {day}
     """)
-  last_plane = runs.last_where(run => run.lands_on <= day)
+  carrier = mail.run_arriving(runs, day)
   items.map(item => {
     landing = mail.run_out(runs, item.packed_on)?.lands_on
     Awaited {
@@ -110,9 +110,7 @@ fn awaited_items(office: Office, edit tx: Tx, family_id: Int, day: Date) -> List
       child_id: item.child_id,
       code: item.code,
       has_landed: landing is some(landed) and landed <= day,
-      could_have_left: landing is some(landed)
-        and last_plane is some(run)
-        and landed < run.lands_on,
+      could_have_left: landing is some(landed) and carrier is some(run) and landed < run.lands_on,
     }
   })
 }

@@ -118,8 +118,10 @@ test "what a piece is credited to goes by the day that it arrived, whenever it's
     for today in [8, 11, 18, 26] {
       go_to_march(today)
       for day in 1..=today {
-        // The plane on the 18th is the first that could pick up the second kit.
-        by_code: Int? = if day >= 18 { 3 } else if day >= 4 { 2 } else { none }
+        // The plane on the 18th is the first that could pick up the second kit. Its bag is due on
+        // the 22nd, which is nearer than the 15th from the 19th on. On the 11th it has landed, and
+        // the nearest bag is that of the 8th, which could hold neither.
+        by_code: Int? = if day >= 19 or day == 11 { 3 } else if day >= 4 { 2 } else { none }
         expect credited(home, day, `{"code":"KELLY-KIT"}`) == by_code
 
         by_label: Int? = if day >= 8 { 3 } else { none }

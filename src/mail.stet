@@ -89,3 +89,28 @@ pub fn run_back(runs: [Run], day: Date) -> Run? {
 
   runs.filter(run => run.lands_on >= day).min_by(run => run.lands_on.day_number())
 }
+
+// The run that's taken to have brought what reached the school on `day`, since a bag can be early
+// or late.
+pub fn run_arriving(runs: [Run], day: Date) -> Run? {
+  claim (result is none) == runs.all(run => run.lands_on > day)
+
+  // Of the planes that have landed, its bag is due nearest that day, and it's the later in a tie.
+  claim if result is some(best) {
+    runs.has(best) and best.lands_on <= day and every run in runs {
+      if run.lands_on <= day {
+        days_apart(best.returns_on, day) < days_apart(run.returns_on, day)
+          or (days_apart(best.returns_on, day) == days_apart(run.returns_on, day)
+            and best.lands_on >= run.lands_on)
+      }
+    }
+  }
+
+  runs
+    .filter(run => run.lands_on <= day)
+    .min_by(run => (time.days_between(day, run.returns_on).abs(), -run.lands_on.day_number()))
+}
+
+spec fn days_apart(one: Date, other: Date) -> Int {
+  max(one.day_number() - other.day_number(), other.day_number() - one.day_number())
+}

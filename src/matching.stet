@@ -5,7 +5,8 @@
 pub type Clue = label(Int) | code(Text, Int?)
 
 // An item of the family's that hasn't been returned. `has_landed` is whether the mail could have
-// delivered it by the day of the arrival, and `could_have_left` is whether a later plane had come.
+// delivered it by the day of the arrival, and `could_have_left` is whether the plane that brought
+// this bag could have picked it up.
 pub data Awaited { id: Int, child_id: Int, code: Text, has_landed: Bool, could_have_left: Bool }
 
 pub type Match = item(Int) | not_awaited | ambiguous
@@ -20,8 +21,8 @@ fn Awaited.fits(self, clue: Clue) -> Bool {
   }
 }
 
-// A child may have been sent a piece more than once. Then it's the newest copy that a plane could
-// have picked up, or else the newest that fits.
+// A child may have been sent a piece more than once. Then it's the newest copy that the bag's plane
+// could have picked up, or else the newest that fits.
 pub fn find_match(clue: Clue, awaited: [Awaited]) -> Match {
   // The item is what the office described, and a piece that two children could have sent is left
   // for a person to decide.

@@ -464,8 +464,10 @@ fn Model.arrive(edit self, home: Home, neighbor: Home, clue: Clue, at: Size, day
   } else if fitting.any(item => item.child != fitting[0].child) {
     expect outcome == "ambiguous"
   } else {
+    carrier =
+      @timetable.filter(plane => plane <= day).max_by(plane => (-(plane + 4 - day).abs(), plane))
     flown = fitting.filter(item => {
-      @timetable.any(plane => @packs[item.pack].landing(@timetable) < plane <= day)
+      carrier is some(plane) and @packs[item.pack].landing(@timetable) < plane
     })
 
     newest = (flown.last() else fitting[fitting.size - 1]).id
