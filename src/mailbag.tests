@@ -90,7 +90,11 @@ test "work counts as skipped unless it was mailed, came back unexcused, or was p
   var bag = Bag { lands_on: march(4), finish_by: march(4) }
   bag.add(SentPack.of(pack, work))
   expect bag.open_days == 1 and bag.skipped_days() == 2 + 4 + 64
-  expect bag.done == [Part { on: march(11), days: 16 }, Part { on: march(15), days: 32 }, Part { on: march(8), days: 256 }]
+  expect bag.done == [
+    Part { on: march(11), days: 16 },
+    Part { on: march(15), days: 32 },
+    Part { on: march(8), days: 256 },
+  ]
 }
 
 type InTerm = Int where 3 <= it <= 60

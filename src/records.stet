@@ -179,7 +179,14 @@ fn work_by_pack(unsettled: [Item], settled: [SettledRow]) -> Map<Int, List<Work>
   }
 
   for row in settled {
-    history = History { kind: :work, mailed_on: row.mailed_on, returned_on: row.returned_on, excused_on: row.excused_on, lost_on: row.lost_on }
+    history = History {
+      kind: :work,
+      mailed_on: row.mailed_on,
+      returned_on: row.returned_on,
+      excused_on: row.excused_on,
+      lost_on: row.lost_on,
+    }
+
     found.get_or_insert(row.pack_id, []).push(Work { days: row.days, history })
   }
 
