@@ -37,16 +37,16 @@ pub Start is Json
 fn starts(sent: [Packed], runs: [Run]) -> List<Start> {
   claim result.size == sent.size
   claim every at, start in result {
-    start.lands_on
-      == if sent[at].is_taken_back {
-        none
-      } else {
-        run_out(runs, sent[at].pack.packed_on)?.lands_on
-      }
+    start.lands_on == plane_of(sent[at], runs)
+      and start.days_landing == days_on_plane(sent[..at + 1], runs, start.lands_on)
   }
 
   var found = List<Start>(), days_landing = Map<Date?, Int>()
   for at, landing in mail.landings(runs, sent.map(packed => packed.pack.packed_on)) {
+    invariant every plane: Date? {
+      (days_landing.get(plane) else 0) == days_on_plane(sent[..at], runs, plane)
+    }
+
     lands_on = if sent[at].is_taken_back { none } else { landing }
     days_landing.get_or_insert(lands_on, 0) += sent[at].pack.study_days
     found.push(Start { lands_on, days_landing: days_landing[lands_on] })
@@ -64,6 +64,14 @@ fn starts(sent: [Packed], runs: [Run]) -> List<Start> {
   }
 
   found
+}
+
+spec fn plane_of(packed: Packed, runs: [Run]) -> Date? {
+  if packed.is_taken_back { none } else { run_out(runs, packed.pack.packed_on)?.lands_on }
+}
+
+spec fn days_on_plane(sent: [Packed], runs: [Run], lands_on: Date?) -> Int {
+  sent.sum(packed => if plane_of(packed, runs) == lands_on { packed.pack.study_days } else { 0 })
 }
 
 // What to save of the `next` pack. Its day is the one that the family will see, which has time for
@@ -140,21 +148,46 @@ pub fn put_off(sent: [Packed], runs: [Run], calendar: Calendar) -> List<Pack> {
   claim result.size == sent.size
   claim every at, pack in result { is_put_off(pack, sent[at].pack) }
 
-  // Each pack that goes has its own study days after it lands.
+  // Each pack that goes has time for all the work on its plane.
   claim every at, pack in result {
-    if not sent[at].is_taken_back and run_out(runs, pack.packed_on) is some(out) {
-      pack.finish_by >= out.lands_on
-        and calendar.days_between(out.lands_on, pack.finish_by) >= pack.study_days
+    if plane_of(sent[at], runs) is some(lands_on) {
+      pack.finish_by >= lands_on
+        and calendar.days_between(lands_on, pack.finish_by) >= days_on_plane(sent, runs, lands_on)
     }
   }
 
   now = starts(sent, runs)
   var packs = as_if_known(sent, runs, calendar), backlog = Backlog {}, bag_days = List<Date?>()
-  for at, start in now { bag_days.push(backlog.add(at, packs[at], start, calendar)) }
+  for at, start in now {
+    invariant every done, bag_day in bag_days {
+      if now[done].lands_on is some(lands_on) {
+        bag_day is some(day)
+          and day >= lands_on
+          and calendar.days_between(lands_on, day) >= now[done].days_landing
+      }
+    }
+
+    bag_days.push(backlog.add(at, packs[at], start, calendar))
+  }
 
   // Children open a bag in any order, so a pack also puts off those that were in its bag already.
   var by_plane = Map<Date?, Date>()
   for at, bag_day in reverse bag_days {
+    invariant every plane: Date {
+      match by_plane.get(plane) {
+        some(found) => calendar.days_between(plane, found) >= days_on_plane(sent, runs, plane)
+        none => days_on_plane(sent[..at], runs, plane) == days_on_plane(sent, runs, plane)
+      }
+    }
+
+    invariant every done in at..sent.size {
+      if now[done].lands_on is some(lands_on) {
+        packs[done].finish_by >= lands_on
+          and calendar.days_between(lands_on, packs[done].finish_by)
+            >= days_on_plane(sent, runs, lands_on)
+      }
+    }
+
     day = bag_day else continue
     edit latest = by_plane.get_or_insert(now[at].lands_on, day)
     latest = max(latest, day)
