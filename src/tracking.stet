@@ -229,6 +229,15 @@ pub proof fn taking_back_an_excusal_puts_an_item_back(before: History, day: Date
   }
 }
 
+// Warnings and the size of packs go by these two days.
+pub proof fn excused_work_stays_as_it_was_counted(excused: History, day: Date) {
+  claim if excused.state() is :excused {
+    excused.after(:arrive(day)) is some(back)
+      and back.state() is :returned
+      and (back.done_on(), back.dropped_on()) == (excused.done_on(), excused.dropped_on())
+  }
+}
+
 // A lost item also has its request, and an open one has what undoing its mailing would bring back.
 spec fn is_restored(item: History, before: History) -> Bool {
   stands_as(item, before)
