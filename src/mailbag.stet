@@ -108,11 +108,27 @@ fn Situation.bags(self) -> List<Bag> {
     bagged_days(self, result, day) == open_days_landed(self, @sent, day)
   }
 
+  // The same goes for work that was dropped, and a bag has no more time than one of its packs.
+  claim every plane: Date, day: Date {
+    dropped_in_bags(result, plane, day) == dropped_in_packs(self, @sent, plane, day)
+  }
+
+  claim every bag in result {
+    any sent in @sent {
+      run_out(@runs, sent.pack.packed_on)?.lands_on == bag.lands_on
+        and sent.pack.finish_by == bag.finish_by
+    }
+  }
+
   landings = mail.landings(@runs, @sent.map(sent => sent.pack.packed_on))
   var found = List<Bag>()
   for at, sent in @sent {
     invariant every day: Int {
       bagged_days(self, found, day) == open_days_landed(self, @sent[..at], day)
+    }
+
+    invariant every plane: Date, day: Date {
+      dropped_in_bags(found, plane, day) == dropped_in_packs(self, @sent[..at], plane, day)
     }
 
     lands_on = landings[at] else continue
@@ -354,8 +370,23 @@ spec fn bagged_days(child: Situation, bags: [Bag], day: Int) -> Int {
   bags.sum(bag => if day_of(child, bag.lands_on) <= day { bag.open_days } else { 0 })
 }
 
+spec fn days_before(parts: [Part], day: Date) -> Int {
+  parts.sum(part => if part.on < day { part.days } else { 0 })
+}
+
+spec fn dropped_in_bags(bags: [Bag], plane: Date, day: Date) -> Int {
+  bags.sum(bag => if bag.lands_on == plane { days_before(bag.dropped, day) } else { 0 })
+}
+
+spec fn dropped_in_packs(child: Situation, packs: [SentPack], plane: Date, day: Date) -> Int {
+  packs.sum(sent => {
+    is_aboard = run_out(child.runs, sent.pack.packed_on)?.lands_on == plane
+    if is_aboard { days_before(sent.dropped, day) } else { 0 }
+  })
+}
+
 // The bag has open work, and its time isn't up, leaving out the days of any work that was skipped.
 spec fn is_current(child: Situation, bag: Bag, day: Int) -> Bool {
-  bag.open_days > 0
-    and day_of(child, bag.lands_on) <= day < day_of(child, bag.finish_by) - bag.skipped_days()
+  skipped = days_before(bag.dropped, bag.finish_by)
+  bag.open_days > 0 and day_of(child, bag.lands_on) <= day < day_of(child, bag.finish_by) - skipped
 }
