@@ -104,7 +104,8 @@ fn as_made(sent: [Packed], runs: [Run], calendar: Calendar) -> List<Pack> {
   claim every at, pack in result { is_put_off(pack, sent[at].pack) }
 
   var packs = sent.map(packed => packed.pack)
-  for at, start in starts(packs.map(pack => Packed { pack, work: [] }), runs) {
+  last = sent.find_last_where(packed => packed.news.is_empty()) else return packs
+  for at, start in starts(packs[..last + 1].map(pack => Packed { pack, work: [] }), runs) {
     if sent[at].news.is_empty() and start.lands_on is some(day) {
       packs[at].finish_by = max(packs[at].finish_by, calendar.finish(day, start.days_landing))
     }
