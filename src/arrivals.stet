@@ -101,10 +101,12 @@ fn awaited_items(office: Office, edit tx: Tx, family_id: Int, day: Date) -> List
     select * from {records.items(office.user)}
     where child_id in (select child.id from {access.children(office.user)} where child.family_id = {family_id})
       and returned_on is null and packed_on <= {day}
+    order by packed_on
     """)
   carrier = mail.run_arriving(runs, day)
-  items.map(item => {
-    landing = mail.run_out(runs, item.packed_on)?.lands_on
+  landings = mail.landings(runs, items.map(item => item.packed_on))
+  List.filled_by(items.size, at => {
+    (item, landing) = (items[at], landings[at])
     Awaited {
       id: item.id.value,
       child_id: item.child_id,

@@ -7,7 +7,7 @@ import server/verbs { Verbs }
 import ./access { User }
 import ./deadlines { Standing }
 import ./families
-import ./records { Item, Timeline }
+import ./records { Item }
 import ./tracking { State, Tally }
 import ./units { Kind }
 
@@ -35,7 +35,7 @@ pub data ItemView {
 
 pub ItemView is Json
 
-pub fn view(item: Item, timeline: Timeline) -> ItemView {
+pub fn view(item: Item, standings: Map<Int, Standing>) -> ItemView {
   ItemView {
     id: item.id.value,
     pack_id: item.pack_id,
@@ -43,7 +43,7 @@ pub fn view(item: Item, timeline: Timeline) -> ItemView {
     title: item.title,
     kind: item.history.kind,
     state: item.history.state(),
-    mail: timeline.standing(item),
+    mail: standings.get(item.id.value),
     mailed_on: item.history.mailed_on,
     returned_on: item.history.returned_on,
     excused_on: item.history.excused_on,
@@ -61,12 +61,12 @@ data Ledger is Json { tally: Tally, items: List<ItemView> }
 
 fn list_items(user: User, edit tx: Tx, id: Int, filter: Filter) -> Ledger {
   child = families.find_child(user, edit tx, id)
-  timeline = records.timelines(user, edit tx, [child])[0]
+  standings = records.timelines(user, edit tx, [child])[0].standings()
   sent = tx.all<Item>("select * from {records.items(user)} where child_id = {child.id} order by id")
   Ledger {
     tally: tracking.tally(sent.map(item => item.history.state())),
     items: sent
       .filter(item => filter.state is none or filter.state == item.history.state())
-      .map(item => view(item, timeline)),
+      .map(item => view(item, standings)),
   }
 }

@@ -88,8 +88,9 @@ fn list_late_items(staff: Staff, edit tx: Tx) -> Listing<LateItem> {
 }
 
 fn late_items(timeline: Timeline) -> List<LateItem> {
+  standings = timeline.standings()
   timeline.unsettled
-    .map(item => items.view(item, timeline))
+    .map(item => items.view(item, standings))
     .filter(item => item.mail?.progress is some(:overdue | :missing))
     .map(item => LateItem { child: timeline.child, item })
 }

@@ -195,10 +195,19 @@ fn work_by_pack(unsettled: [Item], settled: [SettledRow]) -> Map<Int, List<Work>
 
 fn group<T: Copy>(groups: Map<Int, List<T>>, id: Int) -> List<T> { copy groups.get(id) else [] }
 
-// Returns none unless the item is open.
-pub fn Timeline.standing(self, item: Item) -> Standing? {
-  if item.history.state() is not :open { return none }
-  deadlines.standing(@packs[item.pack_id], item.history.mailed_on, @runs, @calendar, @today)
+// How each open item stands, by its id. That takes a pass over the mail days, so it's worked out
+// once for the items that were packed and mailed together.
+pub fn Timeline.standings(self) -> Map<Int, Standing> {
+  var found = Map<Int, Standing>(), known = Map<(Int, Date?), Standing>()
+  for item in @unsettled {
+    if item.history.state() is not :open { continue }
+    mailed_on = item.history.mailed_on
+    found[item.id.value] = known.get_or_insert_by((item.pack_id, mailed_on), () => {
+      deadlines.standing(@packs[item.pack_id], mailed_on, @runs, @calendar, @today)
+    })
+  }
+
+  found
 }
 
 // A child's situation, with the rows that it stands for.
