@@ -36,7 +36,8 @@ Deadlines
 - Work is counted in study days, and the mail in calendar days at the school. An item is late from the day after its bag is due there.
 - A pack of equipment alone needs no study day, so a break puts it off only by putting off other work.
 - All of a pack, with its equipment, is due together. Its time starts after the work that the child had in hand, and handing work in early never brings a deadline ahead of the one that it was packed with.
-- Packs that land on the same plane each get the time for all of them, starting after the work from earlier planes that was in hand on the day that the last was packed. A pack that joins a bag never brings another's day forward, and the preview's `finish_by` leaves out work in the bag that's already closed.
+- Packs that land on the same plane each get the time for all of them, starting after the work from earlier planes that was in hand on the day that the last was packed. A pack that joins a bag never brings another's day forward.
+- The next pack's `finish_by` leaves out work in its bag that's already lost, excused or done, so its items may get a later `mail_by` than that suggests.
 - A pack is put off if the child turns out to have had more in hand than was thought when it was packed, as when an earlier pack was held up or a report is undone. It gets the day that it would have been given then.
 - A break that's entered late gives each pack the day that it would have been packed with, by the planes and reports that were known then, or a later one if it has been put off since. A pack from before there were breaks has no record of what was known, so it goes by what's now known of the day that it was packed.
 - Removing a break takes its time away again, but never brings a deadline ahead of the one that the pack was made with.

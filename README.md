@@ -47,7 +47,7 @@ A **break** is a span of days off, or some weekdays within one, for the school, 
 | `already_resent` | A later pack has a new copy of one of its items. Take that pack back first |
 | `already_returned` | One of its items is logged as arrived. If that's a mistake, strike it out first |
 
-**An item** is `open`, `returned`, `excused` or `lost`. A pack should be mailed on the first plane after the child has had time for all of it, and an open item's `mail.progress` is one of these:
+**An item** is `open`, `returned`, `excused` or `lost`. A pack should be mailed on the first plane after the child has had time for all the packs that landed with it, starting after the work in hand from earlier planes. An open item's `mail.progress` is one of these:
 
 | Progress | Meaning |
 |-|-|
@@ -57,7 +57,9 @@ A **break** is a span of days off, or some weekdays within one, for the school, 
 | `overdue` | The bag that it should have been in has come, and nobody says that it was mailed |
 | `missing` | It's reported mailed, but its bag has come without it. That's never the bag of the plane that delivered it, or of an earlier one |
 
-**A shortage** is a study day with no work before the bag after the next one lands. Its cause is `waiting_for_mail`, `nothing_to_send` or `no_mail_day`.
+**A shortage** is a study day with no work before the bag after the next one lands. Its cause is `waiting_for_mail`, `nothing_to_send` or `no_mail_day`. Shortages and the size of the next pack take the packs on one plane as one. The log can't say whether a sheet was done, so they also count an excused item that arrives as still excused, though it's shown as returned. If the child did do it, a warning may be early and the next pack larger than it need be.
+
+**A piece that arrives** is matched by its label, or else by its code. A code can't say which copy it is, so there's one rule. Of the planes that have landed by the day of arrival, take the one whose bag is due nearest that day, or the later in a tie. The credit goes to the newest copy that this plane could have picked up, or else the newest that has landed. That can be the wrong copy, as when a bag is far from its day or a lost copy turns up after its replacement could have left. Then strike the entry out, and log it by its label. A code that could be either sibling's is left for the office to match.
 
 ## Routes
 Send a token as `Authorization: Bearer`. A tutor reaches their own family's children, a teacher their own pupils, and the office everyone. Anyone else's gets 404. *Staff* are teachers and the office.
@@ -108,8 +110,9 @@ These hold of the functions that decide, for any input on which they return. The
 - **Late work (1).**
   - Work is overdue or missing only if one plane could have delivered it, a later one could have picked it up, and that plane's bag was due at the school before today.
   - Work is overdue only if that later plane came after the child had had the pack's study days, and not before the `finish_by` that it was packed with.
+  - Each pack's day to be finished allows for all the work on its plane, counted from the landing, and is never before the day that was saved with it (9).
   - Work that's reported mailed is never overdue. It's due back with the first plane that could have taken it, and is missing from the day after that bag is due.
-  - The rest of a deadline is only tested: the `mail_by` that a family sees, the time for other packs and for late breaks, and that it's no later than it should be (9, 10). `mail_by` can move earlier, and taking back another pack can wrongly do that (REVIEWS.md, bug 1).
+  - The rest of a deadline is only tested: the `mail_by` that a family sees, the time for work from earlier planes and for late breaks, and that it's no later than it should be (9, 10, 13).
 - **The next pack (2, 5).**
   - A pack is proposed whenever a bag is open.
   - Each of its units is in the plan, is there once, and hasn't been sent or excused. Every prerequisite is sent, excused or ahead of it in the pack.
@@ -117,18 +120,19 @@ These hold of the functions that decide, for any input on which they return. The
   - It has a new copy of each item that's due to go again. Whatever isn't such a copy is a piece of one of its units.
   - How many days to fill is only tested.
 - **Closed bags (12).** A pack's bag counts as open up to and including its closing day, and as closed after that. With no plane, it stays open. The bag of overdue or missing work always counts as closed. This relies on no bag overtaking another, which is checked whenever mail days are added. Taking a pack back, with its refusals, isn't proved (11), but see the database's checks below.
-- **Items (3, 5).**
+- **Items (3, 5, 14).**
   - The tally counts each item once, under its own state.
   - An item is closed only by a report that says so, or by an undoing that leaves it lost or excused as it was before. One that's back can't be credited again.
   - Only lost work and what a teacher asks for is due to go again, and never once it has been replaced.
-  - If an arrival, a mailing or a request for another copy is undone before anything else happens to the item, it has the dates that it had, and is due to go again exactly if it was before. That leaves out an item that already had a mailing or a request. Undoing a second mailing erases the first too (REVIEWS.md, bug 2).
+  - If an arrival, a mailing or a request for another copy is undone before anything else happens to the item, it has the dates that it had, and is due to go again exactly if it was before. That leaves out a second request for an item that already had one. Repeating an open item's mailing with the same day changes nothing.
   - Undoing several reports in turn, and keeping the notes, is only tested.
 - **Excusals (8).** An item's excusal can be taken back exactly while the item is excused. The item then has the dates and the request for another copy that it had, and is due to go again exactly if it was before. That holds even if it was logged by mistake in between, and struck out. Getting its note back, excusals from an older build, and the effect on deadlines, warnings and packs are only tested.
-- **Matching (4).** A piece is matched only to an item with its label, or to one with its code that could have landed. It's never a guess between siblings. Among a child's copies that aren't back, a code goes to one that a plane could have picked up, if there is one. Working out which items have landed or could have been picked up is only tested.
+- **Matching (4).** A piece is matched only to an item with its label, or to one with its code that could have landed. It's never a guess between siblings. Among a child's copies that aren't back, a code goes to one that the bag's plane could have picked up, if there is one. Of the planes that have landed, that's the one whose bag is due nearest the day, or the later in a tie. Working out which items have landed or could have been picked up, and choosing the newest, is only tested.
 - **Shortages (6).**
-  - A child has no shortage only if enough open work lands in time to fill each study day until the bag after the next one lands. That counts on the next bag being packed as proposed. Until it lands, some of the open work also has to be within its time.
+  - A child has no shortage only if enough open work lands in time to fill each study day until the bag after the next one lands. That counts on the next bag being packed as proposed. Until it lands, some of the open work also has to be within its bag's time.
   - A shortage's `runs_out_on` is a study day, and there's enough open work for each study day before it.
-  - The proof takes all open work as still to do, so it doesn't show that a real child is warned in time. Allowing for work that's done but not reported, or for a child who is ahead, is only tested, as is raising no false alarm. A warning can be missed if excused work comes back blank (REVIEWS.md).
+  - An excused item's arrival doesn't change whether it counts as done or dropped, or on what day.
+  - The proof takes all open work as still to do, so it doesn't show that a real child is warned in time. Allowing for work that's done but not reported, or for a child who is ahead, is only tested, as are raising no false alarm and giving the same answer however a bag was split.
 
 ### Checked by the database at each commit
 - A unit goes to a child once, with all of its pieces, and only with its prerequisites cleared. Each item is of a unit that was sent (2, 5).
@@ -137,12 +141,13 @@ These hold of the functions that decide, for any input on which they return. The
 - A returned item has exactly one arrival, and that's from its own family's bag (4).
 
 ### Only tested
-- src/term.tests draws terms with canceled and unlisted planes, breaks that are entered late or by mistake, packs that are taken back, lost and excused work, resubmissions, a child who gets ahead, and a tutor who reports late, never or by mistake. Once the office knows which planes came and which days were off, a child who works on each study day is never marked late, and never runs out without warning. The warning is for the exact day unless work was lost or excused. A new break brings no deadline forward, and a late one gives the same deadlines as if it had been known from the start. A pack that's made and taken back at once makes no difference for the rest of the term (1, 6, 9 to 11).
+- src/term.tests draws terms with canceled and unlisted planes, breaks that are entered late or by mistake, bags that are filled a pack at a time, packs that are taken back, lost work, excused work that may come back blank, resubmissions, a child who gets ahead and does a bag's work in one of four orders, and a tutor who reports late, never or by mistake. Once the office knows which planes came and which days were off, a child who works on each study day is never marked late, and never runs out without warning. The warning is for the exact day unless work was lost or excused. A new break brings no deadline forward, and a late one gives the same deadlines as if it had been known from the start. A pack that's made and taken back at once makes no difference for the rest of the term, and no pack is ever due before the day that it was made with (1, 6, 9 to 11, 13).
+- src/mailbag.tests splits a bag's work into packs in drawn ways, and expects the same warnings and next pack as from one. src/shared_bags.tests has examples through the routes (6, 9).
 - src/weeks.tests follows two siblings through the routes for eight weeks, as breaks are added and removed and packs are taken back, and compares each day's states, deadlines, matches and late items with a plain model. It also checks that warnings and the size of packs are what the forecast gives for the model's own records (1 to 6, 8, 10 to 12).
-- src/taking_back.tests has examples of taking a pack back and of each refusal, including packs from an older build, and requests that race with packing or an arrival (2 to 5, 11, 12).
+- src/taking_back.tests has examples of taking a pack back and of each refusal, including packs from an older build, and requests that race with packing or an arrival (2 to 5, 11 to 13).
 - src/holidays.tests has examples of deadlines, packs and shortages around breaks, including packs from an older build, and twenty weeks of a child who works on weekdays in term (6, 9, 10).
 - src/lists.tests draws a child who hands work in early, a few pieces at a time, and expects a warning for the exact day. It also checks every entry of each list, in a school of 350 children (6).
-- src/arrivals.tests logs a piece for each past day, and expects the match to go by that day and not by today (4).
-- src/reports.tests draws an item's past, makes up to four mistaken reports or excusals and undoes them, and finds the child's items and next pack as they were (3, 5, 8).
+- src/arrivals.tests logs a piece for each past day, and expects the match to go by that day and not by today. It also draws how long each bag takes (4).
+- src/reports.tests draws an item's past, makes up to four mistaken reports or excusals and undoes them, and finds the child's items and next pack as they were (3, 5, 8, 14).
 - src/access.tests tries the routes as another family, in each role, and as someone who has left. src/privacy.tests checks that no reply to a family or its teacher changes with another family's records, apart from gaps in ids. It doesn't compare how long a reply takes (7).
 - Requests at the same time, lost replies and the largest requests, including the lists for 100 children with the longest plans, timetables and breaks.
