@@ -512,6 +512,19 @@ test "a piece that's lost on its way out is one day less to do" {
   _ = play([(3, :lost(0))], 0, [1, 1], 0, [])
 }
 
+test "a bag is topped up, and the child does its work in any order" {
+  _ = play([(3, :tops_up(1))], 0, [1, 2, 8, 1, 2, 8], 0, [], each(Order.all))
+}
+
+test "a bag is filled again after an excusal, and then a pack is taken back or a plane is listed" {
+  _ = play([(10, :repacks), (11, :takes_back(0))], 0, [1, 6, 7, 1, 6, 7], 0, [])
+  _ = play([(1, :repacks), (2, :unlisted(0))], 0, List.filled(30, 1), 0, [])
+}
+
+test "an excused piece that comes back blank is still one day less to do" {
+  _ = play([(3, :comes_back_blank(0, 2))], 0, [1, 1], 0, [])
+}
+
 test "a first plane is heard to be canceled only after two more packs have gone" {
   _ = play([(17, :canceled(0))], 0, List.filled(30, 7), 7, [])
 }
