@@ -118,11 +118,9 @@ test "canceling a plane never makes work due sooner" (
   canceled: Near,
   packed: List<(Near, Near)>,
 ) {
-  packs = packed.map(((day, study_days)) => Pack {
-    packed_on: march(day),
-    study_days,
-    finish_by: march(day),
-  })
+  packs = packed
+    .sorted_by(((day, _)) => day)
+    .map(((day, study_days)) => Pack { packed_on: march(day), study_days, finish_by: march(day) })
 
   before = standings(packs, planes(landings))
   for at, after in standings(packs, planes(landings.filter(day => day != canceled))) {
