@@ -1,7 +1,7 @@
 # Notes
 
 ## Open questions
-Undoing a mailing for the second time leaves an open item unmailed, as the ticket says. So if a true mailing is followed by two mistakes with different days, undoing both erases it, and it has to be reported again. Should each undoing go back just one report instead?
+None.
 
 ## Rules that must always hold
 1. My child's work is never shown as overdue or missing before one plane could have delivered it and a later one brought it back.
@@ -70,7 +70,7 @@ Items
 - A label matches even if the timetable says that the item couldn't be back. A match stays as it was logged, even if the mail days change.
 - A piece that matches nothing stays in the log. An arrival can't be struck out while its item has a resubmission.
 - Undoing a mailing or an arrival, or withdrawing a resubmission, puts the item back as it stood. One that had been lost is lost again, and a teacher's request for another stands again, though without its note if a second request has been made since.
-- Undoing a mailing brings back the one that it replaced. Undoing again leaves the item unmailed, or if it had been lost, lost with the mailing that it had then. A mailing that an older build replaced can't be brought back.
+- Undoing a mailing brings back the one that it replaced. Undoing again leaves the item unmailed, however many mailings there were, or if it had been lost, lost with the mailing that it had then. A mailing that an older build replaced can't be brought back.
 - The child's teacher can take back an item's excusal while the item is excused, so not once it has arrived. It's then open or lost again, with its mailing, its note and any request for another copy. Deadlines, warnings and the next pack follow, so it may be overdue at once. Packs that have been made keep their contents.
 - An item that was excused before excusals could be taken back comes back without its earlier note, and without a request that stood when it was excused.
 - A report of several items is refused whole if one of them is wrong.
