@@ -54,7 +54,7 @@ fn set_up_family(name: Str) -> Customer {
 
   _ = report_mailed(home, [sent[0], sent[5]])
   _ = tutor.delete("/items/{sent[5]}/mailing")
-  _ = tutor.post("/items/{sent[2]}/loss", "")
+  school.lose(home, sent[2])
   unmatched = log_bag(home, `[{},{}]`).int_at("arrivals.0.id")
   _ = office().post("/arrivals/{unmatched}/match", json.object().put("item_id", sent[4]).finish())
   (resubmission, note) = ("/items/{sent[4]}/resubmission", json.object().put("note", name).finish())

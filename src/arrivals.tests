@@ -1,7 +1,9 @@
 import tasks
 import server/scenarios
 import ./days { march }
-import ./school { Home, add_busy_home, column, enrol, go_to_march, office, statuses, with_server }
+import ./school {
+  Home, add_busy_home, column, enrol, go_to_march, lose, office, statuses, with_server,
+}
 
 with scenarios
 
@@ -53,7 +55,7 @@ test "lost work that turns up isn't sent again, and isn't taken for its replacem
   with_server(() => {
     (home, items) = add_busy_home("Kelly")
     go_to_march(15)
-    for id in items[..2] { _ = home.tutor.post("/items/{id}/loss", "") }
+    for id in items[..2] { lose(home, id) }
     expect outcomes(home, `[{"code":"KELLY-1"}]`) == ["matched"]
     expect column(school.send_pack(home), "items", "code") == ["KELLY-2"]
     expect outcomes(home, `[{"code":"KELLY-2"}]`) == ["matched"]
@@ -65,7 +67,7 @@ test "a kit that turns up isn't taken for one that no plane has come to pick up"
   with_server(() => {
     (home, items) = add_busy_home("Kelly")
     go_to_march(8)
-    _ = home.tutor.post("/items/{items[2]}/loss", "")
+    lose(home, items[2])
     _ = home.teacher.post("/items/{items[2]}/resubmission", `{"note":"Send another"}`)
     expect column(school.send_pack(home), "items", "code") == ["KELLY-KIT"]
 
@@ -81,7 +83,7 @@ test "a kit that turns up isn't taken for one that no plane has come to pick up"
 fn add_home_with_second_kit() -> Home {
   (home, items) = school.add_home_with_unit("Kelly", [7], has_kit: true)
   go_to_march(8)
-  _ = home.tutor.post("/items/{items[1]}/loss", "")
+  lose(home, items[1])
   _ = home.teacher.post("/items/{items[1]}/resubmission", `{"note":"Send another"}`)
   expect column(school.send_pack(home), "items", "id") == ["3"]
   home
@@ -173,7 +175,7 @@ test "a code goes to the newest copy that the nearest bag could hold, however sl
     // Items 2, 3 and 4 land on the first three planes.
     home = add_home_with_second_kit()
     go_to_march(15)
-    _ = home.tutor.post("/items/3/loss", "")
+    lose(home, 3)
     _ = home.teacher.post("/items/3/resubmission", `{"note":"Send a third"}`)
     expect column(school.send_pack(home), "items", "id") == ["4"]
     for week, days in days_back {
@@ -227,7 +229,7 @@ test "when two clerks log a piece as its tutor reports it lost, it's returned on
       tasks.all(
         () => outcomes(home, `[{"label":1}]`),
         () => outcomes(home, `[{"code":"KELLY-1"}]`),
-        () => home.tutor.post("/items/{items[0]}/loss", "").status(),
+        () => school.report_lost(home, items[0]).status(),
       )
     })
 
@@ -258,7 +260,7 @@ test "the office says whose an unmatched piece is" {
 test "striking out a wrong arrival puts its item back as it was" {
   with_server(() => {
     (home, items) = add_busy_home("Kelly")
-    _ = home.tutor.post("/items/{items[1]}/loss", "")
+    lose(home, items[1])
     expect outcomes(home, `[{"label":1},{"label":2},{}]`) == ["matched", "matched", "unidentified"]
     for id in 1..=3 { expect office().delete("/arrivals/{id}").status() == 204 }
     expect office().delete("/arrivals/1").status() == 404

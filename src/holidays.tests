@@ -2,23 +2,15 @@
 import json
 import sql
 import tasks
-import server/scenarios { Reply }
+import server/scenarios
 import ./days { march, off, weekends }
 import ./school {
-  Home, column, delete_break, enter_break, expect_mail_by, go_to_march, items_of, office, send_pack,
-  set_plan, set_unit, shortage, statuses, with_distinct_ids,
+  Home, add_home, column, delete_break, enter_break, expect_mail_by, go_to_march, items_of, label,
+  lose, next_pack, office, send_pack, set_plan, set_unit, shortage, statuses, with_distinct_ids,
 }
 import ./study { Break }
 
 with scenarios
-
-// A plane lands on every Thursday to the year's end.
-fn add_home(name: Str = "Kelly") -> Home {
-  home = school.add_home(name)
-  timetable = `{"first":"2027-07-01","last":"2027-12-31","days_out":2,"days_back":4}`
-  expect office().post("/families/{home.family}/mail-days", timetable).status() == 204
-  home
-}
 
 // Plans `count` units, each with a piece for each of `days`.
 fn plan(home: Home, count: Size, days: [Int], spare_days: Int = 7) -> List<Int> {
@@ -28,8 +20,6 @@ fn plan(home: Home, count: Size, days: [Int], spare_days: Int = 7) -> List<Int> 
 }
 
 fn pack(home: Home) { expect send_pack(home).status() == 201 }
-
-fn next_pack(home: Home) -> Reply { home.teacher.get("/children/{home.child}/next-pack") }
 
 fn expect_next_pack(home: Home, items: Int, finish_by: Int, days_short: Int) {
   next = next_pack(home)
@@ -44,7 +34,7 @@ fn expect_nothing_to_send(home: Home, runs_out_on: Int) {
 
 test "a pack is to be finished on the day after the last study day that it needs" {
   with_distinct_ids(() => {
-    (kelly, tran) = (add_home(), add_home("Tran"))
+    (kelly, tran) = (add_home("Kelly"), add_home("Tran"))
     _ = enter_break(office(), :school, weekends())
     _ = (plan(kelly, 1, [7]), plan(tran, 1, [5]))
     expect_next_pack(kelly, items: 1, finish_by: 13, days_short: 5)
@@ -63,7 +53,7 @@ test "a pack is to be finished on the day after the last study day that it needs
 
 test "a pack is filled for the study days before the next plane, and the spare ones" {
   with_distinct_ids(() => {
-    home = add_home()
+    home = add_home("Kelly")
     _ = enter_break(office(), :school, weekends())
     units = plan(home, 30, [1])
     expect_next_pack(home, items: 12, finish_by: 20, days_short: 0)
@@ -78,7 +68,7 @@ test "a pack is filled for the study days before the next plane, and the spare o
 
 test "a break that's heard of afterward puts off one child's packs, until it's removed" {
   with_distinct_ids(() => {
-    home = add_home()
+    home = add_home("Kelly")
     sibling = Home { ..home, child: school.enrol("Sibling", home.family, home.teacher_id) }
     set_plan(sibling, plan(home, 2, [7], spare_days: 0), spare_days: 0)
     for child in [home, sibling] { pack(child) }
@@ -111,7 +101,7 @@ test "a break that's heard of afterward puts off one child's packs, until it's r
 
 test "removing a break leaves the deadline that a pack was made with, but the work runs out sooner" {
   with_distinct_ids(() => {
-    home = add_home()
+    home = add_home("Kelly")
     muster = enter_break(office(), :family(home.family), off(8, 21))
     _ = plan(home, 1, [7])
     pack(home)
@@ -131,7 +121,7 @@ test "removing a break leaves the deadline that a pack was made with, but the wo
 
 test "a shortage is for the first study day with no work" {
   with_distinct_ids(() => {
-    home = add_home()
+    home = add_home("Kelly")
     _ = enter_break(office(), :school, weekends())
     _ = plan(home, 1, [2])
     pack(home)
@@ -149,7 +139,7 @@ test "a shortage is for the first study day with no work" {
 
 test "a shortage names the day of the delivery, even if that's a day off" {
   with_distinct_ids(() => {
-    home = add_home()
+    home = add_home("Kelly")
     _ = enter_break(office(), :school, off(3, 14))
     _ = plan(home, 1, [7])
     waiting =
@@ -164,7 +154,7 @@ test "a shortage names the day of the delivery, even if that's a day off" {
 
 test "a child whose next unit waits for the end of a holiday is waiting for the mail" {
   with_distinct_ids(() => {
-    home = add_home()
+    home = add_home("Kelly")
     _ = enter_break(office(), :school, off(4, 21))
     expect_nothing_to_send(home, runs_out_on: 1)
     _ = plan(home, 1, [7], spare_days: 0)
@@ -179,10 +169,10 @@ test "a child whose next unit waits for the end of a holiday is waiting for the 
 
 test "new units stop in a long holiday, but the mail and lost work don't" {
   with_distinct_ids(() => {
-    home = add_home()
+    home = add_home("Kelly")
     _ = enter_break(office(), :school, off(11, 31 + 7))
     _ = plan(home, 10, [7])
-    first = send_pack(home).int_at("items.0.id")
+    first = label(send_pack(home))
     expect_mail_by(home, [31 + 15, 31 + 15])
     for day in [8, 11, 15] {
       go_to_march(day)
@@ -194,7 +184,7 @@ test "new units stop in a long holiday, but the mail and lost work don't" {
 
     go_to_march(16)
     expect statuses(home) == ["missing", "with_child"]
-    expect home.tutor.post("/items/{first}/loss", "").status() == 204
+    lose(home, first)
     expect column(next_pack(home), "items", "replaces_id") == ["{first}"]
 
     // New units start again with the bag that lands as term begins.
@@ -226,7 +216,7 @@ test "a child who works on weekdays in term is never late, idle or swamped in tw
   (holiday_from, holiday_to) = (31 + 5, 31 + 18)
   entered_on = each(1, holiday_to + 1)
   with_distinct_ids(() => {
-    (home, lengths) = (add_home(), [2, 2, 1])
+    (home, lengths) = (add_home("Kelly", planes_until: "2027-12-31"), [2, 2, 1])
     _ = enter_break(office(), :school, weekends())
     _ = plan(home, 50, lengths)
     var sheets = List<Sheet>()
@@ -242,8 +232,7 @@ test "a child who works on weekdays in term is never late, idle or swamped in tw
         slip = send_pack(home)
         if slip.status() == 201 {
           for at in 0..slip.int_at("items.size") {
-            id = slip.int_at("items.{at}.id")
-            sheets.push(Sheet { id, lands_on: today + 3, left: lengths[at % 3] })
+            sheets.push(Sheet { id: label(slip, at), lands_on: today + 3, left: lengths[at % 3] })
           }
         } else {
           expect slip.text_at("code") == "nothing_to_pack"
@@ -276,7 +265,7 @@ type Hindsight = earlier_plane | late_report | excusal
 test "a late break gives the time that it would have, whatever else has been heard since packing" {
   hindsight = each(Hindsight.all)
   with_distinct_ids(() => {
-    home = add_home()
+    home = add_home("Kelly")
     twin = Home { ..home, child: school.enrol("Twin", home.family, home.teacher_id) }
     set_plan(twin, plan(home, 3, [7]))
     school.cancel_planes(home.family, "2027-03-04", "2027-03-04")
@@ -342,7 +331,7 @@ test "packs from before there were breaks follow the calendar, as do those made 
 
 test "a break that's added as the bag is packed puts the pack off, whichever comes first" {
   with_distinct_ids(() => {
-    home = add_home()
+    home = add_home("Kelly")
     _ = plan(home, 1, [7])
     _ = simulate(only: [], () => {
       tasks.all(() => pack(home), () => enter_break(home.teacher, :child(home.child), off(8, 21)))

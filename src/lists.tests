@@ -133,7 +133,7 @@ test "excused work isn't counted as still to do, though the rest isn't reported 
 
     // The next pack makes up for it. But its day allows for that sheet not having been started.
     set_plan(home, ["A", "B", "C"].map(name => set_unit(home.teacher, name, [5])))
-    next = home.teacher.get("/children/{home.child}/next-pack")
+    next = school.next_pack(home)
     expect next.int_at("study_days") == 15 and next.text_at("finish_by") == "2027-03-31"
     expect home.teacher.get("/shortages").int_at("items.size") == 0
   })
@@ -157,7 +157,7 @@ test "excused work that comes back isn't counted as done" {
       == `{"runs_out_on":"2027-03-25","next_delivery_on":null,"cause":"nothing_to_send"}`
     school.plan_short_units(home, spare_days: 0)
     go_to_march(22)
-    expect home.teacher.get("/children/{home.child}/next-pack").int_at("study_days") == 7
+    expect school.next_pack(home).int_at("study_days") == 7
   })
 }
 

@@ -46,9 +46,7 @@ test "nothing is packed by a tutor, without a plane, or for a child who has left
     cancel_planes(home.family, "2027-01-01", "2027-12-31")
     expect school.send_pack(home).text_at("code") == "no_mail_day"
 
-    left =
-      json.object().put("name", "Mia").put("teacher_id", home.teacher_id).put("is_enrolled", false)
-    _ = office().put("/children/{home.child}", left.finish())
+    school.withdraw(home)
     expect school.send_pack(home).text_at("code") == "not_enrolled"
   })
 }

@@ -7,7 +7,7 @@ import server/test_db
 import server/two_worlds
 import ./days { off }
 import ./school {
-  Home, add_home, go_to_march, log_bag, report_mailed, send_pack, set_plan, set_unit,
+  Home, add_home, go_to_march, log_bag, lose, report_mailed, send_pack, set_plan, set_unit,
 }
 
 with scenarios
@@ -25,7 +25,7 @@ fn live_through_march(home: Home, units: [Int]) -> Reply {
   _ = school.enter_break(home.teacher, :child(home.child), off(23, 23))
 
   expect report_mailed(home, sent[..1]).status() == 204
-  expect home.tutor.post("/items/{sent[1]}/loss", "").status() == 204
+  lose(home, sent[1])
   expect home.teacher.post("/items/{sent[2]}/excusal", `{"reason":"Ill"}`).status() == 204
   expect log_bag(home, "[\{\"label\":{sent[3]}}, \{}]").status() == 201
   expect home.teacher.post("/items/{sent[3]}/resubmission", `{"note":"Again"}`).status() == 204

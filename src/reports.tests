@@ -3,8 +3,8 @@ import sql
 import tasks
 import server/scenarios { Reply }
 import ./school {
-  Home, add_busy_home, add_home_with_unit, column, go_to_march, items_of, office, send_pack,
-  statuses, with_server,
+  Home, add_busy_home, add_home_with_unit, all_that_is_shown, column, go_to_march, items_of, label,
+  lose, office, send_pack, statuses, with_server,
 }
 
 with scenarios
@@ -62,7 +62,7 @@ test "a mailing with a wrong item or day is refused whole" {
   with_server(() => {
     ((home, items), (_, others)) = (add_busy_home("Kelly"), add_busy_home("Tran"))
     go_to_march(10)
-    _ = home.tutor.post("/items/{items[1]}/loss", "")
+    lose(home, items[1])
     _ = home.teacher.post("/items/{items[1]}/excusal", `{"reason":"Done on air"}`)
 
     expect school.report_mailed(home, [items[0], others[0]]).status() == 404
@@ -85,9 +85,7 @@ test "lost work goes in the next pack, once, unless the teacher excuses it" {
   with_server(() => {
     (home, items) = add_busy_home("Kelly")
     go_to_march(8)
-    for id in items {
-      expect home.tutor.post("/items/{id}/loss", "").status() == 204
-    }
+    for id in items { lose(home, id) }
 
     expect home.tutor.post("/items/{items[1]}/excusal", `{"reason":"Please"}`).status() == 403
     expect home.teacher.post("/items/{items[1]}/excusal", `{"reason":"Done on air"}`).status()
@@ -124,7 +122,7 @@ test "a resubmission goes ahead of new units, once, and comes back as an item of
 
     go_to_march(29)
     back = school.log_bag(home, `[{"code":"KELLY-1"}]`)
-    expect back.int_at("arrivals.0.item_id") == slip.int_at("items.0.id")
+    expect back.int_at("arrivals.0.item_id") == label(slip)
   })
 }
 
@@ -134,7 +132,7 @@ test "a resubmission can be withdrawn until it's packed" {
     _ = school.log_bag(home, `[{"label":1}]`)
     path = "/items/{items[0]}/resubmission"
     _ = home.teacher.post(path, `{"note":"Again"}`)
-    expect office().get("/children/{home.child}/next-pack").int_at("items.size") == 1
+    expect school.next_pack(home).int_at("items.size") == 1
     expect home.teacher.delete(path).status() == 204
     expect send_pack(home).text_at("code") == "nothing_to_pack"
   })
@@ -143,7 +141,7 @@ test "a resubmission can be withdrawn until it's packed" {
 test "lost work that's reported mailed by mistake still goes again" {
   with_server(() => {
     (home, items) = add_busy_home("Kelly")
-    _ = home.tutor.post("/items/{items[0]}/loss", "")
+    lose(home, items[0])
     _ = school.report_mailed(home, items[..1])
     expect home.tutor.delete("/items/{items[0]}/mailing").status() == 204
     expect statuses(home)[0] == "lost"
@@ -178,7 +176,7 @@ test "work that was lost in the mail has its mailing again when a later one is u
     go_to_march(11)
     expect school.report_mailed(home, items[..1]).status() == 204
     go_to_march(16)
-    expect home.tutor.post("/items/{items[0]}/loss", "").status() == 204
+    lose(home, items[0])
     school.plan_short_units(home)
     expect school.report_mailed(home, items[..1]).status() == 204
     unmail(home, items[0])
@@ -193,12 +191,11 @@ test "work that was lost in the mail has its mailing again when a later one is u
 test "a kit that a teacher has asked for still goes once a wrong arrival is struck out" {
   with_server(() => {
     (home, items) = add_busy_home("Kelly")
-    _ = home.tutor.post("/items/{items[2]}/loss", "")
+    lose(home, items[2])
     _ = home.teacher.post("/items/{items[2]}/resubmission", `{"note":"Send another"}`)
     _ = school.log_bag(home, `[{"label":3}]`)
     expect office().delete("/arrivals/1").status() == 204
-    expect column(office().get("/children/{home.child}/next-pack"), "items", "note")
-      == ["Send another"]
+    expect column(school.next_pack(home), "items", "note") == ["Send another"]
   })
 }
 
@@ -207,10 +204,10 @@ test "withdrawing a resubmission leaves the note that the item was sent with" {
     (home, items) = add_busy_home("Kelly")
     _ = school.log_bag(home, `[{"label":1}]`)
     _ = home.teacher.post("/items/{items[0]}/resubmission", `{"note":"Show your working"}`)
-    second = "/items/{send_pack(home).int_at("items.0.id")}"
-    _ = home.tutor.post("{second}/loss", "")
-    _ = home.teacher.post("{second}/resubmission", `{"note":"Meant for another child"}`)
-    expect home.teacher.delete("{second}/resubmission").status() == 204
+    second = label(send_pack(home))
+    lose(home, second)
+    _ = home.teacher.post("/items/{second}/resubmission", `{"note":"Meant for another child"}`)
+    expect home.teacher.delete("/items/{second}/resubmission").status() == 204
     expect column(send_pack(home), "items", "note") == ["Show your working"]
   })
 }
@@ -219,7 +216,7 @@ fn excuse_item(home: Home, item: Int) -> Reply {
   home.teacher.post("/items/{item}/excusal", `{"reason":"Ill"}`)
 }
 
-fn take_back(home: Home, item: Int) -> Reply { home.teacher.delete("/items/{item}/excusal") }
+fn unexcuse(home: Home, item: Int) -> Reply { home.teacher.delete("/items/{item}/excusal") }
 
 test "the child's teacher can take back an excusal, for as long as the item is excused" {
   with_server(() => {
@@ -231,21 +228,21 @@ test "the child's teacher can take back an excusal, for as long as the item is e
       == [403, 403, 404]
     expect items_of(home).text_at("items.0.note") == "Ill"
 
-    expect take_back(home, item).status() == 204
+    expect unexcuse(home, item).status() == 204
     listed = items_of(home)
     expect statuses(home) == ["with_child"]
     expect listed.text_at("items.0.mail.mail_by") == "2027-03-11"
     expect not listed.contains("note") and not listed.contains("excused_on")
-    expect take_back(home, item).status() == 409
+    expect unexcuse(home, item).status() == 409
 
     expect excuse_item(home, item).status() == 204
     go_to_march(16)
-    expect take_back(home, item).status() == 204
+    expect unexcuse(home, item).status() == 204
     expect statuses(home) == ["overdue"]
 
     expect excuse_item(home, item).status() == 204
     _ = school.log_bag(home, `[{"label":1}]`)
-    expect take_back(home, item).status() == 409
+    expect unexcuse(home, item).status() == 409
     expect statuses(home) == ["returned"]
   })
 }
@@ -254,7 +251,7 @@ test "the child's teacher can take back an excusal, for as long as the item is e
 fn add_home_with_excused_kit() -> Home {
   (home, items) = add_home_with_unit("Kelly", [7], has_kit: true)
   go_to_march(5)
-  expect home.tutor.post("/items/{items[1]}/loss", "").status() == 204
+  lose(home, items[1])
   expect home.teacher.post("/items/{items[1]}/resubmission", `{"note":"Spare kit"}`).status() == 204
   expect excuse_item(home, items[1]).status() == 204
   home
@@ -264,7 +261,7 @@ test "a kit that a teacher had asked for goes once when its excusal is taken bac
   with_server(() => {
     home = add_home_with_excused_kit()
     expect send_pack(home).text_at("code") == "nothing_to_pack"
-    expect take_back(home, 2).status() == 204
+    expect unexcuse(home, 2).status() == 204
     expect statuses(home)[1] == "lost"
     expect items_of(home).json_at("items.1.needs_resending") == "true"
 
@@ -273,7 +270,7 @@ test "a kit that a teacher had asked for goes once when its excusal is taken bac
     expect column(slip, "items", "note") == ["Spare kit"]
     for day in [5, 12, 19] {
       go_to_march(day)
-      expect excuse_item(home, 2).status() == 409 and take_back(home, 2).status() == 409
+      expect excuse_item(home, 2).status() == 409 and unexcuse(home, 2).status() == 409
       expect send_pack(home).text_at("code") == "nothing_to_pack"
     }
   })
@@ -284,13 +281,13 @@ test "a copy has its note and its mailing again when its excusal is taken back" 
     (home, items) = add_home_with_unit("Kelly", [7])
     _ = school.log_bag(home, `[{"label":1}]`)
     _ = home.teacher.post("/items/{items[0]}/resubmission", `{"note":"Show your working"}`)
-    second = send_pack(home).int_at("items.0.id")
+    second = label(send_pack(home))
     expect school.report_mailed(home, [second]).status() == 204
     before = items_of(home)
     expect before.text_at("items.1.note") == "Show your working"
 
     for _ in 0..2 {
-      expect excuse_item(home, second).status() == 204 and take_back(home, second).status() == 204
+      expect excuse_item(home, second).status() == 204 and unexcuse(home, second).status() == 204
       expect items_of(home).body == before.body
     }
   })
@@ -301,8 +298,8 @@ test "when an excusal is taken back twice as the office packs, one copy goes" {
     home = add_home_with_excused_kit()
     (first, second, packed) = simulate(only: [], () => {
       tasks.all(
-        () => take_back(home, 2).status(),
-        () => take_back(home, 2).status(),
+        () => unexcuse(home, 2).status(),
+        () => unexcuse(home, 2).status(),
         () => send_pack(home).status(),
       )
     })
@@ -325,7 +322,7 @@ test "a pack that was made during an excusal keeps its contents, and is put off"
     expect items_of(home).text_at("items.1.mail.mail_by") == "2027-03-18"
     expect column(office().get("/shortages"), "items", "shortage.runs_out_on") == ["2027-03-10"]
 
-    expect take_back(home, items[0]).status() == 204
+    expect unexcuse(home, items[0]).status() == 204
     expect office().get("/packs/{slip.int_at("id")}").body == slip.body
     expect column(items_of(home), "items", "mail.mail_by") == ["2027-03-18", "2027-03-25"]
     expect office().get("/shortages").int_at("items.size") == 0
@@ -392,12 +389,8 @@ fn undo(home: Home, item: Int, made: Report, reply: Reply) -> Reply {
     :mail => home.tutor.delete("/items/{item}/mailing")
     :arrive => office().delete("/arrivals/{reply.int_at("arrivals.0.id")}")
     :ask => home.teacher.delete("/items/{item}/resubmission")
-    :excuse => take_back(home, item)
+    :excuse => unexcuse(home, item)
   }
-}
-
-fn all_that_is_shown(home: Home) -> List<Text> {
-  ["items", "next-pack"].map(page => home.teacher.get("/children/{home.child}/{page}").body)
 }
 
 type Past = mailed | lost | excused | returned | asked | sent_again
@@ -416,13 +409,13 @@ test "mistakes that are undone leave no trace, whatever had happened to the item
     for at, step in past {
       match step {
         :mailed => _ = report(home, item, :mail, "")
-        :lost => _ = home.tutor.post("/items/{item}/loss", "")
+        :lost => _ = school.report_lost(home, item)
         :excused => _ = home.teacher.post("/items/{item}/excusal", `{"reason":"Ill"}`)
         :returned => if not is_asked { _ = report(home, item, :arrive, "") }
         :asked => is_asked = report(home, item, :ask, "Again").status() == 204
         :sent_again => {
           slip = send_pack(home)
-          if slip.status() == 201 { item = slip.int_at("items.0.id") }
+          if slip.status() == 201 { item = label(slip) }
           is_asked = false
         }
       }

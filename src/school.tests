@@ -76,11 +76,11 @@ pub fn enrol(name: Str, family: Int, teacher: Int) -> Int {
 // A family with one child and a weekly plane, and the people who look after the child's work.
 pub data Home { family: Int, child: Int, teacher_id: Int, teacher: TestClient, tutor: TestClient }
 
-pub fn add_home(name: Str) -> Home {
+pub fn add_home(name: Str, planes_until: Str = "2027-06-24") -> Home {
   (family, teacher) = (add_family(name), add_teacher("{name}-teacher"))
   child = enrol("{name}-child", family, teacher.id)
   tutor = add_tutor("{name}-tutor", family)
-  fly_on_thursdays(family)
+  fly_on_thursdays(family, planes_until)
   Home { family, child, teacher_id: teacher.id, teacher: teacher.client, tutor: tutor.client }
 }
 
@@ -91,11 +91,12 @@ pub fn withdraw(home: Home) {
   expect office().put("/children/{home.child}", left.finish()).status() == 200
 }
 
-// A plane lands on each Thursday from March 4 to June 24. Its bag closes at the school on the
+// A plane lands on each Thursday from March 4 to `last`. Its bag closes at the school on the
 // Tuesday before, and the station's bag reaches the school on the Monday after.
-fn fly_on_thursdays(family: Int) {
-  timetable = `{"first":"2027-03-04","last":"2027-06-24","every_days":7,"days_out":2,"days_back":4}`
-  expect office().post("/families/{family}/mail-days", timetable).status() == 204
+fn fly_on_thursdays(family: Int, last: Str) {
+  timetable = `{"first":"2027-03-04","last":"LAST","every_days":7,"days_out":2,"days_back":4}`
+  body = timetable.replace("LAST", last)
+  expect office().post("/families/{family}/mail-days", body).status() == 204
 }
 
 pub fn add_plane(family: Int, day: Date, days_out: Int = 2, days_back: Int = 4) {
@@ -168,6 +169,15 @@ pub fn plan_short_units(home: Home, spare_days: Int = 7) {
 
 pub fn send_pack(home: Home) -> Reply { office().post("/children/{home.child}/packs", "") }
 
+pub fn next_pack(home: Home) -> Reply { home.teacher.get("/children/{home.child}/next-pack") }
+
+pub fn take_back_pack(slip: Reply) {
+  expect office().delete("/packs/{slip.int_at("id")}").status() == 204
+}
+
+// The number on the label of one of the slip's items, which is that item's id.
+pub fn label(slip: Reply, at: Int = 0) -> Int { slip.int_at("items.{at}.id") }
+
 // Lists one field of each entry of a list in the reply.
 pub fn column(reply: Reply, list: Str, field: Str) -> List<Text> {
   List.filled_by(reply.int_at("{list}.size"), at => reply.text_at("{list}.{at}.{field}"))
@@ -189,7 +199,7 @@ pub fn add_home_with_unit(name: Str, days: [Int], has_kit: Bool = false) -> (Hom
   home = add_home(name)
   set_plan(home, [set_unit(home.teacher, name, days, has_kit: has_kit)])
   slip = send_pack(home)
-  (home, List.filled_by(slip.int_at("items.size"), at => slip.int_at("items.{at}.id")))
+  (home, List.filled_by(slip.int_at("items.size"), at => label(slip, at)))
 }
 
 // Each item's progress if it's open, and otherwise its state.
@@ -215,9 +225,21 @@ pub fn shortage(home: Home) -> Text? {
   if listed.int_at("items.size") == 0 { none } else { listed.json_at("items.0.shortage") }
 }
 
+// Each page and list that a report or a pack could change.
+pub fn all_that_is_shown(home: Home) -> List<Text> {
+  pages = ["items", "next-pack", "plan"].map(page => "/children/{home.child}/{page}")
+  lists = ["shortages", "packing-list", "late-items", "arrivals"].map(list => "/{list}")
+  pages.map(page => home.teacher.get(page).body) + lists.map(list => office().get(list).body)
+}
+
 pub fn report_mailed(home: Home, items: [Int]) -> Reply {
   home.tutor.post("/mailings", json.object().put("items", items).finish())
 }
+
+pub fn report_lost(home: Home, item: Int) -> Reply { home.tutor.post("/items/{item}/loss", "") }
+
+// Reports a loss that has to be accepted.
+pub fn lose(home: Home, item: Int) { expect report_lost(home, item).status() == 204 }
 
 // `pieces` is a JSON list.
 pub fn log_bag(home: Home, pieces: Str) -> Reply {

@@ -3,8 +3,8 @@ import json
 import server/scenarios { Reply }
 import ./days { march }
 import ./school {
-  Home, add_home, expect_mail_by, go_to_march, office, send_pack, set_plan, set_unit, statuses,
-  with_distinct_ids,
+  Home, add_home, expect_mail_by, go_to_march, label, lose, office, send_pack, set_plan, set_unit,
+  statuses, with_distinct_ids,
 }
 
 with scenarios
@@ -15,8 +15,6 @@ fn pack_on(day: Int, home: Home, name: Str, days: Int) -> Reply {
   set_plan(home, [set_unit(home.teacher, name, [days])])
   send_pack(home)
 }
-
-fn label(slip: Reply) -> Int { slip.int_at("items.0.id") }
 
 test "each pack in a bag gets the time for all of them, after the work in hand" {
   with_distinct_ids(() => {
@@ -42,7 +40,7 @@ test "a pack has its first day again when the one that joined it is taken back" 
   with_distinct_ids(() => {
     home = add_home("Kelly")
     (_, _, c) = (pack_on(1, home, "A", 14), pack_on(8, home, "B", 5), pack_on(9, home, "C", 7))
-    expect office().delete("/packs/{c.int_at("id")}").status() == 204
+    school.take_back_pack(c)
     expect_mail_by(home, [18, 25])
   })
 }
@@ -61,11 +59,11 @@ test "a child is out of work whichever pack in the bag is lost or excused" {
     home = add_home("Kelly")
     slips = [pack_on(1, home, "A", 7), pack_on(2, home, "B", 7)]
     go_to_march(11)
-    path = "/items/{label(slips[dropped])}"
+    item = label(slips[dropped])
     reply = if is_lost {
-      home.tutor.post("{path}/loss", "")
+      school.report_lost(home, item)
     } else {
-      home.teacher.post("{path}/excusal", `{"reason":"Not needed"}`)
+      home.teacher.post("/items/{item}/excusal", `{"reason":"Not needed"}`)
     }
 
     expect reply.status() == 204
@@ -84,7 +82,7 @@ test "a child is out of work when a pack that waited for the next plane is lost"
     go_to_march(9)
     school.cancel_planes(home.family, "2027-03-04", "2027-03-04")
     go_to_march(18)
-    expect home.tutor.post("/items/{label(first)}/loss", "").status() == 204
+    lose(home, label(first))
     expect_waiting(home, runs_out_on: 18, next_delivery_on: 25)
   })
 }

@@ -4,8 +4,9 @@ import tasks
 import server/scenarios { Reply }
 import ./days { march, off }
 import ./school {
-  Home, add_home, cancel_planes, column, expect_mail_by, go_to_march, items_of, office, send_pack,
-  set_plan, set_unit, statuses, with_distinct_ids,
+  Home, add_home, all_that_is_shown, cancel_planes, column, expect_mail_by, go_to_march, items_of,
+  label, lose, next_pack, office, send_pack, set_plan, set_unit, statuses, take_back_pack,
+  with_distinct_ids,
 }
 
 with scenarios
@@ -19,21 +20,7 @@ fn add_home_with_plan(planned: Size, spare_days: Int = 7) -> (Home, List<Int>) {
 }
 
 fn path_of(slip: Reply) -> Text { "/packs/{slip.int_at("id")}" }
-fn label(slip: Reply, at: Int) -> Int { slip.int_at("items.{at}.id") }
 fn codes(reply: Reply) -> List<Text> { column(reply, "items", "code") }
-fn next_pack(home: Home) -> Reply { office().get("/children/{home.child}/next-pack") }
-fn take_back(slip: Reply) { expect office().delete(path_of(slip)).status() == 204 }
-
-fn lose(home: Home, item: Int) {
-  expect home.tutor.post("/items/{item}/loss", "").status() == 204
-}
-
-fn all_that_is_shown(home: Home) -> List<Text> {
-  pages = ["items", "next-pack", "plan"].map(page => "children/{home.child}/{page}")
-  (pages + ["shortages", "packing-list", "late-items", "arrivals"]).map(
-    page => office().get("/{page}").body
-  )
-}
 
 fn expect_refused(home: Home, slip: Reply, code: Str) {
   before = all_that_is_shown(home)
@@ -50,7 +37,7 @@ test "the child's teacher takes a pack back, and its units can be packed again o
     callers = [home.tutor, school.add_teacher("Other").client, home.teacher, home.teacher]
     expect callers.map(caller => caller.delete(path_of(slip)).status()) == [403, 404, 204, 404]
     expect office().get(path_of(slip)).status() == 404
-    expect home.tutor.post("/items/{label(slip, 0)}/loss", "").status() == 404
+    expect school.report_lost(home, label(slip, 0)).status() == 404
     expect items_of(home).int_at("tally.sent") == 0
     expect column(office().get("/packing-list"), "items", "child.id") == ["{home.child}"]
     expect codes(next_pack(home)) == ["A-1", "B-1"]
@@ -88,7 +75,7 @@ test "a pack can be taken back until its bag closes, by the mail days as they no
       cancel_planes(home.family, "2027-03-05", "2027-12-31")
     }
 
-    take_back(slip)
+    take_back_pack(slip)
   })
 }
 
@@ -98,7 +85,7 @@ test "a pack that's made as its bag closes has until the end of the school's day
     (home, _) = add_home_with_plan(1)
     go_to_march(2)
     scenarios.move_clock(11h + 59m)
-    take_back(send_pack(home))
+    take_back_pack(send_pack(home))
     slip = send_pack(home)
     scenarios.move_clock(2m)
     expect_refused(home, slip, "bag_closed")
@@ -118,7 +105,7 @@ test "a resubmission and lost work that are taken back go again, once" {
     expect codes(copies) == ["A-1", "B-1"]
 
     go_to_march(16)
-    take_back(copies)
+    take_back_pack(copies)
     listed = items_of(home)
     expect listed.json_at("tally") == `{"sent":2,"open":0,"returned":1,"excused":0,"lost":1}`
     expect column(listed, "items", "needs_resending") == ["true", "true"]
@@ -138,7 +125,7 @@ test "a later pack keeps its contents and its time, and a late break still puts 
     go_to_march(2)
     set_plan(home, units[..2])
     second = send_pack(home)
-    take_back(first)
+    take_back_pack(first)
     expect codes(items_of(home)) == ["B-1"] and office().get(path_of(second)).body == second.body
     expect_mail_by(home, [18])
 
@@ -166,7 +153,7 @@ test "a pack keeps its deadline when excused work ahead of it in the bag is take
     (home, units) = add_home_with_plan(1)
     first = pack_behind_excused_work(home, units)
     expect items_of(home).text_at("items.1.mail.mail_by") == "2027-03-18"
-    take_back(first)
+    take_back_pack(first)
     expect_mail_by(home, [18])
     expect items_of(home).text_at("items.0.mail.due_back_on") == "2027-03-22"
     go_to_march(16)
@@ -193,7 +180,7 @@ test "a child is short of work once the bag closes without the pack that was tak
     go_to_march(8)
     second = send_pack(home)
     go_to_march(9)
-    take_back(second)
+    take_back_pack(second)
     expect home.teacher.get("/shortages").int_at("items.size") == 0
     go_to_march(10)
     expect home.teacher.get("/shortages").json_at("items.0.shortage")
@@ -207,7 +194,7 @@ test "the pack of a child who has left is taken back, and is never late" {
     slip = send_pack(home)
     go_to_march(2)
     school.withdraw(home)
-    take_back(slip)
+    take_back_pack(slip)
     go_to_march(16)
     expect office().get("/late-items").int_at("items.size") == 0
   })
@@ -225,7 +212,7 @@ test "reports of a pack's items go with it, and a sibling's pack stays" {
     expect school.report_mailed(home, [label(slip, 0)]).status() == 204
     lose(home, label(slip, 1))
     expect home.teacher.post("/items/{label(slip, 2)}/excusal", `{"reason":"Ill"}`).status() == 204
-    take_back(slip)
+    take_back_pack(slip)
     expect [home, sibling].map(child => all_that_is_shown(child)) == before
   })
 }
@@ -238,7 +225,7 @@ test "lost work that has turned up doesn't go again when its copy is taken back"
     lose(home, item)
     slip = send_pack(home)
     school.log_labels(home, [item])
-    take_back(slip)
+    take_back_pack(slip)
     expect statuses(home) == ["returned"] and codes(next_pack(home)).is_empty()
   })
 }
@@ -267,12 +254,12 @@ test "a prerequisite is taken back only with the unit that needs it, or after th
     sibling = Home { ..home, child: school.enrol("Sibling", home.family, home.teacher_id) }
     set_plan(sibling, plan)
     expect codes(send_pack(sibling)) == ["A-1", "D-1"]
-    take_back(second)
-    take_back(first)
+    take_back_pack(second)
+    take_back_pack(first)
 
     both = send_pack(home)
     expect codes(both) == ["A-1", "D-1"]
-    take_back(both)
+    take_back_pack(both)
   })
 }
 
@@ -284,7 +271,7 @@ test "a unit's excusal can be withdrawn once the unit that needed it is taken ba
     set_plan(home, [set_unit(home.teacher, "D", [7], needs: units[..1])])
     slip = send_pack(home)
     expect home.teacher.delete(excusal).status() == 409
-    take_back(slip)
+    take_back_pack(slip)
     expect home.teacher.delete(excusal).status() == 204
   })
 }
@@ -296,8 +283,8 @@ test "a pack stays while a later one has a new copy of its item" {
     lose(home, label(first, 0))
     second = send_pack(home)
     expect_refused(home, first, "already_resent")
-    take_back(second)
-    take_back(first)
+    take_back_pack(second)
+    take_back_pack(first)
     expect codes(send_pack(home)) == ["A-1"] and statuses(home) == ["outbound"]
   })
 }
@@ -313,7 +300,7 @@ test "a pack stays while one of its items is logged as arrived, even with no pla
     cancel_planes(home.family, "2027-03-01", "2027-12-31")
     expect_refused(home, slip, "already_returned")
     expect office().delete("/arrivals/{arrival}").status() == 204
-    take_back(slip)
+    take_back_pack(slip)
   })
 }
 

@@ -205,7 +205,7 @@ fn Term.packs_to_lift(self) -> List<Size> {
   })
 }
 
-fn Term.take_back(edit self, at: Size) {
+fn Term.take_back_pack(edit self, at: Size) {
   for edit sheet in @sheets {
     if sheet.resent_in == at { sheet.work.history.is_replaced = false }
     if sheet.pack == at and sheet.unit is some(id) { _ = @cleared.swap_remove(id) }
@@ -295,14 +295,14 @@ fn Term.hear(edit self, news: News) {
     :mistaken_pack => {
       at = @packs.size
       @pack()
-      if @packs.size > at { @take_back(at) }
+      if @packs.size > at { @take_back_pack(at) }
     }
 
     // A week's extra work is packed first, so that there's often a choice.
     :takes_back(pick) => {
       @top_up(7)
       waiting = @packs_to_lift()
-      if not waiting.is_empty() { @take_back(waiting[pick % waiting.size]) }
+      if not waiting.is_empty() { @take_back_pack(waiting[pick % waiting.size]) }
     }
   }
 

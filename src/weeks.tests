@@ -231,7 +231,7 @@ fn Model.entry(self, item: Item) -> Entry {
   }
 }
 
-type Report = mail | unmail | lose | excuse | take_back | ask | withdraw | strike_out
+type Report = mail | unmail | lose | excuse | unexcuse | ask | withdraw | strike_out
 
 // Returns none if the report should be refused.
 fn Item.after(self, report: Report, today: Int) -> Item? {
@@ -257,7 +257,7 @@ fn Item.after(self, report: Report, today: Int) -> Item? {
       is_asked_while_lost: false,
     }
     :excuse if is_awaited => Item { ..self, excused_on: today }
-    :take_back if state == "excused" => Item { ..self, excused_on: none }
+    :unexcuse if state == "excused" => Item { ..self, excused_on: none }
     :ask if state == "returned" and not @is_replaced => Item { ..self, is_asked: true }
     :ask if state == "lost" and not @is_replaced => Item { ..self, is_asked_while_lost: true }
     :withdraw if state == "lost" and @is_asked_while_lost and not @is_replaced => Item {
@@ -320,7 +320,7 @@ fn Model.situation(self, child: Int) -> Situation {
 // ## The steps, each taken on the server and in the model
 
 fn Model.pack(edit self, home: Home) {
-  preview = home.teacher.get("/children/{home.child}/next-pack")
+  preview = school.next_pack(home)
   codes = column(preview, "items", "code")
   slip = school.send_pack(home)
   resends = @items.filter(item => item.child == home.child and item.goes_again())
@@ -358,7 +358,7 @@ fn Model.pack(edit self, home: Home) {
 
   for at, code in codes {
     @items.push(Item {
-      id: slip.int_at("items.{at}.id"),
+      id: school.label(slip, at),
       child: home.child,
       pack: @packs.size,
       code,
@@ -389,7 +389,7 @@ fn Model.refusals(self, at: Size) -> List<Text> {
   found
 }
 
-fn Model.take_back(edit self, at: Size) {
+fn Model.take_back_pack(edit self, at: Size) {
   (id, refusals) = (@packs[at].id, @refusals(at))
   reply = office().delete("/packs/{id}")
   if @taken_back.has(id) {
@@ -409,12 +409,10 @@ fn Model.take_back(edit self, at: Size) {
 }
 
 fn Model.pack_by_mistake(edit self, home: Home) {
-  paths = ["items", "next-pack", "plan"].map(page => "/children/{home.child}/{page}")
-    + ["/shortages", "/packing-list", "/late-items"]
-  (before, at) = (paths.map(path => home.teacher.get(path).body), @packs.size)
+  (before, at) = (school.all_that_is_shown(home), @packs.size)
   @pack(home)
-  if @packs.size > at { @take_back(at) }
-  expect paths.map(path => home.teacher.get(path).body) == before
+  if @packs.size > at { @take_back_pack(at) }
+  expect school.all_that_is_shown(home) == before
 }
 
 fn Model.report(edit self, home: Home, report: Report, at: Size) {
@@ -422,9 +420,9 @@ fn Model.report(edit self, home: Home, report: Report, at: Size) {
   reply = match report {
     :mail => school.report_mailed(home, [item.id])
     :unmail => home.tutor.delete("{path}/mailing")
-    :lose => home.tutor.post("{path}/loss", "")
+    :lose => school.report_lost(home, item.id)
     :excuse => home.teacher.post("{path}/excusal", `{"reason":"Done on air"}`)
-    :take_back => home.teacher.delete("{path}/excusal")
+    :unexcuse => home.teacher.delete("{path}/excusal")
     :ask => home.teacher.post("{path}/resubmission", `{"note":"Again"}`)
     :withdraw => home.teacher.delete("{path}/resubmission")
     :strike_out => office().delete("/arrivals/{item.arrival else return}")
@@ -516,7 +514,7 @@ fn Model.expect_lists(self, children: [Home]) {
     situation = @situation(home.child)
     expect ids.find("{home.child}").map(at => short.json_at("items.{at}.shortage"))
       == situation.shortage().map(warning => json.encode(warning))
-    next = home.teacher.get("/children/{home.child}/next-pack")
+    next = school.next_pack(home)
     expect situation.proposal()
         .map(proposal => (Int(proposal.pack.study_days), proposal.days_short))
       == (next.int_at("study_days"), next.int_at("days_short"))
@@ -582,7 +580,7 @@ fn Model.take_step(edit self, step: Step, children: [Home], neighbor: Home, cour
       }
 
       school.set_plan(home, course, spare_days)
-      if from_last < @packs.size { @take_back(@packs.size - 1 - from_last) }
+      if from_last < @packs.size { @take_back_pack(@packs.size - 1 - from_last) }
     }
     :add_break(whose, first, length, is_weekends) => {
       ids = children.map(child => child.child)
