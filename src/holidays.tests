@@ -4,6 +4,7 @@ import sql
 import tasks
 import server/scenarios
 import ./days { march, off, weekends }
+import ./older_builds { week_long_units, weekly_planes, with_rows_from }
 import ./school {
   Home, add_home, column, delete_break, enter_break, expect_mail_by, go_to_march, items_of, label,
   lose, next_pack, office, send_pack, set_plan, set_unit, shortage, statuses, with_distinct_ids,
@@ -295,36 +296,23 @@ test "a late break gives the time that it would have, whatever else has been hea
   })
 }
 
-const migrations_before_breaks = 23
+// Units 1 and 2 are in a pack each, for the planes on February 18 and 25.
+const old_packs: Sql = """
+  insert into plan values (1, array[1, 2, 3], 7);
+  insert into pack (child_id, packed_on, study_days, finish_by)
+  values (1, '2027-02-15', 7, '2027-02-25'), (1, '2027-02-22', 7, '2027-03-04');
+  with sent as (insert into sent_unit values (1, 1), (1, 2))
+  insert into item (child_id, pack_id, piece_id) values (1, 1, 1), (1, 2, 2)
+  """
 
 test "packs from before there were breaks follow the calendar, as do those made after them" {
-  rows: Sql = """
-    with teacher as (insert into account (name, role) values ('Ms Reid', 'teacher')),
-      family as (insert into family (name, station) values ('Kelly', 'Mulga Downs')),
-      child as (insert into child (family_id, teacher_id, name, is_enrolled) values (1, 2, 'Mia', true)),
-      runs as (
-        insert into mail_run
-        select 1, date '2027-02-16' + 7 * n, date '2027-02-18' + 7 * n, date '2027-02-22' + 7 * n
-        from generate_series(0, 12) n),
-      units as (insert into unit (title) values ('A'), ('B'), ('C')),
-      pieces as (
-        insert into piece (unit_id, code, title, kind, days)
-        select n, 'U' || n, 'Sheet', 'work', 7 from generate_series(1, 3) n),
-      plan as (insert into plan values (1, array[1, 2, 3], 7)),
-      packs as (
-        insert into pack (child_id, packed_on, study_days, finish_by)
-        values (1, '2027-02-15', 7, '2027-02-25'), (1, '2027-02-22', 7, '2027-03-04')),
-      sent as (insert into sent_unit values (1, 1), (1, 2))
-    insert into item (child_id, pack_id, piece_id) values (1, 1, 1), (1, 2, 2)
-    """
-  school.with_old_rows(migrations_before_breaks, [rows], () => {
-    teacher = school.sign_in("Ms Reid", 2)
-    home = Home { family: 1, child: 1, teacher_id: 2, teacher, tutor: teacher }
+  rows = [weekly_planes("2027-02-18"), week_long_units(3), old_packs]
+  with_rows_from(:before_breaks, rows, home => {
     expect_mail_by(home, [-3, 4])
     _ = enter_break(office(), :school, Break { ..weekends(), first: march(-27) })
     pack(home)
     expect_mail_by(home, [4, 11, 25])
-    _ = enter_break(teacher, :child(1), off(-6, 1))
+    _ = enter_break(home.teacher, :child(1), off(-6, 1))
     expect_mail_by(home, [11, 18, 32])
   })
 }

@@ -2,6 +2,7 @@ import json
 import sql
 import tasks
 import server/scenarios { Reply }
+import ./older_builds
 import ./school {
   Home, add_busy_home, add_home_with_unit, all_that_is_shown, column, go_to_march, items_of, label,
   lose, office, send_pack, statuses, with_server,
@@ -329,15 +330,9 @@ test "a pack that was made during an excusal keeps its contents, and is put off"
   })
 }
 
-// These end with "keep_what_an_undoing_needs".
-const migrations_of_old_build = 21
-
 // All four items were excused for "Ill". The second is lost work. Both kits were lost, asked for
 // and reported mailed. For the first kit that was undone, and the request was withdrawn.
 const old_excusals: Sql = """
-  insert into account (name, role) values ('Ms Reid', 'teacher');
-  insert into family (name, station) values ('Kelly', 'Mulga Downs');
-  insert into child (family_id, teacher_id, name, is_enrolled) values (1, 2, 'Mia', true);
   insert into mail_run values (1, '2027-03-02', '2027-03-04', '2027-03-08');
   insert into unit (title) values ('Sums');
   insert into piece (unit_id, code, title, kind, days) values
@@ -355,8 +350,8 @@ const old_excusals: Sql = """
   """
 
 test "an excusal from an older build is taken back without its reason, or a withdrawn request" {
-  school.with_old_rows(migrations_of_old_build, [old_excusals], () => {
-    teacher = school.sign_in("teacher", 2)
+  older_builds.with_rows_from(:before_undoing_excusals, [old_excusals], home => {
+    teacher = home.teacher
     expect column(teacher.get("/children/1/items"), "items", "note") == List.filled(4, "Ill")
     for id in 1..=4 { expect teacher.delete("/items/{id}/excusal").status() == 204 }
     listed = teacher.get("/children/1/items")

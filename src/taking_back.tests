@@ -3,6 +3,7 @@ import sql
 import tasks
 import server/scenarios { Reply }
 import ./days { march, off }
+import ./older_builds { week_long_units, weekly_planes, with_rows_from }
 import ./school {
   Home, add_home, all_that_is_shown, cancel_planes, column, expect_mail_by, go_to_march, items_of,
   label, lose, next_pack, office, send_pack, set_plan, set_unit, statuses, take_back_pack,
@@ -338,20 +339,9 @@ test "when a piece is logged as its pack is taken back, it's credited only if th
   })
 }
 
-const migrations_before_taking_back = 25
-
 // Units 1 to 3 are in a pack each, all for the plane on the 4th. The first is from before packs had
 // news.
 const old_packs: Sql = """
-  insert into account (name, role) values ('Ms Reid', 'teacher');
-  insert into family (name, station) values ('Kelly', 'Mulga Downs');
-  insert into child (family_id, teacher_id, name, is_enrolled) values (1, 2, 'Mia', true);
-  insert into mail_run
-    select 1, date '2027-03-02' + 7 * n, date '2027-03-04' + 7 * n, date '2027-03-08' + 7 * n
-    from generate_series(0, 12) n;
-  insert into unit (title) values ('A'), ('B'), ('C');
-  insert into piece (unit_id, code, title, kind, days)
-    select n, 'U' || n, 'Sheet', 'work', 7 from generate_series(1, 3) n;
   insert into plan values (1, array[1, 2, 3], 14);
   insert into pack (child_id, packed_on, study_days, finish_by, news) values
     (1, '2027-02-25', 7, '2027-03-11', '[]'),
@@ -365,13 +355,12 @@ const old_packs: Sql = """
 
 test "a pack from an older build is taken back" {
   id = each(1..=3)
-  school.with_old_rows(migrations_before_taking_back, [old_packs], () => {
-    teacher = school.sign_in("Ms Reid", 2)
-    home = Home { family: 1, child: 1, teacher_id: 2, teacher, tutor: teacher }
-    expect teacher.delete("/packs/{id}").status() == 204
+  rows = [weekly_planes("2027-03-04"), week_long_units(3), old_packs]
+  with_rows_from(:before_taking_back, rows, home => {
+    expect home.teacher.delete("/packs/{id}").status() == 204
     expect_mail_by(home, [18, if id == 3 { 18 } else { 25 }])
     expect codes(send_pack(home)) == ["U{id}"]
-    _ = school.enter_break(teacher, :child(1), off(8, 12))
+    _ = school.enter_break(home.teacher, :child(1), off(8, 12))
     expect_mail_by(home, [32, 32, 32])
   })
 }
@@ -380,18 +369,7 @@ test "a pack from an older build is taken back" {
 // excused, so its row has time for just its own, though the family was shown the 18th.
 fn old_pack_behind_excused_work(first_news: Str, second_news: Str) -> Sql {
   """
-    with teacher as (insert into account (name, role) values ('Ms Reid', 'teacher')),
-      family as (insert into family (name, station) values ('Kelly', 'Mulga Downs')),
-      child as (insert into child (family_id, teacher_id, name, is_enrolled) values (1, 2, 'Mia', true)),
-      runs as (
-        insert into mail_run
-        select 1, date '2027-03-02' + 7 * n, date '2027-03-04' + 7 * n, date '2027-03-08' + 7 * n
-        from generate_series(0, 12) n),
-      units as (insert into unit (title) values ('A'), ('B')),
-      pieces as (
-        insert into piece (unit_id, code, title, kind, days)
-        select n, 'U' || n, 'Sheet', 'work', 7 from generate_series(1, 2) n),
-      packs as (
+    with packs as (
         insert into pack (child_id, packed_on, study_days, finish_by, news)
         values (1, '2027-02-25', 7, '2027-03-11', {first_news}), (1, '2027-02-26', 7, '2027-03-11', {second_news})),
       sent as (insert into sent_unit values (1, 1), (1, 2))
@@ -400,18 +378,17 @@ fn old_pack_behind_excused_work(first_news: Str, second_news: Str) -> Sql {
 }
 
 test "a pack from an older build keeps the deadline that its family was shown" {
-  rows = each(
+  packs = each(
     old_pack_behind_excused_work("[]", "[]"),
     old_pack_behind_excused_work(
       `[{"lands_on":"2027-03-04","days_landing":7,"closed":[]}]`,
       `[{"lands_on":"2027-03-04","days_landing":14,"closed":[[0,7]]}]`,
     ),
   )
-  school.with_old_rows(migrations_before_taking_back, [rows], () => {
-    teacher = school.sign_in("Ms Reid", 2)
-    home = Home { family: 1, child: 1, teacher_id: 2, teacher, tutor: teacher }
+  rows = [weekly_planes("2027-03-04"), week_long_units(2), packs]
+  with_rows_from(:before_taking_back, rows, home => {
     expect items_of(home).text_at("items.1.mail.mail_by") == "2027-03-18"
-    expect teacher.delete("/packs/1").status() == 204
+    expect home.teacher.delete("/packs/1").status() == 204
     expect_mail_by(home, [18])
   })
 }
