@@ -75,6 +75,8 @@ data Sheet {
 }
 
 type Term {
+  news: List<(InTerm, News)>,
+  lag: Lag,
   today: Int = 0,
   flights: List<Int>,          // the days on which a plane really lands
   timetable: List<Int>,        // what the office believes
@@ -94,6 +96,36 @@ type Term {
 }
 
 fn plane_in(week: Week) -> Int { 4 + 7 * week }
+
+// There's a plane each week, and one on each of the `extra` days.
+fn Term.new(
+  news: [(InTerm, News)],
+  lag: Lag,
+  unit_days: [UnitDays],
+  spare_days: Spare,
+  extra: [InTerm] = [],
+  order: Order = :as_packed,
+) -> Term {
+  days = Set.of(List.filled_by(10, week => plane_in(week)) + extra.map(day => Int(day))).keys()
+  Term {
+    news,
+    lag,
+    flights: days.filter(day => {
+      not news.any(((_, heard)) => heard is :canceled(week) and plane_in(week) == day)
+    }),
+    timetable: days.filter(day => {
+      not news.any(((_, heard)) => heard is :unlisted(week) and plane_in(week) == day)
+    }),
+    time_off: news.filter_map(((_, heard)) => if heard is :time_off(span) { span } else { none }),
+    plan: List.filled_by(unit_days.size, id => Candidate {
+      id,
+      prerequisites: [],
+      days: unit_days[id],
+    }),
+    spare_days,
+    order,
+  }
+}
 
 // The first of `days` whose bag was open on the day of packing.
 fn landing(pack: Pack, days: [Int]) -> Int? {
@@ -311,7 +343,7 @@ fn Term.hear(edit self, news: News) {
   }
 }
 
-fn Term.carry_mail(edit self, lag: Lag) {
+fn Term.carry_mail(edit self) {
   for edit sheet in @sheets {
     if sheet.blank_back_on == @today { sheet.record(:arrive(march(@today))) }
     if sheet.work.history.state() is not :open { continue }
@@ -321,7 +353,7 @@ fn Term.carry_mail(edit self, lag: Lag) {
 
     flown_on = sheet.flown_on else continue
     if @today == flown_on + 4 { sheet.record(:arrive(march(@today))) }
-    if @today == flown_on + lag { sheet.report_mailed(flown_on) }
+    if @today == flown_on + @lag { sheet.report_mailed(flown_on) }
   }
 }
 
@@ -395,78 +427,65 @@ fn Term.expect_promises_kept(self) {
   for at, day in @finish_days() { expect day >= @promised[kept[at]] }
 }
 
-// Returns what the service knew on each day.
-fn play(
-  news: [(InTerm, News)],
-  lag: Lag,
-  unit_days: [UnitDays],
-  spare_days: Spare,
-  extra: [InTerm],
-  order: Order = :as_packed,
-) -> List<Situation> {
-  timetable = Set.of(List.filled_by(10, week => plane_in(week)) + extra.map(day => Int(day))).keys()
-  var term = Term {
-    flights: timetable.filter(day => {
-      not news.any(((_, heard)) => heard is :canceled(week) and plane_in(week) == day)
-    }),
-    timetable: timetable.filter(day => {
-      not news.any(((_, heard)) => heard is :unlisted(week) and plane_in(week) == day)
-    }),
-    time_off: news.filter_map(((_, heard)) => if heard is :time_off(days) { days } else { none }),
-    plan: List.filled_by(unit_days.size, id => Candidate {
-      id,
-      prerequisites: [],
-      days: unit_days[id],
-    }),
-    spare_days,
-    order,
+// A pack is put off only by one that joins it in its bag, and never past that one's day.
+fn Term.expect_put_off_only_by_its_bag(self) {
+  kept = @packed().filter(packed => not packed.is_taken_back).map(packed => packed.pack)
+  for at, sent in @situation().sent {
+    bag = kept[at..].filter(pack => landing(pack, @flights) == landing(kept[at], @flights))
+    expect sent.pack.finish_by >= kept[at].finish_by
+    expect bag.any(pack => sent.pack.finish_by <= pack.finish_by)
+  }
+}
+
+// Late breaks give just the time that they would have, and only a mistaken one leaves more.
+fn Term.expect_days_as_if_foreseen(self) {
+  (given, foreseen) = (@finish_days(), @with_foresight().finish_days())
+  for at, day in given { expect day >= foreseen[at] }
+  expect given == foreseen or @news.any(((_, heard)) => heard is :mistaken_break(_))
+}
+
+fn Term.unheard_time_off(self) -> List<TimeOff> { @time_off.filter(days => not @breaks.has(days)) }
+
+// Whether the office knows which planes have come so far, and which days were off.
+fn Term.is_office_up_to_date(self) -> Bool {
+  (@flights + @timetable).all(day => day > @today or @timetable.has(day) == @flights.has(day))
+    and @unheard_time_off().all(days => days is :days(first, _) and first > @today)
+}
+
+// Whether it shows that what was known when a pack was made was wrong. Deadlines take excused work
+// that comes back to have been in hand after all.
+fn News.is_correction(self) -> Bool {
+  self is :canceled(_) | :unlisted(_) | :mistake(_) | :time_off(_) | :comes_back_blank(_, _)
+}
+
+fn Term.check(self) {
+  @expect_promises_kept()
+  if @is_office_up_to_date() {
+    @expect_warning()
+    @expect_nothing_late()
   }
 
+  if not @news.any(((_, heard)) => heard.is_correction()) { @expect_put_off_only_by_its_bag() }
+  if @unheard_time_off().is_empty() { @expect_days_as_if_foreseen() }
+}
+
+// All that happens on a day before the child sits down to work.
+fn Term.start_day(edit self, today: Int) {
+  @today = today
+  for (day, heard) in copy @news {
+    if day == today { @hear(heard) }
+  }
+
+  @carry_mail()
+  if @timetable.has(today + 2) { @pack() }
+}
+
+// Checks each day of the term, and returns what the service knew on it.
+fn play(take term: Term) -> List<Situation> {
   var known = List<Situation>()
   for today in 1..=term_days {
-    term.today = today
-    for (day, heard) in news {
-      if day == today { term.hear(heard) }
-    }
-
-    term.carry_mail(lag)
-    if term.timetable.has(today + 2) { term.pack() }
-    term.expect_promises_kept()
-
-    // The service can be right only once the office knows which planes came, and which days were
-    // off.
-    unheard = term.time_off.filter(days => not term.breaks.has(days))
-    if timetable.all(day => day > today or term.timetable.has(day) == term.flights.has(day))
-        and unheard.all(days => days is :days(first, _) and first > today) {
-      term.expect_warning()
-      term.expect_nothing_late()
-    }
-
-    // Unless what was known when it was packed turns out to be wrong, a pack is put off only by
-    // one that joins it in its bag, and never past that one's day. Deadlines take excused work that
-    // comes back to have been in hand after all.
-    if not news.any(
-      ((_, heard)) => heard is :canceled(_)
-        | :unlisted(_)
-        | :mistake(_)
-        | :time_off(_)
-        | :comes_back_blank(_, _)
-    ) {
-      kept = term.packed().filter(packed => not packed.is_taken_back).map(packed => packed.pack)
-      for at, sent in term.situation().sent {
-        bag = kept[at..].filter(pack => landing(pack, timetable) == landing(kept[at], timetable))
-        expect sent.pack.finish_by >= kept[at].finish_by
-        expect bag.any(pack => sent.pack.finish_by <= pack.finish_by)
-      }
-    }
-
-    // Late breaks give just the time that they would have, and only a mistaken one leaves more.
-    if unheard.is_empty() {
-      (given, foreseen) = (term.finish_days(), term.with_foresight().finish_days())
-      for at, day in given { expect day >= foreseen[at] }
-      expect given == foreseen or news.any(((_, heard)) => heard is :mistaken_break(_))
-    }
-
+    term.start_day(today)
+    term.check()
     known.push(term.situation())
     _ = term.study()
   }
@@ -484,7 +503,8 @@ test "a child who works on each study day is never late, and never idle without 
   order: Order,
 ) {
   pattern = [lengths.0, lengths.1, lengths.2]
-  _ = play(news, lag, List.filled_by(units, at => pattern[at % 3]), spare_days, extra, order)
+  unit_days = List.filled_by(units, at => pattern[at % 3])
+  _ = play(Term(news, lag, unit_days, spare_days, extra, order))
 }
 
 // The days on which the bag for the 11th is open.
@@ -505,32 +525,32 @@ test "all of that holds of a bag that's filled a pack at a time" (
   }
 
   if taken_back is some(pick) { news.push((9, :takes_back(pick))) }
-  _ = play(news, lag, List.filled_by(30, at => lengths[at % 3]), spare_days, [], order)
+  _ = play(Term(news, lag, List.filled_by(30, at => lengths[at % 3]), spare_days, order: order))
 }
 
 test "a piece that's lost on its way out is one day less to do" {
-  _ = play([(3, :lost(0))], 0, [1, 1], 0, [])
+  _ = play(Term([(3, :lost(0))], 0, [1, 1], 0))
 }
 
 test "a bag is topped up, and the child does its work in any order" {
-  _ = play([(3, :tops_up(1))], 0, [1, 2, 8, 1, 2, 8], 0, [], each(Order.all))
+  _ = play(Term([(3, :tops_up(1))], 0, [1, 2, 8, 1, 2, 8], 0, order: each(Order.all)))
 }
 
 test "a bag is filled again after an excusal, and then a pack is taken back or a plane is listed" {
-  _ = play([(10, :repacks), (11, :takes_back(0))], 0, [1, 6, 7, 1, 6, 7], 0, [])
-  _ = play([(1, :repacks), (2, :unlisted(0))], 0, List.filled(30, 1), 0, [])
+  _ = play(Term([(10, :repacks), (11, :takes_back(0))], 0, [1, 6, 7, 1, 6, 7], 0))
+  _ = play(Term([(1, :repacks), (2, :unlisted(0))], 0, List.filled(30, 1), 0))
 }
 
 test "an excused piece that comes back blank is still one day less to do" {
-  _ = play([(3, :comes_back_blank(0, 2))], 0, [1, 1], 0, [])
+  _ = play(Term([(3, :comes_back_blank(0, 2))], 0, [1, 1], 0))
 }
 
 test "a first plane is heard to be canceled only after two more packs have gone" {
-  _ = play([(17, :canceled(0))], 0, List.filled(30, 7), 7, [])
+  _ = play(Term([(17, :canceled(0))], 0, List.filled(30, 7), 7))
 }
 
 test "a pack is made while the work ahead of it is wrongly reported mailed" {
-  _ = play([(11, :mistake(0))], 0, [7, 2, 6, 7, 2, 6, 7], 0, [])
+  _ = play(Term([(11, :mistake(0))], 0, [7, 2, 6, 7, 2, 6, 7], 0))
 }
 
 test "the office hears on one day that a plane never came, and that an unlisted one did" {
@@ -540,7 +560,7 @@ test "the office hears on one day that a plane never came, and that an unlisted 
     (1, :lost(0)),
     (3, :packs_early),
   ]
-  _ = play(news, 0, [1, 7, 5, 1, 7, 5], 0, [])
+  _ = play(Term(news, 0, [1, 7, 5, 1, 7, 5], 0))
 }
 
 test "weekends and an illness are entered late, after the planes and the reports have changed twice" {
@@ -552,7 +572,7 @@ test "weekends and an illness are entered late, after the planes and the reports
     (each(26..40), :time_off(:days(12, 9))),
     (40, :time_off(:weekends)),
   ]
-  _ = play(news, 3, List.filled(30, 4), 10, [])
+  _ = play(Term(news, 3, List.filled(30, 4), 10))
 }
 
 test "a pack that's made and taken back makes no difference for the rest of the term" (
@@ -564,7 +584,8 @@ test "a pack that's made and taken back makes no difference for the rest of the 
 ) {
   units = List.filled(30, unit_days)
   with_mistakes = news + mistakes.map(day => (day, News.mistaken_pack))
-  expect play(with_mistakes, lag, units, spare_days, []) == play(news, lag, units, spare_days, [])
+  expect play(Term(with_mistakes, lag, units, spare_days))
+    == play(Term(news, lag, units, spare_days))
 }
 
 test "either of two packs is taken back, and a plane and an illness are heard of late" {
@@ -573,5 +594,5 @@ test "either of two packs is taken back, and a plane and an illness are heard of
     (20, :canceled(each(0, 1, 2))),
     (each(10, 30), :time_off(:days(8, 5))),
   ]
-  _ = play(news, 3, List.filled(30, 4), 7, [])
+  _ = play(Term(news, 3, List.filled(30, 4), 7))
 }
