@@ -14,6 +14,13 @@ test "only the office manages accounts" {
   })
 }
 
+test "the health check needs no token, though the records do" {
+  with_server(() => {
+    expect anonymous().get("/healthz").status() == 200
+    expect anonymous().get("/children").status() == 401
+  })
+}
+
 test "a token ends when it's replaced or revoked" {
   with_server(() => {
     (first, second) = (add_teacher("Ms Reid"), add_teacher("Mr Okoro"))

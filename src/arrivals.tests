@@ -153,6 +153,35 @@ test "a kit in a bag that's a day early is credited to the replacement" {
   })
 }
 
+// Item 1 is lost on the 8th, and item 2 replaces it. It's then the 22nd.
+fn add_home_with_second_sheet() -> Home {
+  (home, items) = school.add_home_with_unit("Kelly", [7])
+  go_to_march(8)
+  lose(home, items[0])
+  expect column(school.send_pack(home), "items", "id") == ["2"]
+  go_to_march(22)
+  home
+}
+
+test "a code that's listed before the replacement's label takes its credit" {
+  with_server(() => {
+    home = add_home_with_second_sheet()
+    expect outcomes(home, `[{"code":"KELLY-1"},{"label":2}]`) == ["matched", "not_awaited"]
+    expect statuses(home) == ["lost", "returned"]
+    expect office().post("/arrivals/2/match", `{"item_id":1}`).status() == 200
+    expect statuses(home) == ["returned", "returned"]
+  })
+}
+
+test "a code that's listed after the replacement's label goes to the lost copy" {
+  with_server(() => {
+    home = add_home_with_second_sheet()
+    logged = school.log_bag(home, `[{"label":2},{"code":"KELLY-1"}]`)
+    expect column(logged, "arrivals", "item_id") == ["2", "1"]
+    expect statuses(home) == ["returned", "returned"]
+  })
+}
+
 type DaysBack = Int where 0 <= it <= 20
 
 // Looks outward from the day for a bag that's due, and returns the week of its plane.

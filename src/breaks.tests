@@ -118,3 +118,16 @@ test "a break or a span of days that makes no sense is refused" {
     expect study_days(home, 0, 9) == [0, 2, 3, 4, 5, 6, 9]
   })
 }
+
+test "a refused span of study days names the field that's wrong" {
+  school.with_server(() => {
+    home = add_home("Kelly")
+    for (query, field) in [
+      ("last=2027-03-09", "first"),
+      ("first=2027-03-01&last=2200-01-01", "last"),
+    ] {
+      refusal = home.tutor.get("/children/{home.child}/study-days?{query}")
+      expect refusal.status() == 400 and refusal.text_at("field") == field
+    }
+  })
+}

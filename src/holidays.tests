@@ -277,8 +277,7 @@ test "a late break gives the time that it would have, whatever else has been hea
       pack(child)
       first_two = [0, 1].map(at => items_of(child).int_at("items.{at}.id"))
       if hindsight is :late_report {
-        report = json.object().put("items", first_two).put("mailed_on", march(14)).finish()
-        expect child.tutor.post("/mailings", report).status() == 204
+        school.report_mailed_on(child, 14, first_two)
       } else if hindsight is :excusal {
         for id in first_two {
           expect child.teacher.post("/items/{id}/excusal", `{"reason":"Done"}`).status() == 204

@@ -30,6 +30,18 @@ test "a pack's items are open, and overdue only once their bag has come without 
   })
 }
 
+test "a filter lists the items in one state, and the tally still counts them all" {
+  with_server(() => {
+    (home, items) = add_busy_home("Kelly")
+    go_to_march(5)
+    school.lose(home, items[0])
+    expect home.teacher.post("/items/{items[1]}/excusal", `{"reason":"Ill"}`).status() == 204
+    listed = home.tutor.get("/children/{home.child}/items?state=lost")
+    expect school.column(listed, "items", "id") == ["{items[0]}"]
+    expect listed.json_at("tally") == `{"sent":3,"open":1,"returned":0,"excused":1,"lost":1}`
+  })
+}
+
 test "work stops being overdue when the office learns that a plane never came" {
   with_server(() => {
     (home, _) = add_busy_home("Kelly")

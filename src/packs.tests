@@ -92,6 +92,24 @@ test "the preview shows what would be packed, and what's holding a short pack ba
   })
 }
 
+test "a unit is shown as held back only when the pack is short" {
+  with_server(() => {
+    home = add_home("Kelly")
+    a = set_unit(home.teacher, "A", [7])
+    b = set_unit(home.teacher, "B", [7], needs: [a])
+    (c, d) = (set_unit(home.teacher, "C", [7]), set_unit(home.teacher, "D", [7]))
+    set_plan(home, [b, c, d])
+    full = school.next_pack(home)
+    expect column(full, "items", "code") == ["C-1", "D-1"]
+    expect full.int_at("days_short") == 0 and full.json_at("held_back") == "[]"
+
+    set_plan(home, [b, c])
+    short = school.next_pack(home)
+    expect column(short, "items", "code") == ["C-1"] and short.int_at("days_short") == 7
+    expect short.json_at("held_back") == `[{"unit_id":2,"title":"B","needs":[1]}]`
+  })
+}
+
 // In Darwin, 14:30 UTC is midnight.
 test "a bag closes at the end of the school's day" {
   with_server(() => {

@@ -171,6 +171,51 @@ test "undoing a second mailing brings back the first, and undoing again leaves n
   })
 }
 
+test "of three mailings, one undoing leaves the second, and another leaves none" {
+  with_server(() => {
+    (home, items) = add_home_with_unit("Kelly", [7])
+    for day in [11, 16, 17] {
+      go_to_march(day)
+      expect school.report_mailed(home, items).status() == 204
+    }
+
+    unmail(home, items[0])
+    expect statuses(home) == ["traveling"]
+    expect items_of(home).text_at("items.0.mailed_on") == "2027-03-16"
+    unmail(home, items[0])
+    expect statuses(home) == ["overdue"] and not items_of(home).contains("mailed_on")
+
+    before = all_that_is_shown(home)
+    unmail(home, items[0])
+    expect all_that_is_shown(home) == before
+    school.report_mailed_on(home, 11, items)
+    expect statuses(home) == ["missing"]
+  })
+}
+
+test "a mailing from before a loss cancels the loss and the request, until it's undone" {
+  with_server(() => {
+    (home, items) = add_home_with_unit("Kelly", [7], has_kit: true)
+    go_to_march(16)
+    for item in items { lose(home, item) }
+    expect home.teacher.post("/items/{items[1]}/resubmission", `{"note":"Another"}`).status() == 204
+    to_pack = office().get("/packing-list")
+    expect column(to_pack, "items", "new_units") == ["0"]
+    expect column(to_pack, "items", "resends") == ["2"]
+
+    go_to_march(17)
+    school.report_mailed_on(home, 11, items)
+    expect statuses(home) == ["missing", "missing"]
+    expect office().get("/packing-list").int_at("items.size") == 0
+
+    for item in items { unmail(home, item) }
+    expect statuses(home) == ["lost", "lost"]
+    expect column(office().get("/packing-list"), "items", "resends") == ["2"]
+    next = school.next_pack(home)
+    expect (next.text_at("items.1.code"), next.text_at("items.1.note")) == ("KELLY-KIT", "Another")
+  })
+}
+
 test "work that was lost in the mail has its mailing again when a later one is undone" {
   with_server(() => {
     (home, items) = add_home_with_unit("Kelly", [7, 7])

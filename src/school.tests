@@ -236,6 +236,12 @@ pub fn report_mailed(home: Home, items: [Int]) -> Reply {
   home.tutor.post("/mailings", json.object().put("items", items).finish())
 }
 
+// The items went into the station's bag on that day of March.
+pub fn report_mailed_on(home: Home, day: Int, items: [Int]) {
+  body = json.object().put("items", items).put("mailed_on", march(day)).finish()
+  expect home.tutor.post("/mailings", body).status() == 204
+}
+
 pub fn report_lost(home: Home, item: Int) -> Reply { home.tutor.post("/items/{item}/loss", "") }
 
 // Reports a loss that has to be accepted.

@@ -45,6 +45,19 @@ test "a pack has its first day again when the one that joined it is taken back" 
   })
 }
 
+test "the preview leaves out excused work in the bag, though the deadline allows for it" {
+  with_distinct_ids(() => {
+    home = add_home("Kelly")
+    a = label(pack_on(1, home, "A", 7))
+    expect home.teacher.post("/items/{a}/excusal", `{"reason":"Wrong"}`).status() == 204
+    go_to_march(2)
+    set_plan(home, [set_unit(home.teacher, "B", [7])])
+    expect school.next_pack(home).text_at("finish_by") == "2027-03-11"
+    expect send_pack(home).status() == 201
+    expect school.items_of(home).text_at("items.1.mail.mail_by") == "2027-03-18"
+  })
+}
+
 fn expect_waiting(home: Home, runs_out_on: Int, next_delivery_on: Int) {
   warning = json.object()
     .put("runs_out_on", march(runs_out_on))
