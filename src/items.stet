@@ -5,8 +5,8 @@ import server/db { Tx }
 import server/http
 import server/verbs { Verbs }
 import ./access { User }
-import ./deadlines { Standing }
 import ./families
+import ./lateness { Standing }
 import ./records { Item }
 import ./tracking { State, Tally }
 import ./units { Kind }

@@ -9,9 +9,10 @@ import ./access { Items, User }
 import ./breaks
 import ./calendar
 import ./choosing { Candidate }
-import ./deadlines { Pack, Packed, Standing, Start }
+import ./deadlines { Pack, Packed, Start }
 import ./families { Child }
 import ./fields { Days }
+import ./lateness { Standing }
 import ./mail { Run }
 import ./mailbag { SentPack, Situation }
 import ./plans { Plan }
@@ -203,7 +204,7 @@ pub fn Timeline.standings(self) -> Map<Int, Standing> {
     if item.history.state() is not :open { continue }
     mailed_on = item.history.mailed_on
     found[item.id.value] = known.get_or_insert_by((item.pack_id, mailed_on), () => {
-      deadlines.standing(@packs[item.pack_id], mailed_on, @runs, @calendar, @today)
+      lateness.standing(@packs[item.pack_id], mailed_on, @runs, @calendar, @today)
     })
   }
 

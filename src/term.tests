@@ -8,6 +8,7 @@ import time { Date }
 import ./choosing { Candidate }
 import ./days { march, off, planes, weekends }
 import ./deadlines { Pack, Packed, Start }
+import ./lateness
 import ./mail
 import ./mailbag { SentPack, Situation }
 import ./study { Break, Calendar }
@@ -416,7 +417,7 @@ fn Term.expect_nothing_late(self) {
     history = sheet.work.history
     if history.state() is not :open { continue }
     pack = packs[sheet.pack - @taken_back.count(at => at < sheet.pack)]
-    found = deadlines.standing(pack, history.mailed_on, runs, calendar, march(@today))
+    found = lateness.standing(pack, history.mailed_on, runs, calendar, march(@today))
     expect found.progress is not :overdue | :missing
   }
 }
