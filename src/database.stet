@@ -258,10 +258,12 @@ pub Migrations is db.Schema {
         create index study_break_by_child on study_break (child_id)
         """,
     ),
+
+    // The column has a pack's snapshot, which pack_facts.stet describes.
     db.step("add_pack_news", "alter table pack add column news text not null default '[]'"),
 
-    // A pack that's taken back keeps its row, since later packs' news builds on its own. Its items
-    // and its sent units are deleted, and no others can be.
+    // A pack that's taken back keeps its row, since later packs' snapshots build on its own. Its
+    // items and its sent units are deleted, and no others can be.
     db.step("add_pack_taken_back_on", "alter table pack add column taken_back_on date"),
     db_rules.on_update(
       "packs_are_taken_back_whole",

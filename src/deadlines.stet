@@ -1,8 +1,8 @@
 // Works out the day by which each of a child's packs should be finished.
-import json { Json }
 import sql { Row }
 import time { Date }
-import ./mail { Run, days_after, run_out }
+import ./mail { Run, days_after }
+import ./pack_facts { Facts, Snapshot, days_on_plane, plane_of }
 import ./study { Calendar }
 import ./tracking { Work }
 
@@ -11,102 +11,39 @@ import ./tracking { Work }
 pub data Pack { packed_on: Date, study_days: Size, finish_by: Date }
 pub Pack is Row
 
-// A pack, all of its items, and the `news` that was saved with it. A pack from before there were
+// A pack, all of its items, and the snapshot that was saved with it. A pack from before there were
 // breaks has none. One that's taken back has no items and never lands, but it keeps its position,
-// which the news of later packs goes by.
+// which the snapshots of later packs go by.
 pub data Packed {
   pack: Pack,
   work: List<Work>,
-  news: List<Start> = [],
+  snapshot: Snapshot? = none,
   is_taken_back: Bool = false,
-}
-
-// All that the planes and the reports have to say about when a pack's time starts.
-pub data Start {
-  lands_on: Date?,
-  days_landing: Size,  // its study days, and those of earlier packs on the same plane
-
-  // The work that was done or dropped since the pack before it was made, as the position of an
-  // earlier pack and a number of days.
-  closed: List<(Size, Size)> = [],
-}
-
-pub Start is Json
-
-fn starts(sent: [Packed], runs: [Run]) -> List<Start> {
-  claim result.size == sent.size
-  claim every at, start in result {
-    start.lands_on == plane_of(sent[at], runs)
-      and start.days_landing == days_on_plane(sent[..at + 1], runs, start.lands_on)
-  }
-
-  var found = List<Start>(), days_landing = Map<Date?, Int>()
-  for at, landing in mail.landings(runs, sent.map(packed => packed.pack.packed_on)) {
-    invariant every plane: Date? {
-      (days_landing.get(plane) else 0) == days_on_plane(sent[..at], runs, plane)
-    }
-
-    lands_on = if sent[at].is_taken_back { none } else { landing }
-    days_landing.get_or_insert(lands_on, 0) += sent[at].pack.study_days
-    found.push(Start { lands_on, days_landing: days_landing[lands_on] })
-  }
-
-  for at, packed in sent {
-    for item in packed.work {
-      if item.days == 0 { continue }
-      closed_on = item.history.closed_on() else continue
-      gap = sent[at + 1..].find_where(later => later.pack.packed_on >= closed_on) else continue
-      edit closed = found[at + 1 + gap].closed
-      if closed.last() is not some((last, _)) or last != at { closed.push((at, 0)) }
-      closed[closed.size - 1].1 += item.days
-    }
-  }
-
-  found
-}
-
-spec fn plane_of(packed: Packed, runs: [Run]) -> Date? {
-  if packed.is_taken_back { none } else { run_out(runs, packed.pack.packed_on)?.lands_on }
-}
-
-spec fn days_on_plane(sent: [Packed], runs: [Run], lands_on: Date?) -> Int {
-  sent.sum(packed => if plane_of(packed, runs) == lands_on { packed.pack.study_days } else { 0 })
 }
 
 // What to save of the `next` pack. Its day is the one that the family will see, which has time for
 // the rest of its bag too, so that it keeps that time whatever becomes of them.
-pub fn to_save(sent: [Packed], next: Pack, runs: [Run], calendar: Calendar) -> (Pack, List<Start>) {
-  next_news = news(sent, next, runs)
-  packs = put_off(sent + [Packed { pack: next, work: [], news: next_news }], runs, calendar)
-  (packs[sent.size], next_news)
+pub fn to_save(sent: [Packed], next: Pack, runs: [Run], calendar: Calendar) -> (Pack, Snapshot) {
+  var all = sent + [Packed { pack: next, work: [] }]
+  snapshot = pack_facts.take_snapshot(all, runs)
+  all[sent.size].snapshot = snapshot
+  (put_off(all, runs, calendar)[sent.size], snapshot)
 }
 
-// What's needed to work out the `next` pack's day again for another calendar. That's the start of
-// every pack up to it, leaving off the oldest ones that are as they were saved. It's usually just
-// its own.
-fn news(sent: [Packed], next: Pack, runs: [Run]) -> List<Start> {
-  var saved = Map<Int, Start>()
-  for last, packed in sent {
-    for at, start in packed.news { saved[last + 1 - packed.news.size + at] = start }
-  }
-
-  now = starts(sent + [Packed { pack: next, work: [] }], runs)
-  var same: Size = 0
-  while same < sent.size and saved.get(same) == now[same] { same += 1 }
-  copy now[same..]
-}
-
-// A pack with no news has no record of what was ahead of it in its bag. But none could be taken
+// A pack with no snapshot has no record of what was ahead of it in its bag. But none could be taken
 // back in those days, so it was made with time for all of them.
 fn as_made(sent: [Packed], runs: [Run], calendar: Calendar) -> List<Pack> {
   claim result.size == sent.size
   claim every at, pack in result { is_put_off(pack, sent[at].pack) }
 
   var packs = sent.map(packed => packed.pack)
-  last = sent.find_last_where(packed => packed.news.is_empty()) else return packs
-  for at, start in starts(packs[..last + 1].map(pack => Packed { pack, work: [] }), runs) {
-    if sent[at].news.is_empty() and start.lands_on is some(day) {
-      packs[at].finish_by = max(packs[at].finish_by, calendar.finish(day, start.days_landing))
+  last = sent.find_last_where(packed => packed.snapshot is none) else return packs
+  for at, facts in pack_facts.as_now_known(
+    packs[..last + 1].map(pack => Packed { pack, work: [] }),
+    runs,
+  ) {
+    if sent[at].snapshot is none and facts.lands_on is some(day) {
+      packs[at].finish_by = max(packs[at].finish_by, calendar.finish(day, facts.days_landing))
     }
   }
 
@@ -120,14 +57,15 @@ fn as_if_known(sent: [Packed], runs: [Run], calendar: Calendar) -> List<Pack> {
   claim result.size == sent.size
   claim every at, pack in result { is_put_off(pack, sent[at].pack) }
 
-  // `backlogs[n]` is what the first n packs leave, by the news so far.
+  // `backlogs[n]` is what the first n packs leave, by the snapshots so far.
   var packs = as_made(sent, runs, calendar), backlogs: List<Backlog> = [Backlog {}]
   for last, packed in sent {
-    first = last + 1 - packed.news.size
-    backlogs.truncate(first + 1)
-    for at in first..=last {
+    snapshot = packed.snapshot else continue
+    backlogs.truncate(snapshot.first + 1)
+    for offset, facts in snapshot.facts {
+      at = snapshot.first + offset
       var backlog = copy backlogs[at]
-      bag_day = backlog.add(at, packs[at], packed.news[at - first], calendar)
+      bag_day = backlog.add(at, packs[at], facts, calendar)
       backlogs.push(backlog)
       if at == last and bag_day is some(day) { packs[at].finish_by = max(packs[at].finish_by, day) }
     }
@@ -156,9 +94,9 @@ pub fn put_off(sent: [Packed], runs: [Run], calendar: Calendar) -> List<Pack> {
     }
   }
 
-  now = starts(sent, runs)
+  now = pack_facts.as_now_known(sent, runs)
   var packs = as_if_known(sent, runs, calendar), backlog = Backlog {}, bag_days = List<Date?>()
-  for at, start in now {
+  for at, facts in now {
     invariant every done, bag_day in bag_days {
       if now[done].lands_on is some(lands_on) {
         bag_day is some(day)
@@ -167,7 +105,7 @@ pub fn put_off(sent: [Packed], runs: [Run], calendar: Calendar) -> List<Pack> {
       }
     }
 
-    bag_days.push(backlog.add(at, packs[at], start, calendar))
+    bag_days.push(backlog.add(at, packs[at], facts, calendar))
   }
 
   // Children open a bag in any order, so a pack also puts off those that were in its bag already.
@@ -205,23 +143,23 @@ type Backlog { packs: List<Earlier> = [] }
 // Puts the pack in its bag. Returns when the child can be through that bag so far, after the work
 // from earlier planes that was left when the pack was made, or none if it has no plane. The packs
 // come in order, so this forgets those that are over.
-fn Backlog.add(edit self, at: Size, pack: Pack, start: Start, calendar: Calendar) -> Date? {
-  claim if start.lands_on is some(lands_on) {
+fn Backlog.add(edit self, at: Size, pack: Pack, facts: Facts, calendar: Calendar) -> Date? {
+  claim if facts.lands_on is some(lands_on) {
     result is some(day)
       and day >= lands_on
-      and calendar.days_between(lands_on, day) >= start.days_landing
+      and calendar.days_between(lands_on, day) >= facts.days_landing
   }
 
-  for (closed_at, days) in start.closed {
-    edit earlier = @packs.first_where(earlier => earlier.at == closed_at) else continue
-    earlier.left.days -= days
+  for closed in facts.closed {
+    edit earlier = @packs.first_where(earlier => earlier.at == closed.position) else continue
+    earlier.left.days -= closed.days
   }
 
-  lands_on = try start.lands_on
+  lands_on = try facts.lands_on
   @packs.retain(earlier => earlier.left.days > 0 and earlier.left.due_on > pack.packed_on)
   in_hand = @packs.map(earlier => earlier.left).filter(left => left.lands_on < lands_on)
   starts_on = max(lands_on, free_day(in_hand, pack.packed_on, calendar))
-  all_done_on = calendar.finish(starts_on, start.days_landing)
+  all_done_on = calendar.finish(starts_on, facts.days_landing)
 
   @packs.push(Earlier {
     at,

@@ -116,8 +116,8 @@ fn send_pack(staff: Staff, edit tx: Tx, id: Int) -> Created<Slip> {
   }
 
   known = outlook.situation
-  (pack, starts) = deadlines.to_save(outlook.sent, proposal.pack, known.runs, known.calendar)
-  news = json.AsText(starts)
+  (pack, snapshot) = deadlines.to_save(outlook.sent, proposal.pack, known.runs, known.calendar)
+  news = json.AsText(snapshot.to_saved())
   pack_id = row.required(tx.execute_one<Int>("""
     insert into {access.editable_packs(staff)} (child_id, packed_on, study_days, finish_by, news)
     values ({id}, {pack.packed_on}, {pack.study_days}, {pack.finish_by}, {news})

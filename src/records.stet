@@ -9,12 +9,13 @@ import ./access { Items, User }
 import ./breaks
 import ./calendar
 import ./choosing { Candidate }
-import ./deadlines { Pack, Packed, Start }
+import ./deadlines { Pack, Packed }
 import ./families { Child }
 import ./fields { Days }
 import ./lateness { Standing }
 import ./mail { Run }
 import ./mailbag { SentPack, Situation }
+import ./pack_facts { SavedFacts, Snapshot }
 import ./plans { Plan }
 import ./study { Calendar }
 import ./tracking { Event, History, Work }
@@ -86,7 +87,7 @@ data PackRow is Row {
   id: Int,
   child_id: Int,
   pack: Pack,
-  news: json.AsText<List<Start>>,
+  news: json.AsText<List<SavedFacts>>,
   taken_back_on: Date?,
 }
 
@@ -146,12 +147,13 @@ pub fn timelines(user: User, edit tx: Tx, children: [Child]) -> List<Timeline> {
     items_out = group(unsettled, child.id.value)
     work = work_by_pack(items_out, group(settled, child.id.value))
     rows = group(packs, child.id.value)
-    sent = rows.map(row => {
+    sent = List.filled_by(rows.size, at => {
+      row = rows[at]
       is_taken_back = row.taken_back_on is not none
       Packed {
         pack: row.pack,
         work: if is_taken_back { [] } else { copy work[row.id] },
-        news: row.news.value,
+        snapshot: Snapshot.from_saved(row.news.value, own_position: at),
         is_taken_back,
       }
     })

@@ -340,7 +340,7 @@ test "when a piece is logged as its pack is taken back, it's credited only if th
 }
 
 // Units 1 to 3 are in a pack each, all for the plane on the 4th. The first is from before packs had
-// news.
+// snapshots.
 const old_packs: Sql = """
   insert into plan values (1, array[1, 2, 3], 14);
   insert into pack (child_id, packed_on, study_days, finish_by, news) values

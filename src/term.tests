@@ -7,10 +7,11 @@
 import time { Date }
 import ./choosing { Candidate }
 import ./days { march, off, planes, weekends }
-import ./deadlines { Pack, Packed, Start }
+import ./deadlines { Pack, Packed }
 import ./lateness
 import ./mail
 import ./mailbag { SentPack, Situation }
+import ./pack_facts { Snapshot }
 import ./study { Break, Calendar }
 import ./tracking { Event, History, Work }
 
@@ -88,7 +89,7 @@ type Term {
   order: Order,
   cleared: Set<Int> = Set(),
   packs: List<Pack> = [],
-  saved_news: List<List<Start>> = [],
+  snapshots: List<Snapshot?> = [],
   foreseen: List<Pack> = [],  // the same packs, if all the time off had been known
   promised: List<Date> = [],  // each one's finish day when it was made
   taken_back: List<Size> = [],
@@ -149,19 +150,14 @@ fn Term.packed(self) -> List<Packed> {
   List.filled_by(@packs.size, at => Packed {
     pack: @packs[at],
     work: @sheets.filter(sheet => sheet.pack == at).map(sheet => sheet.work),
-    news: @saved_news[at],
+    snapshot: @snapshots[at],
     is_taken_back: @taken_back.has(at),
   })
 }
 
-// The term as it would be if all the time off had been entered first. That needs no saved news.
+// The term as it would be if all the time off had been entered first. That needs no snapshots.
 fn Term.with_foresight(self) -> Term {
-  Term {
-    ..self,
-    breaks: @time_off,
-    packs: @foreseen,
-    saved_news: @foreseen.map(_ => List<Start>()),
-  }
+  Term { ..self, breaks: @time_off, packs: @foreseen, snapshots: List.filled(@foreseen.size, none) }
 }
 
 fn Term.situation(self) -> Situation {
@@ -185,7 +181,7 @@ fn Term.situation(self) -> Situation {
   }
 }
 
-fn Term.to_save(self, next: Pack) -> (Pack, List<Start>) {
+fn Term.to_save(self, next: Pack) -> (Pack, Snapshot) {
   deadlines.to_save(@packed(), next, planes(@timetable), calendar_of(@breaks))
 }
 
@@ -214,8 +210,8 @@ fn Term.pack(edit self) {
   foresight = @with_foresight()
   same_work = Situation { ..foresight.situation(), plan: [], resend_days }
   @foreseen.push(foresight.to_save(same_work.proposal()?.pack else panic("the same bag is open")).0)
-  (saved, news) = @to_save(proposal.pack)
-  @saved_news.push(news)
+  (saved, snapshot) = @to_save(proposal.pack)
+  @snapshots.push(snapshot)
   @packs.push(saved)
   @promised.push(@finish_days().last() else panic("a pack has been made"))
 }
@@ -246,7 +242,7 @@ fn Term.take_back_pack(edit self, at: Size) {
 
   @sheets.retain(sheet => sheet.pack != at)
   @taken_back.push(at)
-  @foreseen[at].study_days = 0  // With no news, those after it would still allow for it.
+  @foreseen[at].study_days = 0  // With no snapshots, those after it would still allow for it.
 }
 
 // Picks one of the sheets that the event can happen to.
