@@ -1,6 +1,7 @@
 // Works out the day by which each of a child's packs should be finished.
 import sql { Row }
 import time { Date }
+import ./backlog { Backlog }
 import ./mail { Run, days_after }
 import ./pack_facts { Facts, Snapshot, days_on_plane, plane_of }
 import ./study { Calendar }
@@ -58,7 +59,7 @@ fn as_if_known(sent: [Packed], runs: [Run], calendar: Calendar) -> List<Pack> {
   claim every at, pack in result { is_put_off(pack, sent[at].pack) }
 
   // `backlogs[n]` is what the first n packs leave, by the snapshots so far.
-  var packs = as_made(sent, runs, calendar), backlogs: List<Backlog> = [Backlog {}]
+  var packs = as_made(sent, runs, calendar), backlogs: List<Backlog> = [Backlog()]
   for last, packed in sent {
     snapshot = packed.snapshot else continue
     backlogs.truncate(snapshot.first + 1)
@@ -95,7 +96,7 @@ pub fn put_off(sent: [Packed], runs: [Run], calendar: Calendar) -> List<Pack> {
   }
 
   now = pack_facts.as_now_known(sent, runs)
-  var packs = as_if_known(sent, runs, calendar), backlog = Backlog {}, bag_days = List<Date?>()
+  var packs = as_if_known(sent, runs, calendar), backlog = Backlog(), bag_days = List<Date?>()
   for at, facts in now {
     invariant every done, bag_day in bag_days {
       if now[done].lands_on is some(lands_on) {
@@ -133,59 +134,6 @@ pub fn put_off(sent: [Packed], runs: [Run], calendar: Calendar) -> List<Pack> {
   }
 
   packs
-}
-
-data Earlier { at: Size, left: Commitment }
-
-// The packs that a child may still be working on.
-type Backlog { packs: List<Earlier> = [] }
-
-// Puts the pack in its bag. Returns when the child can be through that bag so far, after the work
-// from earlier planes that was left when the pack was made, or none if it has no plane. The packs
-// come in order, so this forgets those that are over.
-fn Backlog.add(edit self, at: Size, pack: Pack, facts: Facts, calendar: Calendar) -> Date? {
-  claim if facts.lands_on is some(lands_on) {
-    result is some(day)
-      and day >= lands_on
-      and calendar.days_between(lands_on, day) >= facts.days_landing
-  }
-
-  for closed in facts.closed {
-    edit earlier = @packs.first_where(earlier => earlier.at == closed.position) else continue
-    earlier.left.days -= closed.days
-  }
-
-  lands_on = try facts.lands_on
-  @packs.retain(earlier => earlier.left.days > 0 and earlier.left.due_on > pack.packed_on)
-  in_hand = @packs.map(earlier => earlier.left).filter(left => left.lands_on < lands_on)
-  starts_on = max(lands_on, free_day(in_hand, pack.packed_on, calendar))
-  all_done_on = calendar.finish(starts_on, facts.days_landing)
-
-  @packs.push(Earlier {
-    at,
-    left: Commitment { lands_on, days: pack.study_days, due_on: pack.finish_by },
-  })
-
-  for edit earlier in @packs {
-    if earlier.left.lands_on == lands_on {
-      earlier.left.due_on = max(earlier.left.due_on, all_done_on)
-    }
-  }
-
-  all_done_on
-}
-
-// What's left of one pack, which may take until it's due.
-pub data Commitment { lands_on: Date, days: Size, due_on: Date }
-
-// When a child who starts on `day` is through all of the work, which is in the order that it lands.
-pub fn free_day(in_hand: [Commitment], day: Date, calendar: Calendar) -> Date {
-  var free = day
-  for work in in_hand {
-    free = max(free, min(calendar.finish(max(free, work.lands_on), work.days), work.due_on))
-  }
-
-  free
 }
 
 // The day by which a pack that lands with `out` should be finished. A late plane or a break can put

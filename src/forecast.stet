@@ -36,8 +36,9 @@ pub spec fn days_landed(supplies: [Supply], day: Int) -> Int {
 }
 
 // The day from which the child is through all of the supplies, whatever gaps there are between
-// them.
-pub fn first_free_day(supplies: [Supply]) -> Int {
+// them. The size of a pack goes by this, so it errs early, and takes the child to have worked on
+// each study day so far. Deadlines need the opposite, which is `backlog.latest_free_day`.
+pub fn earliest_free_day(supplies: [Supply]) -> Int {
   var free = 0
   for supply in supplies { free = supply.end(free) }
   free

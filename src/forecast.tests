@@ -4,8 +4,8 @@ test "work that lands on the day that the last runs out leaves no gap" {
   expect first_idle_day([]) == 0
   expect first_idle_day([supply(-3, 5, 20), supply(5, 7, 20)]) == 12
   expect first_idle_day([supply(-3, 5, 20), supply(6, 7, 20)]) == 5
-  expect first_free_day([supply(-3, 5, 20), supply(6, 7, 20)]) == 13
-  expect first_free_day([supply(1, 0, 1)]) == 0
+  expect earliest_free_day([supply(-3, 5, 20), supply(6, 7, 20)]) == 13
+  expect earliest_free_day([supply(1, 0, 1)]) == 0
 }
 
 test "work isn't counted past the day that it's due" {
@@ -30,5 +30,5 @@ test "the forecast agrees with a child who works a day at a time" (drawn: List<(
 
   idle = first_idle_day(supplies)
   expect not busy_days.has(idle) and busy_days.count(day => day < idle) == idle
-  expect first_free_day(supplies) == (busy_days.last() else -1) + 1
+  expect earliest_free_day(supplies) == (busy_days.last() else -1) + 1
 }

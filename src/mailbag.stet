@@ -1,8 +1,9 @@
 // Decides what goes into a child's next mailbag, and whether the child will run out of work.
 import json { Json }
 import time { Date }
+import ./backlog { Commitment }
 import ./choosing { Candidate, has_unit }
-import ./deadlines { Commitment, Pack }
+import ./deadlines { Pack }
 import ./forecast { Supply }
 import ./mail { Run, days_after, run_out }
 import ./study { Calendar }
@@ -234,8 +235,8 @@ pub fn Situation.proposal(self) -> Proposal? {
     @days_until(@run_after(run)?.lands_on else days_after(run.lands_on, usual_days_between_planes))
 
   // Where it's unsure how much the child has left, the pack errs toward more work and more time.
-  needed_days = refilled_in + @spare_days - max(lands_in, forecast.first_free_day(@supplies()))
-  starts_on = max(run.lands_on, deadlines.free_day(@commitments(), @today, @calendar))
+  needed_days = refilled_in + @spare_days - max(lands_in, forecast.earliest_free_day(@supplies()))
+  starts_on = max(run.lands_on, backlog.latest_free_day(@commitments(), @today, @calendar))
 
   units = choosing.choose(@plan, @cleared, needed_days - @resend_days)
   study_days = @resend_days + units.sum(unit => unit.days)
