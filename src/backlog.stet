@@ -1,6 +1,6 @@
 // The work that a child may still have in hand, which a new pack has to wait for.
 import time { Date }
-import ./deadlines { Pack }
+import ./deadlines { SavedPack }
 import ./pack_facts { Facts }
 import ./study { Calendar }
 
@@ -26,10 +26,10 @@ pub type Backlog { packs: List<Earlier> }
 
 pub fn Backlog.new() -> Backlog { Backlog { packs: [] } }
 
-// Puts the pack in its bag. Returns when the child can be through that bag so far, after the work
+// Puts the pack, which is so far due on `due_on`, in its bag. Returns when the child can be through that bag so far, after the work
 // from earlier planes that was left when the pack was made, or none if it has no plane. The packs
 // come in order, so this forgets those that are over.
-pub fn Backlog.add(edit self, position: Size, pack: Pack, facts: Facts, calendar: Calendar) -> Date? {
+pub fn Backlog.add(edit self, position: Size, pack: SavedPack, due_on: Date, facts: Facts, calendar: Calendar) -> Date? {
   claim if facts.lands_on is some(lands_on) {
     result is some(day)
       and day >= lands_on
@@ -49,7 +49,7 @@ pub fn Backlog.add(edit self, position: Size, pack: Pack, facts: Facts, calendar
 
   @packs.push(Earlier {
     position,
-    left: Commitment { lands_on, days: pack.study_days, due_on: pack.finish_by },
+    left: Commitment { lands_on, days: pack.study_days, due_on },
   })
 
   for edit earlier in @packs {

@@ -1,6 +1,5 @@
 // Helpers for the tests of rules on plain values.
 import time { Date }
-import ./deadlines { Pack }
 import ./mail { Run }
 import ./study { Break }
 
@@ -16,11 +15,6 @@ pub fn planes(days: [Int]) -> List<Run> {
     lands_on: march(day),
     returns_on: march(day + 4),
   })
-}
-
-// Ten days' work, packed for the plane on the 4th.
-pub fn ten_days() -> Pack {
-  Pack { packed_on: march(1), study_days: 10, finish_by: march(14) }
 }
 
 pub fn off(first: Int, last: Int) -> Break { Break { first: march(first), last: march(last) } }

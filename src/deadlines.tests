@@ -1,32 +1,35 @@
-import ./days { march, planes, ten_days }
+import ./days { march, planes }
 import ./lateness { Standing, standing }
 import ./tracking { History }
 
+fn pack_of(study_days: Size, packed_on: Int, promised_day: Int) -> SavedPack {
+  SavedPack { packed_on: march(packed_on), study_days, promised_day: march(promised_day) }
+}
+
+// Ten days' work, packed for the plane on the 4th.
+fn ten_days() -> SavedPack { pack_of(10, packed_on: 1, promised_day: 14) }
+
 // How each pack stands on the 1st, with nothing reported.
-fn standings(packs: [Pack], runs: [Run]) -> List<Standing> {
-  put_off(packs.map(pack => Packed { pack, work: [] }), runs, Calendar())
-    .map(pack => standing(pack, none, runs, Calendar(), march(1)))
+fn standings(packs: [SavedPack], runs: [Run]) -> List<Standing> {
+  as_they_stand(packs, runs, Calendar())
+    .map(pack => standing(pack else panic("none is taken back"), none, runs, Calendar(), march(1)))
 }
 
 test "a pack that's held up until the next one lands gets time for both" {
-  second = Pack { packed_on: march(8), study_days: 7, finish_by: march(21) }
+  second = pack_of(7, packed_on: 8, promised_day: 21)
   packs = [ten_days(), second]
   expect standings(packs, planes([4, 11, 18, 25, 32]))[1].mail_by == march(25)
   expect standings(packs, planes([11, 18, 25, 32])).all(found => found.mail_by == march(32))
 }
 
 test "a pack doesn't wait for one on a later plane, even if the clock went back between them" {
-  later = Pack { packed_on: march(3), study_days: 7, finish_by: march(18) }
+  later = pack_of(7, packed_on: 3, promised_day: 18)
   expect standings([later, ten_days()], planes([4, 11, 18, 25, 32]))[1].mail_by == march(18)
 }
 
 test "a delay carries over only as far as the earlier work was still in hand" {
   // The first pack was to land on the 4th, and landed on the 11th.
-  second = Packed {
-    pack: Pack { packed_on: march(15), study_days: 3, finish_by: march(21) },
-    work: [],
-  }
-
+  second = pack_of(3, packed_on: 15, promised_day: 21)
   for (history, finish_by) in [
     (History { kind: :work }, 24),
     (History { kind: :work, mailed_on: march(16) }, 24),
@@ -35,8 +38,8 @@ test "a delay carries over only as far as the earlier work was still in hand" {
     (History { kind: :work, lost_on: march(12), returned_on: march(29) }, 24),
     (History { kind: :work, excused_on: march(12), returned_on: march(29) }, 24),
   ] {
-    first = Packed { pack: ten_days(), work: [Work { days: 10, history }] }
-    expect put_off([first, second], planes([11, 18, 25]), Calendar()).map(pack => pack.finish_by)
+    first = SavedPack { ..ten_days(), work: [Work { days: 10, history }] }
+    expect finish_days([first, second], planes([11, 18, 25]), Calendar())
       == [march(21), march(finish_by)]
   }
 }
@@ -50,7 +53,7 @@ test "canceling a plane never makes work due sooner" (
 ) {
   packs = packed
     .sorted_by(((day, _)) => day)
-    .map(((day, study_days)) => Pack { packed_on: march(day), study_days, finish_by: march(day) })
+    .map(((day, study_days)) => pack_of(study_days, packed_on: day, promised_day: day))
 
   before = standings(packs, planes(landings))
   for at, after in standings(packs, planes(landings.filter(day => day != canceled))) {

@@ -2,7 +2,7 @@
 // follows the mail days and the breaks as they change.
 import json { Json }
 import time { Date }
-import ./deadlines { Pack, finish_day }
+import ./deadlines { Pack }
 import ./mail { Run, days_after, run_back, run_out }
 import ./study { Calendar }
 
@@ -17,7 +17,7 @@ pub type Progress =
 pub data Standing { progress: Progress, lands_on: Date?, mail_by: Date?, due_back_on: Date? }
 pub Standing is Json { writes_null = true }
 
-// `pack` is from `deadlines.put_off`, and `mailed_on` is what the home tutor has reported.
+// `mailed_on` is what the home tutor has reported.
 pub fn standing(
   pack: Pack,
   mailed_on: Date?,
@@ -77,7 +77,7 @@ pub fn standing(
     == (result.due_back_on is some(due) and due < today)
 
   out = run_out(runs, pack.packed_on)
-  expected = if out is some(run) { run_back(runs, finish_day(pack, run, calendar)) } else { none }
+  expected = if out is some(run) { run_back(runs, pack.ready_on(run, calendar)) } else { none }
 
   // The plane that delivers a pack can't also take it away, whenever it's reported mailed.
   carrier = if mailed_on is some(day) and out is some(run) {

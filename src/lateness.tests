@@ -1,4 +1,9 @@
-import ./days { march, planes, ten_days }
+import ./days { march, planes }
+
+// Ten days' work, packed for the plane on the 4th.
+fn ten_days() -> Pack {
+  Pack { packed_on: march(1), study_days: 10, finish_by: march(14) }
+}
 
 fn on_day(today: Int, runs: [Run], mailed_on: Date? = none) -> Standing {
   standing(ten_days(), mailed_on, runs, Calendar(), march(today))

@@ -7,51 +7,21 @@ import ./deadlines { Pack }
 import ./forecast { Supply }
 import ./mail { Run, days_after, run_out }
 import ./study { Calendar }
-import ./tracking { Work }
-
-// Some days' work that was closed on a day.
-pub data Part { on: Date, days: Size }
-
-pub data SentPack {
-  pack: Pack,
-  open_days: Size,  // the work that's open, and hasn't been reported mailed
-  done: List<Part> = [],
-  dropped: List<Part> = [],  // the work that was lost or excused
-}
-
-// `work` is all of the pack's items.
-pub fn SentPack.of(pack: Pack, work: [Work]) -> SentPack {
-  to_do = work.filter(item => item.history.state() is :open and item.history.mailed_on is none)
-  SentPack {
-    pack,
-    open_days: to_do.sum(item => item.days),
-    done: work.filter_map(item => Part { on: try item.history.done_on(), days: item.days }),
-    dropped: work.filter_map(item => Part { on: try item.history.dropped_on(), days: item.days }),
-  }
-}
+import ./tracking { Part, Workload }
 
 // The packs that land on one plane. Children open a bag in any order, so the forecast takes them as
 // one.
-data Bag {
-  lands_on: Date,
-  finish_by: Date,
-  study_days: Size = 0,
-  open_days: Size = 0,
-  done: List<Part> = [],
-  dropped: List<Part> = [],
-}
+data Bag { lands_on: Date, finish_by: Date, study_days: Size = 0, work: Workload = Workload {} }
 
-fn Bag.add(edit self, sent: SentPack) {
-  @finish_by = max(@finish_by, sent.pack.finish_by)
-  @study_days += sent.pack.study_days
-  @open_days += sent.open_days
-  @done.extend(sent.done)
-  @dropped.extend(sent.dropped)
+fn Bag.add(edit self, pack: Pack) {
+  @finish_by = max(@finish_by, pack.finish_by)
+  @study_days += pack.study_days
+  @work.add(pack.work)
 }
 
 // The work that was dropped while there was time left, so perhaps before the child got to it.
 fn Bag.skipped_days(self) -> Int {
-  @dropped.sum(part => if part.on < @finish_by { part.days } else { 0 })
+  @work.dropped.sum(part => if part.on < @finish_by { part.days } else { 0 })
 }
 
 // When a child who starts on day `start` and works each study day is through the bag. Each report
@@ -60,7 +30,7 @@ fn Bag.skipped_days(self) -> Int {
 fn Bag.end(self, start: Int, today: Date, calendar: Calendar) -> Int {
   var left = Int(@study_days)
   var end = start + left
-  for part in @done.sorted_by(part => part.on) {
+  for part in @work.done.sorted_by(part => part.on) {
     left -= part.days
     end = min(end, max(start, calendar.days_between(today, part.on)) + left)
   }
@@ -73,15 +43,25 @@ pub data Situation {
   today: Date,
   runs: List<Run>,
   calendar: Calendar,
-  sent: List<SentPack>,  // oldest first, from `deadlines.put_off`
-  resend_days: Size,     // the work that has to go out again
+  packs: List<Pack>,  // oldest first, without those that were taken back
+  resend_days: Size,  // the work that has to go out again
   plan: List<Candidate>,
   cleared: Set<Int>,  // the units that have been sent or excused
   spare_days: Size,   // the work to have in hand when a plane is due, in case it doesn't come
 }
 
 // The pack that would be made today. It has everything that has to go out again, and then `units`.
-pub data Proposal { run: Run, units: List<Candidate>, pack: Pack, days_short: Int }
+pub data Proposal {
+  run: Run,
+  units: List<Candidate>,
+  packed_on: Date,
+  study_days: Size,
+  days_short: Int,
+
+  // When the child can be through it, after the open work. Once it's packed, the rest of its bag
+  // may give it a later day.
+  preview_day: Date,
+}
 
 // How long a pack has to last if no later plane is known.
 const usual_days_between_planes = 7
@@ -106,38 +86,37 @@ fn Situation.run_after(self, run: Run) -> Run? {
 fn Situation.bags(self) -> List<Bag> {
   // No open work is lost or counted twice, or lands before its plane.
   claim every day: Int {
-    bagged_days(self, result, day) == open_days_landed(self, @sent, day)
+    bagged_days(self, result, day) == open_days_landed(self, @packs, day)
   }
 
   // The same goes for work that was dropped, and a bag has no more time than one of its packs.
   claim every plane: Date, day: Date {
-    dropped_in_bags(result, plane, day) == dropped_in_packs(self, @sent, plane, day)
+    dropped_in_bags(result, plane, day) == dropped_in_packs(self, @packs, plane, day)
   }
 
   claim every bag in result {
-    any sent in @sent {
-      run_out(@runs, sent.pack.packed_on)?.lands_on == bag.lands_on
-        and sent.pack.finish_by == bag.finish_by
+    any pack in @packs {
+      run_out(@runs, pack.packed_on)?.lands_on == bag.lands_on and pack.finish_by == bag.finish_by
     }
   }
 
-  landings = mail.landings(@runs, @sent.map(sent => sent.pack.packed_on))
+  landings = mail.landings(@runs, @packs.map(pack => pack.packed_on))
   var found = List<Bag>()
-  for at, sent in @sent {
+  for at, pack in @packs {
     invariant every day: Int {
-      bagged_days(self, found, day) == open_days_landed(self, @sent[..at], day)
+      bagged_days(self, found, day) == open_days_landed(self, @packs[..at], day)
     }
 
     invariant every plane: Date, day: Date {
-      dropped_in_bags(found, plane, day) == dropped_in_packs(self, @sent[..at], plane, day)
+      dropped_in_bags(found, plane, day) == dropped_in_packs(self, @packs[..at], plane, day)
     }
 
     lands_on = landings[at] else continue
     if found.last()?.lands_on != lands_on {
-      found.push(Bag { lands_on, finish_by: sent.pack.finish_by })
+      found.push(Bag { lands_on, finish_by: pack.finish_by })
     }
 
-    found[found.size - 1].add(sent)
+    found[found.size - 1].add(pack)
   }
 
   found
@@ -148,7 +127,7 @@ fn Situation.bags(self) -> List<Bag> {
 // would be through it.
 fn Situation.supplies(self) -> List<Supply> {
   claim every day: Int {
-    forecast.days_landed(result, day) == open_days_landed(self, @sent, day)
+    forecast.days_landed(result, day) == open_days_landed(self, @packs, day)
   }
 
   claim every supply in result {
@@ -168,7 +147,10 @@ fn Situation.supplies(self) -> List<Supply> {
     starts_in = max(lands_in, done_in else lands_in)
     due_in =
       min(bag.end(starts_in, @today, @calendar), @days_until(bag.finish_by)) - bag.skipped_days()
-    if bag.open_days > 0 { found.push(Supply { lands_in, days: bag.open_days, due_in }) }
+    if bag.work.open_days > 0 {
+      found.push(Supply { lands_in, days: bag.work.open_days, due_in })
+    }
+
     done_in = due_in
   }
 
@@ -177,12 +159,12 @@ fn Situation.supplies(self) -> List<Supply> {
 
 // The work that the child may still have, since each pack may take until its deadline.
 fn Situation.commitments(self) -> List<Commitment> {
-  @sent.filter(sent => sent.open_days > 0).filter_map(sent => {
-    out = try run_out(@runs, sent.pack.packed_on)
+  @packs.filter(pack => pack.work.open_days > 0).filter_map(pack => {
+    out = try run_out(@runs, pack.packed_on)
     Commitment {
       lands_on: out.lands_on,
-      days: sent.open_days,
-      due_on: deadlines.finish_day(sent.pack, out, @calendar),
+      days: pack.work.open_days,
+      due_on: pack.ready_on(out, @calendar),
     }
   })
 }
@@ -223,10 +205,10 @@ pub fn Situation.proposal(self) -> Proposal? {
 
   // The child is given time for all that's in it, from the day that it lands.
   claim if result is some(next) {
-    next.pack.packed_on == @today
-      and next.pack.study_days == @resend_days + next.units.sum(unit => unit.days)
-      and next.pack.finish_by >= next.run.lands_on
-      and @calendar.days_between(next.run.lands_on, next.pack.finish_by) >= next.pack.study_days
+    next.packed_on == @today
+      and next.study_days == @resend_days + next.units.sum(unit => unit.days)
+      and next.preview_day >= next.run.lands_on
+      and @calendar.days_between(next.run.lands_on, next.preview_day) >= next.study_days
   }
 
   run = try run_out(@runs, @today)
@@ -243,11 +225,9 @@ pub fn Situation.proposal(self) -> Proposal? {
   Proposal {
     run,
     units,
-    pack: Pack {
-      packed_on: @today,
-      study_days,
-      finish_by: @calendar.finish(starts_on, study_days),
-    },
+    packed_on: @today,
+    study_days,
+    preview_day: @calendar.finish(starts_on, study_days),
     days_short: max(needed_days - study_days, 0),
   }
 }
@@ -294,11 +274,11 @@ pub fn Situation.shortage(self) -> Shortage? {
 
   proposed = @proposal()
   var supplies = @supplies()
-  if proposed is some(next) and next.pack.study_days > 0 {
+  if proposed is some(next) and next.study_days > 0 {
     supplies.push(Supply {
       lands_in: @days_until(next.run.lands_on),
-      days: next.pack.study_days,
-      due_in: @days_until(next.pack.finish_by),
+      days: next.study_days,
+      due_in: @days_until(next.preview_day),
     })
   }
 
@@ -317,10 +297,10 @@ pub fn Situation.shortage(self) -> Shortage? {
 
 // When each pack that has work to do lands, which may be on a day off.
 fn Situation.deliveries(self, proposed: Proposal?) -> List<Date> {
-  packed = @sent.filter(sent => sent.open_days > 0).map(sent => sent.pack.packed_on)
+  packed = @packs.filter(pack => pack.work.open_days > 0).map(pack => pack.packed_on)
   var found = mail.landings(@runs, packed).filter_map(day => day)
   next = proposed else return found
-  if next.pack.study_days > 0 {
+  if next.study_days > 0 {
     found.push(next.run.lands_on)
   } else if @deferred_run(next.run) is some(run) {
     found.push(run.lands_on)
@@ -344,12 +324,12 @@ fn Situation.deferred_run(self, next: Run) -> Run? {
 // Enough work has landed by `day` to fill each day so far, and some of it is still current.
 spec fn has_work(child: Situation, next: Proposal?, day: Int) -> Bool {
   proposed_days = if next is some(proposal) and day_of(child, proposal.run.lands_on) <= day {
-    proposal.pack.study_days
+    proposal.study_days
   } else {
     0
   }
 
-  open_days_landed(child, child.sent, day) + proposed_days > day
+  open_days_landed(child, child.packs, day) + proposed_days > day
     and (proposed_days > 0 or any bag in child.bags() { is_current(child, bag, day) })
 }
 
@@ -363,12 +343,12 @@ spec fn has_landed(child: Situation, pack: Pack, day: Int) -> Bool {
   }
 }
 
-spec fn open_days_landed(child: Situation, packs: [SentPack], day: Int) -> Int {
-  packs.sum(sent => if has_landed(child, sent.pack, day) { sent.open_days } else { 0 })
+spec fn open_days_landed(child: Situation, packs: [Pack], day: Int) -> Int {
+  packs.sum(pack => if has_landed(child, pack, day) { pack.work.open_days } else { 0 })
 }
 
 spec fn bagged_days(child: Situation, bags: [Bag], day: Int) -> Int {
-  bags.sum(bag => if day_of(child, bag.lands_on) <= day { bag.open_days } else { 0 })
+  bags.sum(bag => if day_of(child, bag.lands_on) <= day { bag.work.open_days } else { 0 })
 }
 
 spec fn days_before(parts: [Part], day: Date) -> Int {
@@ -376,18 +356,19 @@ spec fn days_before(parts: [Part], day: Date) -> Int {
 }
 
 spec fn dropped_in_bags(bags: [Bag], plane: Date, day: Date) -> Int {
-  bags.sum(bag => if bag.lands_on == plane { days_before(bag.dropped, day) } else { 0 })
+  bags.sum(bag => if bag.lands_on == plane { days_before(bag.work.dropped, day) } else { 0 })
 }
 
-spec fn dropped_in_packs(child: Situation, packs: [SentPack], plane: Date, day: Date) -> Int {
-  packs.sum(sent => {
-    is_aboard = run_out(child.runs, sent.pack.packed_on)?.lands_on == plane
-    if is_aboard { days_before(sent.dropped, day) } else { 0 }
+spec fn dropped_in_packs(child: Situation, packs: [Pack], plane: Date, day: Date) -> Int {
+  packs.sum(pack => {
+    is_aboard = run_out(child.runs, pack.packed_on)?.lands_on == plane
+    if is_aboard { days_before(pack.work.dropped, day) } else { 0 }
   })
 }
 
 // The bag has open work, and its time isn't up, leaving out the days of any work that was skipped.
 spec fn is_current(child: Situation, bag: Bag, day: Int) -> Bool {
-  skipped = days_before(bag.dropped, bag.finish_by)
-  bag.open_days > 0 and day_of(child, bag.lands_on) <= day < day_of(child, bag.finish_by) - skipped
+  skipped = days_before(bag.work.dropped, bag.finish_by)
+  bag.work.open_days > 0
+    and day_of(child, bag.lands_on) <= day < day_of(child, bag.finish_by) - skipped
 }

@@ -1,6 +1,6 @@
 import ./days { march, planes }
-import ./deadlines { Packed }
-import ./tracking { History }
+import ./deadlines { SavedPack }
+import ./tracking { History, Work }
 
 // It's March 1, and the child has a plan of forty units that each take three days.
 fn new_child(landings: [Int]) -> Situation {
@@ -8,7 +8,7 @@ fn new_child(landings: [Int]) -> Situation {
     today: march(1),
     runs: planes(landings),
     calendar: Calendar(),
-    sent: [],
+    packs: [],
     resend_days: 0,
     plan: List.filled_by(40, id => Candidate { id, prerequisites: [], days: 3 }),
     cleared: Set(),
@@ -21,14 +21,19 @@ fn Situation.next(self) -> Proposal { @proposal() else panic("a bag is open") }
 fn Situation.pack_next(edit self) {
   next = @next()
   for unit in next.units { @cleared.add(unit.id) }
-  @sent.push(SentPack { pack: next.pack, open_days: next.pack.study_days })
+  @packs.push(Pack {
+    packed_on: next.packed_on,
+    study_days: next.study_days,
+    finish_by: next.preview_day,
+    work: Workload { open_days: next.study_days },
+  })
 }
 
 test "a pack lasts until the next plane, with some to spare" {
-  expect new_child([4, 11]).next().pack
-    == Pack { packed_on: march(1), study_days: 15, finish_by: march(19) }
-  expect new_child([4, 60]).next().pack.study_days == 63
-  expect new_child([4]).next().pack.study_days == 15
+  next = new_child([4, 11]).next()
+  expect (next.packed_on, next.study_days, next.preview_day) == (march(1), 15, march(19))
+  expect new_child([4, 60]).next().study_days == 63
+  expect new_child([4]).next().study_days == 15
   expect new_child([2, 9, 16]).next().run.lands_on == march(9)
   expect new_child([2]).proposal() is none
 }
@@ -39,9 +44,9 @@ test "work in hand and resubmissions leave less room for new units" {
   expect child.next().units.is_empty()
 
   child.today = march(8)
-  expect child.next().units.size == 2 and child.next().pack.finish_by == march(25)
+  expect child.next().units.size == 2 and child.next().preview_day == march(25)
   child.resend_days = 3
-  expect child.next().units.size == 1 and child.next().pack.study_days == 6
+  expect child.next().units.size == 1 and child.next().study_days == 6
 }
 
 test "a shortage says when the work ends, and why" {
@@ -73,7 +78,6 @@ test "a pack that landed sooner than was thought runs out sooner" {
 }
 
 test "work counts as skipped unless it was mailed, came back unexcused, or was past its time" {
-  pack = Pack { packed_on: march(1), study_days: 511, finish_by: march(18) }
   histories = [
     History { kind: :work },
     History { kind: :work, lost_on: march(17), excused_on: march(30) },
@@ -88,9 +92,15 @@ test "work counts as skipped unless it was mailed, came back unexcused, or was p
 
   work = List.filled_by(histories.size, at => Work { days: 1 << at, history: histories[at] })
   var bag = Bag { lands_on: march(4), finish_by: march(4) }
-  bag.add(SentPack.of(pack, work))
-  expect bag.open_days == 1 and bag.skipped_days() == 2 + 4 + 64
-  expect bag.done == [
+  bag.add(Pack {
+    packed_on: march(1),
+    study_days: 511,
+    finish_by: march(18),
+    work: Workload.of(work),
+  })
+
+  expect bag.work.open_days == 1 and bag.skipped_days() == 2 + 4 + 64
+  expect bag.work.done == [
     Part { on: march(11), days: 16 },
     Part { on: march(15), days: 32 },
     Part { on: march(8), days: 256 },
@@ -116,9 +126,9 @@ test "a child is never idle without warning, nor at all while there's work and m
   for day in 1..=60 {
     child.today = march(day)
     if landings.has(day + 2) { child.pack_next() }
-    in_hand += child.sent
-      .filter(sent => sent.pack.packed_on == march(day - 2))
-      .sum(sent => sent.pack.study_days)
+    in_hand += child.packs
+      .filter(pack => pack.packed_on == march(day - 2))
+      .sum(pack => pack.study_days)
 
     shortage = child.shortage()
     expect (in_hand == 0) == (shortage?.runs_out_on == march(day))
@@ -136,8 +146,8 @@ test "a child is never idle without warning, nor at all while there's work and m
 
     in_hand -= 1
     edit oldest =
-      child.sent.first_where(sent => sent.open_days > 0) else panic("there's work in hand")
-    oldest.open_days -= 1
+      child.packs.first_where(pack => pack.work.open_days > 0) else panic("there's work in hand")
+    oldest.work.open_days -= 1
   }
 }
 
@@ -166,22 +176,19 @@ fn Sheet.work(self, today: Int) -> Work {
 
 fn child_with(sheets: [Sheet], today: Int) -> Situation {
   var child = Situation { ..new_child([4, 11, 18, 25, 32, 39, 90]), today: march(today) }
-  var packs = List<Packed>()
+  var packs = List<SavedPack>()
   for sheet in sheets.filter(sheet => sheet.packed_on() <= today).sorted_by(sheet => sheet.plane) {
     packed_on = march(sheet.packed_on())
-    if sheet.starts_pack or packs.last()?.pack.packed_on != packed_on {
-      packs.push(Packed { pack: Pack { packed_on, study_days: 0, finish_by: packed_on }, work: [] })
+    if sheet.starts_pack or packs.last()?.packed_on != packed_on {
+      packs.push(SavedPack { packed_on, study_days: 0, promised_day: packed_on })
     }
 
     edit last = packs[packs.size - 1]
-    last.pack.study_days += sheet.days
+    last.study_days += sheet.days
     last.work.push(sheet.work(today))
   }
 
-  for at, pack in deadlines.put_off(packs, child.runs, child.calendar) {
-    child.sent.push(SentPack.of(pack, packs[at].work))
-  }
-
+  child.packs = deadlines.as_they_stand(packs, child.runs, child.calendar).filter_map(pack => pack)
   child
 }
 

@@ -4,7 +4,7 @@
 // A pack is known here by its position among all of the child's packs, where the oldest is 0.
 import json { Json }
 import time { Date }
-import ./deadlines { Packed }
+import ./deadlines { SavedPack }
 import ./mail { Run, run_out }
 
 // The facts about one pack.
@@ -20,30 +20,30 @@ pub data Facts {
 pub data ClosedWork { position: Size, days: Size }
 
 // The facts about each pack, by what's known now.
-pub fn as_now_known(sent: [Packed], runs: [Run]) -> List<Facts> {
-  claim result.size == sent.size
+pub fn as_now_known(saved: [SavedPack], runs: [Run]) -> List<Facts> {
+  claim result.size == saved.size
   claim every at, facts in result {
-    facts.lands_on == plane_of(sent[at], runs)
-      and facts.days_landing == days_on_plane(sent[..at + 1], runs, facts.lands_on)
+    facts.lands_on == plane_of(saved[at], runs)
+      and facts.days_landing == days_on_plane(saved[..at + 1], runs, facts.lands_on)
   }
 
   var found = List<Facts>(), days_landing = Map<Date?, Int>()
-  for at, landing in mail.landings(runs, sent.map(packed => packed.pack.packed_on)) {
+  for at, landing in mail.landings(runs, saved.map(pack => pack.packed_on)) {
     invariant every plane: Date? {
-      (days_landing.get(plane) else 0) == days_on_plane(sent[..at], runs, plane)
+      (days_landing.get(plane) else 0) == days_on_plane(saved[..at], runs, plane)
     }
 
-    lands_on = if sent[at].is_taken_back { none } else { landing }
-    days_landing.get_or_insert(lands_on, 0) += sent[at].pack.study_days
+    lands_on = if saved[at].is_taken_back { none } else { landing }
+    days_landing.get_or_insert(lands_on, 0) += saved[at].study_days
     found.push(Facts { lands_on, days_landing: days_landing[lands_on] })
   }
 
   // Closed work is noted with the first later pack that was made on or after that day.
-  for at, packed in sent {
-    for item in packed.work {
+  for at, pack in saved {
+    for item in pack.work {
       if item.days == 0 { continue }
       closed_on = item.history.closed_on() else continue
-      gap = sent[at + 1..].find_where(later => later.pack.packed_on >= closed_on) else continue
+      gap = saved[at + 1..].find_where(later => later.packed_on >= closed_on) else continue
       edit closed = found[at + 1 + gap].closed
       if closed.last()?.position != at { closed.push(ClosedWork { position: at, days: 0 }) }
       closed[closed.size - 1].days += item.days
@@ -59,16 +59,16 @@ pub fn as_now_known(sent: [Packed], runs: [Run]) -> List<Facts> {
 pub data Snapshot { first: Size, facts: List<Facts> }
 
 // The snapshot to save with the last of the packs.
-pub fn take_snapshot(sent: [Packed], runs: [Run]) -> Snapshot {
+pub fn take_snapshot(saved: [SavedPack], runs: [Run]) -> Snapshot {
   var on_record = Map<Int, Facts>()
-  for packed in sent {
-    snapshot = packed.snapshot else continue
+  for pack in saved {
+    snapshot = pack.snapshot else continue
     for offset, facts in snapshot.facts { on_record[snapshot.first + offset] = facts }
   }
 
-  now = as_now_known(sent, runs)
+  now = as_now_known(saved, runs)
   var first: Size = 0
-  while first < sent.size - 1 and on_record.get(first) == now[first] { first += 1 }
+  while first < saved.size - 1 and on_record.get(first) == now[first] { first += 1 }
   Snapshot { first, facts: copy now[first..] }
 }
 
@@ -100,10 +100,10 @@ pub fn Snapshot.from_saved(list: [SavedFacts], own_position: Size) -> Snapshot? 
 
 // ## What the claims mean by a pack's plane
 
-pub spec fn plane_of(packed: Packed, runs: [Run]) -> Date? {
-  if packed.is_taken_back { none } else { run_out(runs, packed.pack.packed_on)?.lands_on }
+pub spec fn plane_of(pack: SavedPack, runs: [Run]) -> Date? {
+  if pack.is_taken_back { none } else { run_out(runs, pack.packed_on)?.lands_on }
 }
 
-pub spec fn days_on_plane(sent: [Packed], runs: [Run], lands_on: Date?) -> Int {
-  sent.sum(packed => if plane_of(packed, runs) == lands_on { packed.pack.study_days } else { 0 })
+pub spec fn days_on_plane(saved: [SavedPack], runs: [Run], lands_on: Date?) -> Int {
+  saved.sum(pack => if plane_of(pack, runs) == lands_on { pack.study_days } else { 0 })
 }

@@ -86,8 +86,8 @@ fn show_next_pack(staff: Staff, edit tx: Tx, id: Int) -> NextPack {
   catalog = catalog_of(edit tx, outlook.situation.plan)
   NextPack {
     run: proposal.run,
-    study_days: proposal.pack.study_days,
-    finish_by: proposal.pack.finish_by,
+    study_days: proposal.study_days,
+    finish_by: proposal.preview_day,
     items: lines(outlook, proposal, catalog),
     days_short: proposal.days_short,
     held_back: if proposal.days_short > 0 { held_back(outlook, proposal, catalog) } else { [] },
@@ -116,11 +116,14 @@ fn send_pack(staff: Staff, edit tx: Tx, id: Int) -> Created<Slip> {
   }
 
   known = outlook.situation
-  (pack, snapshot) = deadlines.to_save(outlook.sent, proposal.pack, known.runs, known.calendar)
+  (promised_day, snapshot) = deadlines.to_save(
+    outlook.saved_packs, proposal.packed_on, proposal.study_days, proposal.preview_day, known.runs,
+    known.calendar,
+  )
   news = json.AsText(snapshot.to_saved())
   pack_id = row.required(tx.execute_one<Int>("""
     insert into {access.editable_packs(staff)} (child_id, packed_on, study_days, finish_by, news)
-    values ({id}, {pack.packed_on}, {pack.study_days}, {pack.finish_by}, {news})
+    values ({id}, {proposal.packed_on}, {proposal.study_days}, {promised_day}, {news})
     returning id
     """))
   _ = tx.insert_all(

@@ -9,12 +9,12 @@ import ./access { Items, User }
 import ./breaks
 import ./calendar
 import ./choosing { Candidate }
-import ./deadlines { Pack, Packed }
+import ./deadlines { SavedPack }
 import ./families { Child }
 import ./fields { Days }
 import ./lateness { Standing }
 import ./mail { Run }
-import ./mailbag { SentPack, Situation }
+import ./mailbag { Situation }
 import ./pack_facts { SavedFacts, Snapshot }
 import ./plans { Plan }
 import ./study { Calendar }
@@ -86,8 +86,10 @@ data RunRow is Row { family_id: Int, run: Run }
 data PackRow is Row {
   id: Int,
   child_id: Int,
-  pack: Pack,
-  news: json.AsText<List<SavedFacts>>,
+  packed_on: Date,
+  study_days: Size,
+  finish_by: Date,  // the promised day
+  news: json.AsText<List<SavedFacts>>,  // the snapshot
   taken_back_on: Date?,
 }
 
@@ -104,16 +106,15 @@ data SettledRow is Row {
 
 // What a child has been sent, and the mail days and study days that its deadlines depend on.
 // `unsettled` leaves out the items that are back and done with, which are nearly all of them.
-// `sent` has those too, by their pack. It also has the packs that were taken back, and `packs`
-// doesn't.
+// `saved_packs` has those too, by their pack.
 pub type Timeline {
   pub child: Child,
   pub unsettled: List<Item>,
   today: Date,
   runs: List<Run>,
   calendar: Calendar,
-  packs: Map<Int, Pack>,
-  sent: List<Packed>,
+  saved_packs: List<SavedPack>,
+  pack_positions: Map<Int, Size>,  // where each is in that list, by its id
 }
 
 // This and `outlooks` take several children, so that a list needn't send statements for each.
@@ -147,28 +148,28 @@ pub fn timelines(user: User, edit tx: Tx, children: [Child]) -> List<Timeline> {
     items_out = group(unsettled, child.id.value)
     work = work_by_pack(items_out, group(settled, child.id.value))
     rows = group(packs, child.id.value)
-    sent = List.filled_by(rows.size, at => {
+    saved_packs = List.filled_by(rows.size, at => {
       row = rows[at]
       is_taken_back = row.taken_back_on is not none
-      Packed {
-        pack: row.pack,
+      SavedPack {
+        packed_on: row.packed_on,
+        study_days: row.study_days,
+        promised_day: row.finish_by,
         work: if is_taken_back { [] } else { copy work[row.id] },
         snapshot: Snapshot.from_saved(row.news.value, own_position: at),
         is_taken_back,
       }
     })
 
-    var current = Map<Int, Pack>()
-    for at, pack in deadlines.put_off(sent, family_runs, calendars[child.id.value]) {
-      if not sent[at].is_taken_back { current[rows[at].id] = pack }
-    }
+    var pack_positions = Map<Int, Size>()
+    for at, row in rows { pack_positions[row.id] = at }
 
     Timeline {
       child,
       unsettled: items_out,
       today,
-      packs: current,
-      sent,
+      saved_packs,
+      pack_positions,
       runs: family_runs,
       calendar: calendars[child.id.value],
     }
@@ -201,12 +202,14 @@ fn group<T: Copy>(groups: Map<Int, List<T>>, id: Int) -> List<T> { copy groups.g
 // How each open item stands, by its id. That takes a pass over the mail days, so it's worked out
 // once for the items that were packed and mailed together.
 pub fn Timeline.standings(self) -> Map<Int, Standing> {
+  packs = deadlines.as_they_stand(@saved_packs, @runs, @calendar)
   var found = Map<Int, Standing>(), known = Map<(Int, Date?), Standing>()
   for item in @unsettled {
     if item.history.state() is not :open { continue }
     mailed_on = item.history.mailed_on
     found[item.id.value] = known.get_or_insert_by((item.pack_id, mailed_on), () => {
-      lateness.standing(@packs[item.pack_id], mailed_on, @runs, @calendar, @today)
+      pack = packs[@pack_positions[item.pack_id]] else panic("a pack that's taken back has no items")
+      lateness.standing(pack, mailed_on, @runs, @calendar, @today)
     })
   }
 
@@ -214,7 +217,7 @@ pub fn Timeline.standings(self) -> Map<Int, Standing> {
 }
 
 // A child's situation, with the rows that it stands for.
-pub data Outlook { child: Child, situation: Situation, resends: List<Item>, sent: List<Packed> }
+pub data Outlook { child: Child, situation: Situation, resends: List<Item>, saved_packs: List<SavedPack> }
 
 data PlanRow is Row { child_id: Int, plan: Plan }
 data ClearedRow is Row { child_id: Int, unit_id: Int }
@@ -240,22 +243,16 @@ pub fn outlooks(user: User, edit tx: Tx, children: [Child]) -> List<Outlook> {
 
 fn Timeline.outlook(self, plan: Plan, cleared: Set<Int>, catalog: Map<Int, Candidate>) -> Outlook {
   resends = @unsettled.filter(item => item.history.needs_resending())
-  packs = @packs.values()
-  var sent = List<SentPack>()
-  for packed in @sent {
-    if not packed.is_taken_back { sent.push(SentPack.of(packs[sent.size], packed.work)) }
-  }
-
   situation = Situation {
     today: @today,
     runs: @runs,
     calendar: @calendar,
-    sent,
+    packs: deadlines.as_they_stand(@saved_packs, @runs, @calendar).filter_map(pack => pack),
     resend_days: resends.sum(item => item.days),
     plan: plan.units.filter(id => not cleared.has(id)).map(id => catalog[id]),
     cleared,
     spare_days: plan.spare_days,
   }
 
-  Outlook { child: @child, situation, resends, sent: @sent }
+  Outlook { child: @child, situation, resends, saved_packs: @saved_packs }
 }

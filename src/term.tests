@@ -7,11 +7,10 @@
 import time { Date }
 import ./choosing { Candidate }
 import ./days { march, off, planes, weekends }
-import ./deadlines { Pack, Packed }
+import ./deadlines { Pack, SavedPack }
 import ./lateness
 import ./mail
-import ./mailbag { SentPack, Situation }
-import ./pack_facts { Snapshot }
+import ./mailbag { Proposal, Situation }
 import ./study { Break, Calendar }
 import ./tracking { Event, History, Work }
 
@@ -88,10 +87,9 @@ type Term {
   spare_days: Size,
   order: Order,
   cleared: Set<Int> = Set(),
-  packs: List<Pack> = [],
-  snapshots: List<Snapshot?> = [],
-  foreseen: List<Pack> = [],  // the same packs, if all the time off had been known
-  promised: List<Date> = [],  // each one's finish day when it was made
+  packs: List<SavedPack> = [],     // as they were made, without their items
+  foreseen: List<SavedPack> = [],  // the same packs, if all the time off had been known
+  promised: List<Date> = [],       // each one's finish day when it was made
   taken_back: List<Size> = [],
   sheets: List<Sheet> = [],
   has_dropped_work: Bool = false,
@@ -130,7 +128,7 @@ fn Term.new(
 }
 
 // The first of `days` whose bag was open on the day of packing.
-fn landing(pack: Pack, days: [Int]) -> Int? {
+fn landing(pack: SavedPack, days: [Int]) -> Int? {
   days.filter(day => march(day - 2) >= pack.packed_on).min()
 }
 
@@ -146,32 +144,33 @@ fn Sheet.report_mailed(edit self, day: Int) {
   }
 }
 
-fn Term.packed(self) -> List<Packed> {
-  List.filled_by(@packs.size, at => Packed {
-    pack: @packs[at],
+fn Term.saved_packs(self) -> List<SavedPack> {
+  List.filled_by(@packs.size, at => SavedPack {
+    ..@packs[at],
     work: @sheets.filter(sheet => sheet.pack == at).map(sheet => sheet.work),
-    snapshot: @snapshots[at],
     is_taken_back: @taken_back.has(at),
   })
 }
 
+fn Term.current_packs(self) -> List<Pack?> {
+  deadlines.as_they_stand(@saved_packs(), planes(@timetable), calendar_of(@breaks))
+}
+
 // The term as it would be if all the time off had been entered first. That needs no snapshots.
 fn Term.with_foresight(self) -> Term {
-  Term { ..self, breaks: @time_off, packs: @foreseen, snapshots: List.filled(@foreseen.size, none) }
+  Term {
+    ..self,
+    breaks: @time_off,
+    packs: @foreseen.map(pack => SavedPack { ..pack, snapshot: none }),
+  }
 }
 
 fn Term.situation(self) -> Situation {
-  (packed, calendar) = (@packed(), calendar_of(@breaks))
-  var sent = List<SentPack>()
-  for at, pack in deadlines.put_off(packed, planes(@timetable), calendar) {
-    if not @taken_back.has(at) { sent.push(SentPack.of(pack, packed[at].work)) }
-  }
-
   Situation {
     today: march(@today),
     runs: planes(@timetable),
-    calendar,
-    sent,
+    calendar: calendar_of(@breaks),
+    packs: @current_packs().filter_map(pack => pack),
     resend_days: @sheets
       .filter(sheet => sheet.work.history.needs_resending())
       .sum(sheet => sheet.work.days),
@@ -181,8 +180,16 @@ fn Term.situation(self) -> Situation {
   }
 }
 
-fn Term.to_save(self, next: Pack) -> (Pack, Snapshot) {
-  deadlines.to_save(@packed(), next, planes(@timetable), calendar_of(@breaks))
+fn Term.to_save(self, next: Proposal) -> SavedPack {
+  (promised_day, snapshot) = deadlines.to_save(
+    @saved_packs(),
+    next.packed_on,
+    next.study_days,
+    next.preview_day,
+    planes(@timetable),
+    calendar_of(@breaks),
+  )
+  SavedPack { packed_on: next.packed_on, study_days: next.study_days, promised_day, snapshot }
 }
 
 fn Term.pack(edit self) {
@@ -209,10 +216,8 @@ fn Term.pack(edit self) {
   resend_days = contents.sum(((_, days)) => days)
   foresight = @with_foresight()
   same_work = Situation { ..foresight.situation(), plan: [], resend_days }
-  @foreseen.push(foresight.to_save(same_work.proposal()?.pack else panic("the same bag is open")).0)
-  (saved, snapshot) = @to_save(proposal.pack)
-  @snapshots.push(snapshot)
-  @packs.push(saved)
+  @foreseen.push(foresight.to_save(same_work.proposal() else panic("the same bag is open")))
+  @packs.push(@to_save(proposal))
   @promised.push(@finish_days().last() else panic("a pack has been made"))
 }
 
@@ -284,9 +289,9 @@ fn Term.pack_after_mistake(edit self, pick: Pick) {
 // The day that each pack's `mail_by` goes by.
 fn Term.finish_days(self) -> List<Date> {
   known = @situation()
-  known.sent.map(sent => {
-    out = mail.run_out(known.runs, sent.pack.packed_on) else return sent.pack.finish_by
-    deadlines.finish_day(sent.pack, out, known.calendar)
+  known.packs.map(pack => {
+    out = mail.run_out(known.runs, pack.packed_on) else return pack.finish_by
+    pack.ready_on(out, known.calendar)
   })
 }
 
@@ -407,12 +412,12 @@ fn Term.expect_warning(self) {
 }
 
 fn Term.expect_nothing_late(self) {
-  (packs, runs) = (@situation().sent.map(sent => sent.pack), planes(@timetable))
+  (packs, runs) = (@current_packs(), planes(@timetable))
   calendar = calendar_of(@breaks)
   for sheet in @sheets {
     history = sheet.work.history
     if history.state() is not :open { continue }
-    pack = packs[sheet.pack - @taken_back.count(at => at < sheet.pack)]
+    pack = packs[sheet.pack] else panic("a pack that's taken back has no sheets")
     found = lateness.standing(pack, history.mailed_on, runs, calendar, march(@today))
     expect found.progress is not :overdue | :missing
   }
@@ -426,11 +431,11 @@ fn Term.expect_promises_kept(self) {
 
 // A pack is put off only by one that joins it in its bag, and never past that one's day.
 fn Term.expect_put_off_only_by_its_bag(self) {
-  kept = @packed().filter(packed => not packed.is_taken_back).map(packed => packed.pack)
-  for at, sent in @situation().sent {
+  kept = @saved_packs().filter(pack => not pack.is_taken_back)
+  for at, current in @situation().packs {
     bag = kept[at..].filter(pack => landing(pack, @flights) == landing(kept[at], @flights))
-    expect sent.pack.finish_by >= kept[at].finish_by
-    expect bag.any(pack => sent.pack.finish_by <= pack.finish_by)
+    expect current.finish_by >= kept[at].promised_day
+    expect bag.any(pack => current.finish_by <= pack.promised_day)
   }
 }
 

@@ -55,6 +55,8 @@ pub fn History.needs_resending(self) -> Bool {
   }
 }
 
+fn History.is_to_do(self) -> Bool { @state() is :open and @mailed_on is none }
+
 // The day by which the item is known to have been done. An excused one may come back blank, so its
 // arrival shows nothing.
 pub fn History.done_on(self) -> Date? {
@@ -72,6 +74,30 @@ pub fn History.closed_on(self) -> Date? { @mailed_on else @returned_on else @dro
 
 // An item, and how long it takes.
 pub data Work { days: Size, history: History }
+
+// Some days' work that was closed on a day.
+pub data Part { on: Date, days: Size }
+
+// What has become of some work, as the forecast counts it.
+pub data Workload {
+  open_days: Size = 0,  // the work that's open, and hasn't been reported mailed
+  done: List<Part> = [],
+  dropped: List<Part> = [],  // the work that was lost or excused
+}
+
+pub fn Workload.of(work: [Work]) -> Workload {
+  Workload {
+    open_days: work.sum(item => if item.history.is_to_do() { item.days } else { 0 }),
+    done: work.filter_map(item => Part { on: try item.history.done_on(), days: item.days }),
+    dropped: work.filter_map(item => Part { on: try item.history.dropped_on(), days: item.days }),
+  }
+}
+
+pub fn Workload.add(edit self, more: Workload) {
+  @open_days += more.open_days
+  @done.extend(more.done)
+  @dropped.extend(more.dropped)
+}
 
 pub type Event =
   | mail(Date)

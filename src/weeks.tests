@@ -8,10 +8,10 @@ import server/scenarios
 import ./choosing { Candidate }
 import ./days { march, off, planes }
 import ./deadlines
-import ./mailbag { SentPack, Situation }
+import ./mailbag { Situation }
 import ./school { Home, Scope, column, office }
 import ./study { Break, Calendar }
-import ./tracking { History, Work }
+import ./tracking { History, Work, Workload }
 
 with scenarios
 
@@ -290,16 +290,15 @@ fn Item.work(self) -> Work {
 
 fn Model.situation(self, child: Int) -> Situation {
   items = @items.filter(item => item.child == child)
-  var sent = List<SentPack>()
+  var packs = List<deadlines.Pack>()
   for at, pack in @packs {
     if pack.child != child or @taken_back.has(pack.id) { continue }
-    current = deadlines.Pack {
+    packs.push(deadlines.Pack {
       packed_on: march(pack.packed_on),
       study_days: pack.days,
       finish_by: march(pack.finish_by),
-    }
-
-    sent.push(SentPack.of(current, items.filter(item => item.pack == at).map(item => item.work())))
+      work: Workload.of(items.filter(item => item.pack == at).map(item => item.work())),
+    })
   }
 
   days_off =
@@ -309,7 +308,7 @@ fn Model.situation(self, child: Int) -> Situation {
     today: march(@today),
     runs: planes(@timetable),
     calendar: Calendar(days_off.map(day => off(day, day))),
-    sent,
+    packs,
     resend_days: items.filter(item => item.goes_again()).sum(item => days_for(item.code)),
     plan: units.filter(unit => not items.any(item => item.code == "U{unit.id}-1")),
     cleared: Set(),
@@ -515,8 +514,7 @@ fn Model.expect_lists(self, children: [Home]) {
     expect ids.find("{home.child}").map(at => short.json_at("items.{at}.shortage"))
       == situation.shortage().map(warning => json.encode(warning))
     next = school.next_pack(home)
-    expect situation.proposal()
-        .map(proposal => (Int(proposal.pack.study_days), proposal.days_short))
+    expect situation.proposal().map(proposal => (Int(proposal.study_days), proposal.days_short))
       == (next.int_at("study_days"), next.int_at("days_short"))
   }
 }
