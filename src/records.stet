@@ -119,6 +119,20 @@ pub type Timeline {
 
 // This and `outlooks` take several children, so that a list needn't send statements for each.
 pub fn timelines(user: User, edit tx: Tx, children: [Child]) -> List<Timeline> {
+  (batch, today) = (read_batch(user, edit tx, children), calendar.today())
+  children.map(child => batch.timeline(child, today))
+}
+
+// The rows for some children's timelines. `runs` is by the family's id, and the rest by the child's.
+data Batch {
+  runs: Map<Int, List<RunRow>>,
+  packs: Map<Int, List<PackRow>>,
+  unsettled: Map<Int, List<Item>>,
+  settled: Map<Int, List<SettledRow>>,
+  calendars: Map<Int, Calendar>,
+}
+
+fn read_batch(user: User, edit tx: Tx, children: [Child]) -> Batch {
   (ids, family_ids) =
     (children.map(child => child.id.value), children.map(child => child.family_id))
   runs = tx.all<RunRow>(
@@ -140,40 +154,41 @@ pub fn timelines(user: User, edit tx: Tx, children: [Child]) -> List<Timeline> {
     group by 1, 2, 3, 4, 5, 6
     """)
     .group_by(row => row.child_id)
-  calendars = breaks.calendars(user, edit tx, children)
+  Batch { runs, packs, unsettled, settled, calendars: breaks.calendars(user, edit tx, children) }
+}
 
-  today = calendar.today()
-  children.map(child => {
-    family_runs = group(runs, child.family_id).map(row => row.run)
-    items_out = group(unsettled, child.id.value)
-    work = work_by_pack(items_out, group(settled, child.id.value))
-    rows = group(packs, child.id.value)
-    saved_packs = List.filled_by(rows.size, at => {
-      row = rows[at]
-      is_taken_back = row.taken_back_on is not none
-      SavedPack {
-        packed_on: row.packed_on,
-        study_days: row.study_days,
-        promised_day: row.finish_by,
-        work: if is_taken_back { [] } else { copy work[row.id] },
-        snapshot: Snapshot.from_saved(row.news.value, own_position: at),
-        is_taken_back,
-      }
-    })
+fn Batch.timeline(self, child: Child, today: Date) -> Timeline {
+  id = child.id.value
+  unsettled = group(@unsettled, id)
+  work = work_by_pack(unsettled, group(@settled, id))
+  var saved_packs = List<SavedPack>(), pack_positions = Map<Int, Size>()
+  for position, row in group(@packs, id) {
+    saved_packs.push(row.saved_pack(position, work))
+    pack_positions[row.id] = position
+  }
 
-    var pack_positions = Map<Int, Size>()
-    for at, row in rows { pack_positions[row.id] = at }
+  Timeline {
+    child,
+    unsettled,
+    today,
+    runs: group(@runs, child.family_id).map(row => row.run),
+    calendar: @calendars[id],
+    saved_packs,
+    pack_positions,
+  }
+}
 
-    Timeline {
-      child,
-      unsettled: items_out,
-      today,
-      saved_packs,
-      pack_positions,
-      runs: family_runs,
-      calendar: calendars[child.id.value],
-    }
-  })
+// `work` is all of the child's, by the pack's id.
+fn PackRow.saved_pack(self, position: Size, work: Map<Int, List<Work>>) -> SavedPack {
+  is_taken_back = @taken_back_on is not none
+  SavedPack {
+    packed_on: @packed_on,
+    study_days: @study_days,
+    promised_day: @finish_by,
+    work: if is_taken_back { [] } else { copy work[@id] },
+    snapshot: Snapshot.from_saved(@news.value, own_position: position),
+    is_taken_back,
+  }
 }
 
 fn work_by_pack(unsettled: [Item], settled: [SettledRow]) -> Map<Int, List<Work>> {
