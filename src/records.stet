@@ -64,8 +64,8 @@ pub fn record(user: User, edit tx: Tx, item: Item, event: Event) {
     set mailed_on = {next.mailed_on}, returned_on = {next.returned_on},
       excused_on = {next.excused_on}, lost_on = {next.lost_on},
       is_resubmission_asked = {next.is_resubmission_asked},
-      was_lost_on = {next.was_lost_on}, was_mailed_on = {next.was_mailed_on},
-      was_asked_for = {next.was_asked_for}, earlier_mailed_on = {next.earlier_mailed_on}
+      earlier_mailed_on = {next.undo.previous_mailing}, was_lost_on = {next.undo.canceled_loss},
+      was_mailed_on = {next.undo.mailing_before_loss}, was_asked_for = {next.undo.had_request}
     where id = {item.id}
     """)
 }

@@ -16,17 +16,34 @@ pub data History {
   lost_on: Date? = none,
   is_resubmission_asked: Bool = false,
   is_replaced: Bool = false,  // A later pack has had another copy.
-
-  // When a lost item is mailed, back or excused, what that overrules is kept in case it's undone.
-  was_lost_on: Date? = none,
-  was_mailed_on: Date? = none,
-  was_asked_for: Bool = false,
-
-  // So is the mailing that an open item had, when it's reported again with another day.
-  earlier_mailed_on: Date? = none,
+  undo: Undo = Undo {},
 }
 
 pub History is Row
+
+// What reports have overwritten, which is kept in case they're undone.
+//
+// An item's mailings are counted from when it was sent, or last lost. Two steps back are kept: to
+// before the latest of them, and to before the first.
+pub data Undo {
+  // The day that the latest mailing replaced, if it wasn't the first.
+  previous_mailing: Date? = none,
+
+  // The first mailing of a lost item cancels the loss, and replaces any mailing that it was lost
+  // in.
+  canceled_loss: Date? = none,
+  mailing_before_loss: Date? = none,
+
+  // Whether a teacher had asked for another copy when a lost item was mailed, excused or logged.
+  had_request: Bool = false,
+}
+
+pub Undo is Row {
+  previous_mailing as "earlier_mailed_on"
+  canceled_loss as "was_lost_on"
+  mailing_before_loss as "was_mailed_on"
+  had_request as "was_asked_for"
+}
 
 pub fn History.state(self) -> State {
   // An item is never shown as closed without a report that says so, nor as open with one.
@@ -119,7 +136,7 @@ pub fn History.after(self, event: Event) -> History? {
       :returned => event is :arrive(_)
       :excused => event is :excuse(_)
       :lost => event is :lose(_)
-        or (event is :undo_mail and @was_lost_on is not none)
+        or (event is :undo_mail and @undo.canceled_loss is not none)
         or (event is :undo_excuse and @lost_on is not none)
       :open =>
         (event is :mail(_) and @state() is :lost) or (event is :undo_excuse and @lost_on is none)
@@ -145,7 +162,7 @@ pub fn History.after(self, event: Event) -> History? {
 
   claim if event is :undo_arrival and result is some(next) {
     next == History { ..self, returned_on: none, is_resubmission_asked: next.is_resubmission_asked }
-      and (@was_asked_for or not next.is_resubmission_asked)
+      and (@undo.had_request or not next.is_resubmission_asked)
   }
 
   // An excusal can be taken back for just as long as the item is excused.
@@ -160,34 +177,8 @@ pub fn History.after(self, event: Event) -> History? {
   state = @state()
   is_outstanding = state is :open or (state is :lost and not @is_replaced)
   match event {
-    :mail(day) if state is :open and @mailed_on == day => self
-    :mail(day) if state is :open and @mailed_on is not none => History {
-      ..self,
-      mailed_on: day,
-      earlier_mailed_on: @mailed_on,
-    }
-
-    // A lost item that's mailed has been found.
-    :mail(day) if is_outstanding => History {
-      ..@with_request_set_aside(),
-      mailed_on: day,
-      lost_on: none,
-      was_lost_on: @lost_on,
-      was_mailed_on: @mailed_on,
-      earlier_mailed_on: none,
-    }
-    :undo_mail if state is :open and @earlier_mailed_on is not none => History {
-      ..self,
-      mailed_on: @earlier_mailed_on,
-      earlier_mailed_on: none,
-    }
-    :undo_mail if state is :open => History {
-      ..self,
-      mailed_on: @was_mailed_on,
-      lost_on: @was_lost_on,
-      was_lost_on: none,
-      was_mailed_on: none,
-    }.with_request_restored()
+    :mail(day) if is_outstanding => @with_mailing(day)
+    :undo_mail if state is :open => @with_mailing_undone()
     :lose(day) if state is :open => History { ..self, lost_on: day }
     :excuse(day) if is_outstanding => History { ..@with_request_set_aside(), excused_on: day }
     :undo_excuse if state is :excused =>
@@ -210,15 +201,47 @@ pub fn History.after(self, event: Event) -> History? {
   }
 }
 
+// Reporting an open item again changes its day. A lost item that's mailed has been found.
+fn History.with_mailing(self, day: Date) -> History {
+  if @state() is :open and @mailed_on is some(previous) {
+    if previous == day { return self }
+    return History { ..self, mailed_on: day, undo: Undo { ..@undo, previous_mailing: previous } }
+  }
+
+  item = @with_request_set_aside()
+  undo = Undo {
+    ..item.undo,
+    previous_mailing: none,
+    canceled_loss: @lost_on,
+    mailing_before_loss: @mailed_on,
+  }
+
+  History { ..item, mailed_on: day, lost_on: none, undo }
+}
+
+// Goes back to the previous mailing if that's kept, and otherwise to before the first.
+fn History.with_mailing_undone(self) -> History {
+  if @undo.previous_mailing is some(previous) {
+    return History { ..self, mailed_on: previous, undo: Undo { ..@undo, previous_mailing: none } }
+  }
+
+  History {
+    ..self,
+    mailed_on: @undo.mailing_before_loss,
+    lost_on: @undo.canceled_loss,
+    undo: Undo { ..@undo, canceled_loss: none, mailing_before_loss: none },
+  }.with_request_restored()
+}
+
 // There's no need for another copy of an item that's mailed, back or excused.
 fn History.with_request_set_aside(self) -> History {
-  was_asked_for = if @state() is :lost { @is_resubmission_asked } else { @was_asked_for }
-  History { ..self, is_resubmission_asked: false, was_asked_for }
+  had_request = if @state() is :lost { @is_resubmission_asked } else { @undo.had_request }
+  History { ..self, is_resubmission_asked: false, undo: Undo { ..@undo, had_request } }
 }
 
 // If an undoing has left the item lost again, the teacher's request for another stands again too.
 fn History.with_request_restored(self) -> History {
-  History { ..self, is_resubmission_asked: @state() is :lost and @was_asked_for }
+  History { ..self, is_resubmission_asked: @state() is :lost and @undo.had_request }
 }
 
 // A report that's made by mistake can be undone, and then it has done no harm.
@@ -270,9 +293,7 @@ spec fn is_restored(item: History, before: History) -> Bool {
     and if before.state() is :lost {
       item.is_resubmission_asked == before.is_resubmission_asked
     } else {
-      (item.was_lost_on, item.was_asked_for) == (before.was_lost_on, before.was_asked_for)
-        and item.was_mailed_on == before.was_mailed_on
-        and item.earlier_mailed_on == before.earlier_mailed_on
+      item.undo == before.undo
     }
 }
 
