@@ -54,10 +54,10 @@ fn Piece.clue(self) -> Clue? {
 }
 
 type Pieces = List<Piece> where 1 <= it.size <= 200
-data Bag is Json { arrived_on: Day? = none, pieces: Pieces }
+data IncomingBag is Json { arrived_on: Day? = none, pieces: Pieces }
 data Logged is Json { arrivals: List<Arrival> }
 
-fn log_bag(office: Office, edit tx: Tx, id: Int, bag: Bag) -> Created<Logged> {
+fn log_bag(office: Office, edit tx: Tx, id: Int, bag: IncomingBag) -> Created<Logged> {
   _ = families.find(office.user, edit tx, id)
   day = calendar.past_day(bag.arrived_on)
   children = tx.all<Int>("select id from {access.children(office.user)} where family_id = {id}")

@@ -1,9 +1,69 @@
 // Forecasts how long a child's work will last, at a day's work each day. Only study days are
 // counted, and the first from today is 0.
+import time { Date }
+import ./mailbag { OutgoingBag, bagged_days, days_before, open_days_landed }
+import ./situation { Situation, day_of }
+import ./study { Calendar }
 
-// What's left of one pack. Work isn't counted past `due_in`, since the child may well have done it
-// without anyone saying so.
+// What's left of one bag's work. Work isn't counted past `due_in`, since the child may well have
+// done it without anyone saying so.
 pub data Supply { lands_in: Int, days: Size, due_in: Int }
+
+// The work that the child can be counted on to have. Much of what's done isn't reported until a
+// plane takes it, so a bag is counted only up to the day when a child who had worked each study day
+// would be through it.
+pub fn supplies_of(child: Situation) -> List<Supply> {
+  claim every day: Int {
+    days_landed(result, day) == open_days_landed(child, child.packs, day)
+  }
+
+  claim every supply in result {
+    every day in supply.lands_in..supply.due_in {
+      any bag in mailbag.gather(child) { is_current(child, bag, day) }
+    }
+  }
+
+  bags = mailbag.gather(child)
+  var found = List<Supply>(), done_in: Int? = none
+  for at, bag in bags {
+    invariant every day: Int {
+      days_landed(found, day) == bagged_days(child, bags[..at], day)
+    }
+
+    lands_in = child.days_until(bag.lands_on)
+    starts_in = max(lands_in, done_in else lands_in)
+    due_in = min(
+      end_of(bag, starts_in, child.today, child.calendar),
+      child.days_until(bag.finish_by),
+    ) - skipped_days(bag)
+    if bag.work.open_days > 0 {
+      found.push(Supply { lands_in, days: bag.work.open_days, due_in })
+    }
+
+    done_in = due_in
+  }
+
+  found
+}
+
+// The work that was dropped while there was time left, so perhaps before the child got to it.
+fn skipped_days(bag: OutgoingBag) -> Int {
+  bag.work.dropped.sum(part => if part.on < bag.finish_by { part.days } else { 0 })
+}
+
+// When a child who starts on day `start` and works each study day is through the bag. Each report
+// of work that's done shows how much can have been left by then. Study days are counted from
+// `today`.
+fn end_of(bag: OutgoingBag, start: Int, today: Date, calendar: Calendar) -> Int {
+  var left = Int(bag.study_days)
+  var end = start + left
+  for part in bag.work.done.sorted_by(part => part.on) {
+    left -= part.days
+    end = min(end, max(start, calendar.days_between(today, part.on)) + left)
+  }
+
+  end
+}
 
 // The day after the supply's last, if the child is free to start on it from day `free`.
 fn Supply.end(self, free: Int) -> Int {
@@ -31,10 +91,6 @@ pub fn first_idle_day(supplies: [Supply]) -> Int {
   free
 }
 
-pub spec fn days_landed(supplies: [Supply], day: Int) -> Int {
-  supplies.sum(supply => if supply.lands_in <= day { supply.days } else { 0 })
-}
-
 // The day from which the child is through all of the supplies, whatever gaps there are between
 // them. The size of a pack goes by this, so it errs early, and takes the child to have worked on
 // each study day so far. Deadlines need the opposite, which is `backlog.latest_free_day`.
@@ -42,4 +98,17 @@ pub fn earliest_free_day(supplies: [Supply]) -> Int {
   var free = 0
   for supply in supplies { free = supply.end(free) }
   free
+}
+
+// ## What the claims mean by work that can be done
+
+pub spec fn days_landed(supplies: [Supply], day: Int) -> Int {
+  supplies.sum(supply => if supply.lands_in <= day { supply.days } else { 0 })
+}
+
+// The bag has open work, and its time isn't up, leaving out the days of any work that was skipped.
+pub spec fn is_current(child: Situation, bag: OutgoingBag, day: Int) -> Bool {
+  skipped = days_before(bag.work.dropped, bag.finish_by)
+  bag.work.open_days > 0
+    and day_of(child, bag.lands_on) <= day < day_of(child, bag.finish_by) - skipped
 }

@@ -1,3 +1,8 @@
+import ./days { march }
+import ./deadlines { Pack }
+import ./situation { new_child }
+import ./tracking { History, Part, Work, Workload }
+
 fn supply(lands_in: Int, days: Size, due_in: Int) -> Supply { Supply { lands_in, days, due_in } }
 
 test "work that lands on the day that the last runs out leaves no gap" {
@@ -11,6 +16,36 @@ test "work that lands on the day that the last runs out leaves no gap" {
 test "work isn't counted past the day that it's due" {
   expect first_idle_day([supply(-10, 14, 4), supply(-3, 7, 11)]) == 11
   expect first_idle_day([supply(-30, 14, -16)]) == 0
+}
+
+test "work counts as skipped unless it was mailed, came back unexcused, or was past its time" {
+  histories = [
+    History { kind: :work },
+    History { kind: :work, lost_on: march(17), excused_on: march(30) },
+    History { kind: :work, excused_on: march(17) },
+    History { kind: :work, lost_on: march(18) },
+    History { kind: :work, lost_on: march(17), mailed_on: march(11) },
+    History { kind: :work, lost_on: march(9), returned_on: march(15) },
+    History { kind: :work, excused_on: march(9), returned_on: march(15) },
+    History { kind: :work, excused_on: march(18), returned_on: march(22) },
+    History { kind: :work, mailed_on: march(8), excused_on: march(9), returned_on: march(15) },
+  ]
+
+  work = List.filled_by(histories.size, at => Work { days: 1 << at, history: histories[at] })
+  pack = Pack {
+    packed_on: march(1),
+    study_days: 511,
+    finish_by: march(18),
+    work: Workload.of(work),
+  }
+
+  bag = mailbag.gather(Situation { ..new_child([4]), packs: [pack] })[0]
+  expect bag.work.open_days == 1 and skipped_days(bag) == 2 + 4 + 64
+  expect bag.work.done == [
+    Part { on: march(11), days: 16 },
+    Part { on: march(15), days: 32 },
+    Part { on: march(8), days: 256 },
+  ]
 }
 
 type Near = Int where -10 <= it <= 20

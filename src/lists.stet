@@ -9,8 +9,9 @@ import ./access { Staff }
 import ./families { Child }
 import ./items { ItemView }
 import ./mail { Run }
-import ./mailbag { Shortage }
+import ./proposals
 import ./records { Outlook, Timeline }
+import ./shortages { Shortage }
 
 pub fn add_routes(edit router: http.Router<Text>) {
   router.query("GET /shortages", list_shortages)
@@ -50,7 +51,7 @@ data ShortChild is Json { child: Child, shortage: Shortage }
 
 fn list_shortages(staff: Staff, edit tx: Tx) -> Listing<ShortChild> {
   found = from_outlooks(staff, edit tx, outlook => {
-    ShortChild { child: outlook.child, shortage: try outlook.situation.shortage() }
+    ShortChild { child: outlook.child, shortage: try shortages.find(outlook.situation) }
   })
 
   Listing { items: found.sorted_by(entry => entry.shortage.runs_out_on) }
@@ -60,7 +61,7 @@ data BagToPack is Json { child: Child, run: Run, new_units: Int, resends: Int }
 
 fn list_bags_to_pack(staff: Staff, edit tx: Tx) -> Listing<BagToPack> {
   found = from_outlooks(staff, edit tx, outlook => {
-    proposal = try outlook.situation.proposal()
+    proposal = try proposals.propose(outlook.situation)
     (new_units, resends) = (proposal.units.size, outlook.resends.size)
     if new_units + resends == 0 { return none }
     BagToPack { child: outlook.child, run: proposal.run, new_units, resends }

@@ -15,7 +15,7 @@ import ./deadlines
 import ./families { Child }
 import ./mail { Run }
 import ./mail_days
-import ./mailbag { Proposal }
+import ./proposals { Proposal }
 import ./records { Item, Outlook }
 import ./units { Kind, Unit }
 
@@ -65,7 +65,7 @@ fn propose(staff: Staff, edit tx: Tx, child: Child) -> (Outlook, Proposal) {
   }
 
   outlook = records.outlooks(staff.user, edit tx, [child])[0]
-  proposal = outlook.situation.proposal()
+  proposal = proposals.propose(outlook.situation)
     else fail error.conflict("the family has no mail day whose bag is open", code: "no_mail_day")
   (outlook, proposal)
 }

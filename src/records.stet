@@ -14,9 +14,9 @@ import ./families { Child }
 import ./fields { Days }
 import ./lateness { Standing }
 import ./mail { Run }
-import ./mailbag { Situation }
 import ./pack_facts { SavedFacts, Snapshot }
 import ./plans { Plan }
+import ./situation { Situation }
 import ./study { Calendar }
 import ./tracking { Event, History, Work }
 import ./units

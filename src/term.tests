@@ -10,7 +10,9 @@ import ./days { march, off, planes, weekends }
 import ./deadlines { Pack, SavedPack }
 import ./lateness
 import ./mail
-import ./mailbag { Proposal, Situation }
+import ./proposals { Proposal, propose }
+import ./shortages
+import ./situation { Situation }
 import ./study { Break, Calendar }
 import ./tracking { Event, History, Work }
 
@@ -193,7 +195,7 @@ fn Term.to_save(self, next: Proposal) -> SavedPack {
 }
 
 fn Term.pack(edit self) {
-  proposal = @situation().proposal() else return
+  proposal = propose(@situation()) else return
   var contents = List<(Int?, Size)>()
   for edit sheet in @sheets {
     if not sheet.work.history.needs_resending() { continue }
@@ -216,7 +218,7 @@ fn Term.pack(edit self) {
   resend_days = contents.sum(((_, days)) => days)
   foresight = @with_foresight()
   same_work = Situation { ..foresight.situation(), plan: [], resend_days }
-  @foreseen.push(foresight.to_save(same_work.proposal() else panic("the same bag is open")))
+  @foreseen.push(foresight.to_save(propose(same_work) else panic("the same bag is open")))
   @packs.push(@to_save(proposal))
   @promised.push(@finish_days().last() else panic("a pack has been made"))
 }
@@ -395,7 +397,7 @@ fn Term.first_idle_day(self) -> Int {
 }
 
 fn Term.expect_warning(self) {
-  (idle, shortage) = (@first_idle_day(), @situation().shortage())
+  (idle, shortage) = (@first_idle_day(), shortages.find(@situation()))
   refill = @timetable.filter(day => day - 2 >= @today).sorted().get(1)
   if refill is not some(day) or idle < day {
     expect shortage is some(warning) and warning.runs_out_on <= march(idle)
@@ -407,7 +409,7 @@ fn Term.expect_warning(self) {
   }
 
   if shortage?.cause is some(:nothing_to_send) {
-    expect @situation().proposal() is some(next) and @cleared.size + next.units.size == @plan.size
+    expect propose(@situation()) is some(next) and @cleared.size + next.units.size == @plan.size
   }
 }
 

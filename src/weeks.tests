@@ -8,8 +8,10 @@ import server/scenarios
 import ./choosing { Candidate }
 import ./days { march, off, planes }
 import ./deadlines
-import ./mailbag { Situation }
+import ./proposals { propose }
 import ./school { Home, Scope, column, office }
+import ./shortages
+import ./situation { Situation }
 import ./study { Break, Calendar }
 import ./tracking { History, Work, Workload }
 
@@ -512,9 +514,9 @@ fn Model.expect_lists(self, children: [Home]) {
     // Every warning, and the size of the next pack, is what the model's records give.
     situation = @situation(home.child)
     expect ids.find("{home.child}").map(at => short.json_at("items.{at}.shortage"))
-      == situation.shortage().map(warning => json.encode(warning))
+      == shortages.find(situation).map(warning => json.encode(warning))
     next = school.next_pack(home)
-    expect situation.proposal().map(proposal => (Int(proposal.study_days), proposal.days_short))
+    expect propose(situation).map(proposal => (Int(proposal.study_days), proposal.days_short))
       == (next.int_at("study_days"), next.int_at("days_short"))
   }
 }

@@ -1,110 +1,34 @@
 import ./days { march, planes }
 import ./deadlines { SavedPack }
+import ./situation { new_child, next_for, pack_next }
 import ./tracking { History, Work }
-
-// It's March 1, and the child has a plan of forty units that each take three days.
-fn new_child(landings: [Int]) -> Situation {
-  Situation {
-    today: march(1),
-    runs: planes(landings),
-    calendar: Calendar(),
-    packs: [],
-    resend_days: 0,
-    plan: List.filled_by(40, id => Candidate { id, prerequisites: [], days: 3 }),
-    cleared: Set(),
-    spare_days: 7,
-  }
-}
-
-fn Situation.next(self) -> Proposal { @proposal() else panic("a bag is open") }
-
-fn Situation.pack_next(edit self) {
-  next = @next()
-  for unit in next.units { @cleared.add(unit.id) }
-  @packs.push(Pack {
-    packed_on: next.packed_on,
-    study_days: next.study_days,
-    finish_by: next.preview_day,
-    work: Workload { open_days: next.study_days },
-  })
-}
-
-test "a pack lasts until the next plane, with some to spare" {
-  next = new_child([4, 11]).next()
-  expect (next.packed_on, next.study_days, next.preview_day) == (march(1), 15, march(19))
-  expect new_child([4, 60]).next().study_days == 63
-  expect new_child([4]).next().study_days == 15
-  expect new_child([2, 9, 16]).next().run.lands_on == march(9)
-  expect new_child([2]).proposal() is none
-}
-
-test "work in hand and resubmissions leave less room for new units" {
-  var child = new_child([4, 11, 18])
-  child.pack_next()
-  expect child.next().units.is_empty()
-
-  child.today = march(8)
-  expect child.next().units.size == 2 and child.next().preview_day == march(25)
-  child.resend_days = 3
-  expect child.next().units.size == 1 and child.next().study_days == 6
-}
 
 test "a shortage says when the work ends, and why" {
   var child = new_child([4, 11, 18, 60])
-  expect child.shortage()
+  expect find(child)
     == Shortage { runs_out_on: march(1), next_delivery_on: march(4), cause: :waiting_for_mail }
 
-  child.pack_next()
+  pack_next(edit child)
   child.today = march(5)
-  expect child.shortage() is none
-  expect Situation { ..child, runs: planes([4, 60]) }.shortage()
+  expect find(child) is none
+  expect find(Situation { ..child, runs: planes([4, 60]) })
     == Shortage { runs_out_on: march(19), next_delivery_on: march(60), cause: :waiting_for_mail }
-  expect Situation { ..child, runs: planes([4]) }.shortage()
+  expect find(Situation { ..child, runs: planes([4]) })
     == Shortage { runs_out_on: march(19), next_delivery_on: none, cause: :no_mail_day }
 
   child.plan = []
-  expect child.shortage() is none
+  expect find(child) is none
   child.today = march(10)
-  expect child.shortage()
+  expect find(child)
     == Shortage { runs_out_on: march(19), next_delivery_on: none, cause: :nothing_to_send }
 }
 
 test "a pack that landed sooner than was thought runs out sooner" {
   var child = new_child([11])
-  child.pack_next()
+  pack_next(edit child)
   child.today = march(12)
-  expect child.shortage()?.runs_out_on == march(26)
-  expect Situation { ..child, runs: planes([4, 11]) }.shortage()?.runs_out_on == march(19)
-}
-
-test "work counts as skipped unless it was mailed, came back unexcused, or was past its time" {
-  histories = [
-    History { kind: :work },
-    History { kind: :work, lost_on: march(17), excused_on: march(30) },
-    History { kind: :work, excused_on: march(17) },
-    History { kind: :work, lost_on: march(18) },
-    History { kind: :work, lost_on: march(17), mailed_on: march(11) },
-    History { kind: :work, lost_on: march(9), returned_on: march(15) },
-    History { kind: :work, excused_on: march(9), returned_on: march(15) },
-    History { kind: :work, excused_on: march(18), returned_on: march(22) },
-    History { kind: :work, mailed_on: march(8), excused_on: march(9), returned_on: march(15) },
-  ]
-
-  work = List.filled_by(histories.size, at => Work { days: 1 << at, history: histories[at] })
-  var bag = Bag { lands_on: march(4), finish_by: march(4) }
-  bag.add(Pack {
-    packed_on: march(1),
-    study_days: 511,
-    finish_by: march(18),
-    work: Workload.of(work),
-  })
-
-  expect bag.work.open_days == 1 and bag.skipped_days() == 2 + 4 + 64
-  expect bag.work.done == [
-    Part { on: march(11), days: 16 },
-    Part { on: march(15), days: 32 },
-    Part { on: march(8), days: 256 },
-  ]
+  expect find(child)?.runs_out_on == march(26)
+  expect find(Situation { ..child, runs: planes([4, 11]) })?.runs_out_on == march(19)
 }
 
 type InTerm = Int where 3 <= it <= 60
@@ -125,12 +49,12 @@ test "a child is never idle without warning, nor at all while there's work and m
   var in_hand = 0, promised_until = 0
   for day in 1..=60 {
     child.today = march(day)
-    if landings.has(day + 2) { child.pack_next() }
+    if landings.has(day + 2) { pack_next(edit child) }
     in_hand += child.packs
       .filter(pack => pack.packed_on == march(day - 2))
       .sum(pack => pack.study_days)
 
-    shortage = child.shortage()
+    shortage = find(child)
     expect (in_hand == 0) == (shortage?.runs_out_on == march(day))
     if shortage is none {
       promised_until = landings.filter(landing => landing - 2 >= day)[1]
@@ -196,8 +120,8 @@ test "warnings and the next pack are the same however a bag's work was split" (s
   for today in 1..=35 {
     split = child_with(sheets, today)
     whole = child_with(sheets.map(sheet => Sheet { ..sheet, starts_pack: false }), today)
-    expect split.shortage() == whole.shortage()
-    expect Situation { ..split, plan: [] }.shortage() == Situation { ..whole, plan: [] }.shortage()
-    expect split.next() == whole.next()
+    expect find(split) == find(whole)
+    expect find(Situation { ..split, plan: [] }) == find(Situation { ..whole, plan: [] })
+    expect next_for(split) == next_for(whole)
   }
 }
