@@ -4,8 +4,8 @@ import server/access_test { Customer }
 import server/request_search
 import server/scenarios
 import server/test_db
+import ./dates
 import ./days { march, off }
-import ./mail
 import ./school {
   Home, add_home, log_bag, office, report_mailed, send_pack, set_plan, set_unit, with_server,
 }
@@ -70,7 +70,7 @@ fn set_up_family(name: Str) -> Customer {
   sibling = Home { ..home, child: school.enrol("{name}-sibling", home.family, home.teacher_id) }
   set_plan(sibling, planned)
   today = Date.parse(slip.text_at("packed_on")) else panic("that's a date")
-  for day in [today, mail.days_after(today, 1)] {
+  for day in [today, dates.days_after(today, 1)] {
     school.add_plane(home.family, day, days_out: 0, days_back: 0)
   }
 

@@ -10,7 +10,7 @@ import server/row
 import server/row_ids { Id }
 import server/verbs { Verbs }
 import ./access { Arrivals, Office }
-import ./calendar
+import ./dates
 import ./families
 import ./fields { Code, Day, Note, Paging }
 import ./mail
@@ -59,7 +59,7 @@ data Logged is Json { arrivals: List<Arrival> }
 
 fn log_bag(office: Office, edit tx: Tx, id: Int, bag: IncomingBag) -> Created<Logged> {
   _ = families.find(office.user, edit tx, id)
-  day = calendar.past_day(bag.arrived_on)
+  day = dates.past_day(bag.arrived_on)
   children = tx.all<Int>("select id from {access.children(office.user)} where family_id = {id}")
   error.check(
     bag.pieces.all(piece => piece.child_id is not some(child) or children.has(child)),

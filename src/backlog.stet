@@ -26,10 +26,17 @@ pub type Backlog { packs: List<Earlier> }
 
 pub fn Backlog.new() -> Backlog { Backlog { packs: [] } }
 
-// Puts the pack, which is so far due on `due_on`, in its bag. Returns when the child can be through that bag so far, after the work
-// from earlier planes that was left when the pack was made, or none if it has no plane. The packs
-// come in order, so this forgets those that are over.
-pub fn Backlog.add(edit self, position: Size, pack: SavedPack, due_on: Date, facts: Facts, calendar: Calendar) -> Date? {
+// Puts the pack, which is so far due on `due_on`, in its bag. Returns when the child can be through
+// that bag so far, after the work from earlier planes that was left when the pack was made, or none
+// if it has no plane. The packs come in order, so this forgets those that are over.
+pub fn Backlog.add(
+  edit self,
+  position: Size,
+  pack: SavedPack,
+  due_on: Date,
+  facts: Facts,
+  calendar: Calendar,
+) -> Date? {
   claim if facts.lands_on is some(lands_on) {
     result is some(day)
       and day >= lands_on
@@ -47,10 +54,7 @@ pub fn Backlog.add(edit self, position: Size, pack: SavedPack, due_on: Date, fac
   starts_on = max(lands_on, latest_free_day(in_hand, pack.packed_on, calendar))
   all_done_on = calendar.finish(starts_on, facts.days_landing)
 
-  @packs.push(Earlier {
-    position,
-    left: Commitment { lands_on, days: pack.study_days, due_on },
-  })
+  @packs.push(Earlier { position, left: Commitment { lands_on, days: pack.study_days, due_on } })
 
   for edit earlier in @packs {
     if earlier.left.lands_on == lands_on {

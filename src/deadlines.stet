@@ -11,7 +11,8 @@
 // says how each item stands by that.
 import time { Date }
 import ./backlog { Backlog }
-import ./mail { Run, days_after }
+import ./dates { days_after }
+import ./mail { Run }
 import ./pack_facts { Snapshot, days_on_plane, plane_of }
 import ./study { Calendar }
 import ./tracking { Work, Workload }

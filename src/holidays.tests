@@ -1,5 +1,4 @@
 // How deadlines, packs and shortages follow the calendar, by the routes alone.
-import json
 import sql
 import tasks
 import server/scenarios

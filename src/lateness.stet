@@ -2,8 +2,9 @@
 // follows the mail days and the breaks as they change.
 import json { Json }
 import time { Date }
+import ./dates { days_after }
 import ./deadlines { Pack }
-import ./mail { Run, days_after, run_back, run_out }
+import ./mail { Run, run_back, run_out }
 import ./study { Calendar }
 
 pub type Progress =

@@ -11,12 +11,6 @@ pub data Run { closes_on: Date, lands_on: Date, returns_on: Date }
 pub Run is Json
 pub Run is Row
 
-pub fn days_after(day: Date, days: Int) -> Date {
-  claim time.days_between(day, result) == days
-
-  day.plus_days(days) else panic("days come in with years to spare on both sides")
-}
-
 // The run that takes what the school puts in the family's bag on `day`.
 pub fn run_out(runs: [Run], day: Date) -> Run? {
   claim (result is none) == runs.all(run => run.closes_on < day)

@@ -7,9 +7,10 @@ import server/db { Page, Tx }
 import server/http
 import server/verbs { Verbs }
 import ./access { Office, User }
+import ./dates { days_after }
 import ./families
 import ./fields { Day, Days, Paging }
-import ./mail { Run, days_after }
+import ./mail { Run }
 
 pub fn add_routes(edit router: http.Router<Text>) {
   router.query("GET /families/:id/mail-days", list_runs)

@@ -7,7 +7,12 @@ import ./tracking { Part, Workload }
 
 // The packs that land on one plane. Children open a bag in any order, so the forecast takes them as
 // one.
-pub data OutgoingBag { lands_on: Date, finish_by: Date, study_days: Size = 0, work: Workload = Workload {} }
+pub data OutgoingBag {
+  lands_on: Date,
+  finish_by: Date,
+  study_days: Size = 0,
+  work: Workload = Workload {},
+}
 
 fn OutgoingBag.add(edit self, pack: Pack) {
   @finish_by = max(@finish_by, pack.finish_by)
@@ -30,7 +35,8 @@ pub fn gather(child: Situation) -> List<OutgoingBag> {
 
   claim every bag in result {
     any pack in child.packs {
-      run_out(child.runs, pack.packed_on)?.lands_on == bag.lands_on and pack.finish_by == bag.finish_by
+      run_out(child.runs, pack.packed_on)?.lands_on == bag.lands_on
+        and pack.finish_by == bag.finish_by
     }
   }
 

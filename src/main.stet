@@ -12,8 +12,8 @@ import ./access
 import ./accounts
 import ./arrivals
 import ./breaks
-import ./calendar
 import ./database
+import ./dates
 import ./families
 import ./items
 import ./lists
@@ -48,7 +48,7 @@ fn main() {
     fail config.invalid("ADMIN_TOKEN", "it's under 16 bytes, so it could be guessed")
   }
 
-  school_zone = calendar.zone_from_settings()
+  school_zone = dates.zone_from_settings()
   http_config = http.Config { max_body: 1 << 20 }
 
   // Check the settings first, since a migration can't be undone.

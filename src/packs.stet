@@ -9,8 +9,8 @@ import server/row
 import server/row_ids { Id }
 import server/verbs { Verbs }
 import ./access { Items, Packs, Staff, User }
-import ./calendar
 import ./choosing { Candidate }
+import ./dates
 import ./deadlines
 import ./families { Child }
 import ./mail { Run }
@@ -170,7 +170,7 @@ fn show_pack(user: User, edit tx: Tx, id: Int) -> Slip {
 
 // Whatever the pack's items replaced is due to go again once they're deleted.
 fn take_back(staff: Staff, edit tx: Tx, id: Int) {
-  (pack, today) = (find_pack(staff.user, edit tx, id), calendar.today())
+  (pack, today) = (find_pack(staff.user, edit tx, id), dates.today())
   child = families.find_child(staff.user, edit tx, pack.child_id)
   runs = mail_days.runs_of(staff.user, edit tx, child.family_id)
   if mail.has_bag_closed(runs, pack.packed_on, today) {

@@ -2,8 +2,9 @@
 import time { Date }
 import ./backlog { Commitment }
 import ./choosing { Candidate, has_unit }
+import ./dates { days_after }
 import ./forecast
-import ./mail { Run, days_after, run_out }
+import ./mail { Run, run_out }
 import ./situation { Situation }
 
 // The pack that would be made today. It has everything that has to go out again, and then `units`.

@@ -7,8 +7,8 @@ import server/db { Tx }
 import server/row_ids { Id }
 import ./access { Items, User }
 import ./breaks
-import ./calendar
 import ./choosing { Candidate }
+import ./dates
 import ./deadlines { SavedPack }
 import ./families { Child }
 import ./fields { Days }
@@ -88,7 +88,7 @@ data PackRow is Row {
   child_id: Int,
   packed_on: Date,
   study_days: Size,
-  finish_by: Date,  // the promised day
+  finish_by: Date,                      // the promised day
   news: json.AsText<List<SavedFacts>>,  // the snapshot
   taken_back_on: Date?,
 }
@@ -119,11 +119,12 @@ pub type Timeline {
 
 // This and `outlooks` take several children, so that a list needn't send statements for each.
 pub fn timelines(user: User, edit tx: Tx, children: [Child]) -> List<Timeline> {
-  (batch, today) = (read_batch(user, edit tx, children), calendar.today())
+  (batch, today) = (read_batch(user, edit tx, children), dates.today())
   children.map(child => batch.timeline(child, today))
 }
 
-// The rows for some children's timelines. `runs` is by the family's id, and the rest by the child's.
+// The rows for some children's timelines. `runs` is by the family's id, and the rest by the
+// child's.
 data Batch {
   runs: Map<Int, List<RunRow>>,
   packs: Map<Int, List<PackRow>>,
@@ -223,7 +224,8 @@ pub fn Timeline.standings(self) -> Map<Int, Standing> {
     if item.history.state() is not :open { continue }
     mailed_on = item.history.mailed_on
     found[item.id.value] = known.get_or_insert_by((item.pack_id, mailed_on), () => {
-      pack = packs[@pack_positions[item.pack_id]] else panic("a pack that's taken back has no items")
+      pack =
+        packs[@pack_positions[item.pack_id]] else panic("a pack that's taken back has no items")
       lateness.standing(pack, mailed_on, @runs, @calendar, @today)
     })
   }
@@ -232,7 +234,12 @@ pub fn Timeline.standings(self) -> Map<Int, Standing> {
 }
 
 // A child's situation, with the rows that it stands for.
-pub data Outlook { child: Child, situation: Situation, resends: List<Item>, saved_packs: List<SavedPack> }
+pub data Outlook {
+  child: Child,
+  situation: Situation,
+  resends: List<Item>,
+  saved_packs: List<SavedPack>,
+}
 
 data PlanRow is Row { child_id: Int, plan: Plan }
 data ClearedRow is Row { child_id: Int, unit_id: Int }

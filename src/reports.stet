@@ -5,7 +5,7 @@ import server/db { Tx }
 import server/http
 import server/verbs { Verbs }
 import ./access { Teacher, User }
-import ./calendar
+import ./dates
 import ./fields { Day, Note }
 import ./records
 
@@ -26,7 +26,7 @@ type Labels = List<Int> where 1 <= it.size <= 200
 data Mailing is Json { items: Labels, mailed_on: Day? = none }
 
 fn report_mailed(user: User, edit tx: Tx, mailing: Mailing) {
-  day = calendar.past_day(mailing.mailed_on)
+  day = dates.past_day(mailing.mailed_on)
   for id in mailing.items {
     item = records.find_item(user, edit tx, id)
     error.check(
@@ -43,14 +43,14 @@ fn undo_mailing(user: User, edit tx: Tx, id: Int) {
 }
 
 fn report_lost(user: User, edit tx: Tx, id: Int) {
-  records.record(user, edit tx, records.find_item(user, edit tx, id), :lose(calendar.today()))
+  records.record(user, edit tx, records.find_item(user, edit tx, id), :lose(dates.today()))
 }
 
 data Excuse is Json { reason: Note }
 
 fn excuse(teacher: Teacher, edit tx: Tx, id: Int, given: Excuse) {
   item = records.find_item(teacher.user, edit tx, id)
-  records.record(teacher.user, edit tx, item, :excuse(calendar.today()))
+  records.record(teacher.user, edit tx, item, :excuse(dates.today()))
   tx.must_change("""
     update {access.items(teacher.user)} set note = {given.reason}, note_before_excusal = note
     where id = {id}

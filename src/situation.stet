@@ -1,8 +1,9 @@
 // All that's known about one child, from which the next pack and the warnings are worked out.
 import time { Date }
 import ./choosing { Candidate }
+import ./dates { days_after }
 import ./deadlines { Pack }
-import ./mail { Run, days_after, run_out }
+import ./mail { Run, run_out }
 import ./study { Calendar }
 
 pub data Situation {

@@ -2,7 +2,7 @@
 import json { Json }
 import sql { Row }
 import time { Date }
-import ./mail { days_after }
+import ./dates { days_after }
 
 pub type Weekday = mon | tue | wed | thu | fri | sat | sun
 pub Weekday is Json

@@ -1,4 +1,4 @@
-// Every date in the service is a day at the school.
+// Today's date, and counting on from a day. Every date in the service is a day at the school.
 import error
 import settings
 import time { Date }
@@ -19,4 +19,10 @@ pub fn past_day(given: Day?) -> Date {
   day = given else return today()
   error.check(day <= today(), "that day hasn't come yet", code: "future_day")
   day
+}
+
+pub fn days_after(day: Date, days: Int) -> Date {
+  claim time.days_between(day, result) == days
+
+  day.plus_days(days) else panic("days come in with years to spare on both sides")
 }
