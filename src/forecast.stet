@@ -1,9 +1,7 @@
 // Forecasts how long a child's work will last, at a day's work each day. Only study days are
 // counted, and the first from today is 0.
-import time { Date }
 import ./mailbag { OutgoingBag, bagged_days, days_before, open_days_landed }
 import ./situation { Situation, day_of }
-import ./study { Calendar }
 
 // What's left of one bag's work. Work isn't counted past `due_in`, since the child may well have
 // done it without anyone saying so.
@@ -32,10 +30,8 @@ pub fn supplies_of(child: Situation) -> List<Supply> {
 
     lands_in = child.days_until(bag.lands_on)
     starts_in = max(lands_in, done_in else lands_in)
-    due_in = min(
-      end_of(bag, starts_in, child.today, child.calendar),
-      child.days_until(bag.finish_by),
-    ) - skipped_days(bag)
+    ends_in = min(end_of(bag, starts_in, child), child.days_until(bag.finish_by))
+    due_in = ends_in - skipped_days(bag)
     if bag.work.open_days > 0 {
       found.push(Supply { lands_in, days: bag.work.open_days, due_in })
     }
@@ -52,14 +48,13 @@ fn skipped_days(bag: OutgoingBag) -> Int {
 }
 
 // When a child who starts on day `start` and works each study day is through the bag. Each report
-// of work that's done shows how much can have been left by then. Study days are counted from
-// `today`.
-fn end_of(bag: OutgoingBag, start: Int, today: Date, calendar: Calendar) -> Int {
+// of work that's done shows how much can have been left by then.
+fn end_of(bag: OutgoingBag, start: Int, child: Situation) -> Int {
   var left = Int(bag.study_days)
   var end = start + left
   for part in bag.work.done.sorted_by(part => part.on) {
     left -= part.days
-    end = min(end, max(start, calendar.days_between(today, part.on)) + left)
+    end = min(end, max(start, child.days_until(part.on)) + left)
   }
 
   end

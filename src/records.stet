@@ -238,7 +238,7 @@ pub data Outlook {
   child: Child,
   situation: Situation,
   resends: List<Item>,
-  saved_packs: List<SavedPack>,
+  saved_packs: List<SavedPack>,  // which a new pack's day and snapshot build on
 }
 
 data PlanRow is Row { child_id: Int, plan: Plan }

@@ -29,8 +29,7 @@ pub data Undo {
   // The day that the latest mailing replaced, if it wasn't the first.
   previous_mailing: Date? = none,
 
-  // The first mailing of a lost item cancels the loss, and replaces any mailing that it was lost
-  // in.
+  // A lost item's first mailing cancels the loss, and replaces any mailing from before that.
   canceled_loss: Date? = none,
   mailing_before_loss: Date? = none,
 
