@@ -101,6 +101,19 @@ Send a token as `Authorization: Bearer`. A tutor reaches their own family's chil
 
 A list that has a `next` goes on at `?after=NEXT`. A write that's repeated with the same `idempotency-key` header is done once. A refusal has an `error`, and often a `code`.
 
+## Known limits
+- A loss can't be undone, and neither a loss nor an excusal can be backdated. If a lost sheet is found, report it mailed or log its arrival before the next pack is made, and no second copy goes.
+- Any later report of a mailing cancels a loss, even if the mailing is dated before it. Undoing that mailing brings back the loss, and any request for another copy.
+- Undoing a mailing twice leaves the item unmailed, however many mailings were reported. That's intended. If one of them was true, report it again with its `mailed_on`.
+- While all of a family's planes are canceled, a pack that was delivered can be taken back, and its items are then gone for good. When you replace a timetable, cancel only the planes that didn't or won't come.
+- A pack that's made under a mistaken break keeps its far deadline when the break is removed. While its bag is open, you can take the pack back and make it again.
+- The order of a bag's pieces can change a match, and a code that's logged twice can go to a sibling. List the labels first, and give a `child_id` with each code. A wrong entry can be struck out, and an unmatched one can be matched by hand.
+- Work that arrives unreported counts as done only on that day, so a warning can be missed. Ask tutors to report what they mail.
+- The next pack's `held_back` is filled only when the pack is short. Until then, a unit that waits for a prerequisite is just missing from `sent` in the child's plan.
+- A sheet and its kit are timed apart once either is sent again, so one can be overdue while the child needs the other. If both are lost, ask for a resubmission of the kit before packing, and they go together.
+- A lost sheet that has been replaced can't be reported mailed or given a resubmission. If it turns up, leave it out of the mailing, and log it by its label when it arrives.
+- Work that just misses a plane can show as missing, and work that goes early and unreported in a delayed bag can show as overdue. Report the first again with the next day's date, and the second with the day that it went.
+
 ## What's proved, and what's tested
 The numbers are those of the rules in NOTES.md.
 
