@@ -1,37 +1,64 @@
 # Schoolwork by Mail Plane
 
-A distance school's HTTP service, on Postgres. It matches returned work to the packs sent out, uses each family's mail days to tell late work from work that's still traveling, builds each child's next pack, and shows teachers who will run out of work. NOTES.md has the open questions and the finer rules.
+This is an HTTP service for a distance school whose pupils live on remote stations, and get their lessons by mail plane. Teachers plan each child's units, the office packs them and logs what comes back, and home tutors report what they've mailed.
 
-## Running it
-`stet build` writes tmp/main, and `stet release` writes a build to ship to out/. It needs a database on Postgres 14 or later, and makes its own tables. Several copies can share one. A build without `DELETE /packs/:id` can't read the records of a child whose pack has been taken back, so stop any such copy before using that route.
+The service decides what goes into each child's next pack, and matches returned work to what was sent. It uses each family's mail days to tell late work from work that's still traveling, and it warns teachers of any child who will run out of work before another delivery. It keeps its data in Postgres.
 
-    export DATABASE_URL=postgres://localhost/school ADMIN_TOKEN=$(openssl rand -hex 16)
-    tmp/main &
+## Trying it
+You need Stet, Postgres 14 or later, openssl, and curl 7.82 or later. Run these commands in one shell, from this folder. They build the server, start it on a new and empty database, and wait until it answers.
 
-It listens on 127.0.0.1:8080, unless you set HOST or PORT. Dates are days in SCHOOL_ZONE, which is Australia/Darwin unless you set it. ADMIN_TOKEN signs in as the office.
+    stet build
+    unset DATABASE_URL
+    export ADMIN_TOKEN=$(openssl rand -hex 16)
+    DATA=$(mktemp -d) kit/bin/with-database tmp/main > server.log 2>&1 &
+    curl -fs -o /dev/null --retry 60 --retry-delay 1 --retry-connrefused 127.0.0.1:8080/healthz && echo ready
 
-This sets up one child, sends a pack, and logs a piece that comes back:
+When it prints `ready`, set up a teacher and one child, with a weekly plane and weekends off. The teacher then adds a unit and puts it in the child's plan. Most of these calls print what they added, and the others print an empty line.
 
-    call() { curl -s -X "$2" "127.0.0.1:8080$3" -H "Authorization: Bearer $1" ${4:+--json "$4"}; echo; }
+    call() { curl -s -X "$2" "127.0.0.1:8080$3" -H "Authorization: Bearer $1" --json "${4-}"; echo; }
     office=$ADMIN_TOKEN
+    span='"first":"'$(date +%F)'","last":"'$(($(date +%Y) + 1))'-12-31"'
     call $office POST /accounts '{"name":"Ms Reid","role":"teacher"}'
     teacher=$(call $office POST /accounts/2/token | cut -d '"' -f 4)
     call $office POST /families '{"name":"Kelly","station":"Mulga Downs"}'
     call $office POST /families/1/children '{"name":"Mia","teacher_id":2}'
-    call $office POST /families/1/mail-days '{"first":"2027-01-07","last":"2028-12-14","days_out":2,"days_back":4}'
-    call $office POST /breaks '{"first":"2027-01-01","last":"2028-12-31","reason":"Weekends","weekdays":["sat","sun"]}'
-
+    call $office POST /families/1/mail-days '{'"$span"',"days_out":2,"days_back":4}'
+    call $office POST /breaks '{'"$span"',"reason":"Weekends","weekdays":["sat","sun"]}'
     call $teacher POST /units '{"title":"Fractions","pieces":[
       {"code":"FRAC-1","title":"Halves and quarters","kind":"work","days":10},
       {"code":"FRAC-KIT","title":"Fraction tiles","kind":"equipment"}]}'
     call $teacher PUT /children/1/plan '{"units":[1]}'
+
+Now pack Mia's next bag, and see who is short of work.
+
     call $office POST /children/1/packs
     call $teacher GET /shortages
 
+The first reply is the packing slip, which has `FRAC-1` with the label 1 and `FRAC-KIT` with the label 2. The second lists Mia with the cause `waiting_for_mail`, since she has nothing to do until the pack lands next week.
+
+Finally, log the sheet as if it had come back, look at Mia's items, and stop the server.
+
     call $office POST /families/1/arrivals '{"pieces":[{"label":1}]}'
     call $teacher GET /children/1/items
+    kill $!
+
+The arrival's `outcome` is `matched`. The tally has 2 items sent, 1 returned and 1 open. The open one is the kit, which is `outbound`, and its `mail_by` is the day of the plane that should pick it up.
+
+## Running it for a school
+`stet release` writes a build to ship to out/. Create an empty database on Postgres 14 or later, and the server makes its own tables when it starts. It reads these settings from the environment:
+
+| Setting | Meaning |
+|-|-|
+| `DATABASE_URL` | The database, such as `postgres://localhost/school` |
+| `ADMIN_TOKEN` | A secret of at least 16 bytes, which signs in as the office |
+| `HOST`, `PORT` | Where it listens, which is 127.0.0.1:8080 unless you set them |
+| `SCHOOL_ZONE` | The time zone of all dates, which is Australia/Darwin unless you set it |
+
+Several copies can share one database. A build without `DELETE /packs/:id` can't read the records of a child whose pack has been taken back, so stop any such copy before using that route.
 
 ## How it decides
+These are the main rules, and NOTES.md has the finer ones.
+
 A **unit** has **pieces**, which are work or equipment. An **item** is one copy of a piece that was sent to one child, and its id is the number on its label. A **mail run** has a day when its bag closes at the school, a day when the plane lands, and a day when the station's bag reaches the school.
 
 A **break** is a span of days off, or some weekdays within one, for the school, a family or a child. A child's **study days** are those that no break of theirs covers. A piece's `days`, a plan's `spare_days`, and a pack's `study_days` and `days_short` count study days. A break that's entered afterward puts off the packs that it would have, and the mail ignores breaks.
@@ -115,52 +142,30 @@ A list that has a `next` goes on at `?after=NEXT`. A write that's repeated with 
 - Work that just misses a plane can show as missing, and work that goes early and unreported in a delayed bag can show as overdue. Report the first again with the next day's date, and the second with the day that it went.
 
 ## What's proved, and what's tested
-The numbers are those of the rules in NOTES.md.
+`stet prove --thorough` checks the proofs, and `stet test --thorough --scripts` runs the tests.
 
 ### Proved
-These hold of the functions that decide, for any input on which they return. The work around them is only tested: gathering a child's planes, breaks, open work and items to send again, and then saving or listing the answers.
-- **Study days.** A child's days off are exactly those that their breaks cover, and counts of study days leave out just those. Which days one break covers is only tested.
-- **Late work (1).**
-  - Work is overdue or missing only if one plane could have delivered it, a later one could have picked it up, and that plane's bag was due at the school before today.
-  - Work is overdue only if that later plane came after the child had had the pack's study days, and not before the `finish_by` that it was packed with.
-  - Each pack's day to be finished allows for all the work on its plane, counted from the landing, and is never before the day that was saved with it (9).
-  - Work that's reported mailed is never overdue. It's due back with the first plane that could have taken it, and is missing from the day after that bag is due.
-  - The rest of a deadline is only tested: the `mail_by` that a family sees, the time for work from earlier planes and for late breaks, and that it's no later than it should be (9, 10, 13).
-- **The next pack (2, 5).**
-  - A pack is proposed whenever a bag is open.
-  - Each of its units is in the plan, is there once, and hasn't been sent or excused. Every prerequisite is sent, excused or ahead of it in the pack.
-  - It's reported short only if no other unit is ready.
-  - It has a new copy of each item that's due to go again. Whatever isn't such a copy is a piece of one of its units.
-  - How many days to fill is only tested.
-- **Closed bags (12).** A pack's bag counts as open up to and including its closing day, and as closed after that. With no plane, it stays open. The bag of overdue or missing work always counts as closed. This relies on no bag overtaking another, which is checked whenever mail days are added. Taking a pack back, with its refusals, isn't proved (11), but see the database's checks below.
-- **Items (3, 5, 14).**
-  - The tally counts each item once, under its own state.
-  - An item is closed only by a report that says so, or by an undoing that leaves it lost or excused as it was before. One that's back can't be credited again.
-  - Only lost work and what a teacher asks for is due to go again, and never once it has been replaced.
-  - If an arrival, a mailing or a request for another copy is undone before anything else happens to the item, it has the dates that it had, and is due to go again exactly if it was before. That leaves out a second request for an item that already had one. Repeating an open item's mailing with the same day changes nothing.
-  - Undoing several reports in turn, and keeping the notes, is only tested.
-- **Excusals (8).** An item's excusal can be taken back exactly while the item is excused. The item then has the dates and the request for another copy that it had, and is due to go again exactly if it was before. That holds even if it was logged by mistake in between, and struck out. Getting its note back, excusals from an older build, and the effect on deadlines, warnings and packs are only tested.
-- **Matching (4).** A piece is matched only to an item with its label, or to one with its code that could have landed. It's never a guess between siblings. Among a child's copies that aren't back, a code goes to one that the bag's plane could have picked up, if there is one. Of the planes that have landed, that's the one whose bag is due nearest the day, or the later in a tie. Working out which items have landed or could have been picked up, and choosing the newest, is only tested.
-- **Shortages (6).**
-  - A child has no shortage only if enough open work lands in time to fill each study day until the bag after the next one lands. That counts on the next bag being packed as proposed. Until it lands, some of the open work also has to be within its bag's time.
-  - A shortage's `runs_out_on` is a study day, and there's enough open work for each study day before it.
-  - An excused item's arrival doesn't change whether it counts as done or dropped, or on what day.
-  - The proof takes all open work as still to do, so it doesn't show that a real child is warned in time. Allowing for work that's done but not reported, or for a child who is ahead, is only tested, as are raising no false alarm and giving the same answer however a bag was split.
+The proofs are about the functions that decide, and hold for every input on which those return. Reading a child's records for them, and saving or listing their answers, is only tested.
 
-### Checked by the database at each commit
-- A unit goes to a child once, with all of its pieces, and only with its prerequisites cleared. Each item is of a unit that was sent (2, 5).
-- A pack is taken back whole and for good, on a day when its bag hasn't closed, and not while another pack needs one of its units (2, 12).
-- An item is deleted only with a pack that's taken back. It's replaced at most once, and only if it's lost or asked for (3, 5).
-- A returned item has exactly one arrival, and that's from its own family's bag (4).
+- **Late work.** Work is overdue or missing only if one plane could have delivered it, a later one could have picked it up, and that plane's bag was due at the school before today. For overdue work, the later plane also came after the child had had time for the pack. Work that's reported mailed is never overdue, and is missing from the day after its bag is due, which is that of the first plane that could have taken it.
+- **Time for a pack.** A pack's day to be finished leaves enough study days for all the work on its plane, counted from the landing, and is never before the day that was saved with it. Study days are counted by leaving out exactly the days that the child's breaks cover. Which days one break covers, the extra time for earlier work and late breaks, and the `mail_by` that a family sees are only tested.
+- **The next pack.** It has only planned units that haven't been sent or excused, once each, and every prerequisite is sent, excused or ahead in the same pack. It has a new copy of each item that's due to go again, and is reported short only if no other unit is ready. How many days it should fill is only tested.
+- **Closed bags.** A bag counts as open up to and including its closing day, and as closed after that. This relies on no bag overtaking another, which is checked whenever mail days are added. Taking a pack back isn't proved.
+- **Items.** The tally counts each item once. An item is closed only by a report that says so, or by undoing what had overruled that report, and one that's back can't be credited again. Only lost work and what a teacher asks for is due to go again, and never once it has been replaced.
+- **Undoing.** If a mailing, an arrival, an excusal or a first request for another copy is undone before anything else happens to the item, it has the dates that it had, and is due to go again exactly if it was before. A mailing that repeats an open item's day is left out, since it changes nothing. Undoing several reports in turn, and keeping the notes, is only tested.
+- **Matching.** A piece is matched only to the item with its label, or to one with its code that could have landed, and never by a guess between siblings. A code goes to a copy that the bag's plane could have picked up, if there is one. Working out which copies could have landed or been picked up, and choosing the newest, is only tested.
+- **Shortages.** A child is left off the list only if the open work and the proposed pack land in time to fill each study day until the bag after the next one lands. A warning is never for a later day than that work can last. The proof takes all open work as still to do, so that a real child is warned in time, and without false alarms, is only tested.
+
+### Checked by the database
+The database checks these rules before it saves a request's changes.
+
+- A unit goes to a child once, with all of its pieces, and only when its prerequisites have been sent or excused.
+- A pack is taken back whole and for good, on a day when its bag hasn't closed, and not while another pack needs one of its units.
+- An item is deleted only with a pack that's taken back. It's replaced at most once, and only if it's lost or asked for.
+- A returned item has exactly one arrival, and that's from its own family's bag.
 
 ### Only tested
-- src/term.tests draws terms with canceled and unlisted planes, breaks that are entered late or by mistake, bags that are filled a pack at a time, packs that are taken back, lost work, excused work that may come back blank, resubmissions, a child who gets ahead and does a bag's work in one of four orders, and a tutor who reports late, never or by mistake. Once the office knows which planes came and which days were off, a child who works on each study day is never marked late, and never runs out without warning. The warning is for the exact day unless work was lost or excused. A new break brings no deadline forward, and a late one gives the same deadlines as if it had been known from the start. A pack that's made and taken back at once makes no difference for the rest of the term, and no pack is ever due before the day that it was made with (1, 6, 9 to 11, 13).
-- src/mailbag.tests splits a bag's work into packs in drawn ways, and expects the same warnings and next pack as from one. src/shared_bags.tests has examples through the routes (6, 9).
-- src/weeks.tests follows two siblings through the routes for eight weeks, as breaks are added and removed and packs are taken back, and compares each day's states, deadlines, matches and late items with a plain model. It also checks that warnings and the size of packs are what the forecast gives for the model's own records (1 to 6, 8, 10 to 12).
-- src/taking_back.tests has examples of taking a pack back and of each refusal, including packs from an older build, and requests that race with packing or an arrival (2 to 5, 11 to 13).
-- src/holidays.tests has examples of deadlines, packs and shortages around breaks, including packs from an older build, and twenty weeks of a child who works on weekdays in term (6, 9, 10).
-- src/lists.tests draws a child who hands work in early, a few pieces at a time, and expects a warning for the exact day. It also checks every entry of each list, in a school of 350 children (6).
-- src/arrivals.tests logs a piece for each past day, and expects the match to go by that day and not by today. It also draws how long each bag takes (4).
-- src/reports.tests draws an item's past, makes up to four mistaken reports or excusals and undoes them, and finds the child's items and next pack as they were (3, 5, 8, 14).
-- src/access.tests tries the routes as another family, in each role, and as someone who has left. src/privacy.tests checks that no reply to a family or its teacher changes with another family's records, apart from gaps in ids. It doesn't compare how long a reply takes (7).
-- Requests at the same time, lost replies and the largest requests, including the lists for 100 children with the longest plans, timetables and breaks.
+- Random terms are played out with canceled planes, late breaks, lost work and mistaken reports. Once the office knows which planes came and which days were off, a child who works on each study day and mails by the next plane is never marked late, and never runs out without warning. The known limits above include some cases that those terms leave out.
+- Two siblings are followed through the routes for eight random weeks, and each day's replies are compared with a plain model of the rules.
+- The routes are tried in each role and as another family. No reply to a family changes with another family's records, apart from gaps in ids. How long a reply takes isn't compared.
+- Other tests cover holidays, shared bags, taking packs back, databases from older builds, requests at the same time, lost replies and the largest requests.
