@@ -1,7 +1,7 @@
 // Follows two siblings through eight weeks of drawn reports and breaks, by the routes alone. Each
-// day, the replies are compared with a plain model of NOTES.md, which shares no code with the
-// service. The exception is the forecast, whose rules term.tests checks. Here they're given the
-// model's records, to check those that the service reads from the database.
+// day, the replies are compared with a plain model of the rules in README.md and NOTES.md, which
+// shares no code with the service. The exception is the forecast, whose rules term.tests checks.
+// Here they're given the model's records, to check those that the service reads from the database.
 import json { Json }
 import time { Date }
 import server/scenarios
